@@ -1,3 +1,4 @@
+import ./exclusion { Exclusion, Filter }
 import ./study { CellSize, Measurement, Study }
 
 // Each line is a dish: its day, its treatment, its name, and then its cells' sizes.
@@ -26,4 +27,20 @@ pub fn drawn_study(cells: [DrawnCell]) -> Study {
     dish: "{cell.dish}",
     size: F64(cell.size),
   }))
+}
+
+pub fn excluding(filters: [Filter]) -> List<Exclusion> {
+  filters.map(filter => Exclusion { filter })
+}
+
+pub type DrawnFilter = below(Digit) | above(Digit) | between(Digit, Digit) | dish(Digit) | day(Few)
+
+pub fn DrawnFilter.filter(self) -> Filter {
+  match self {
+    :below(limit) => :below(F64(limit))
+    :above(limit) => :above(F64(limit))
+    :between(low, high) => :between(F64(low), F64(high))
+    :dish(dish) => :dish(dish)
+    :day(day) => :day(day)
+  }
 }

@@ -1,0 +1,26 @@
+import ./exclusion { Filter }
+import ./fixtures { DrawnCell, DrawnFilter, drawn_study, excluding, study_of }
+
+fn numbers(cells: [Cell]) -> List<Int> { cells.map(cell => cell.number) }
+
+test "a cell that two exclusions catch is charged to the first" {
+  study = study_of(["Mon Control A 1 50", "Mon Drug A 2 60 70"])
+  ledger = Ledger(study, excluding([:below(10.0), :dish(1), :dish(1)]))
+  expect ledger.entries.map(entry => numbers(entry.removed)) == [[1, 3], [4, 5], []]
+  expect numbers(ledger.kept) == [2]
+}
+
+test "a cell on the limit is spared by an open range, and caught by a closed one" {
+  study = study_of(["Mon Control A 1 2 3 4"])
+  expect numbers(Ledger(study, excluding([:below(2.0), :above(3.0)])).kept) == [2, 3]
+  expect numbers(Ledger(study, excluding([:between(2.0, 3.0)])).kept) == [1, 4]
+}
+
+test "the order of the exclusions doesn't change what's kept" (
+  cells: List<DrawnCell>,
+  drawn: List<DrawnFilter>,
+) {
+  study = drawn_study(cells)
+  exclusions = excluding(drawn.map(it => it.filter()))
+  expect Ledger(study, exclusions).kept == Ledger(study, exclusions.reversed()).kept
+}

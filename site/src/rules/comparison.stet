@@ -1,0 +1,93 @@
+// Compares two treatments with the experiment as the unit. Cells are averaged into dishes, and
+// dishes into days, and only the days are counted.
+import ./estimate { Estimate, Verdict, mean }
+import ./study { Cell }
+
+// The two treatments to compare. A difference is `treated` minus `control`.
+pub data Contrast { control: Size, treated: Size }
+
+// A day that has both treatments, and its mean under each.
+pub data Pair { day: Size, control: F64, treated: F64 }
+
+pub fn Pair.difference(self) -> F64 { @treated - @control }
+
+pub type Comparison { pub readonly pairs: List<Pair>, pub readonly estimate: Estimate? }
+
+spec fn has_treatment(cells: [Cell], day: Int, treatment: Int) -> Bool {
+  any cell in cells { cell.day == day and cell.treatment == treatment }
+}
+
+spec fn has_both(cells: [Cell], day: Int, contrast: Contrast) -> Bool {
+  has_treatment(cells, day, contrast.control) and has_treatment(cells, day, contrast.treated)
+}
+
+pub fn compare(cells: [Cell], day_count: Size, contrast: Contrast) -> Comparison {
+  claim result.sample_size()
+    == range_list(0, day_count).count(day => has_both(cells, day, contrast))
+
+  // No number of cells or dishes can pass for one more experiment, and no day counts twice.
+  claim result.sample_size() <= day_count
+  claim every i in 1..result.pairs.size { result.pairs[i - 1].day < result.pairs[i].day }
+  claim every pair in result.pairs { has_both(cells, pair.day, contrast) }
+
+  var pairs = List<Pair>()
+  for day in 0..day_count {
+    control = day_mean(cells, day, contrast.control) else continue
+    treated = day_mean(cells, day, contrast.treated) else continue
+    pairs.push(Pair { day, control, treated })
+  }
+
+  from_pairs(pairs)
+}
+
+// Each dish has one vote, so a crowded dish doesn't drown out a sparse one.
+pub fn day_mean(cells: [Cell], day: Size, treatment: Size) -> F64? {
+  claim (result is not none) == has_treatment(cells, day, treatment)
+
+  own = cells.filter(cell => cell.day == day and cell.treatment == treatment)
+  if own.is_empty() { return none }
+  mean(own.group_by(cell => cell.dish).map((_, dish) => mean(sizes(dish))))
+}
+
+pub fn sizes(cells: [Cell]) -> List<F64> { cells.map(cell => cell.size) }
+
+fn from_pairs(take pairs: List<Pair>) -> Comparison {
+  found = estimate.paired(pairs.map(pair => pair.difference()), rounding(pairs))
+  Comparison { pairs, estimate: found }
+}
+
+// A generous bound on what floating point can have added to a difference between these means.
+fn rounding(pairs: [Pair]) -> F64 { pairs.sum(pair => pair.control + pair.treated) * 1e-12 }
+
+pub fn Comparison.sample_size(self) -> Int { @pairs.size }
+
+pub fn Comparison.verdict(self) -> Verdict { @estimate?.verdict() else :untestable }
+
+pub fn Comparison.has_day(self, day: Size) -> Bool { @pairs.any(pair => pair.day == day) }
+
+pub fn Comparison.without(self, day: Size) -> Comparison {
+  from_pairs(@pairs.filter(pair => pair.day != day))
+}
+
+// The difference as a fraction of the control's mean.
+pub fn Comparison.relative_difference(self) -> F64? {
+  found = try @estimate
+  baseline = mean(@pairs.map(pair => pair.control))
+  if baseline > 0.0 { found.difference / baseline } else { none }
+}
+
+// Those of `cells` that the comparison rests on.
+pub fn Comparison.cells_used(self, cells: [Cell], contrast: Contrast) -> List<Cell> {
+  cells.filter(cell => {
+    (cell.treatment == contrast.control or cell.treatment == contrast.treated)
+      and @has_day(cell.day)
+  })
+}
+
+// The mistake that the page is about: a test that takes each cell for an experiment.
+pub fn Comparison.pooled(self, cells: [Cell], contrast: Contrast) -> Estimate? {
+  used = @cells_used(cells, contrast)
+  control = sizes(used.filter(cell => cell.treatment == contrast.control))
+  treated = sizes(used.filter(cell => cell.treatment == contrast.treated))
+  estimate.unpaired(control, treated, rounding(@pairs))
+}

@@ -1,0 +1,77 @@
+// Finds a removal that falls far harder on one treatment than on another. It goes by shares, since
+// a treatment that has three times the cells will lose three times as many to a fair filter.
+import ./study { Cell }
+
+pub data Loss { treatment: Size, removed: Size, total: Size }
+
+pub data Imbalance { heavier: Loss, lighter: Loss }
+
+// "Far more" is a share that's 15 points higher. It's also one that's twice as high, as long as it
+// comes to 10 cells or to 2% of its treatment, so that a stray cell or two raises no alarm.
+spec fn is_far_more(removed: Int, total: Int, other_removed: Int, other_total: Int) -> Bool {
+  opaque
+
+  // These are the two shares, over the common denominator `whole`.
+  (share, other_share, whole) = (removed * other_total, other_removed * total, total * other_total)
+  is_sizable = removed >= 10 or 100 * removed >= 2 * total
+  total > 0
+    and other_total > 0
+    and (100 * (share - other_share) >= 15 * whole or (share >= 2 * other_share and is_sizable))
+}
+
+spec fn count_in(cells: [Cell], treatment: Int) -> Int {
+  cells.count(cell => cell.treatment == treatment)
+}
+
+pub spec fn is_lopsided(removed: [Cell], from: [Cell], treatment_count: Int) -> Bool {
+  any a in 0..treatment_count {
+    any b in 0..treatment_count {
+      is_far_more(count_in(removed, a), count_in(from, a), count_in(removed, b), count_in(from, b))
+    }
+  }
+}
+
+pub fn find_imbalance(removed: [Cell], from: [Cell], treatment_count: Size) -> Imbalance? {
+  claim (result is not none) == is_lopsided(removed, from, treatment_count)
+
+  // The treatment that's said to have lost more really has.
+  claim if result is some(found) {
+    (a, b) = (found.heavier.treatment, found.lighter.treatment)
+    count_in(removed, a) * count_in(from, b) > count_in(removed, b) * count_in(from, a)
+  }
+
+  all = losses(removed, from, treatment_count)
+  for a in 0..treatment_count {
+    for b in 0..treatment_count {
+      if all[a].far_exceeds(all[b]) { return Imbalance { heavier: all[a], lighter: all[b] } }
+    }
+  }
+
+  none
+}
+
+pub fn losses(removed: [Cell], from: [Cell], treatment_count: Size) -> List<Loss> {
+  List.filled_by(treatment_count, treatment => Loss {
+    treatment,
+    removed: removed.count(cell => cell.treatment == treatment),
+    total: from.count(cell => cell.treatment == treatment),
+  })
+}
+
+// Cross-multiplying keeps this exact, so rounding can't spare a filter that's right on a limit.
+fn Loss.far_exceeds(self, other: Loss) -> Bool {
+  claim result == is_far_more(@removed, @total, other.removed, other.total)
+
+  if @total == 0 or other.total == 0 { return false }
+  (own, others) = (@removed * other.total, other.removed * @total)
+  if 20 * (own - others) >= 3 * @total * other.total { return true }
+  own >= 2 * others and (@removed >= 10 or 50 * @removed >= @total)
+}
+
+// Wherever the limits are set, nobody may quietly drop a tenth of one treatment while the other
+// loses a hundredth or less.
+pub proof fn gross_imbalance_is_caught(heavier: Loss, lighter: Loss) {
+  require heavier.total > 0 and lighter.total > 0
+  require 10 * heavier.removed >= heavier.total and 100 * lighter.removed <= lighter.total
+  claim is_far_more(heavier.removed, heavier.total, lighter.removed, lighter.total)
+}

@@ -1,0 +1,22 @@
+fn is_far(removed: Int, total: Int, other_removed: Int, other_total: Int) -> Bool {
+  other = Loss { treatment: 1, removed: other_removed, total: other_total }
+  Loss { treatment: 0, removed, total }.far_exceeds(other)
+}
+
+test "twice the share is far more" {
+  expect is_far(100, 1000, 50, 1000) and not is_far(99, 1000, 50, 1000)
+}
+
+test "fifteen points more is far more, even if both lose most of their cells" {
+  expect is_far(850, 1000, 700, 1000) and not is_far(849, 1000, 700, 1000)
+}
+
+test "a few stray cells aren't far more, unless the treatment has few to lose" {
+  expect is_far(10, 5000, 0, 5000) and not is_far(9, 5000, 0, 5000)
+  expect is_far(1, 50, 0, 50) and not is_far(1, 51, 0, 50)
+}
+
+test "shares are compared, and not counts" {
+  expect not is_far(300, 3000, 10, 100)
+  expect is_far(30, 100, 30, 3000)
+}

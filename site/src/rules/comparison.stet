@@ -21,6 +21,10 @@ spec fn has_both(cells: [Cell], day: Int, contrast: Contrast) -> Bool {
   has_treatment(cells, day, contrast.control) and has_treatment(cells, day, contrast.treated)
 }
 
+pub spec fn days_with_both(cells: [Cell], day_count: Int, contrast: Contrast) -> Int {
+  range_list(0, day_count).count(day => has_both(cells, day, contrast))
+}
+
 pub fn compare(cells: [Cell], day_count: Size, contrast: Contrast) -> Comparison {
   claim result.sample_size()
     == range_list(0, day_count).count(day => has_both(cells, day, contrast))

@@ -18,3 +18,5 @@ pub fn Filter.catches(self, cell: Cell) -> Bool {
     :day(day) => cell.day == day
   }
 }
+
+pub fn Filter.caught(self, cells: [Cell]) -> List<Cell> { cells.filter(cell => @catches(cell)) }

@@ -35,6 +35,7 @@ pub fn Ledger.new(study: Study, exclusions: [Exclusion]) -> Ledger {
   // Whatever the filters catch, a reader who adds up the record finds no cell lost or invented.
   claim result.removed_count() + result.kept.size == study.cells.size
   claim result.entries.size == exclusions.size
+  claim every step, entry in result.entries { identical(entry.exclusion, exclusions[step]) }
 
   var entries = List<Entry>(), kept = study.cells
   prove every cell in study.cells { times_listed(study.cells, cell.number) == 1 } by {
@@ -69,12 +70,18 @@ fn apply(exclusion: Exclusion, cells: [Cell]) -> Entry {
 
   Entry {
     exclusion,
-    removed: cells.filter(cell => exclusion.filter.catches(cell)),
+    removed: exclusion.filter.caught(cells),
     left: cells.filter(cell => not exclusion.filter.catches(cell)),
   }
 }
 
 pub fn Ledger.removed_count(self) -> Int { @entries.sum(entry => entry.removed.size) }
+
+pub fn Ledger.removed(self) -> List<Cell> { @entries.flat_map(entry => entry.removed) }
+
+pub fn Ledger.left_before(self, step: Size, study: Study) -> [Cell] {
+  if step == 0 { study.cells } else { @entries[step - 1].left }
+}
 
 proof fn is_listed_once(study: Study, number: Int) {
   require 1 <= number <= study.cells.size

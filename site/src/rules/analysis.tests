@@ -1,0 +1,47 @@
+import ./exclusion { Filter }
+import ./fixtures { excluding, study_of }
+
+fn analyzed(lines: [Str], filters: [Filter]) -> Analysis {
+  analyze(study_of(lines), excluding(filters), Contrast { control: 0, treated: 1 })
+}
+
+fn tilts(found: Analysis) -> List<Text> {
+  found.warnings.filter_map(warning => match warning {
+    :lopsided(step, :in_turn(it)) => some("{step} takes {it.heavier.removed} of {it.heavier.total}")
+    :lopsided(step, :alone(it)) =>
+      some("{step} alone takes {it.heavier.removed} of {it.heavier.total}")
+    :lopsided_together(it) => some("all take {it.heavier.removed} of {it.heavier.total}")
+    else => none
+  })
+}
+
+test "a fair filter draws no warning, and a lopsided one does" {
+  lines = ["Mon Control A 1 5 5 9", "Mon Drug A 1 9 9 9"]
+  expect tilts(analyzed(lines, [:below(2.0)])) == []
+  expect tilts(analyzed(lines, [:below(6.0)])) == ["0 takes 3 of 4"]
+}
+
+test "a filter can't hide behind an earlier one" {
+  found =
+    analyzed(["Mon Control A 1 1", "Mon Control B 9 9", "Mon Drug A 9 9"], [:dish(0), :below(2.0)])
+  expect tilts(found) == ["0 takes 2 of 4", "1 alone takes 2 of 4", "all take 2 of 4"]
+}
+
+test "slices that each look fair are judged together too" {
+  control = "Mon Control A" + " 1".repeat(5) + " 2".repeat(4) + " 9".repeat(11)
+  drug = "Mon Drug A" + " 1".repeat(3) + " 2".repeat(3) + " 9".repeat(14)
+  expect tilts(analyzed([control, drug], [:below(1.5), :between(1.5, 2.5)])) == ["all take 9 of 20"]
+}
+
+test "a treatment that isn't being compared is watched as well" {
+  found = analyzed(["Mon Control A 9", "Mon Drug A 9", "Mon Other A 1 9"], [:below(2.0)])
+  expect tilts(found) == ["0 takes 1 of 2"]
+}
+
+test "a day that loses its last control stops counting" {
+  lines = ["Mon Control A 10", "Mon Drug A 30", "Tue Control A 1", "Tue Drug A 22"]
+  found = analyzed(lines, [:above(50.0), :below(2.0)])
+  expect found.steps.map(step => step.comparison.sample_size()) == [2, 1]
+  expect found.unfiltered.sample_size() == 2 and found.filtered.sample_size() == 1
+  expect found.warnings.last_items(3) == [:carried_by([0]), :unpaired([1]), :verdict_changed]
+}

@@ -44,3 +44,18 @@ pub fn DrawnFilter.filter(self) -> Filter {
     :day(day) => :day(day)
   }
 }
+
+// This is small enough to work by hand. The days' differences are 34, 20 and 60. Without the speck
+// of size 4 the first is 10, and without Wednesday's Drug dish B the last is 30.
+pub fn three_days() -> Study {
+  study_of([
+    "Mon Control A 4 100",
+    "Mon Control B 100",
+    "Mon Drug A 105 115",
+    "Tue Control A 190 210",
+    "Tue Drug A 210 230",
+    "Wed Control A 140 160",
+    "Wed Drug A 180",
+    "Wed Drug B 230 250",
+  ])
+}

@@ -1,0 +1,72 @@
+// Puts each warning into words.
+import ../rules/analysis { Analysis, Tilt, Warning }
+import ../rules/balance { Imbalance }
+import ../rules/comparison { Comparison }
+import ../rules/study { Study }
+import ./numbers { signed, with_unit }
+import ./phrases { day_list }
+
+pub data Caution { title: Text, detail: Text }
+
+pub fn explain(study: Study, found: Analysis, warning: Warning) -> Caution {
+  match warning {
+    :lopsided(step, tilt) => lopsided(study, step, tilt)
+    :lopsided_together(imbalance) => Caution {
+      title: "Together, the exclusions fall harder on {heavier(study, imbalance)}",
+      detail: "They remove {both_losses(study, imbalance)}.",
+    }
+    :carried_by(days) => carried(study, found.filtered, days)
+    :decided_by(days) => Caution {
+      title: if days is [day] {
+        "{study.days[day]} carries the verdict"
+      } else {
+        "The verdict is one day from being lost"
+      },
+      detail: "Without {day_list(study, days, "or")}, the difference is no longer clear.",
+    }
+    :unpaired(days) => Caution {
+      title: "{day_list(study, days, "and")} can't count toward n",
+      detail: "A day counts only if it has both {study.treatments[found.contrast.control]} and "
+        + "{study.treatments[found.contrast.treated]} cells.",
+    }
+    :verdict_changed => Caution {
+      title: "The exclusions change the conclusion",
+      detail: "“{phrases.verdict(found.unfiltered.verdict())}” has become "
+        + "“{phrases.verdict(found.filtered.verdict())}”, so report both.",
+    }
+  }
+}
+
+fn lopsided(study: Study, step: Size, tilt: Tilt) -> Caution {
+  (opening, imbalance) = match tilt {
+    :in_turn(found) => ("It removes", found)
+    :alone(found) => ("By itself it would remove", found)
+  }
+
+  Caution {
+    title: "Exclusion {step + 1} falls harder on {heavier(study, imbalance)}",
+    detail: "{opening} {both_losses(study, imbalance)}.",
+  }
+}
+
+fn heavier(study: Study, imbalance: Imbalance) -> Text {
+  study.treatments[imbalance.heavier.treatment]
+}
+
+fn both_losses(study: Study, imbalance: Imbalance) -> Text {
+  "{phrases.loss(study, imbalance.heavier)}, but {phrases.loss(study, imbalance.lighter)}"
+}
+
+fn carried(study: Study, whole: Comparison, days: [Size]) -> Caution {
+  [day] = days else return Caution {
+    title: "The days disagree",
+    detail: "Leave out {day_list(study, days, "or")}, and at least half of the difference goes.",
+  }
+
+  title = "{study.days[day]} carries the result"
+  (some(full), some(rest)) = (whole.estimate, whole.without(day).estimate)
+    else return Caution { title, detail: "No other day has both treatments." }
+
+  change = with_unit("{signed(full.difference)} to {signed(rest.difference)}", study.unit)
+  Caution { title, detail: "Without it, the difference goes from {change}." }
+}

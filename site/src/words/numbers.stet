@@ -1,0 +1,47 @@
+// How numbers are written, on the page and in the record.
+
+// Three significant figures, though a whole number keeps all of its digits.
+pub fn rounded(value: F64) -> Text {
+  if value == 0.0 { return "0" }
+  places = (2.0 - value.abs().log10().floor()).to_int_clamped(0, 100)
+  digits = value.abs().to_fixed(places)
+  if value < 0.0 { "−{digits}" } else { digits }
+}
+
+pub fn signed(value: F64) -> Text {
+  if value > 0.0 { "+{rounded(value)}" } else { rounded(value) }
+}
+
+// A filter's limits are written in full, so that a reader can apply the very same filter.
+pub fn exact(value: F64) -> Text {
+  digits = value.without_exponent()
+  digits.strip_suffix(".0") else digits
+}
+
+pub fn with_unit(number: Str, unit: Str) -> Text {
+  if unit.is_empty() { number } else { "{number} {unit}" }
+}
+
+pub fn percent(fraction: F64) -> Text { "{(fraction * 100.0).to_fixed(1)}%" }
+
+pub fn p_value(p: F64) -> Text {
+  if p < 0.001 { "p < 0.001" } else { "p = {p.to_fixed(3)}" }
+}
+
+pub fn counted(count: Int, one: Str, many: Str) -> Text {
+  "{count.with_commas()} {if count == 1 { one } else { many }}"
+}
+
+pub fn cell_count(count: Int) -> Text { counted(count, "cell", "cells") }
+
+// Writes rising numbers with their runs shortened, as in "1–3, 7".
+pub fn runs(numbers: [Int]) -> Text {
+  var parts = List<Text>(), start = 0
+  for at, number in numbers {
+    if numbers.get(at + 1) == number + 1 { continue }
+    parts.push(if start == at { "{number}" } else { "{numbers[start]}–{number}" })
+    start = at + 1
+  }
+
+  parts.join(", ")
+}

@@ -1,0 +1,67 @@
+// The wording that the page and the written record share, so that they can't disagree.
+import ../rules/balance { Loss }
+import ../rules/comparison { Comparison, Contrast }
+import ../rules/estimate { Interval, Verdict }
+import ../rules/exclusion { Filter }
+import ../rules/study { Study }
+import ./numbers { cell_count, counted, exact, p_value, percent, signed, with_unit }
+
+pub fn design(study: Study) -> Text {
+  dishes = counted(study.dishes.size, "dish", "dishes")
+  days = counted(study.days.size, "independent experiment", "independent experiments")
+  "{cell_count(study.cells.size)} in {dishes}, from {days}"
+}
+
+pub fn filter(study: Study, rule: Filter) -> Text {
+  match rule {
+    :below(limit) => with_unit("Sizes under {exact(limit)}", study.unit)
+    :above(limit) => with_unit("Sizes over {exact(limit)}", study.unit)
+    :between(low, high) => with_unit("Sizes from {exact(low)} to {exact(high)}", study.unit)
+    :dish(dish) => study.dish_title(dish)
+    :day(day) => "All of {study.days[day]}"
+  }
+}
+
+pub fn loss(study: Study, lost: Loss) -> Text {
+  require lost.total > 0
+
+  share = percent(F64(lost.removed) / F64(lost.total))
+  "{lost.removed.with_commas()} of {lost.total.with_commas()} {study.treatments[lost.treatment]} cells ({share})"
+}
+
+pub fn contrast(study: Study, compared: Contrast) -> Text {
+  "{study.treatments[compared.treated]} minus {study.treatments[compared.control]}"
+}
+
+pub table verdict(found: Verdict) -> Str {
+  :larger     => "Clearly larger"
+  :smaller    => "Clearly smaller"
+  :unclear    => "No clear difference"
+  :untestable => "Can't be tested"
+}
+
+pub fn interval(range: Interval) -> Text { "{signed(range.low)} to {signed(range.high)}" }
+
+pub fn why_untestable(found: Comparison) -> Str {
+  match found.sample_size() {
+    0 => "no day has both treatments"
+    1 => "one day gives no interval"
+    else => "identical differences give no interval"
+  }
+}
+
+// Such as "+58.3 µm² (95% CI +42.8 to +73.9, p = 0.001, n = 4)".
+pub fn effect(study: Study, found: Comparison) -> Text {
+  n = "n = {found.sample_size()}"
+  estimate = found.estimate else return "none ({why_untestable(found)}, {n})"
+  difference = with_unit(signed(estimate.difference), study.unit)
+  range = estimate.interval else return "{difference} ({why_untestable(found)}, {n})"
+  "{difference} (95% CI {interval(range)}, {p_value(range.p)}, {n})"
+}
+
+// Such as "Day 1, Day 2 or Day 4".
+pub fn day_list(study: Study, days: [Size], conjunction: Str) -> Text {
+  var names = days.map(day => study.days[day])
+  last = names.pop() else return ""
+  if names.is_empty() { last } else { "{names.join(", ")} {conjunction} {last}" }
+}

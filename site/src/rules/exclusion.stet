@@ -20,3 +20,12 @@ pub fn Filter.catches(self, cell: Cell) -> Bool {
 }
 
 pub fn Filter.caught(self, cells: [Cell]) -> List<Cell> { cells.filter(cell => @catches(cell)) }
+
+// Whether the study has the dish or the day that this names.
+pub fn Filter.fits(self, study: Study) -> Bool {
+  match self {
+    :below(_) | :above(_) | :between(_, _) => true
+    :dish(dish) => dish < study.dishes.size
+    :day(day) => day < study.days.size
+  }
+}

@@ -1,0 +1,97 @@
+// The written record of the exclusions, for a notebook or a methods section.
+import csv
+import ../rules/analysis { Analysis }
+import ../rules/balance
+import ../rules/study { Study }
+import ./cautions
+import ./numbers { cell_count }
+import ./phrases
+
+const method =
+  "Cells were averaged by dish, and dishes by day and treatment. The days were compared "
+    + "by a two-sided paired t-test, where n is the number of days that have both treatments. A cell "
+    + "that several exclusions catch is counted under the first. Each share is of the cells that "
+    + "were left at that step."
+
+pub fn write(title: Str, study: Study, found: Analysis) -> Text {
+  warnings = found.warnings.map(warning => cautions.explain(study, found, warning))
+  steps = List.filled_by(found.steps.size, step => exclusion_lines(study, found, step))
+  sections = [
+    section("RECORD OF EXCLUSIONS", summary(title, study, found)),
+    section("RESULT", result_lines(study, found)),
+    section("EXCLUSIONS, IN ORDER", steps.flatten()),
+    section("WARNINGS", warnings.map(caution => "- {caution.title}. {caution.detail}")),
+    section("METHOD", [method]),
+    section("EXCLUDED CELLS, NUMBERED IN THE ORDER OF THE DATA", cell_lists(found)),
+  ]
+  sections.join("\n\n")
+}
+
+fn section(heading: Str, lines: [Text]) -> Text {
+  if lines.is_empty() { "{heading}\nNone." } else { "{heading}\n{lines.join("\n")}" }
+}
+
+fn summary(title: Str, study: Study, found: Analysis) -> List<Text> {
+  (removed, kept) = (found.ledger.removed_count(), found.ledger.kept.size)
+  [
+    "{title}: {phrases.design(study)}.",
+    "Excluded: {cell_count(removed)}. Kept: {cell_count(kept)}.",
+  ]
+}
+
+fn result_lines(study: Study, found: Analysis) -> List<Text> {
+  (before, after) = (found.unfiltered, found.filtered)
+  [
+    "Mean cell size, {phrases.contrast(study, found.contrast)}.",
+    "Unfiltered: {phrases.effect(study, before)}. {phrases.verdict(before.verdict())}.",
+    "After exclusions: {phrases.effect(study, after)}. {phrases.verdict(after.verdict())}.",
+  ]
+}
+
+fn exclusion_lines(study: Study, found: Analysis, step: Size) -> List<Text> {
+  entry = found.ledger.entries[step]
+  reason = entry.exclusion.reason
+  losses =
+    balance.losses(entry.removed, found.ledger.left_before(step, study), study.treatments.size)
+  shares = losses.filter(loss => loss.total > 0).map(loss => "   - {phrases.loss(study, loss)}")
+
+  var lines: List<Text> = [
+    "{step + 1}. {phrases.filter(study, entry.exclusion.filter)}: {cell_count(entry.removed.size)}",
+  ]
+  lines += shares
+  lines.push("   Reason: {if reason.is_blank() { "none given" } else { reason.trim() }}")
+  lines.push("   Difference afterward: {phrases.effect(study, found.steps[step].comparison)}")
+  lines
+}
+
+fn cell_lists(found: Analysis) -> List<Text> {
+  List.filled_by(found.ledger.entries.size, step => {
+    listed = numbers.runs(found.ledger.entries[step].removed.map(cell => cell.number))
+    "By exclusion {step + 1}: {if listed.is_empty() { "none" } else { listed }}"
+  })
+}
+
+// Every cell, with the number of the exclusion that took it, if any.
+pub fn cell_table(study: Study, found: Analysis) -> Text {
+  var taken_by = List.filled(study.cells.size, Text())
+  for step, entry in found.ledger.entries {
+    for cell in entry.removed { taken_by[cell.number - 1] = "{step + 1}" }
+  }
+
+  var out = csv.Writer.for_people(',')
+  size_heading = if study.unit.is_empty() { "size" } else { "size ({study.unit})" }
+  out.write_row(["cell", "day", "treatment", "dish", size_heading, "excluded by"])
+  for at, cell in study.cells {
+    out.write_row([
+      "{cell.number}",
+      study.days[cell.day],
+      study.treatments[cell.treatment],
+      study.dishes[cell.dish].name,
+      numbers.exact(cell.size),
+      taken_by[at],
+    ])
+  }
+
+  // Without the byte-order mark, Excel garbles a unit such as µm².
+  "\u{feff}{out.take_text()}"
+}

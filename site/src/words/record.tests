@@ -1,0 +1,98 @@
+import ../rules/analysis { analyze }
+import ../rules/comparison { Contrast }
+import ../rules/exclusion { Exclusion }
+import ../rules/fixtures { DrawnCell, DrawnFilter, drawn_study, excluding, study_of, three_days }
+
+const first_two = Contrast { control: 0, treated: 1 }
+
+test "the record tells the whole story" {
+  study = three_days()
+  exclusions = [
+    Exclusion { filter: :below(10.0), reason: "Debris" },
+    Exclusion { filter: :dish(0) },
+  ]
+  expect write("Pilot", study, analyze(study, exclusions, first_two)) == """
+    RECORD OF EXCLUSIONS
+    Pilot: 14 cells in 8 dishes, from 3 independent experiments.
+    Excluded: 2 cells. Kept: 12 cells.
+
+    RESULT
+    Mean cell size, Drug minus Control.
+    Unfiltered: +38.0 (95% CI −12.4 to +88.4, p = 0.083, n = 3). No clear difference.
+    After exclusions: +30.0 (95% CI −35.7 to +95.7, p = 0.188, n = 3). No clear difference.
+
+    EXCLUSIONS, IN ORDER
+    1. Sizes under 10: 1 cell
+       - 1 of 7 Control cells (14.3%)
+       - 0 of 7 Drug cells (0.0%)
+       Reason: Debris
+       Difference afterward: +30.0 (95% CI −35.7 to +95.7, p = 0.188, n = 3)
+    2. Control dish A of Mon: 1 cell
+       - 1 of 6 Control cells (16.7%)
+       - 0 of 7 Drug cells (0.0%)
+       Reason: none given
+       Difference afterward: +30.0 (95% CI −35.7 to +95.7, p = 0.188, n = 3)
+
+    WARNINGS
+    - Exclusion 1 falls harder on Control. It removes 1 of 7 Control cells (14.3%), but 0 of 7 Drug cells (0.0%).
+    - Exclusion 2 falls harder on Control. It removes 1 of 6 Control cells (16.7%), but 0 of 7 Drug cells (0.0%).
+    - Together, the exclusions fall harder on Control. They remove 2 of 7 Control cells (28.6%), but 0 of 7 Drug cells (0.0%).
+    - Wed carries the result. Without it, the difference goes from +30.0 to +15.0.
+
+    METHOD
+    {method}
+
+    EXCLUDED CELLS, NUMBERED IN THE ORDER OF THE DATA
+    By exclusion 1: 1
+    By exclusion 2: 2
+    """
+}
+
+fn number(text: Str) -> Int {
+  text.replace(",", "").trim().to_int() else panic("not a number")
+}
+
+// Reads a list such as "1–3, 7" back, as a person would.
+fn expand(list: Str) -> List<Int> {
+  var found = List<Int>()
+  if list.trim() == "none" { return found }
+  for part in list.split(',') {
+    (first, last) = part.cut_text("–")
+    for cell in number(first)..=number(last else first) { found.push(cell) }
+  }
+
+  found
+}
+
+test "the text itself counts and lists each excluded cell exactly once" (
+  cells: List<DrawnCell>,
+  drawn: List<DrawnFilter>,
+) {
+  study = drawn_study(cells)
+  if study.treatments.size < 2 { return }
+  filters = drawn.map(it => it.filter()).filter(filter => filter.fits(study))
+  text = write("Drawn", study, analyze(study, excluding(filters), first_two))
+
+  var listed = List<Int>(), counted = 0
+  for line in text.lines() {
+    (_, some(rest)) = line.cut_text(": ") else continue
+    if line.starts_with("By exclusion") { listed += expand(rest) }
+    if line[0].is_digit() { counted += number(rest.cut(' ').0) }
+  }
+
+  excluded = study.cells.filter(cell => filters.any(filter => filter.catches(cell)))
+  expect listed.sorted() == excluded.map(cell => cell.number)
+  expect counted == excluded.size and text.contains("Excluded: {cell_count(excluded.size)}.")
+}
+
+test "the table has every cell, and what took it" {
+  study = study_of(["Mon Control A 4 100.5", "Mon Drug B 5 90"])
+  found = analyze(study, excluding([:below(10.0), :dish(1)]), first_two)
+  expect cell_table(study, found).lines() == [
+    "cell,day,treatment,dish,size,excluded by",
+    "1,Mon,Control,A,4,1",
+    "2,Mon,Control,A,100.5,",
+    "3,Mon,Drug,B,5,1",
+    "4,Mon,Drug,B,90,2",
+  ]
+}

@@ -1,0 +1,133 @@
+// Reads a table that has a row for each cell. A row that can't be read stops the whole table, since
+// skipping it would be an exclusion that no record mentions.
+import csv
+import unicode
+import ../rules/study { CellSize, Measurement, Study }
+import ./columns { Columns, unit_of }
+
+// The page draws every day and dish. More than this nearly always means that the wrong column was
+// chosen, such as one that numbers the cells.
+const max_days = 100
+const max_treatments = 100
+const max_dishes = 2000
+
+// The squares of sizes far below this would round to zero.
+const least_size = 1e-30
+
+pub data Table { text: Text, columns: Columns }
+
+pub data Problem { message: Text, line: Size? = none }
+
+data Row { line: Size, values: List<Text> }
+
+pub fn headings(text: Str) -> List<Text> {
+  first = split(text, limit: 1) catch _ { return [] }
+  first.first()?.values else []
+}
+
+pub fn Table.read(self) -> Study fails Problem {
+  all = split(@text)
+  header = all.first() else fail Problem { message: "The table is empty." }
+  rows = all[1..]
+  (day, treatment, size) = check_columns(@columns, header)
+  has_comma = has_decimal_comma(rows.filter_map(row => row.values.get(size)))
+
+  measurements = rows.map(row => {
+    if row.values.size > header.values.size {
+      fail row.problem("has more values than there are headings")
+    }
+
+    Measurement {
+      day: row.value(day, "day"),
+      treatment: row.value(treatment, "treatment"),
+      dish: if @columns.dish is some(dish) { row.value(dish, "dish") } else { "1" },
+      size: row.cell_size(size, has_comma),
+    }
+  })
+
+  check_counts(measurements)
+  found = Study(measurements, unit: unit_of(header.value(size, "heading for the sizes")))
+  if found.treatments.size < 2 {
+    fail Problem { message: "A comparison needs cells from two treatments." }
+  }
+
+  found
+}
+
+// The rows that have anything in them.
+fn split(text: Str, limit: Int = Int.max_value()) -> List<Row> fails Problem {
+  separator = csv.guess_separator(text)
+  repaired = csv.repair(text, separator, csv.Leniency { quotes: :allow_bare })
+  var reader = csv.reader(repaired, separator), rows = List<Row>()
+  while rows.size < limit {
+    has_row = reader.next() catch e {
+      fail Problem { message: "Line {e.line} has a stray quote or line break.", line: e.line }
+    }
+
+    if not has_row { break }
+    values: List<Text> = reader.row.map(value => unicode.trim(value))
+    if values.any(value => not value.is_empty()) { rows.push(Row { line: reader.line, values }) }
+  }
+
+  rows
+}
+
+// Returns the columns of the day, the treatment and the size.
+fn check_columns(chosen: Columns, header: Row) -> (Size, Size, Size) fails Problem {
+  day = chosen.day else fail Problem { message: "Choose the column that names the day." }
+  treatment = chosen.treatment
+    else fail Problem { message: "Choose the column that names the treatment." }
+  size = chosen.size else fail Problem { message: "Choose the column that has the sizes." }
+  if Set.of([chosen.day, chosen.treatment, chosen.dish, chosen.size]).size < 4 {
+    fail Problem { message: "One column has been chosen twice." }
+  }
+
+  if header.values.get(size) is some(heading) and heading.replace(",", ".").to_float() is not none {
+    fail header.problem("should name the columns, but looks like a cell")
+  }
+
+  (day, treatment, size)
+}
+
+fn check_counts(all: [Measurement]) fails Problem {
+  counts = [
+    (Set.of(all.map(it => it.day)).size, max_days, "days"),
+    (Set.of(all.map(it => it.treatment)).size, max_treatments, "treatments"),
+    (Set.of(all.map(it => (it.day, it.treatment, it.dish))).size, max_dishes, "dishes"),
+  ]
+  for (count, limit, things) in counts {
+    if count <= limit { continue }
+    fail Problem {
+      message: "That makes {count} {things}, and the page can show {limit}. Are the columns right?",
+    }
+  }
+}
+
+// "1,234" could be either of two numbers, so a comma is a decimal mark only if no size has a point,
+// and some size such as "1,5" settles it.
+fn has_decimal_comma(sizes: [Text]) -> Bool {
+  is_settled = sizes.any(size => {
+    size.cut(',') is (whole, some(rest)) and (rest.size != 3 or whole == "0" or whole.size > 3)
+  })
+
+  is_settled and not sizes.any(size => size.has('.'))
+}
+
+fn Row.problem(self, complaint: Str) -> Problem {
+  Problem { message: "Line {@line} {complaint}.", line: @line }
+}
+
+fn Row.value(self, column: Size, what: Str) -> Text fails Problem {
+  text = @values.get(column) else ""
+  if text.is_empty() { fail @problem("has no {what}") }
+  text.words().list().join(" ")
+}
+
+fn Row.cell_size(self, column: Size, has_comma: Bool) -> CellSize fails Problem {
+  text = @value(column, "size")
+  plain = if has_comma { text.replace(",", ".") } else { text }
+  number =
+    plain.to_float() else fail @problem("has “{text}” for a size, which isn't a plain number")
+  if CellSize.of(number) is some(size) and (size == 0.0 or size >= least_size) { return size }
+  fail @problem("has “{text}” for a size, which is out of range")
+}

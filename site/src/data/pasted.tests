@@ -1,0 +1,57 @@
+fn read(text: Str) -> Study {
+  Table { text, columns: columns.guess(headings(text)) }.read()
+}
+
+fn complaint(text: Str) -> Text {
+  _ = read(text) catch e { return e.message }
+  "none"
+}
+
+fn sizes(text: Str) -> List<F64> { read(text).cells.map(cell => cell.size) }
+
+test "a spreadsheet's columns are found by their headings, in any order" {
+  found = read(
+    "Area [µm²]\tWell\tNote\tExperimental group\tReplicate\r\n1.5\tA1\t\t wild  type \t1\r\n\t\t\r\n2e3\tB1\tx\tKO\t1\r\n"
+  )
+  expect found.unit == "µm²" and found.treatments == ["wild type", "KO"]
+  expect found.dish_title(1) == "KO dish B1 of 1"
+  expect found.cells.map(cell => cell.size) == [1.5, 2000.0]
+}
+
+test "a comma is a decimal mark only when it can't be anything else" {
+  expect sizes("day;treatment;size\n1;a;1,5\n1;b;1,234") == [1.5, 1.234]
+  expect complaint("day;treatment;size\n1;a;950\n1;b;1,234")
+    == "Line 3 has “1,234” for a size, which isn't a plain number."
+}
+
+test "a bad row is named, and never skipped" {
+  start = "day,treatment,dish,size\n1,a,A,5\n\n"
+  expect complaint(start + "1,b,A,NA") == "Line 4 has “NA” for a size, which isn't a plain number."
+  expect complaint(start + "1,b,A,-2") == "Line 4 has “-2” for a size, which is out of range."
+  expect complaint(start + "1,b,A,1e-200")
+    == "Line 4 has “1e-200” for a size, which is out of range."
+  expect complaint(start + "1,b,A") == "Line 4 has no size."
+  expect complaint(start + ",b,A,5") == "Line 4 has no day."
+  expect complaint(start + "1,b,A,5,5") == "Line 4 has more values than there are headings."
+  expect complaint(start + `1,"b,A,5`) == "Line 4 has a stray quote or line break."
+  expect complaint(start) == "A comparison needs cells from two treatments."
+}
+
+test "a table with no headings doesn't lose its first cell to them" {
+  table = Table { text: "1,a,5\n1,a,6\n1,b,7", columns: Columns { day: 0, treatment: 1, size: 2 } }
+  expect table.read() fails Problem {
+    message: "Line 1 should name the columns, but looks like a cell.",
+    ..,
+  }
+}
+
+test "a column that numbers the cells isn't taken for the days" {
+  rows = List.filled_by(101, n => "{n},{n % 2},5").join("\n")
+  expect complaint("day,treatment,size\n{rows}")
+    == "That makes 101 days, and the page can show 100. Are the columns right?"
+}
+
+test "no text makes the reader panic" (text: Text, chosen: Columns) {
+  _ = complaint("day,treatment,size\n{text}")
+  _ = Table { text, columns: chosen }.read() catch _ { return }
+}

@@ -1,4 +1,3 @@
-import ./exclusion { Filter }
 import ./fixtures { DrawnCell, DrawnFilter, drawn_study, excluding, study_of }
 
 fn numbers(cells: [Cell]) -> List<Int> { cells.map(cell => cell.number) }

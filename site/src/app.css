@@ -1,0 +1,42 @@
+main { max-width: 1440px; margin: 0 auto; padding: 0.75rem 1.25rem 3rem; }
+
+.masthead { display: flex; flex-wrap: wrap; align-items: center; gap: 0.4rem 1.5rem; }
+h1 { margin: 0 auto 0 0; font-size: 1.8rem; }
+h1 em { color: var(--muted-foreground); font-weight: 400; }
+.studies { max-width: 100%; margin: 0; }
+
+.dashboard {
+  display: grid;
+  grid-template: "bench conclusion" auto "details conclusion" 1fr / minmax(0, 1fr) 25.5rem;
+  align-items: start;
+  gap: 1rem;
+  margin: 0.85rem 0 0;
+  padding: 0;
+}
+
+.bench, .conclusion { display: grid; grid-template-columns: minmax(0, 1fr); gap: 0.6rem; }
+.bench { grid-area: bench; }
+
+/* The conclusion stays in sight, wherever an exclusion is being made. */
+.conclusion {
+  grid-area: conclusion;
+  position: sticky;
+  top: 0.75rem;
+  max-height: calc(100dvh - 1.5rem);
+  overflow-y: auto;
+  scrollbar-width: thin;
+}
+
+.story { margin: 0; font-size: 0.9rem; line-height: 1.45; }
+
+@media (max-width: 1060px) {
+  .dashboard { grid-template: "bench" "conclusion" "details" / minmax(0, 1fr); }
+  .conclusion { position: static; max-height: none; }
+  .studies { order: 1; width: 100%; }
+}
+
+@media (max-width: 620px) {
+  main { padding-inline: 0.6rem; }
+  .masthead { column-gap: 0.5rem; }
+  h1 { font-size: 1.4rem; }
+}

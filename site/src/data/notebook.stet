@@ -1,0 +1,35 @@
+// What a person has done: which study is open, and their work on each.
+import unicode
+import ../rules/comparison { Contrast }
+import ../rules/exclusion { Exclusion }
+import ../rules/study { Study }
+import ./pasted { Table }
+import ./samples { Sample }
+
+const control_names = ["control", "ctrl", "vehicle", "dmso", "untreated", "mock", "wt", "wild type"]
+
+pub type Source = sample(Sample) | pasted
+
+// The contrast is none until the person has chosen one.
+pub data Work { exclusions: List<Exclusion> = [], contrast: Contrast? = none }
+
+pub data Notebook {
+  open: Source = :sample(:dirty_dishes),
+  table: Table? = none,
+  work: Map<Source, Work> = Map(),
+}
+
+pub fn Source.title(self) -> Str {
+  match self {
+    :sample(sample) => sample.title
+    :pasted => "Your data"
+  }
+}
+
+// The control is the treatment that's named like one, or else the first.
+pub fn likely_contrast(study: Study) -> Contrast {
+  claim result.control != result.treated
+
+  control = study.treatments.find_where(name => control_names.has(unicode.lower(name))) else 0
+  Contrast { control, treated: if control == 0 { 1 } else { 0 } }
+}

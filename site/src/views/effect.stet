@@ -1,0 +1,74 @@
+// The treatment's effect after the exclusions, beside the unfiltered one.
+import ../lab
+import ../rules/comparison { Comparison }
+import ../words/numbers { cell_count, counted, p_value, percent, signed }
+import ../words/phrases
+import ./intervals { IntervalBar, Ticks, effect_axis }
+
+pub view Effect() {
+  live pooled = lab.findings.filtered.pooled(lab.findings.ledger.kept, lab.contrast)
+  live axis =
+    effect_axis([lab.findings.unfiltered.estimate, lab.findings.filtered.estimate, @pooled])
+
+  <section class="panel" id="effect" aria-label="The treatment effect">
+    <header>
+      <h2>"The effect"</h2>
+      <p class="note">{phrases.contrast(lab.study, lab.contrast)}</p>
+    </header>
+    <div class="sides">
+      <Side id="unfiltered" heading="Unfiltered" found={lab.findings.unfiltered}/>
+      <Side
+        id="filtered"
+        heading="After exclusions"
+        found={lab.findings.filtered}
+        aria-live="polite"
+      />
+    </div>
+    <div class="forest">
+      <span>"Unfiltered"</span>
+      <IntervalBar found={lab.findings.unfiltered.estimate} axis={@axis} is_faint={true}/>
+      <strong>"After exclusions"</strong>
+      <IntervalBar found={lab.findings.filtered.estimate} axis={@axis}/>
+      <span>"Pooled (wrong)"</span>
+      <IntervalBar found={@pooled} axis={@axis} is_faint={true}/>
+      <span></span>
+      <Ticks axis={@axis}/>
+    </div>
+    if @pooled?.interval is some(range) {
+      used = lab.findings.filtered.cells_used(lab.findings.ledger.kept, lab.contrast)
+      <p class="note" id="pooled">
+        "Pooling all {cell_count(used.size)} would give {p_value(range.p)}. But cells that share a dish and a day aren't independent, so n counts days."
+      </p>
+    }
+  </section>
+}
+
+view Side(heading: Str, found: Comparison, ...div) {
+  <div class="side" ...>
+    <h3>{heading}</h3>
+    <p class="difference">
+      if found.estimate is some(it) {
+        "{signed(it.difference)} " <small>{lab.study.unit}</small>
+      } else {
+        "None"
+      }
+    </p>
+    <p class="verdict">{phrases.verdict(found.verdict())}</p>
+    <ul>
+      if found.relative_difference() is some(fraction) {
+        <li>
+          "{percent(fraction.abs())} {if fraction < 0.0 { "below" } else { "above" }} {lab.study.treatments[lab.contrast.control]}"
+        </li>
+      }
+      if found.estimate?.interval is some(range) {
+        <li>"95% CI {phrases.interval(range)}"</li>
+      } else {
+        <li class="reason">{phrases.why_untestable(found)}</li>
+      }
+      <li>
+        <strong class="n">"n = {counted(found.sample_size(), "day", "days")}"</strong>
+        if found.estimate?.interval is some(range) { ", {p_value(range.p)}" }
+      </li>
+    </ul>
+  </div>
+}

@@ -1,13 +1,17 @@
+import icons { Icon }
 import widgets/tabs
 import ./data/notebook { Source }
 import ./data/samples { Sample }
 import ./lab
 import ./views/effect { Effect }
+import ./views/paste { PasteDialog }
 import ./views/warnings { Warnings }
 import ./words/phrases
 
 view Page() {
-  live sources = Sample.all.map(sample => Source.sample(sample))
+  var is_pasting = false
+  live samples = Sample.all.map(sample => Source.sample(sample))
+  live sources = if lab.has_table { @samples + [Source.pasted] } else { @samples }
 
   <main>
     <header class="masthead">
@@ -22,6 +26,9 @@ view Page() {
       >
         view label(source) { {source.title()} }
       </tabs.Tabs>
+      <button class="primary" on.click={@is_pasting = true}>
+        <Icon name={icons.clipboard_paste}/>"Paste data"
+      </button>
     </header>
     <tabs.Panel id="studies" class="dashboard">
       <div class="bench">
@@ -32,6 +39,7 @@ view Page() {
         <Warnings/>
       </div>
     </tabs.Panel>
+    if @is_pasting { <PasteDialog on.close={@is_pasting = false}/> }
   </main>
 }
 

@@ -8,6 +8,7 @@ var book = Notebook {}
 
 pub live source = @book.open
 live table = @book.table
+pub live has_table = @table is not none
 live work = @book.work.get(@source) else Work {}
 
 pub live study = load(@source, @table)
@@ -25,3 +26,5 @@ fn load(from: Source, own: Table?) -> Study {
 }
 
 pub fn open(chosen: Source) { @book.open = chosen }
+
+pub fn open_table(own: Table) { @book.replace_table(own) }

@@ -19,6 +19,13 @@ pub data Notebook {
   work: Map<Source, Work> = Map(),
 }
 
+// Exclusions name dishes by position, so those of an earlier table would be wrong for this one.
+pub fn Notebook.replace_table(edit self, table: Table) {
+  @table = table
+  @work[:pasted] = Work {}
+  @open = :pasted
+}
+
 pub fn Source.title(self) -> Str {
   match self {
     :sample(sample) => sample.title

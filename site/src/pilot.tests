@@ -1,0 +1,66 @@
+// A study for page tests, which is small enough to work by hand.
+//
+//          Control dishes   Drug dishes   Control   Drug   Difference
+//   Mon    52, 100          110           76        110    34
+//   Tue    200              220           200       220    20
+//   Wed    150              180, 240      150       210    60
+//
+// Monday's first dish has a speck of size 4. Without that, Monday's difference is 10.
+import test_tabs { BrowserTab, css, open_tab }
+
+pub const pilot_table = """
+  day,treatment,dish,size (µm)
+  Mon,Control,A,4
+  Mon,Control,A,100
+  Mon,Control,B,100
+  Mon,Drug,A,105
+  Mon,Drug,A,115
+  Tue,Control,A,190
+  Tue,Control,A,210
+  Tue,Drug,A,210
+  Tue,Drug,A,230
+  Wed,Control,A,140
+  Wed,Control,A,160
+  Wed,Drug,A,180
+  Wed,Drug,B,230
+  Wed,Drug,B,250
+  """
+
+pub fn paste_table(tab: BrowserTab, table: Str) {
+  tab.click("Paste data")
+  tab.paste("Your table", table)
+  tab.click("Use this table")
+}
+
+pub fn open_pilot() -> BrowserTab {
+  tab = open_tab("/")
+  paste_table(tab, pilot_table)
+  tab
+}
+
+// The unfiltered difference, and then the one after the exclusions.
+pub fn differences(tab: BrowserTab) -> List<Text> { tab.texts(css(".difference")) }
+
+pub fn warnings(tab: BrowserTab) -> List<Text> { tab.texts(css(".caution strong")) }
+
+// An attribute that's a number or a percentage.
+pub fn number_in(tab: BrowserTab, target: Str, attribute: Str) -> F64 {
+  text = tab.attribute(target, attribute) else panic("no such attribute")
+  text.replace("%", "").to_float() else panic("not a number")
+}
+
+// Reads a position off a chart as a person would, by the labels of two of its ticks.
+pub fn read_off(tab: BrowserTab, ticks: Str, position: F64, along: Str = "x") -> Text {
+  labels = tab.texts(css(ticks))
+  values = labels.map(label => label.replace("−", "-").to_float() else panic("not a number"))
+  places = labels.map(label => number_in(tab, css(ticks, text: label), along))
+  part = (position - places[0]) / (places[1] - places[0])
+  (values[0] + part * (values[1] - values[0])).to_fixed(0)
+}
+
+// Where an interval's low end, its dot and its high end are drawn.
+pub fn read_bar(tab: BrowserTab, chart: Str, bar: Str) -> List<Text> {
+  [(".range", "x1"), ("circle", "cx"), (".range", "x2")].map(((part, attribute)) => {
+    read_off(tab, "{chart} .ticks text", number_in(tab, css("{chart} {bar} {part}"), attribute))
+  })
+}

@@ -1,0 +1,30 @@
+import test_tabs { css, open_tab }
+import ../pilot { open_pilot, paste_table, read_bar, warnings }
+
+with test_tabs
+
+test "the effect is the mean of the days' differences" {
+  tab = open_pilot()
+  expect tab.texts(css("#unfiltered p, #unfiltered li")) == [
+    "+38.0 µm",
+    "No clear difference",
+    "26.8% above Control",
+    "95% CI −12.4 to +88.4",
+    "n = 3 days, p = 0.083",
+  ]
+  expect read_bar(tab, "#effect", ".interval:nth-of-type(1)") == ["-12", "38", "88"]
+}
+
+test "the pooled test is shown for what it is" {
+  tab = open_pilot()
+  expect read_bar(tab, "#effect", ".interval:nth-of-type(3)") == ["-15", "59", "134"]
+  expect tab.has_text(css("#pooled"), "Pooling all 14 cells would give p = 0.107.")
+}
+
+test "treatments that never share a day aren't compared" {
+  tab = open_tab("/")
+  paste_table(tab, "day,treatment,size\nMon,Control,5\nMon,Control,6\nTue,Drug,50\nTue,Drug,51")
+  expect tab.texts(css("#filtered p, #filtered li"))
+    == ["None", "Can't be tested", "No day has both treatments", "n = 0 days"]
+  expect warnings(tab) == ["Mon and Tue can't count toward n"]
+}

@@ -1,0 +1,128 @@
+// The dialog in which someone brings in a table of their own.
+import icons { Icon }
+import uploads
+import extra/code_view
+import widgets/dialog
+import ../data/columns
+import ../data/pasted { Problem, Table }
+import ../lab
+import ../words/phrases
+
+const example =
+  "day,treatment,dish,area (µm²)\nMon,Control,A,412.5\nMon,Control,A,388.1\nMon,Drug,A,471.9"
+
+// This is kept outside the dialog, so that a stray Escape doesn't lose it.
+var text = ""
+
+type Preview = ready(summary: Text) | refused(Problem)
+
+fn preview(table: Table) -> Preview {
+  study = table.read() catch problem { return :refused(problem) }
+  :ready("{phrases.design(study)}. The treatments are {study.treatments.join(", ")}.")
+}
+
+pub view PasteDialog(on.close) {
+  var is_unreadable = false
+  live headings = pasted.headings(@text)
+
+  action open_file(files: List<File>) {
+    restart if running
+
+    contents = await Files.read_text(files.first() else return)
+    @is_unreadable = contents is none
+    @text = contents else ""
+  }
+
+  fn accept(table: Table) {
+    lab.open_table(table)
+    @text = ""
+    on.close()
+  }
+
+  <dialog.Dialog class="paste" aria-label="Paste your own data" on.close={on.close()}>
+    <uploads.DropZone class="stack" on.files={open_file(value)}>
+      <div class="row">
+        <h2>"Paste your own data"</h2>
+        <uploads.FileButton
+          class="end small"
+          accept=".csv,.tsv,.txt"
+          multiple={false}
+          on.files={open_file(value)}
+        >
+          <Icon name={icons.folder_open}/>"Open a file"
+        </uploads.FileButton>
+      </div>
+      <p class="note">
+        "Copy a table from a spreadsheet, with a row of headings and then a row for each cell. A day is one independent experiment. Nothing leaves this browser."
+      </p>
+      <code_view.CodeField
+        aria-label="Your table"
+        placeholder={example}
+        autofocus
+        value={edit @text}
+      />
+      if @is_unreadable and @text.is_empty() {
+        <p class="alert warning" role="alert">
+          "That file isn't UTF-8 text. Save it as “CSV UTF-8”, or paste its cells."
+        </p>
+      }
+      // New headings start this over, with a new guess at the columns.
+      <Mapping
+        key={@headings.join("\n")}
+        headings={@headings}
+        on.accept={accept(value)}
+        on.cancel={on.close()}
+      />
+    </uploads.DropZone>
+  </dialog.Dialog>
+}
+
+view Mapping(headings: List<Text>, on.accept: Table, on.cancel) {
+  var chosen = columns.guess(headings)
+  live table = Table { text: @text, columns: @chosen }
+  live found = preview(@table)
+
+  if not headings.is_empty() {
+    <div class="roles">
+      <ColumnPicker label="Day" headings={headings} column={edit @chosen.day}/>
+      <ColumnPicker label="Treatment" headings={headings} column={edit @chosen.treatment}/>
+      <ColumnPicker
+        label="Dish"
+        headings={headings}
+        column={edit @chosen.dish}
+        blank="One of each"
+      />
+      <ColumnPicker label="Size" headings={headings} column={edit @chosen.size}/>
+    </div>
+  }
+  if not @text.is_blank() {
+    match @found {
+      :ready(summary) => <p class="alert success" role="status">{summary}</p>
+      :refused(problem) => <p class="alert warning" role="status">{problem.message}</p>
+    }
+  }
+  <div class="row">
+    if lab.has_table {
+      <p class="note">"This replaces your earlier table and its exclusions."</p>
+    }
+    <button type="button" class="end" on.click={on.cancel()}>"Cancel"</button>
+    <button
+      type="button"
+      class="primary"
+      disabled={@found is :refused(_)}
+      on.click={on.accept(@table)}
+    >
+      "Use this table"
+    </button>
+  </div>
+}
+
+view ColumnPicker(label: Str, headings: List<Text>, edit column: Size?, blank: Str = "Choose…") {
+  <label>
+    {label}
+    <select value={edit @column}>
+      <option value="">{blank}</option>
+      for i, heading in headings key i { <option value="{i}">{heading}</option> }
+    </select>
+  </label>
+}

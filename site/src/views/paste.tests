@@ -1,0 +1,60 @@
+import test_tabs { css, open_tab }
+import ../pilot { differences, paste_table, pilot_table }
+
+with test_tabs
+
+test "a table can't be used until its bad row is mended" {
+  tab = open_tab("/")
+  tab.click("Paste data")
+  expect tab.is_disabled("Use this table")
+  tab.paste("Your table", "day,treatment,size\n1,a,5\n1,b,")
+  expect tab.is_visible("Line 3 has no size.") and tab.is_disabled("Use this table")
+  tab.paste("Your table", "8")
+  expect tab.is_visible(
+    "2 cells in 2 dishes, from 1 independent experiment. The treatments are a, b."
+  )
+  tab.click("Use this table")
+  expect differences(tab) == ["+3.00", "+3.00"]
+}
+
+test "columns that aren't recognized can be chosen" {
+  tab = open_tab("/")
+  tab.click("Paste data")
+  tab.paste("Your table", "Fläche;Gruppe;Tag\n1,5;a;Mo\n4;b;Mo")
+  expect tab.is_visible("Choose the column that names the day.")
+  tab.type("Day", "Tag")
+  tab.type("Treatment", "Tag")
+  tab.type("Size", "Fläche")
+  expect tab.is_visible("One column has been chosen twice.")
+  tab.type("Treatment", "Gruppe")
+  tab.click("Use this table")
+  expect differences(tab) == ["+2.50", "+2.50"]
+}
+
+test "the control is found by its name, even if it comes second" {
+  tab = open_tab("/")
+  paste_table(tab, "day,treatment,size\n1,Taxol,5\n1,DMSO,9")
+  expect differences(tab) == ["−4.00", "−4.00"]
+}
+
+test "Escape closes the dialog and keeps what was pasted" {
+  tab = open_tab("/")
+  tab.click("Paste data")
+  tab.paste("Your table", pilot_table)
+  tab.press_in("Cancel", "escape")
+  expect tab.count(css("dialog")) == 0 and tab.texts(css(".n")) == ["n = 4 days", "n = 4 days"]
+  tab.click("Paste data")
+  expect tab.value("Your table") == pilot_table
+}
+
+test "a dropped file is read, unless it isn't text" {
+  tab = open_tab("/")
+  tab.add_file("cells.xlsx", "application/zip", [0x50, 0x4b, 0xff, 0xfe])
+  tab.add_file("cells.csv", "text/csv", pilot_table.bytes)
+  tab.click("Paste data")
+  tab.drop_files(css(".drop-zone"), ["cells.xlsx"])
+  expect tab.has_text(css("dialog"), "That file isn't UTF-8 text.")
+  tab.drop_files(css(".drop-zone"), ["cells.csv"])
+  tab.click("Use this table")
+  expect differences(tab) == ["+38.0 µm", "+38.0 µm"]
+}

@@ -1,19 +1,37 @@
 import icons { Icon }
+import widgets/shortcuts
 import widgets/tabs
+import widgets/tooltips
 import ./data/notebook { Source }
 import ./data/samples { Sample }
 import ./lab
 import ./views/effect { Effect }
+import ./views/nest { Nest }
 import ./views/paste { PasteDialog }
 import ./views/warnings { Warnings }
 import ./words/phrases
 
+type Command = undo | redo
+
+const commands: List<shortcuts.Command<Command>> = [
+  shortcuts.Command { id: :undo, label: "Undo", keys: "mod+z" },
+  shortcuts.Command { id: :redo, label: "Redo", keys: "mod+shift+z" },
+]
+
 view Page() {
+  var keys = shortcuts.Listener()
   var is_pasting = false
   live samples = Sample.all.map(sample => Source.sample(sample))
   live sources = if lab.has_table { @samples + [Source.pasted] } else { @samples }
 
-  <main>
+  fn press(event: KeyEvent) {
+    match @keys.press(event, commands) else return {
+      :undo => lab.undo_change()
+      :redo => lab.redo_change()
+    }
+  }
+
+  <main on.keydown={press(event)}>
     <header class="masthead">
       <h1>"Cells, Dishes " <em>"and"</em> " Days"</h1>
       <tabs.Tabs
@@ -33,6 +51,7 @@ view Page() {
     <tabs.Panel id="studies" class="dashboard">
       <div class="bench">
         <Story/>
+        <Nest/>
       </div>
       <div class="conclusion">
         <Effect/>
@@ -40,6 +59,7 @@ view Page() {
       </div>
     </tabs.Panel>
     if @is_pasting { <PasteDialog on.close={@is_pasting = false}/> }
+    <tooltips.Tooltips/>
   </main>
 }
 

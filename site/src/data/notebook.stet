@@ -1,7 +1,7 @@
 // What a person has done: which study is open, and their work on each.
 import unicode
 import ../rules/comparison { Contrast }
-import ../rules/exclusion { Exclusion }
+import ../rules/exclusion { Exclusion, Filter }
 import ../rules/study { Study }
 import ./pasted { Table }
 import ./samples { Sample }
@@ -25,6 +25,18 @@ pub fn Notebook.replace_table(edit self, table: Table) {
   @work[:pasted] = Work {}
   @open = :pasted
 }
+
+pub fn Notebook.change_work(edit self, make_change: fn(edit Work)) {
+  make_change(edit @work.get_or_insert(@open, Work {}))
+}
+
+pub fn Work.has(self, filter: Filter) -> Bool { @exclusions.any(it => it.filter == filter) }
+
+pub fn Work.add(edit self, filter: Filter) {
+  if not @has(filter) { @exclusions.push(Exclusion { filter }) }
+}
+
+pub fn Work.remove(edit self, filter: Filter) { @exclusions.retain(it => it.filter != filter) }
 
 pub fn Source.title(self) -> Str {
   match self {

@@ -1,0 +1,58 @@
+/* The figure is dark in either theme, like the field of a fluorescence microscope. */
+.nest {
+  --sheet: #10142a;
+  --rule: #262c4a;
+  --excluded: #5d6584;
+  --dish: 52px;
+  --day-width: 4.6rem;
+  --name-width: 3.7rem;
+  --dishes-width: calc(3 * var(--dish) + 24px);
+  gap: 0.25rem;
+  padding: 0.6rem 1rem 0.75rem;
+}
+
+.tools { display: flex; flex-wrap: wrap; align-items: center; gap: 0.2rem; }
+
+.day { display: grid; grid-template-columns: var(--day-width) minmax(0, 1fr); border-top: 1px solid #39416a; }
+.day.pointed { background: #ffffff0a; }
+
+.day-label {
+  display: grid;
+  align-content: center;
+  justify-content: stretch;
+  gap: 0;
+  margin: 6px 0;
+  padding: 0.2rem;
+  border: 1px solid var(--rule);
+  border-radius: 9px;
+  background: #ffffff08;
+  text-align: center;
+  overflow-wrap: anywhere;
+}
+
+.day-label:hover { border-color: white; }
+.day-label strong { font: 700 1.1rem/1.15 var(--font-heading); }
+.day-label small { color: var(--muted-foreground); font-size: 0.78rem; }
+.day-label[aria-pressed="true"] { border: 1px dashed var(--caution); color: var(--caution); }
+.day-label[aria-pressed="true"] strong { text-decoration: line-through; }
+
+.arm { display: grid; grid-template-columns: var(--name-width) var(--dishes-width) minmax(0, 1fr); }
+
+.treatment {
+  align-self: center;
+  padding: 0 0.45rem 0 0.2rem;
+  color: var(--tint);
+  font-size: 0.75rem;
+  line-height: 1.15;
+  text-align: right;
+  overflow-wrap: anywhere;
+}
+
+.dishes { display: flex; flex-wrap: wrap; align-content: center; gap: 5px; padding: 4px 0; }
+
+@media (max-width: 620px) {
+  .nest { --dish: 36px; --day-width: 0rem; --name-width: 1rem; --dishes-width: 122px; padding-inline: 0.5rem; }
+  .day { grid-template-columns: minmax(0, 1fr); }
+  .day-label { display: flex; align-items: baseline; gap: 0.6rem; margin-bottom: 2px; padding: 0.3rem 0.6rem; }
+  .treatment { max-height: 3.6rem; padding: 0; overflow: hidden; white-space: nowrap; text-overflow: ellipsis; writing-mode: vertical-rl; rotate: 180deg; }
+}

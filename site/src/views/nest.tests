@@ -1,0 +1,68 @@
+import test_tabs { BrowserTab, css }
+import ../pilot { differences, open_pilot, paste_table, warnings }
+
+with test_tabs
+
+fn day_differences(tab: BrowserTab) -> List<Text> { tab.texts(css(".day-label small")) }
+
+test "clicking out a dish redraws the effect beside the unfiltered one" {
+  tab = open_pilot()
+  dish = "Exclude Drug dish B of Wed"
+  expect tab.attribute(dish, "data-tip") == "Dish B: 2 of 2 cells kept, mean 240 µm"
+  tab.click(dish)
+  expect differences(tab) == ["+38.0 µm", "+28.0 µm"]
+  expect day_differences(tab) == ["+34.0", "+20.0", "+30.0"]
+  expect tab.texts(css(".verdict")) == ["No clear difference", "Clearly larger"]
+  expect tab.attribute(dish, "data-tip") == "Dish B: 0 of 2 cells kept"
+  expect warnings(tab)[0] == "Exclusion 1 falls harder on Drug"
+
+  tab.click(dish)
+  expect differences(tab) == ["+38.0 µm", "+38.0 µm"] and warnings(tab) == []
+}
+
+test "a day that loses its only control dish drops out of n" {
+  tab = open_pilot()
+  tab.click("Exclude Control dish A of Tue")
+  expect tab.texts(css(".n")) == ["n = 3 days", "n = 2 days"]
+  expect day_differences(tab) == ["+34.0", "not in n", "+60.0"]
+  expect warnings(tab).has("Tue can't count toward n")
+}
+
+test "clicking out a day takes its dishes with it" {
+  tab = open_pilot()
+  tab.click("Exclude Wed")
+  expect differences(tab) == ["+38.0 µm", "+27.0 µm"]
+  expect tab.is_disabled("Exclude Drug dish A of Wed")
+    and tab.is_enabled("Exclude Drug dish A of Tue")
+}
+
+test "undo and redo work by their buttons and by the keys" {
+  tab = open_pilot()
+  tab.click("Exclude Wed")
+  tab.click("Exclude Mon")
+  tab.click("Undo")
+  expect differences(tab)[1] == "+27.0 µm"
+  tab.press("ctrl+z")
+  expect differences(tab)[1] == "+38.0 µm"
+  tab.press("ctrl+shift+z")
+  tab.click("Redo")
+  expect differences(tab)[1] == "+20.0 µm" and tab.is_disabled("Redo")
+}
+
+test "each study keeps its own exclusions" {
+  tab = open_pilot()
+  tab.click("Exclude Wed")
+  tab.click("One lucky day")
+  expect tab.texts(css(".n")) == ["n = 4 days", "n = 4 days"]
+  tab.click("Your data")
+  expect tab.texts(css(".n")) == ["n = 3 days", "n = 2 days"]
+}
+
+test "a new table starts with no exclusions, and Undo brings back the old one with its own" {
+  tab = open_pilot()
+  tab.click("Exclude Mon")
+  paste_table(tab, "day,treatment,size\n1,a,5\n1,b,9")
+  expect differences(tab) == ["+4.00", "+4.00"]
+  tab.click("Undo")
+  expect differences(tab) == ["+38.0 µm", "+40.0 µm"]
+}

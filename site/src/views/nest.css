@@ -13,6 +13,28 @@
 
 .tools { display: flex; flex-wrap: wrap; align-items: center; gap: 0.2rem; }
 
+.overview, .headings, .legend {
+  display: grid;
+  grid-template-columns: calc(var(--day-width) + var(--name-width) + var(--dishes-width)) minmax(0, 1fr);
+}
+
+.headings { padding-bottom: 2px; }
+
+.headings p {
+  display: grid;
+  grid-template-columns: var(--day-width) 1fr;
+  gap: var(--name-width);
+  color: var(--muted-foreground);
+  font: italic 0.9rem/1.1 var(--font-heading);
+  text-align: center;
+}
+
+.legend { align-items: center; border-top: 1px solid #39416a; text-align: center; }
+.legend span { display: inline-flex; align-items: center; gap: 0.35rem; margin-inline: 0.5rem; }
+.legend span::before { content: ""; background: white; }
+.dot::before { width: 7px; height: 7px; border-radius: 50%; }
+.line::before { width: 2px; height: 14px; }
+
 .day { display: grid; grid-template-columns: var(--day-width) minmax(0, 1fr); border-top: 1px solid #39416a; }
 .day.pointed { background: #ffffff0a; }
 
@@ -52,6 +74,7 @@
 
 @media (max-width: 620px) {
   .nest { --dish: 36px; --day-width: 0rem; --name-width: 1rem; --dishes-width: 122px; padding-inline: 0.5rem; }
+  .headings span:first-child { visibility: hidden; }
   .day { grid-template-columns: minmax(0, 1fr); }
   .day-label { display: flex; align-items: baseline; gap: 0.6rem; margin-bottom: 2px; padding: 0.3rem 0.6rem; }
   .treatment { max-height: 3.6rem; padding: 0; overflow: hidden; white-space: nowrap; text-overflow: ellipsis; writing-mode: vertical-rl; rotate: 180deg; }

@@ -3,7 +3,10 @@ import icons { Icon }
 import ../lab
 import ../rules/tally { Tally }
 import ../words/numbers { signed }
+import ./cells { Histograms, Strips }
 import ./dish { DishButton }
+import ./intervals { Ticks }
+import ./lane
 import ./links { tint }
 
 pub view Nest() {
@@ -11,6 +14,9 @@ pub view Nest() {
     <header>
       <p class="note">"Click a day or a dish to exclude it."</p>
       <div class="tools">
+        <button class="ghost small" aria-pressed={lane.is_log} on.click={lane.toggle_log()}>
+          "Log scale"
+        </button>
         <button class="ghost small" disabled={not lab.can_undo} on.click={lab.undo_change()}>
           <Icon name={icons.undo_2}/>"Undo"
         </button>
@@ -20,7 +26,21 @@ pub view Nest() {
       </div>
     </header>
     <div>
+      <div class="overview"><Histograms/></div>
+      <div class="headings">
+        <p><span>"Days"</span><span>"Dishes"</span></p>
+        <Ticks axis={lane.axis}/>
+      </div>
       for day in 0..lab.study.days.size { <Day day={day}/> }
+      <div class="legend">
+        <p class="note"><span class="dot">"dish mean"</span><span class="line">"day mean"</span></p>
+        <div>
+          <Ticks axis={lane.axis}/>
+          <p class="note">
+            "Size of each cell" if not lab.study.unit.is_empty() { " ({lab.study.unit})" }
+          </p>
+        </div>
+      </div>
     </div>
   </section>
 }
@@ -51,18 +71,19 @@ view Day(day: Size) {
     <div>
       for treatment in 0..lab.study.treatments.size {
         dishes = lab.tallies.filter(it => it.dish.day == day and it.dish.treatment == treatment)
-        if not dishes.is_empty() { <Arm treatment={treatment} dishes={dishes}/> }
+        if not dishes.is_empty() { <Arm day={day} treatment={treatment} dishes={dishes}/> }
       }
     </div>
   </div>
 }
 
 // The dishes that got one treatment on one day.
-view Arm(treatment: Size, dishes: List<Tally>) {
+view Arm(day: Size, treatment: Size, dishes: List<Tally>) {
   <div class="arm {tint(treatment)}">
     <span class="treatment">{lab.study.treatments[treatment]}</span>
     <div class="dishes">
       for tally in dishes { <DishButton dish={tally}/> }
     </div>
+    <Strips day={day} treatment={treatment} dishes={dishes}/>
   </div>
 }

@@ -1,0 +1,1 @@
+.lane { position: relative; display: flex; flex-direction: column; padding: 3px 0; }

@@ -35,7 +35,7 @@ body { background: var(--paper); }
   background: var(--sheet);
 }
 
-.panel h2 { margin: 0; font-size: 1.3rem; }
+.panel h2 { margin: 0; font: 700 1.35rem/1.2 var(--font-heading); }
 .panel p { margin: 0; }
 
 .panel > header {

@@ -1,6 +1,7 @@
 import icons { Icon }
 import widgets/shortcuts
 import widgets/tabs
+import widgets/toasts
 import widgets/tooltips
 import ./data/notebook { Source }
 import ./data/samples { Sample }
@@ -25,6 +26,7 @@ view Page() {
   live sources = if lab.has_table { @samples + [Source.pasted] } else { @samples }
 
   fn press(event: KeyEvent) {
+    if event.key == "Escape" { lab.cancel_brush() }
     match @keys.press(event, commands) else return {
       :undo => lab.undo_change()
       :redo => lab.redo_change()
@@ -59,6 +61,7 @@ view Page() {
       </div>
     </tabs.Panel>
     if @is_pasting { <PasteDialog on.close={@is_pasting = false}/> }
+    <toasts.ToastList/>
     <tooltips.Tooltips/>
   </main>
 }

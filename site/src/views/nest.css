@@ -11,6 +11,10 @@
   padding: 0.6rem 1rem 0.75rem;
 }
 
+/* The hint's size doesn't follow its words, so the lanes stay still under the brush. */
+.hint { flex: 1 1 27rem; color: var(--foreground); }
+.hint.brushing { color: var(--caution); }
+
 .tools { display: flex; flex-wrap: wrap; align-items: center; gap: 0.2rem; }
 
 .overview, .headings, .legend {
@@ -30,7 +34,7 @@
 }
 
 .legend { align-items: center; border-top: 1px solid #39416a; text-align: center; }
-.legend span { display: inline-flex; align-items: center; gap: 0.35rem; margin-inline: 0.5rem; }
+.legend span { display: inline-flex; align-items: center; gap: 0.35rem; margin-inline: 0.5rem; vertical-align: middle; }
 .legend span::before { content: ""; background: white; }
 .dot::before { width: 7px; height: 7px; border-radius: 50%; }
 .line::before { width: 2px; height: 14px; }
@@ -74,6 +78,7 @@
 
 @media (max-width: 620px) {
   .nest { --dish: 36px; --day-width: 0rem; --name-width: 1rem; --dishes-width: 122px; padding-inline: 0.5rem; }
+  .hint { min-height: 2lh; }
   .headings span:first-child { visibility: hidden; }
   .day { grid-template-columns: minmax(0, 1fr); }
   .day-label { display: flex; align-items: baseline; gap: 0.6rem; margin-bottom: 2px; padding: 0.3rem 0.6rem; }

@@ -2,7 +2,8 @@
 import icons { Icon }
 import ../lab
 import ../rules/tally { Tally }
-import ../words/numbers { signed }
+import ../words/numbers { cell_count, signed }
+import ../words/phrases
 import ./cells { Histograms, Strips }
 import ./dish { DishButton }
 import ./intervals { Ticks }
@@ -12,7 +13,7 @@ import ./links { tint }
 pub view Nest() {
   <section class="panel dark nest" aria-label="Days, dishes and cells">
     <header>
-      <p class="note">"Click a day or a dish to exclude it."</p>
+      <Hint/>
       <div class="tools">
         <button class="ghost small" aria-pressed={lane.is_log} on.click={lane.toggle_log()}>
           "Log scale"
@@ -43,6 +44,16 @@ pub view Nest() {
       </div>
     </div>
   </section>
+}
+
+view Hint() {
+  <p class="note hint" class.brushing={lab.draft is not none}>
+    if lab.draft is some(filter) and lab.findings.ledger.entries.last() is some(entry) {
+      "{phrases.filter(lab.study, filter)}: {cell_count(entry.removed.size)}. Escape cancels."
+    } else {
+      "Click out a day or a dish, or drag across the cells to brush some away."
+    }
+  </p>
 }
 
 view Day(day: Size) {

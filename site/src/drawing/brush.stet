@@ -1,0 +1,34 @@
+// A drag along the axis of sizes, and the filter that it stands for.
+import ../rules/exclusion { Filter }
+import ./scale { Scale }
+
+// A shorter drag is a click with a shaky hand.
+const least_travel = 0.8
+
+pub type Brush { pub readonly pointer: Int, start: F64, pub readonly filter: Filter? = none }
+
+pub fn Brush.new(pointer: Int, start: F64) -> Brush { Brush { pointer, start } }
+
+// A drag past the smallest or the largest of `sizes` is left open at that end, since "under 150" is
+// what the person means.
+pub fn Brush.move_to(edit self, position: F64, axis: Scale, sizes: [F64]) {
+  low = axis.round_value_at(min(@start, position))
+  high = axis.round_value_at(max(@start, position))
+  (least, most) = scale.extent(sizes)
+  @filter = match (low <= least, high >= most) {
+    _ if (position - @start).abs() < least_travel => none
+    (true, false) => :below(high)
+    (false, true) => :above(low)
+    else => :between(max(low, 0.0), high)
+  }
+}
+
+// The stretch of the axis that a filter covers, if it goes by size.
+pub fn stretch(filter: Filter, axis: Scale) -> (F64, F64)? {
+  match filter {
+    :below(limit) => (0.0, axis.position(limit))
+    :above(limit) => (axis.position(limit), 100.0)
+    :between(low, high) => (axis.position(low), axis.position(high))
+    :dish(_) | :day(_) => none
+  }
+}

@@ -1,0 +1,81 @@
+import test_tabs { BrowserTab, css }
+import ../pilot { differences, open_pilot, warnings }
+
+with test_tabs
+
+const overview = css(".overview .lane")
+
+// The pilot's sizes run from 4 to 250, and the axis has a margin of 4% at each end.
+fn x_of(tab: BrowserTab, size: F64) -> F64 {
+  tab.bounding_box(overview).width * ((size - 4.0) / 246.0 + 0.04) / 1.08
+}
+
+fn drag_and_hold(tab: BrowserTab, from: F64, to: F64) {
+  tab.point_at(overview, x_of(tab, from), 20.0)
+  tab.pointer_down()
+  tab.point_at(overview, x_of(tab, to), 20.0)
+}
+
+fn hint(tab: BrowserTab) -> Text { tab.texts(css(".hint"))[0] }
+
+test "the effect and the warnings follow the brush, and stay when it's let go" {
+  tab = open_pilot()
+  drag_and_hold(tab, 50.0, -40.0)
+  expect hint(tab) == "Sizes under 50 µm: 1 cell. Escape cancels."
+  expect differences(tab) == ["+38.0 µm", "+30.0 µm"]
+  expect warnings(tab) == ["Exclusion 1 falls harder on Control", "Wed carries the result"]
+
+  tab.pointer_up()
+  tab.point_at(overview, x_of(tab, 200.0), 20.0)
+  expect differences(tab) == ["+38.0 µm", "+30.0 µm"]
+  expect tab.bounding_box(css(".overview .band")).width.is_near(x_of(tab, 50.0), 1.0)
+}
+
+test "a brush in the middle has two ends, and one past the largest cell has one" {
+  tab = open_pilot()
+  drag_and_hold(tab, 130.0, 170.0)
+  expect hint(tab) == "Sizes from 130 to 170 µm: 2 cells. Escape cancels."
+  tab.point_at(overview, x_of(tab, 280.0), 20.0)
+  expect hint(tab) == "Sizes over 130 µm: 9 cells. Escape cancels."
+}
+
+test "the brush follows a log scale" {
+  tab = open_pilot()
+  tab.click("Log scale")
+
+  // Halfway along is now the geometric mean of 4 and 250.
+  drag_and_hold(tab, 127.0, -40.0)
+  expect hint(tab) == "Sizes under 32 µm: 1 cell. Escape cancels."
+}
+
+test "a click, an empty range and a drag that's escaped exclude nothing" {
+  tab = open_pilot()
+  drag_and_hold(tab, 99.6, 100.4)
+  tab.pointer_up()
+  drag_and_hold(tab, 20.0, 80.0)
+  tab.pointer_up()
+  expect tab.is_visible("There are no cells left in that range.")
+  drag_and_hold(tab, 50.0, 200.0)
+  tab.press("escape")
+  tab.point_at(overview, x_of(tab, 220.0), 20.0)
+  tab.pointer_up()
+  expect tab.count(css(".band")) == 0 and differences(tab)[1] == "+38.0 µm"
+}
+
+test "a brush doesn't land on another study that's opened in the middle of it" {
+  tab = open_pilot()
+  drag_and_hold(tab, 50.0, 200.0)
+  tab.press("ctrl+z")
+  tab.pointer_up()
+  expect tab.count(css(".band")) == 0 and tab.texts(css(".n"))[1] == "n = 4 days"
+}
+
+test "a finger can brush, and a touch that's interrupted leaves nothing" {
+  tab = open_pilot()
+  for is_interrupted in [true, false] {
+    tab.finger_down(overview, x_of(tab, 60.0), 20.0)
+    tab.finger_move(overview, 1.0, 20.0)
+    if is_interrupted { tab.cancel_touch() } else { tab.finger_up() }
+    expect differences(tab)[1] == if is_interrupted { "+38.0 µm" } else { "+30.0 µm" }
+  }
+}

@@ -14,8 +14,9 @@ h1 em { color: var(--muted-foreground); font-weight: 400; }
   padding: 0;
 }
 
-.bench, .conclusion { display: grid; grid-template-columns: minmax(0, 1fr); gap: 0.6rem; }
+.bench, .conclusion, .details { display: grid; grid-template-columns: minmax(0, 1fr); gap: 0.6rem; }
 .bench { grid-area: bench; }
+.details { grid-area: details; gap: 1rem; }
 
 /* The conclusion stays in sight, wherever an exclusion is being made. */
 .conclusion {

@@ -9,6 +9,7 @@ import ./lab
 import ./views/effect { Effect }
 import ./views/nest { Nest }
 import ./views/paste { PasteDialog }
+import ./views/trail { Trail }
 import ./views/warnings { Warnings }
 import ./words/phrases
 
@@ -58,6 +59,9 @@ view Page() {
       <div class="conclusion">
         <Effect/>
         <Warnings/>
+      </div>
+      <div class="details">
+        <Trail/>
       </div>
     </tabs.Panel>
     if @is_pasting { <PasteDialog on.close={@is_pasting = false}/> }

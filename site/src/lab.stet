@@ -73,6 +73,10 @@ pub fn exclude(filter: Filter) { change(it => it.change_work(open => open.add(fi
 
 pub fn put_back(filter: Filter) { change(it => it.change_work(open => open.remove(filter))) }
 
+pub fn give_reason(filter: Filter, reason: Str) {
+  change(it => it.change_work(open => open.give_reason(filter, reason)))
+}
+
 pub fn toggle(filter: Filter) {
   if is_excluded(filter) { put_back(filter) } else { exclude(filter) }
 }

@@ -64,3 +64,8 @@ pub fn read_bar(tab: BrowserTab, chart: Str, bar: Str) -> List<Text> {
     read_off(tab, "{chart} .ticks text", number_in(tab, css("{chart} {bar} {part}"), attribute))
   })
 }
+
+pub fn exclude_under(tab: BrowserTab, limit: Str) {
+  tab.type("Limit", limit)
+  tab.click("Exclude")
+}

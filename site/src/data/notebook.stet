@@ -38,6 +38,12 @@ pub fn Work.add(edit self, filter: Filter) {
 
 pub fn Work.remove(edit self, filter: Filter) { @exclusions.retain(it => it.filter != filter) }
 
+pub fn Work.give_reason(edit self, filter: Filter, reason: Str) {
+  if edit @exclusions.first_where(it => it.filter == filter) is some(found) {
+    found.reason = reason
+  }
+}
+
 pub fn Source.title(self) -> Str {
   match self {
     :sample(sample) => sample.title

@@ -1,0 +1,44 @@
+// The brush's twin, for the keyboard and for a limit that a protocol has already set.
+import ../lab
+import ../rules/exclusion { Filter }
+import ../rules/study { CellSize }
+import ./lane
+
+type Reach = under | over | between
+
+fn filter_of(reach: Reach, limit: CellSize?, other_limit: CellSize?) -> Filter? {
+  first: F64 = try limit
+  match reach {
+    :under => :below(first)
+    :over => :above(first)
+    :between => {
+      second: F64 = try other_limit
+      :between(min(first, second), max(first, second))
+    }
+  }
+}
+
+pub view RangeForm() {
+  var reach = Reach.under
+  var limit: CellSize? = none
+  var other_limit: CellSize? = none
+  live filter = filter_of(@reach, @limit, @other_limit)
+
+  fn submit() {
+    if lane.exclude_sizes(@filter else return) { (@limit, @other_limit) = (none, none) }
+  }
+
+  <form class="row" on.submit={submit()}>
+    <span>"Exclude sizes"</span>
+    <select aria-label="Kind of range" value={edit @reach}>
+      for choice in Reach.all { <option value={choice.name}>{choice.name}</option> }
+    </select>
+    <input aria-label="Limit" inputmode="decimal" value={edit @limit}/>
+    if @reach == :between {
+      <span>"and"</span>
+      <input aria-label="Other limit" inputmode="decimal" value={edit @other_limit}/>
+    }
+    <span>{lab.study.unit}</span>
+    <button disabled={@filter is none}>"Exclude"</button>
+  </form>
+}

@@ -1,0 +1,59 @@
+import test_tabs { css }
+import ../pilot { exclude_under, open_pilot, read_bar }
+
+with test_tabs
+
+test "each exclusion has a row, with the cells that it took and the conclusion that it left" {
+  tab = open_pilot()
+  tab.click("Exclude Drug dish B of Wed")
+  exclude_under(tab, "10")
+  tab.click("Exclude Mon")
+  expect tab.texts(css("#trail .what p")) == [
+    "Everything measured 14 cells",
+    "Drug dish B of Wed 2 cells lopsided",
+    "Sizes under 10 µm 1 cell lopsided",
+    "All of Mon 4 cells",
+  ]
+  expect tab.texts(css(".outcome")) == [
+    "No clear difference +38.0, n = 3",
+    "Clearly larger +28.0, n = 3",
+    "No clear difference +20.0, n = 3",
+    "No clear difference +25.0, n = 2",
+  ]
+  expect tab.texts(css("#totals")) == ["7 cells excluded, 7 kept"]
+  expect read_bar(tab, "#trail", "li:nth-child(3)") == ["-5", "20", "45"]
+  expect read_bar(tab, "#effect", ".interval:nth-of-type(1)") == ["-12", "38", "88"]
+  expect read_bar(tab, "#effect", ".interval:nth-of-type(2)") == ["-39", "25", "89"]
+}
+
+test "putting one exclusion back passes its cells to the next that catches them" {
+  tab = open_pilot()
+  exclude_under(tab, "10")
+  tab.click("Exclude Mon")
+  tab.type("Reason for exclusion 1", "Debris")
+  tab.type("Reason for exclusion 2", "Power cut")
+  tab.double_click("Put back exclusion 1")
+  expect tab.texts(css("#trail .what p")) == ["Everything measured 14 cells", "All of Mon 5 cells"]
+  expect tab.value("Reason for exclusion 1") == "Power cut"
+}
+
+test "a typed range needs both of its limits, in either order" {
+  tab = open_pilot()
+  tab.type("Kind of range", "between")
+  tab.type("Limit", "160")
+  expect tab.is_disabled("Exclude")
+  tab.type("Other limit", "many")
+  expect tab.is_disabled("Exclude")
+  tab.type("Other limit", "139.5")
+  tab.press("enter")
+  expect tab.texts(css("#trail .what strong"))[1] == "Sizes from 139.5 to 160 µm"
+  expect tab.value("Limit") == ""
+}
+
+test "the same range typed twice is recorded once" {
+  tab = open_pilot()
+  exclude_under(tab, "10")
+  exclude_under(tab, "10")
+  expect tab.count(css("#trail li")) == 2
+    and tab.is_visible("There are no cells left in that range.")
+}

@@ -6,6 +6,7 @@ import widgets/tooltips
 import ./data/notebook { Source }
 import ./data/samples { Sample }
 import ./lab
+import ./views/days { Days }
 import ./views/effect { Effect }
 import ./views/nest { Nest }
 import ./views/paste { PasteDialog }
@@ -62,6 +63,7 @@ view Page() {
       </div>
       <div class="details">
         <Trail/>
+        <Days/>
       </div>
     </tabs.Panel>
     if @is_pasting { <PasteDialog on.close={@is_pasting = false}/> }

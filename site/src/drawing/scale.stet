@@ -56,6 +56,19 @@ pub fn Scale.round_value_at(self, position: F64) -> F64 {
   )
 }
 
+// Moves positions until each is at least `gap` from the next, so that labels there don't overlap.
+pub fn spread_out(positions: [F64], gap: F64) -> List<F64> {
+  order = positions.sorted_indexes((a, b) => a < b)
+  var placed = positions.list(), earliest = 0.0
+  for rank, i in order {
+    latest = 100.0 - gap * F64(order.size - 1 - rank)
+    placed[i] = min(max(positions[i], earliest), latest)
+    earliest = placed[i] + gap
+  }
+
+  placed
+}
+
 pub fn extent(values: [F64]) -> (F64, F64) {
   var least = values.first() else 0.0, most = values.first() else 0.0
   for value in values { (least, most) = (min(least, value), max(most, value)) }

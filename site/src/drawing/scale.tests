@@ -22,3 +22,7 @@ test "any sizes get an axis that has ticks, and places them in order" (
     for i in 1..positions.size { expect positions[i - 1] <= positions[i] }
   }
 }
+
+test "labels are moved apart, in order, and stay on the axis" {
+  expect spread_out([52.0, 50.0, 10.0, 99.0, 98.0], 5.0) == [55.0, 50.0, 10.0, 100.0, 95.0]
+}

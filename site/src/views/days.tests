@@ -1,0 +1,28 @@
+import test_tabs { css }
+import ../pilot { exclude_under, number_in, open_pilot, read_bar, read_off }
+
+with test_tabs
+
+test "each day's line runs between its two means, after the exclusions" {
+  tab = open_pilot()
+  exclude_under(tab, "10")
+  ends = [1, 2, 3].flat_map(n => ["y1", "y2"].map(end => {
+    read_off(
+      tab,
+      "#slopes .tick",
+      number_in(tab, css(".slope:nth-of-type({n}) line"), end),
+      along: "y",
+    )
+  }))
+
+  expect ends == ["100", "110", "200", "220", "150", "210"]
+}
+
+test "the day that carries the result is marked, with the effect that's left without it" {
+  tab = open_pilot()
+  expect tab.count(css(".carrying")) == 0
+  exclude_under(tab, "10")
+  expect tab.texts(css(".omission.carrying span")) == ["Without Wed"]
+  expect tab.texts(css(".slope.carrying text")) == ["Wed"]
+  expect read_bar(tab, "#leave-out", ".carrying") == ["-49", "15", "79"]
+}

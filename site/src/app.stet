@@ -8,6 +8,7 @@ import ./data/samples { Sample }
 import ./lab
 import ./views/days { Days }
 import ./views/effect { Effect }
+import ./views/levels { Levels }
 import ./views/nest { Nest }
 import ./views/paste { PasteDialog }
 import ./views/trail { Trail }
@@ -64,6 +65,7 @@ view Page() {
       <div class="details">
         <Trail/>
         <Days/>
+        <Levels/>
       </div>
     </tabs.Panel>
     if @is_pasting { <PasteDialog on.close={@is_pasting = false}/> }

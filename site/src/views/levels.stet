@@ -1,0 +1,70 @@
+import ../lab
+import ../rules/variation { Level, Share }
+import ../words/numbers { percent }
+
+table heading(level: Level) -> Str {
+  :treatment => "Treatments"
+  :day       => "Days"
+  :dish      => "Dishes"
+  :cell      => "Cells"
+}
+
+table meaning(level: Level) -> Str {
+  :treatment => "one against the other"
+  :day       => "within a treatment"
+  :dish      => "within a day"
+  :cell      => "within a dish"
+}
+
+pub view Levels() {
+  live unfiltered = lab.findings.unfiltered
+  live before = variation.divide(@unfiltered.cells_used(lab.study.cells, lab.contrast))
+  live after =
+    variation.divide(lab.findings.filtered.cells_used(lab.findings.ledger.kept, lab.contrast))
+
+  <section class="panel" id="levels">
+    <header>
+      <h2>"Where the variation lives"</h2>
+      <p class="note">"Shares of the sum of squares, among the cells that are compared"</p>
+    </header>
+    <Bar label="Unfiltered" shares={@before}/>
+    <Bar label="After exclusions" shares={@after}/>
+    <dl>
+      for i, share in @after key i {
+        <div class="level-{share.level.name}">
+          <dt>
+            <strong>"{heading(share.level)} "</strong>
+            <span class="note">{meaning(share.level)}</span>
+          </dt>
+          <dd>
+            {percent(share.fraction)}
+            if not lab.exclusions.is_empty() and @before.get(i) is some(earlier) {
+              <span class="note">" was {percent(earlier.fraction)}"</span>
+            }
+          </dd>
+        </div>
+      }
+    </dl>
+  </section>
+}
+
+view Bar(label: Str, shares: List<Share>) {
+  <div class="division">
+    <span>{label}</span>
+    <div class="bar">
+      for share in shares {
+        tip = "{heading(share.level)}: {percent(share.fraction)}"
+        <i
+          class="level-{share.level.name}"
+          role="img"
+          aria-label={tip}
+          data-tip={tip}
+          style.width="{100.0 * share.fraction}%"
+        >
+          if share.fraction > 0.15 { {heading(share.level)} }
+        </i>
+      }
+      if shares.is_empty() { <p class="note">"There's no variation to divide."</p> }
+    </div>
+  </div>
+}

@@ -1,0 +1,19 @@
+import test_tabs { css }
+import ../pilot { open_pilot }
+
+with test_tabs
+
+test "the variation is divided before and after the exclusions" {
+  tab = open_pilot()
+  tab.click("Exclude Mon")
+
+  // The sums of squares are 4,500, 2,500, 2,400 and 800. With Monday they were 12,361, 39,413,
+  // 3,936 and 5,458.
+  expect tab.texts(css("#levels dd"))
+    == ["44.1% was 20.2%", "24.5% was 64.4%", "23.5% was 6.4%", "7.8% was 8.9%"]
+
+  whole = tab.bounding_boxes(css("#levels .bar"))[0].width
+  widths =
+    tab.bounding_boxes(css("#levels .bar i")).map(box => (100.0 * box.width / whole).to_fixed(0))
+  expect widths == ["20", "64", "6", "9", "44", "25", "24", "8"]
+}

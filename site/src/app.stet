@@ -13,6 +13,7 @@ import ./views/nest { Nest }
 import ./views/paste { PasteDialog }
 import ./views/trail { Trail }
 import ./views/warnings { Warnings }
+import ./views/write_up { WriteUp }
 import ./words/phrases
 
 type Command = undo | redo
@@ -66,6 +67,7 @@ view Page() {
         <Trail/>
         <Days/>
         <Levels/>
+        <WriteUp/>
       </div>
     </tabs.Panel>
     if @is_pasting { <PasteDialog on.close={@is_pasting = false}/> }

@@ -1,0 +1,45 @@
+import test_tabs { css }
+import ../pilot { differences, exclude_under, open_pilot, paste_table }
+
+with test_tabs
+
+test "the record has a reason that was typed a moment before it's saved" {
+  tab = open_pilot()
+  exclude_under(tab, "10")
+  tab.click("Exclude Mon")
+  tab.type("Reason for exclusion 2", "Power cut")
+  tab.click("Save the record")
+  saved = tab.downloads()[0].text()
+  for line in [
+    "Excluded: 5 cells. Kept: 9 cells.",
+    "2. All of Mon: 4 cells",
+    "Reason: Power cut",
+    "By exclusion 2: 2–5",
+  ] {
+    expect saved.contains(line) and tab.has_text(css(".part"), line)
+  }
+}
+
+test "the saved cells can be pasted in again" {
+  tab = open_pilot()
+  tab.click("Exclude Mon")
+  tab.click("Save every cell")
+  paste_table(tab, tab.downloads()[0].text())
+  expect differences(tab) == ["+38.0 µm", "+38.0 µm"]
+}
+
+test "the table has each dish's counts, and the mean of what's kept" {
+  tab = open_pilot()
+  exclude_under(tab, "110")
+  tab.click("Every dish")
+  expect tab.texts(css("tbody tr")).filter(row => not row.is_empty()) == [
+    "Mon Control A 2 2 none",
+    "Mon Control B 1 1 none",
+    "Mon Drug A 2 1 115",
+    "Tue Control A 2 0 200",
+    "Tue Drug A 2 0 220",
+    "Wed Control A 2 0 150",
+    "Wed Drug A 1 0 180",
+    "Wed Drug B 2 0 240",
+  ]
+}

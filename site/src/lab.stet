@@ -5,7 +5,7 @@ import ./data/pasted { Table }
 import ./drawing/brush { Brush }
 import ./drawing/scale { Scale }
 import ./rules/analysis { analyze }
-import ./rules/comparison
+import ./rules/comparison { Contrast }
 import ./rules/exclusion { Exclusion, Filter }
 import ./rules/study { Study }
 import ./rules/tally
@@ -66,6 +66,8 @@ pub fn redo_change() {
 pub fn open(chosen: Source) { change(it => it.open = chosen) }
 
 pub fn open_table(own: Table) { change(it => it.replace_table(own)) }
+
+pub fn compare(chosen: Contrast) { change(it => it.change_work(open => open.contrast = chosen)) }
 
 pub fn is_excluded(filter: Filter) -> Bool { @work.has(filter) }
 

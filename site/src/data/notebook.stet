@@ -53,8 +53,6 @@ pub fn Source.title(self) -> Str {
 
 // The control is the treatment that's named like one, or else the first.
 pub fn likely_contrast(study: Study) -> Contrast {
-  claim result.control != result.treated
-
   control = study.treatments.find_where(name => control_names.has(unicode.lower(name))) else 0
   Contrast { control, treated: if control == 0 { 1 } else { 0 } }
 }

@@ -4,7 +4,16 @@ import ./estimate { Estimate, Verdict, mean }
 import ./study { Cell }
 
 // The two treatments to compare. A difference is `treated` minus `control`.
-pub data Contrast { control: Size, treated: Size }
+pub data Contrast { control: Size, treated: Size } where control != treated
+
+// Choosing the treatment that's on the other side swaps the two.
+pub fn Contrast.with_control(self, control: Size) -> Contrast {
+  Contrast { control, treated: if control == @treated { @control } else { @treated } }
+}
+
+pub fn Contrast.with_treated(self, treated: Size) -> Contrast {
+  Contrast { control: if treated == @control { @treated } else { @control }, treated }
+}
 
 // A day that has both treatments, and its mean under each.
 pub data Pair { day: Size, control: F64, treated: F64 }

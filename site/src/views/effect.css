@@ -1,3 +1,6 @@
+.contrast { display: flex; align-items: center; gap: 0.4rem; }
+select { width: auto; max-width: 8rem; min-height: 1.9rem; padding-block: 0.15rem; color: var(--tint); font-size: 0.82rem; font-weight: 600; }
+
 .sides { display: grid; grid-template-columns: repeat(2, minmax(0, 1fr)); gap: 0.5rem; }
 .side { padding: 0.6rem 0.7rem; border-radius: 10px; background: var(--paper); overflow-wrap: anywhere; }
 #filtered { background: color-mix(in srgb, var(--accent-ink) 10%, var(--sheet)); }

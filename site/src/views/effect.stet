@@ -4,6 +4,7 @@ import ../rules/comparison { Comparison }
 import ../words/numbers { cell_count, counted, p_value, percent, signed }
 import ../words/phrases
 import ./intervals { IntervalBar, Ticks, effect_axis }
+import ./links { tint }
 
 pub view Effect() {
   live pooled = lab.findings.filtered.pooled(lab.findings.ledger.kept, lab.contrast)
@@ -13,7 +14,19 @@ pub view Effect() {
   <section class="panel" id="effect" aria-label="The treatment effect">
     <header>
       <h2>"The effect"</h2>
-      <p class="note">{phrases.contrast(lab.study, lab.contrast)}</p>
+      <div class="note contrast">
+        <TreatmentPicker
+          label="Treated group"
+          chosen={lab.contrast.treated}
+          on.pick={lab.compare(lab.contrast.with_treated(value))}
+        />
+        "minus"
+        <TreatmentPicker
+          label="Control group"
+          chosen={lab.contrast.control}
+          on.pick={lab.compare(lab.contrast.with_control(value))}
+        />
+      </div>
     </header>
     <div class="sides">
       <Side id="unfiltered" heading="Unfiltered" found={lab.findings.unfiltered}/>
@@ -41,6 +54,12 @@ pub view Effect() {
       </p>
     }
   </section>
+}
+
+view TreatmentPicker(label: Str, chosen: Size, on.pick: Size) {
+  <select class={tint(chosen)} aria-label={label} value={chosen} on.change={on.pick(value)}>
+    for i, name in lab.study.treatments key i { <option value="{i}">{name}</option> }
+  </select>
 }
 
 view Side(heading: Str, found: Comparison, ...div) {

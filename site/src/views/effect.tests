@@ -28,3 +28,24 @@ test "treatments that never share a day aren't compared" {
     == ["None", "Can't be tested", "No day has both treatments", "n = 0 days"]
   expect warnings(tab) == ["Mon and Tue can't count toward n"]
 }
+
+test "n follows the two treatments that are compared" {
+  tab = open_tab("/")
+  tab.click("Missing controls")
+  expect tab.texts(css(".n")) == ["n = 3 days", "n = 3 days"]
+  tab.type("Treated group", "High dose")
+  expect tab.texts(css(".n")) == ["n = 4 days", "n = 4 days"]
+  expect warnings(tab) == ["Day 3 can't count toward n"]
+  expect tab.has_text(css("#pooled"), "Pooling all 3,000 cells")
+
+  tab.click("Dirty dishes")
+  tab.click("Missing controls")
+  expect tab.value("Treated group") == "2"
+}
+
+test "choosing the same treatment on both sides swaps them" {
+  tab = open_pilot()
+  tab.type("Control group", "Drug")
+  expect tab.texts(css("#filtered p, #filtered li"))[..3]
+    == ["−38.0 µm", "No clear difference", "21.1% below Drug"]
+}

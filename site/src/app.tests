@@ -1,4 +1,5 @@
 import test_tabs { css, open_tab }
+import ./pilot { differences, open_pilot, paste_table, pilot_table }
 
 with test_tabs
 
@@ -13,4 +14,41 @@ test "the page warns when one day carries the result" {
   tab = open_tab("/")
   tab.click("One lucky day")
   expect tab.texts(css(".caution strong")) == ["Day 3 carries the result"]
+}
+
+test "a table, its exclusions and their reasons outlast a reload" {
+  tab = open_pilot()
+  tab.click("Exclude Wed")
+  tab.type("Reason for exclusion 1", "Mold")
+  tab.press("enter")
+  tab.reload()
+  expect differences(tab) == ["+38.0 µm", "+27.0 µm"]
+  expect tab.value("Reason for exclusion 1") == "Mold"
+}
+
+test "two tabs add to one record, and neither can undo the other's work" {
+  first = open_pilot()
+  second = open_tab("/")
+  first.click("Exclude Wed")
+  second.click("Exclude Mon")
+  expect differences(first)[1] == "+20.0 µm" and differences(second)[1] == "+20.0 µm"
+  expect first.is_disabled("Undo")
+}
+
+test "the page goes on working when there's no room to save" {
+  tab = open_tab("/")
+  tab.set_storage_full(true)
+  paste_table(tab, pilot_table)
+  tab.click("Exclude Wed")
+  expect differences(tab) == ["+38.0 µm", "+27.0 µm"]
+}
+
+test "a saved table that has been tampered with doesn't break the page" {
+  tab = open_pilot()
+  tab.click("Exclude Wed")
+  saved = tab.stored(:local, "notebook") else panic("nothing was saved")
+  tab.store(:local, "notebook", saved.replace("Wed", "Tue"))
+  expect tab.texts(css("#totals")) == ["0 cells excluded, 14 kept"]
+  tab.store(:local, "notebook", saved.replace("250", "big"))
+  expect tab.texts(css("#totals")) == ["0 cells excluded, 3,000 kept"]
 }

@@ -1,6 +1,7 @@
 // The page's state, and every way to change it.
+import storage
 import extra/undo
-import ./data/notebook { Notebook, Source, Work, likely_contrast }
+import ./data/notebook { Notebook, Source, Work, first_source, likely_contrast }
 import ./data/pasted { Table }
 import ./drawing/brush { Brush }
 import ./drawing/scale { Scale }
@@ -10,19 +11,29 @@ import ./rules/exclusion { Exclusion, Filter }
 import ./rules/study { Study }
 import ./rules/tally
 
-var book = Notebook {}
+live book = storage.slot("notebook", Notebook {}, on.outside_change: forget_history())
 var history = undo.History<Notebook>.new(max_steps: 200)
 var brush: Brush? = none
 
 pub live can_undo = @history.can_undo()
 pub live can_redo = @history.can_redo()
 
-pub live source = @book.open
-live table = @book.table
-pub live has_table = @table is not none
-live work = @book.work.get(@source) else Work {}
+live table = @book.value.table
+live own_study = readable(@table)
+pub live has_table = @own_study is not none
 
-pub live study = load(@source, @table)
+pub live source = if @book.value.open == :pasted and not @has_table {
+  first_source
+} else {
+  @book.value.open
+}
+
+pub live study = match @source {
+  :sample(sample) => sample.grow()
+  :pasted => @own_study else panic("only a readable table is opened")
+}
+
+live work = (@book.value.work.get(@source) else Work {}).fitted_to(@study)
 pub live sizes = comparison.sizes(@study.cells)
 
 // What's under the brush counts at once, so that the whole page shows what letting go would do.
@@ -38,29 +49,37 @@ pub live contrast = @work.contrast else likely_contrast(@study)
 pub live findings = analyze(@study, @exclusions, @contrast)
 pub live tallies = tally.by_dish(@study, @findings.ledger.kept)
 
-fn load(from: Source, own: Table?) -> Study {
-  match from {
-    :sample(sample) => sample.grow()
-    :pasted => (own else panic("there's no table")).read() catch _ {
-      panic("it has been read before")
-    }
-  }
+fn readable(own: Table?) -> Study? {
+  (try own).read() catch _ { return none }
+}
+
+// A brush that's still held was drawn over the notebook as it used to be, so it's dropped.
+fn save(revised: Notebook) {
+  cancel_brush()
+  @book.set(revised)
+}
+
+// After another tab has saved, Undo would erase its work.
+fn forget_history() {
+  cancel_brush()
+  @history.clear()
 }
 
 // Opening another study is a step too, so that Undo never changes one that's out of sight.
 fn change(make_change: fn(edit Notebook)) {
-  cancel_brush()
-  @history.change(edit @book, make_change)
+  var revised = copy @book.value
+  @history.change(edit revised, make_change)
+  save(revised)
 }
 
 pub fn undo_change() {
-  cancel_brush()
-  @history.undo(edit @book)
+  var revised = copy @book.value
+  if @history.undo(edit revised) { save(revised) }
 }
 
 pub fn redo_change() {
-  cancel_brush()
-  @history.redo(edit @book)
+  var revised = copy @book.value
+  if @history.redo(edit revised) { save(revised) }
 }
 
 pub fn open(chosen: Source) { change(it => it.open = chosen) }

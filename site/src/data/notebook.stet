@@ -1,4 +1,5 @@
 // What a person has done: which study is open, and their work on each.
+import json { Json }
 import unicode
 import ../rules/comparison { Contrast }
 import ../rules/exclusion { Exclusion, Filter }
@@ -10,14 +11,18 @@ const control_names = ["control", "ctrl", "vehicle", "dmso", "untreated", "mock"
 
 pub type Source = sample(Sample) | pasted
 
+pub const first_source = Source.sample(:dirty_dishes)
+
 // The contrast is none until the person has chosen one.
 pub data Work { exclusions: List<Exclusion> = [], contrast: Contrast? = none }
 
 pub data Notebook {
-  open: Source = :sample(:dirty_dishes),
+  open: Source = first_source,
   table: Table? = none,
   work: Map<Source, Work> = Map(),
 }
+
+pub Notebook is Json
 
 // Exclusions name dishes by position, so those of an earlier table would be wrong for this one.
 pub fn Notebook.replace_table(edit self, table: Table) {
@@ -28,6 +33,15 @@ pub fn Notebook.replace_table(edit self, table: Table) {
 
 pub fn Notebook.change_work(edit self, make_change: fn(edit Work)) {
   make_change(edit @work.get_or_insert(@open, Work {}))
+}
+
+// Saved work may have been edited by hand, so this leaves out whatever the study doesn't have.
+pub fn Work.fitted_to(self, study: Study) -> Work {
+  has_both = @contrast is some(it) and max(it.control, it.treated) < study.treatments.size
+  Work {
+    exclusions: @exclusions.filter(exclusion => exclusion.filter.fits(study)),
+    contrast: if has_both { @contrast } else { none },
+  }
 }
 
 pub fn Work.has(self, filter: Filter) -> Bool { @exclusions.any(it => it.filter == filter) }

@@ -8,6 +8,7 @@ import ./data/samples { Sample }
 import ./lab
 import ./views/days { Days }
 import ./views/effect { Effect }
+import ./views/glance { Glance }
 import ./views/levels { Levels }
 import ./views/nest { Nest }
 import ./views/paste { PasteDialog }
@@ -58,6 +59,7 @@ view Page() {
       <div class="bench">
         <Story/>
         <Nest/>
+        <Glance/>
       </div>
       <div class="conclusion">
         <Effect/>

@@ -9,7 +9,8 @@
   /* Microscopists use green and magenta, since color-blind readers can tell them apart. */
   --control: light-dark(#1b7f3b, #6fe392);
   --treated: light-dark(#ad24c4, #f28bff);
-  --bystander: light-dark(#66708a, #8e99b5);
+  --bystander: light-dark(#2f6fa8, #7db4e6);
+  --faint: light-dark(#66708a, #8e99b5);
   --accent-ink: light-dark(#3343b8, #9fb0ff);
   --caution: light-dark(#8a4b00, #ffc46b);
   --caution-wash: light-dark(#fff4df, #2e2414);
@@ -35,7 +36,7 @@ body { background: var(--paper); }
   background: var(--sheet);
 }
 
-.panel h2 { margin: 0; font: 700 1.35rem/1.2 var(--font-heading); }
+h2 { margin: 0; font: 700 1.35rem/1.2 var(--font-heading); }
 .panel p { margin: 0; }
 
 .panel > header {

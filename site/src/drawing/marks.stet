@@ -17,12 +17,13 @@ fn Paths.add(edit self, spot: Spot, shape: Str) {
 // follows its size. A crowded dish shows an evenly spaced selection.
 pub fn dish_picture(spots: [Spot], typical_size: F64) -> Paths {
   count = min(spots.size, most_in_picture)
+  typical_radius = if count < 40 { 4.5 } else { 2.6 }
   var paths = Paths {}
   for i in 0..count {
     spot = spots[i * spots.size / count]
     (distance, angle) = (dish_radius * ((F64(i) + 0.5) / F64(count)).sqrt(), F64(i) * golden_angle)
     relative = if typical_size > 0.0 { spot.size / typical_size } else { 1.0 }
-    radius = (2.6 * relative.sqrt()).clamp(0.6, 6.0)
+    radius = (typical_radius * relative.sqrt()).clamp(0.6, 7.0)
     paths.add(spot, circle(distance * angle.cos(), distance * angle.sin(), radius))
   }
 

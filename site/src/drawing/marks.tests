@@ -1,7 +1,7 @@
-test "a cell of four times the size is drawn twice as wide" {
+test "a cell of a quarter the size is drawn half as wide" {
   paths =
-    dish_picture([Spot { size: 10.0, is_kept: true }, Spot { size: 40.0, is_kept: false }], 10.0)
-  expect paths.kept.contains("a2.6 2.6") and paths.excluded.contains("a5.2 5.2")
+    dish_picture([Spot { size: 10.0, is_kept: true }, Spot { size: 2.5, is_kept: false }], 10.0)
+  expect paths.kept.contains("a4.5 4.5") and paths.excluded.contains("a2.3 2.3")
 }
 
 test "a strip puts each cell at its size" {

@@ -2,6 +2,7 @@
 .strip.pointed { background: #ffffff1c; }
 .strip > svg { position: absolute; inset: 0; width: 100%; height: 100%; }
 .strip path { fill: none; stroke-width: 2.6; stroke-linecap: round; vector-effect: non-scaling-stroke; }
+.strip.sparse path { stroke-width: 5; }
 .strip .kept { stroke: var(--tint); opacity: 0.85; }
 .strip .excluded { stroke: var(--excluded); }
 .strip circle { fill: white; stroke: var(--sheet); stroke-width: 2; }

@@ -24,6 +24,7 @@ view Strip(dish: Tally) {
 
   <div
     class="strip"
+    class.sparse={dish.spots.size < 40}
     class.pointed={links.pointed_dish == dish.position}
     on.pointerenter={links.point_at_dish(dish.position)}
     on.pointerleave={links.point_at_dish(none)}

@@ -1,5 +1,5 @@
 .halves { display: grid; grid-template-columns: repeat(auto-fit, minmax(min(19rem, 100%), 1fr)); gap: 1.25rem; }
-figure { display: grid; grid-template-rows: auto 1fr; gap: 0.9rem; margin: 0; }
+figure { display: grid; grid-template-rows: auto 1fr; gap: 0.9rem; margin: 0; overflow: clip; overflow-clip-margin: 1rem; }
 
 #slopes { width: 100%; height: 180px; margin-bottom: 24px; overflow: visible; }
 text { fill: var(--muted-foreground); font-size: 12px; dominant-baseline: central; }
@@ -7,9 +7,9 @@ text { fill: var(--muted-foreground); font-size: 12px; dominant-baseline: centra
 .heading { fill: var(--tint); font-weight: 700; text-anchor: middle; }
 .grid { stroke: var(--rule); }
 
-.carrying { --bystander: var(--caution); color: var(--caution); font-weight: 700; }
+.carrying { --faint: var(--caution); color: var(--caution); font-weight: 700; }
 
-.slope line { stroke: var(--bystander); stroke-width: 2; }
+.slope line { stroke: var(--faint); stroke-width: 2; }
 .slope circle { fill: var(--tint); stroke: var(--sheet); stroke-width: 1.5; }
 .slope text { fill: currentColor; }
 .slope.pointed line { stroke-width: 5; }

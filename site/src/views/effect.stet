@@ -50,6 +50,7 @@ pub view Effect() {
     if @pooled?.interval is some(range) {
       used = lab.findings.filtered.cells_used(lab.findings.ledger.kept, lab.contrast)
       <p class="note" id="pooled">
+        "A difference is clear if its bar misses zero. "
         "Pooling all {cell_count(used.size)} would give {p_value(range.p)}. But cells that share a dish and a day aren't independent, so n counts days."
       </p>
     }

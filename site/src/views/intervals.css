@@ -1,7 +1,7 @@
 svg { display: block; width: 100%; overflow: visible; }
 
 .interval { height: 100%; min-height: 26px; contain: size; color: var(--accent-ink); }
-.interval.faint { color: var(--bystander); }
+.interval.faint { color: var(--faint); }
 .grid { stroke: var(--rule); }
 .grid.zero { stroke: var(--muted-foreground); stroke-width: 1.5; }
 .range { stroke: currentColor; stroke-width: 3.5; stroke-linecap: round; }

@@ -76,6 +76,10 @@
 
 .dishes { display: flex; flex-wrap: wrap; align-content: center; gap: 5px; padding: 4px 0; }
 
+@media (min-width: 621px) {
+  .long-names { --day-width: 6.4rem; --name-width: 6rem; }
+}
+
 @media (max-width: 620px) {
   .nest { --dish: 36px; --day-width: 0rem; --name-width: 1rem; --dishes-width: 122px; padding-inline: 0.5rem; }
   .hint { min-height: 2lh; }

@@ -11,7 +11,13 @@ import ./lane
 import ./links { tint }
 
 pub view Nest() {
-  <section class="panel dark nest" aria-label="Days, dishes and cells">
+  live has_long_names = (lab.study.days + lab.study.treatments).any(name => name.char_count() > 9)
+
+  <section
+    class="panel dark nest"
+    class.long-names={@has_long_names}
+    aria-label="Days, dishes and cells"
+  >
     <header>
       <Hint/>
       <div class="tools">

@@ -5,6 +5,6 @@
   max-width: calc(100vw - 1.5rem);
 }
 
-h2, p { margin: 0; }
+p { margin: 0; }
 .roles { display: grid; grid-template-columns: repeat(auto-fit, minmax(8rem, 1fr)); gap: 0.6rem; }
 select { width: 100%; min-width: 0; }

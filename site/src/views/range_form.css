@@ -1,2 +1,3 @@
-form { gap: 0.5rem; font-size: 0.88rem; }
-input, select { flex: none; width: 6.5rem; }
+form { align-items: center; gap: 0.5rem; font-size: 0.88rem; }
+select { flex: none; width: 7rem; }
+input { flex: none; width: 5rem; }

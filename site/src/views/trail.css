@@ -32,7 +32,7 @@ ol { margin: 0; padding: 0; list-style: none; }
   text-align: center;
 }
 
-.order:empty { scale: 0.45; background: var(--bystander); }
+.order:empty { scale: 0.45; background: var(--faint); }
 .controls { grid-column: 2; display: flex; align-items: center; gap: 0.3rem; }
 input { flex: 1; min-width: 0; min-height: 1.9rem; padding-block: 0.2rem; font-size: 0.82rem; }
 .outcome { color: var(--muted-foreground); font-size: 0.8rem; line-height: 1.3; }

@@ -1,1 +1,1 @@
-.part { --code-max-height: 32rem; margin: 0; padding: 0; }
+.part { --code-max-height: 32rem; --background: var(--sheet); margin: 0; padding: 0; }

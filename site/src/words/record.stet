@@ -11,7 +11,7 @@ const method =
   "Cells were averaged by dish, and dishes by day and treatment. The days were compared "
     + "by a two-sided paired t-test, where n is the number of days that have both treatments. A cell "
     + "that several exclusions catch is counted under the first. Each share is of the cells that "
-    + "were left at that step."
+    + "were left at that step. A difference is clear if its 95% interval leaves out zero."
 
 pub fn write(title: Str, study: Study, found: Analysis) -> Text {
   warnings = found.warnings.map(warning => cautions.explain(study, found, warning))

@@ -5,7 +5,9 @@ pub type Scale { low: F64, high: F64, is_log: Bool = false, pub readonly ticks: 
 // An axis with room for all of the values, and with about `tick_count` round ticks.
 pub fn linear(values: [F64], tick_count: Int = 5) -> Scale {
   (least, most) = extent(values)
-  span = if most > least { most - least } else { max(most.abs(), 1.0) }
+
+  // Values that differ only by rounding error are drawn as one.
+  span = if most - least > most.abs() * 1e-9 { most - least } else { max(most.abs(), 1.0) }
   (low, high) = (least - span * 0.04, least + span * 1.04)
   (digit, exponent) = round_step((high - low) / F64(tick_count))
   step = F64.from_decimal(digit, exponent)

@@ -1,6 +1,7 @@
 test "ticks are round numbers, with no floating-point dust" {
   expect linear([0.0, 0.7]).ticks == [0.0, 0.2, 0.4, 0.6]
   expect linear([-50.0, 126.0]).ticks == [-50.0, 0.0, 50.0, 100.0]
+  expect linear([0.3, 0.1 + 0.2]).ticks == linear([0.3]).ticks
   expect logarithmic([0.0, 22.0, 950.0]).ticks == [20.0, 50.0, 100.0, 200.0, 500.0, 1000.0]
 }
 

@@ -3,7 +3,7 @@ import ../drawing/scale { Scale }
 import ../lab
 import ../rules/comparison { Pair }
 import ../rules/influence
-import ../words/numbers { exact, rounded }
+import ../words/numbers { rounded, tick_label }
 import ./intervals { IntervalBar, Ticks, effect_axis }
 import ./links
 
@@ -49,7 +49,7 @@ view Slopes() {
     for i, tick in @axis.ticks key i {
       y = "{depth(@axis, tick)}%"
       <line class="grid" x1="14%" x2="76%" y1={y} y2={y}/>
-      <text class="tick" x="12%" y={y}>{exact(tick)}</text>
+      <text class="tick" x="12%" y={y}>{tick_label(tick)}</text>
     }
     <text class="heading control" x="22%" y="100%" dy="16">
       {lab.study.treatments[lab.contrast.control]}

@@ -1,7 +1,7 @@
 // The pieces of a forest plot, in which each row is one estimate of the treatment's effect.
 import ../drawing/scale { Scale }
 import ../rules/estimate { Estimate }
-import ../words/numbers { exact, signed }
+import ../words/numbers { signed, tick_label }
 import ../words/phrases
 
 // An axis with room for zero, and for all of these.
@@ -52,7 +52,7 @@ pub view IntervalBar(found: Estimate?, axis: Scale, is_faint: Bool = false) {
 pub view Ticks(axis: Scale) {
   <svg class="ticks" aria-hidden="true">
     for i, tick in axis.ticks key i {
-      <text x="{axis.position(tick)}%" y="13">{exact(tick).replace("-", "−")}</text>
+      <text x="{axis.position(tick)}%" y="13">{tick_label(tick)}</text>
     }
   </svg>
 }

@@ -1,12 +1,35 @@
 // How numbers are written, on the page and in the record.
 
+// Outside this range, a number is shorter with an exponent.
+fn is_ordinary(value: F64) -> Bool { value == 0.0 or 0.001 <= value.abs() < 100_000.0 }
+
+// Returns the digits, to two places, and the exponent that goes with them.
+fn scientific(value: F64) -> (F64, Int) {
+  exponent = value.abs().log10().floor().to_int_clamped(-300, 300)
+  digits = (value / F64.from_decimal(1, exponent)).round_to(2)
+  if digits.abs() < 10.0 { (digits, exponent) } else { (digits / 10.0, exponent + 1) }
+}
+
 // Three significant figures, though a whole number keeps all of its digits.
 pub fn rounded(value: F64) -> Text {
   if value == 0.0 { return "0" }
+  if not is_ordinary(value) {
+    (digits, exponent) = scientific(value)
+    return with_minus("{digits.to_fixed(2)}e{exponent}")
+  }
+
   places = (2.0 - value.abs().log10().floor()).to_int_clamped(0, 100)
-  digits = value.abs().to_fixed(places)
-  if value < 0.0 { "−{digits}" } else { digits }
+  with_minus(value.to_fixed(places))
 }
+
+// An axis's label keeps all of its digits, since two neighbors could otherwise read the same.
+pub fn tick_label(value: F64) -> Text {
+  if is_ordinary(value) { return with_minus(exact(value)) }
+  (_, exponent) = scientific(value)
+  with_minus("{exact((value / F64.from_decimal(1, exponent)).round_to(12))}e{exponent}")
+}
+
+fn with_minus(number: Str) -> Text { number.replace("-", "−") }
 
 pub fn signed(value: F64) -> Text {
   if value > 0.0 { "+{rounded(value)}" } else { rounded(value) }

@@ -1,5 +1,5 @@
 import test_tabs { css, open_tab }
-import ./pilot { differences, open_pilot, paste_table, pilot_table }
+import ./pilot { differences, exclude_under, open_pilot, paste_table, pilot_table }
 
 with test_tabs
 
@@ -51,4 +51,31 @@ test "a saved table that has been tampered with doesn't break the page" {
   expect tab.texts(css("#totals")) == ["0 cells excluded, 14 kept"]
   tab.store(:local, "notebook", saved.replace("250", "big"))
   expect tab.texts(css("#totals")) == ["0 cells excluded, 3,000 kept"]
+}
+
+test "with every cell excluded, each chart says that it has nothing to show" {
+  tab = open_pilot()
+  exclude_under(tab, "1000")
+  expect differences(tab) == ["+38.0 µm", "None"]
+  expect tab.texts(css("#totals")) == ["14 cells excluded, 0 kept"]
+  expect tab.is_visible("No day has both treatments, so there's nothing to compare.")
+  expect tab.is_visible("There's no variation to divide.")
+}
+
+test "thirty thousand cells from five days make a sample of five" {
+  set_time_limit(120s)
+  rows = List.filled_by(30_000, i => "{i % 5},{i % 2},{i % 3},{i / 30 + 7 * (i % 2)}").join("\n")
+  tab = open_tab("/")
+  tab.add_file("cells.csv", "text/csv", "day,treatment,dish,size\n{rows}".bytes)
+  tab.click("Paste data")
+  tab.drop_files(css(".drop-zone"), ["cells.csv"])
+  tab.click("Use this table")
+  exclude_under(tab, "7")
+  expect tab.texts(css(".n")) == ["n = 5 days", "n = 5 days"]
+  expect differences(tab) == ["+7.00", "+3.50"]
+}
+
+test "random use doesn't break the page" {
+  set_time_limit(120s)
+  open_pilot().run_random_steps(80)
 }

@@ -16,7 +16,7 @@ const least_size = 1e-30
 
 pub data Table { text: Text, columns: Columns }
 
-pub data Problem { message: Text, line: Size? = none }
+pub data Problem { message: Text }
 
 data Row { line: Size, values: List<Text> }
 
@@ -61,7 +61,7 @@ fn split(text: Str, limit: Int = Int.max_value()) -> List<Row> fails Problem {
   var reader = csv.reader(repaired, separator), rows = List<Row>()
   while rows.size < limit {
     has_row = reader.next() catch e {
-      fail Problem { message: "Line {e.line} has a stray quote or line break.", line: e.line }
+      fail Problem { message: "Line {e.line} has a stray quote or line break." }
     }
 
     if not has_row { break }
@@ -113,9 +113,7 @@ fn has_decimal_comma(sizes: [Text]) -> Bool {
   is_settled and not sizes.any(size => size.has('.'))
 }
 
-fn Row.problem(self, complaint: Str) -> Problem {
-  Problem { message: "Line {@line} {complaint}.", line: @line }
-}
+fn Row.problem(self, complaint: Str) -> Problem { Problem { message: "Line {@line} {complaint}." } }
 
 fn Row.value(self, column: Size, what: Str) -> Text fails Problem {
   text = @values.get(column) else ""

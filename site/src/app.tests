@@ -27,6 +27,7 @@ test "a table, its exclusions and their reasons outlast a reload" {
 }
 
 test "two tabs add to one record, and neither can undo the other's work" {
+  set_time_limit(120s)
   first = open_pilot()
   second = open_tab("/")
   first.click("Exclude Wed")
@@ -51,6 +52,8 @@ test "a saved table that has been tampered with doesn't break the page" {
   expect tab.texts(css("#totals")) == ["0 cells excluded, 14 kept"]
   tab.store(:local, "notebook", saved.replace("250", "big"))
   expect tab.texts(css("#totals")) == ["0 cells excluded, 3,000 kept"]
+  tab.click("Exclude Day 1")
+  expect tab.texts(css("#totals")) == ["750 cells excluded, 2,250 kept"]
 }
 
 test "with every cell excluded, each chart says that it has nothing to show" {

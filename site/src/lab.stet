@@ -67,7 +67,7 @@ fn forget_history() {
 
 // Opening another study is a step too, so that Undo never changes one that's out of sight.
 fn change(make_change: fn(edit Notebook)) {
-  var revised = copy @book.value
+  var revised = Notebook { ..@book.value, open: @source }
   @history.change(edit revised, make_change)
   save(revised)
 }

@@ -43,6 +43,8 @@ pub fn find_imbalance(removed: [Cell], from: [Cell], treatment_count: Size) -> I
   all = losses(removed, from, treatment_count)
   for a in 0..treatment_count {
     for b in 0..treatment_count {
+      prove all[a].removed == count_in(removed, a) and all[a].total == count_in(from, a)
+      prove all[b].removed == count_in(removed, b) and all[b].total == count_in(from, b)
       if all[a].far_exceeds(all[b]) { return Imbalance { heavier: all[a], lighter: all[b] } }
     }
   }

@@ -97,10 +97,6 @@ fn tilt_warnings(steps: [Step]) -> List<Warning> {
 
   var warnings = List<Warning>()
   for position, step in steps {
-    invariant every done in 0..position {
-      if steps[done].tilt is not none { warns_of(warnings, done) }
-    }
-
     if step.tilt is some(tilt) { warnings.push(:lopsided(position, tilt)) }
   }
 

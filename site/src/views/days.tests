@@ -26,3 +26,10 @@ test "the day that carries the result is marked, with the effect that's left wit
   expect tab.texts(css(".slope.carrying text")) == ["Wed"]
   expect read_bar(tab, "#leave-out", ".carrying") == ["-49", "15", "79"]
 }
+
+test "pointing at a day picks it out in both charts" {
+  tab = open_pilot()
+  tab.hover("Exclude Tue")
+  expect tab.texts(css(".slope.pointed text")) == ["Tue"]
+  expect tab.texts(css(".omission.pointed span")) == ["Without Tue"]
+}

@@ -49,3 +49,19 @@ test "choosing the same treatment on both sides swaps them" {
   expect tab.texts(css("#filtered p, #filtered li"))[..3]
     == ["−38.0 µm", "No clear difference", "21.1% below Drug"]
 }
+
+test "the pooled test follows the exclusions" {
+  tab = open_pilot()
+  tab.click("Exclude Mon")
+
+  // By hand, it's 45 ± 45.3.
+  expect read_bar(tab, "#effect", ".interval:nth-of-type(3)") == ["-0", "45", "90"]
+  expect tab.has_text(css("#pooled"), "Pooling all 9 cells")
+}
+
+test "only a bar that misses zero has a filled dot" {
+  tab = open_pilot()
+  tab.click("Exclude Drug dish B of Wed")
+  filled = [1, 2, 3].map(n => tab.count(css("#effect .interval:nth-of-type({n}) .clear")))
+  expect filled == [0, 1, 0]
+}

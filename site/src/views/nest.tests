@@ -66,3 +66,14 @@ test "a new table starts with no exclusions, and Undo brings back the old one wi
   tab.click("Undo")
   expect differences(tab) == ["+38.0 µm", "+40.0 µm"]
 }
+
+test "a dish's picture has a disc for each cell, which is gray once it's excluded" {
+  tab = open_pilot()
+  tab.click("Exclude Drug dish B of Wed")
+  discs = ["kept", "excluded"].map(part => {
+    path = tab.attribute(css(".dish[aria-pressed=true] .{part}"), "d") else ""
+    path.bytes.count(byte => byte == 'M')
+  })
+
+  expect discs == [0, 2]
+}

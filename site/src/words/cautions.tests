@@ -29,3 +29,9 @@ test "a lopsided filter is given with both of its shares" {
     "The exclusions change the conclusion. “No clear difference” has become “Clearly larger”, so report both.",
   ]
 }
+
+test "a filter whose cells had already gone isn't said to remove them" {
+  expect said(three_days(), [:day(2), :dish(7)]).has(
+    "Exclusion 2 falls harder on Drug. By itself it would remove 2 of 7 Drug cells (28.6%), but 0 of 7 Control cells (0.0%)."
+  )
+}

@@ -2,7 +2,7 @@ ol { margin: 0; padding: 0; list-style: none; }
 
 .step {
   display: grid;
-  grid-template-columns: minmax(0, 5fr) minmax(0, 4fr) 7.8rem;
+  grid-template-columns: minmax(19rem, 5fr) minmax(0, 4fr) 7.8rem;
   align-items: center;
   column-gap: 1rem;
   margin: 0;
@@ -19,7 +19,7 @@ ol { margin: 0; padding: 0; list-style: none; }
   overflow-wrap: anywhere;
 }
 
-.what .note { margin-inline: 0.2rem; }
+.what .note { margin-inline: 0.2rem; display: inline-block; }
 .axis .what { padding: 0; }
 
 .order {

@@ -61,8 +61,8 @@ view Description(order: Int, exclusion: Exclusion, removed: Int, is_lopsided: Bo
     <span class="order">"{order}"</span>
     <p>
       <strong>"{phrases.filter(lab.study, exclusion.filter)} "</strong>
-      <span class="note">"{cell_count(removed)} "</span>
-      if is_lopsided { <span class="badge warning">"lopsided"</span> }
+      <span class="note">{cell_count(removed)}</span>
+      if is_lopsided { " " <span class="badge warning">"lopsided"</span> }
     </p>
     <div class="controls">
       <input

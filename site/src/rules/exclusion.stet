@@ -9,7 +9,40 @@ pub type Filter = below(F64) | above(F64) | between(F64, F64) | dish(Size) | day
 pub data Exclusion { filter: Filter, reason: Text = "" }
 pub Exclusion is Json
 
+// The claims are written in these spec functions, which the code never calls. So a slip in the
+// code can't change what's claimed of it.
+pub spec fn is_caught(cell: Cell, filter: Filter) -> Bool {
+  match filter {
+    :below(limit) => cell.size < limit
+    :above(limit) => limit < cell.size
+    :between(low, high) => low <= cell.size and cell.size <= high
+    :dish(dish) => cell.dish == dish
+    :day(day) => cell.day == day
+  }
+}
+
+pub spec fn is_excluded(cell: Cell, exclusions: [Exclusion]) -> Bool {
+  any exclusion in exclusions { is_caught(cell, exclusion.filter) }
+}
+
+pub spec fn caught_by(cells: [Cell], filter: Filter) -> [Cell] {
+  cells.filter(cell => is_caught(cell, filter))
+}
+
+pub spec fn spared_by(cells: [Cell], exclusions: [Exclusion]) -> [Cell] {
+  cells.filter(cell => not is_excluded(cell, exclusions))
+}
+
+// The cells that this step's exclusion is the first to catch.
+pub spec fn charged_to(cells: [Cell], exclusions: [Exclusion], step: Int) -> [Cell] {
+  require 0 <= step < exclusions.size
+
+  caught_by(spared_by(cells, exclusions[..step]), exclusions[step].filter)
+}
+
 pub fn Filter.catches(self, cell: Cell) -> Bool {
+  claim result == is_caught(cell, self)
+
   match self {
     :below(limit) => cell.size < limit
     :above(limit) => cell.size > limit

@@ -1,16 +1,12 @@
 // Applies exclusions in order, and accounts for every cell. A cell that several of them catch is
 // charged to the first.
-import ./exclusion { Exclusion }
+import ./exclusion { Exclusion, caught_by, charged_to, is_caught, is_excluded, spared_by }
 import ./study { Cell, Study }
 
 // One exclusion, the cells that it took, and those that were left afterward.
 pub data Entry { exclusion: Exclusion, removed: List<Cell>, left: List<Cell> }
 
 pub data Ledger { entries: List<Entry>, kept: List<Cell> }
-
-spec fn is_excluded(cell: Cell, exclusions: [Exclusion]) -> Bool {
-  any exclusion in exclusions { exclusion.filter.catches(cell) }
-}
 
 spec fn times_listed(cells: [Cell], number: Int) -> Int {
   cells.count(cell => cell.number == number)
@@ -20,22 +16,35 @@ spec fn times_recorded(entries: [Entry], number: Int) -> Int {
   entries.sum(entry => times_listed(entry.removed, number))
 }
 
-pub fn Ledger.new(study: Study, exclusions: [Exclusion]) -> Ledger {
-  // An excluded cell is recorded exactly once, and isn't kept. Any other cell is kept, just once.
-  claim every cell in study.cells {
+// An excluded cell is recorded exactly once, and isn't kept. Any other cell is kept, just once.
+pub spec fn Ledger.has_each_once(self, cells: [Cell], exclusions: [Exclusion]) -> Bool {
+  every cell in cells {
     if is_excluded(cell, exclusions) {
-      times_recorded(result.entries, cell.number) == 1
-        and times_listed(result.kept, cell.number) == 0
+      times_recorded(@entries, cell.number) == 1 and times_listed(@kept, cell.number) == 0
     } else {
-      times_recorded(result.entries, cell.number) == 0
-        and times_listed(result.kept, cell.number) == 1
+      times_recorded(@entries, cell.number) == 0 and times_listed(@kept, cell.number) == 1
     }
   }
+}
+
+// Each exclusion has an entry, with just the cells that it was the first to catch, and just those
+// that none has caught so far. Every list is in the order of the data.
+pub spec fn Ledger.follows(self, cells: [Cell], exclusions: [Exclusion]) -> Bool {
+  @entries.size == exclusions.size
+    and identical(@kept, spared_by(cells, exclusions))
+    and every step, entry in @entries {
+      identical(entry.exclusion, exclusions[step])
+        and identical(entry.removed, charged_to(cells, exclusions, step))
+        and identical(entry.left, spared_by(cells, exclusions[..step + 1]))
+    }
+}
+
+pub fn Ledger.new(study: Study, exclusions: [Exclusion]) -> Ledger {
+  claim result.follows(study.cells, exclusions)
+  claim result.has_each_once(study.cells, exclusions)
 
   // Whatever the filters catch, a reader who adds up the record finds no cell lost or invented.
   claim result.removed_count() + result.kept.size == study.cells.size
-  claim result.entries.size == exclusions.size
-  claim every step, entry in result.entries { identical(entry.exclusion, exclusions[step]) }
 
   var entries = List<Entry>(), kept = study.cells
   prove every cell in study.cells { times_listed(study.cells, cell.number) == 1 } by {
@@ -53,7 +62,15 @@ pub fn Ledger.new(study: Study, exclusions: [Exclusion]) -> Ledger {
     }
 
     invariant entries.sum(entry => entry.removed.size) + kept.size == study.cells.size
+    invariant identical(kept, spared_by(study.cells, exclusions[..done]))
+    invariant entries.size == done
+    invariant every step, entry in entries {
+      identical(entry.exclusion, exclusions[step])
+        and identical(entry.removed, charged_to(study.cells, exclusions, step))
+        and identical(entry.left, spared_by(study.cells, exclusions[..step + 1]))
+    }
 
+    proof sparing_goes_in_turn(study.cells, exclusions, done)
     entry = apply(exclusion, kept)
     kept = entry.left
     entries.push(entry)
@@ -88,4 +105,18 @@ proof fn is_listed_once(study: Study, number: Int) {
   claim times_listed(study.cells, number) == 1
 
   count_differs_at(study.cells, number - 1, cell => cell.number == number, _ => false)
+}
+
+proof fn sparing_goes_in_turn(cells: [Cell], exclusions: [Exclusion], step: Int) {
+  require 0 <= step < exclusions.size
+  claim every cell in cells {
+    is_excluded(cell, exclusions[..step + 1])
+      == (is_excluded(cell, exclusions[..step]) or is_caught(cell, exclusions[step].filter))
+  }
+
+  claim identical(
+    spared_by(cells, exclusions[..step])
+      .filter(cell => not is_caught(cell, exclusions[step].filter)),
+    spared_by(cells, exclusions[..step + 1]),
+  )
 }

@@ -6,6 +6,7 @@ test "a cell that two exclusions catch is charged to the first" {
   study = study_of(["Mon Control A 1 50", "Mon Drug A 2 60 70"])
   ledger = Ledger(study, excluding([:below(10.0), :dish(1), :dish(1)]))
   expect ledger.entries.map(entry => numbers(entry.removed)) == [[1, 3], [4, 5], []]
+  expect ledger.entries.map(entry => numbers(entry.left)) == [[2, 4, 5], [2], [2]]
   expect numbers(ledger.kept) == [2]
 }
 

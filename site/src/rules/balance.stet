@@ -19,7 +19,7 @@ spec fn is_far_more(removed: Int, total: Int, other_removed: Int, other_total: I
     and (100 * (share - other_share) >= 15 * whole or (share >= 2 * other_share and is_sizable))
 }
 
-spec fn count_in(cells: [Cell], treatment: Int) -> Int {
+pub spec fn count_in(cells: [Cell], treatment: Int) -> Int {
   cells.count(cell => cell.treatment == treatment)
 }
 
@@ -31,8 +31,27 @@ pub spec fn is_lopsided(removed: [Cell], from: [Cell], treatment_count: Int) -> 
   }
 }
 
+spec fn Loss.is_true_of(self, removed: [Cell], from: [Cell], treatment_count: Int) -> Bool {
+  @treatment < treatment_count
+    and @removed == count_in(removed, @treatment)
+    and @total == count_in(from, @treatment)
+}
+
+// The counts belong to the two treatments that are named, and it's those two that are far apart.
+pub spec fn Imbalance.is_true_of(
+  self,
+  removed: [Cell],
+  from: [Cell],
+  treatment_count: Int,
+) -> Bool {
+  @heavier.is_true_of(removed, from, treatment_count)
+    and @lighter.is_true_of(removed, from, treatment_count)
+    and is_far_more(@heavier.removed, @heavier.total, @lighter.removed, @lighter.total)
+}
+
 pub fn find_imbalance(removed: [Cell], from: [Cell], treatment_count: Size) -> Imbalance? {
   claim (result is not none) == is_lopsided(removed, from, treatment_count)
+  claim if result is some(found) { found.is_true_of(removed, from, treatment_count) }
 
   // The treatment that's said to have lost more really has.
   claim if result is some(found) {
@@ -53,6 +72,11 @@ pub fn find_imbalance(removed: [Cell], from: [Cell], treatment_count: Size) -> I
 }
 
 pub fn losses(removed: [Cell], from: [Cell], treatment_count: Size) -> List<Loss> {
+  claim result.size == treatment_count
+  claim every treatment, loss in result {
+    loss.treatment == treatment and loss.is_true_of(removed, from, treatment_count)
+  }
+
   List.filled_by(treatment_count, treatment => Loss {
     treatment,
     removed: removed.count(cell => cell.treatment == treatment),

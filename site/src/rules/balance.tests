@@ -1,3 +1,5 @@
+import ./fixtures { study_of }
+
 fn is_far(removed: Int, total: Int, other_removed: Int, other_total: Int) -> Bool {
   other = Loss { treatment: 1, removed: other_removed, total: other_total }
   Loss { treatment: 0, removed, total }.far_exceeds(other)
@@ -19,4 +21,13 @@ test "a few stray cells aren't far more, unless the treatment has few to lose" {
 test "shares are compared, and not counts" {
   expect not is_far(300, 3000, 10, 100)
   expect is_far(30, 100, 30, 3000)
+}
+
+test "of three treatments, the two that are far apart are named" {
+  // They lose 50%, 60% and 40%, so the first is close to both of the others.
+  study = study_of(["Mon Control A 1 9", "Mon Low A 1 1 1 9 9", "Mon High A 1 1 1 1 9 9 9 9 9 9"])
+  expect find_imbalance(study.cells.filter(cell => cell.size < 2.0), study.cells, 3) == Imbalance {
+    heavier: Loss { treatment: 1, removed: 3, total: 5 },
+    lighter: Loss { treatment: 2, removed: 4, total: 10 },
+  }
 }

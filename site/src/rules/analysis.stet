@@ -1,7 +1,7 @@
 // All that the page concludes from a study and its exclusions, with the warnings that go with it.
-import ./balance { Imbalance, find_imbalance, is_lopsided }
+import ./balance { Imbalance, count_in, find_imbalance, is_lopsided }
 import ./comparison { Comparison, Contrast, compare, days_with_both }
-import ./exclusion { Exclusion }
+import ./exclusion { Exclusion, caught_by, charged_to, excluded_by, spared_by }
 import ./influence
 import ./ledger { Ledger }
 import ./study { Cell, Study }
@@ -34,30 +34,49 @@ spec fn warns_of(warnings: [Warning], step: Int) -> Bool {
   warnings.count(warning => warning is :lopsided(warned, _) and warned == step) > 0
 }
 
+spec fn is_tilted(study: Study, exclusions: [Exclusion], step: Int) -> Bool {
+  require 0 <= step < exclusions.size
+
+  (cells, count) = (study.cells, study.treatments.size)
+  is_lopsided(charged_to(cells, exclusions, step), spared_by(cells, exclusions[..step]), count)
+    or is_lopsided(caught_by(cells, exclusions[step].filter), cells, count)
+}
+
+spec fn Tilt.is_true_of(self, study: Study, exclusions: [Exclusion], step: Int) -> Bool {
+  (cells, count) = (study.cells, study.treatments.size)
+  0 <= step < exclusions.size and match self {
+    :in_turn(found) => found.is_true_of(
+      charged_to(cells, exclusions, step),
+      spared_by(cells, exclusions[..step]),
+      count,
+    )
+    :alone(found) => found.is_true_of(caught_by(cells, exclusions[step].filter), cells, count)
+  }
+}
+
 pub fn analyze(study: Study, exclusions: [Exclusion], contrast: Contrast) -> Analysis {
+  spec excluded = excluded_by(study.cells, exclusions)
   claim result.unfiltered.sample_size() == days_with_both(study.cells, study.days.size, contrast)
   claim result.filtered.sample_size()
     == days_with_both(result.ledger.kept, study.days.size, contrast)
-  claim every step in 0..exclusions.size {
-    if is_lopsided(
-      exclusions[step].filter.caught(study.cells),
-      study.cells,
-      study.treatments.size,
-    ) {
-      warns_of(result.warnings, step)
-    }
-  }
 
-  claim every step, entry in result.ledger.entries {
-    if is_lopsided(entry.removed, result.ledger.left_before(step, study), study.treatments.size) {
-      warns_of(result.warnings, step)
-    }
+  // A lopsided filter can't go without a warning.
+  claim every step in 0..exclusions.size {
+    if is_tilted(study, exclusions, step) { warns_of(result.warnings, step) }
   }
 
   // Nor can a lopsided cut be slipped through in slices that each look fair.
-  claim if exclusions.size > 1
-      and is_lopsided(result.ledger.removed(), study.cells, study.treatments.size) {
+  claim if exclusions.size > 1 and is_lopsided(excluded, study.cells, study.treatments.size) {
     any warning in result.warnings { warning is :lopsided_together(_) }
+  }
+
+  // Nobody is accused falsely, or with another treatment's counts.
+  claim every warning in result.warnings {
+    match warning {
+      :lopsided(step, tilt) => tilt.is_true_of(study, exclusions, step)
+      :lopsided_together(found) => found.is_true_of(excluded, study.cells, study.treatments.size)
+      else => true
+    }
   }
 
   accounts = Ledger(study, exclusions)
@@ -65,13 +84,11 @@ pub fn analyze(study: Study, exclusions: [Exclusion], contrast: Contrast) -> Ana
   filtered = compare(accounts.kept, study.days.size, contrast)
   steps = List.filled_by(exclusions.size, step => Step {
     comparison: compare(accounts.entries[step].left, study.days.size, contrast),
-    tilt: find_tilt(study, accounts, step),
+    tilt: find_tilt(study, exclusions, accounts, step),
   })
 
   var warnings = tilt_warnings(steps)
-  if exclusions.size > 1
-      and find_imbalance(accounts.removed(), study.cells, study.treatments.size)
-        is some(imbalance) {
+  if find_joint_imbalance(study, exclusions, accounts) is some(imbalance) {
     warnings.push(:lopsided_together(imbalance))
   }
 
@@ -80,19 +97,48 @@ pub fn analyze(study: Study, exclusions: [Exclusion], contrast: Contrast) -> Ana
   Analysis { contrast, ledger: accounts, unfiltered, filtered, steps, warnings }
 }
 
-fn find_tilt(study: Study, accounts: Ledger, step: Size) -> Tilt? {
+fn find_tilt(study: Study, exclusions: [Exclusion], accounts: Ledger, step: Size) -> Tilt? {
+  proved require accounts.follows(study.cells, exclusions) and step < exclusions.size
+  claim (result is not none) == is_tilted(study, exclusions, step)
+  claim if result is some(tilt) { tilt.is_true_of(study, exclusions, step) }
+
   entry = accounts.entries[step]
   count = study.treatments.size
   if find_imbalance(entry.removed, accounts.left_before(step, study), count) is some(imbalance) {
     return :in_turn(imbalance)
   }
 
-  :alone(try find_imbalance(entry.exclusion.filter.caught(study.cells), study.cells, count))
+  :alone(try find_imbalance(exclusions[step].filter.caught(study.cells), study.cells, count))
+}
+
+fn find_joint_imbalance(study: Study, exclusions: [Exclusion], accounts: Ledger) -> Imbalance? {
+  proved require accounts.follows(study.cells, exclusions)
+  spec excluded = excluded_by(study.cells, exclusions)
+  claim (result is not none)
+    == (exclusions.size > 1 and is_lopsided(excluded, study.cells, study.treatments.size))
+  claim if result is some(found) {
+    found.is_true_of(excluded, study.cells, study.treatments.size)
+  }
+
+  // A lone exclusion already has a warning of its own.
+  if exclusions.size <= 1 { return none }
+  removed = accounts.removed()
+  proof ledger.entries_have_the_excluded(accounts, study.cells, exclusions, exclusions.size)
+  prove is_permutation(removed, excluded)
+  prove every treatment in 0..study.treatments.size {
+    count_in(removed, treatment) == count_in(excluded, treatment)
+  }
+
+  find_imbalance(removed, study.cells, study.treatments.size)
 }
 
 fn tilt_warnings(steps: [Step]) -> List<Warning> {
   claim every position, step in steps {
     if step.tilt is not none { warns_of(result, position) }
+  }
+
+  claim every warning in result {
+    warning is :lopsided(position, tilt) and position < steps.size and steps[position].tilt == tilt
   }
 
   var warnings = List<Warning>()
@@ -104,6 +150,8 @@ fn tilt_warnings(steps: [Step]) -> List<Warning> {
 }
 
 fn day_warnings(filtered: Comparison, day_count: Size) -> List<Warning> {
+  claim every warning in result { warning is :carried_by(_) | :decided_by(_) | :unpaired(_) }
+
   carrying = influence.carrying_days(filtered)
   deciding = influence.deciding_days(filtered)
   unpaired = List.filled_by(day_count, day => Size(day)).filter(day => not filtered.has_day(day))

@@ -29,6 +29,10 @@ pub spec fn caught_by(cells: [Cell], filter: Filter) -> [Cell] {
   cells.filter(cell => is_caught(cell, filter))
 }
 
+pub spec fn excluded_by(cells: [Cell], exclusions: [Exclusion]) -> [Cell] {
+  cells.filter(cell => is_excluded(cell, exclusions))
+}
+
 pub spec fn spared_by(cells: [Cell], exclusions: [Exclusion]) -> [Cell] {
   cells.filter(cell => not is_excluded(cell, exclusions))
 }
@@ -52,7 +56,11 @@ pub fn Filter.catches(self, cell: Cell) -> Bool {
   }
 }
 
-pub fn Filter.caught(self, cells: [Cell]) -> List<Cell> { cells.filter(cell => @catches(cell)) }
+pub fn Filter.caught(self, cells: [Cell]) -> List<Cell> {
+  claim identical(result, caught_by(cells, self))
+
+  cells.filter(cell => @catches(cell))
+}
 
 // Whether the study has the dish or the day that this names.
 pub fn Filter.fits(self, study: Study) -> Bool {

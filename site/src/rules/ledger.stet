@@ -1,6 +1,8 @@
 // Applies exclusions in order, and accounts for every cell. A cell that several of them catch is
 // charged to the first.
-import ./exclusion { Exclusion, caught_by, charged_to, is_caught, is_excluded, spared_by }
+import ./exclusion {
+  Exclusion, caught_by, charged_to, excluded_by, is_caught, is_excluded, spared_by,
+}
 import ./study { Cell, Study }
 
 // One exclusion, the cells that it took, and those that were left afterward.
@@ -98,6 +100,25 @@ pub fn Ledger.removed(self) -> List<Cell> { @entries.flat_map(entry => entry.rem
 
 pub fn Ledger.left_before(self, step: Size, study: Study) -> [Cell] {
   if step == 0 { study.cells } else { @entries[step - 1].left }
+}
+
+// Between them, the first `done` entries have just the cells that their exclusions catch.
+pub proof fn entries_have_the_excluded(
+  ledger: Ledger,
+  cells: [Cell],
+  exclusions: [Exclusion],
+  done: Int,
+) {
+  require ledger.follows(cells, exclusions) and 0 <= done <= exclusions.size
+  claim is_permutation(
+    ledger.entries[..done].flat_map(entry => entry.removed),
+    excluded_by(cells, exclusions[..done]),
+  )
+
+  if done > 0 {
+    entries_have_the_excluded(ledger, cells, exclusions, done - 1)
+    sparing_goes_in_turn(cells, exclusions, done - 1)
+  }
 }
 
 proof fn is_listed_once(study: Study, number: Int) {

@@ -56,11 +56,33 @@ spec fn Tilt.is_true_of(self, study: Study, exclusions: [Exclusion], step: Int) 
 
 pub fn analyze(study: Study, exclusions: [Exclusion], contrast: Contrast) -> Analysis {
   spec excluded = excluded_by(study.cells, exclusions)
+
+  // The ledger is that of the exclusions that were given.
+  claim result.ledger.follows(study.cells, exclusions)
+  claim result.ledger.has_each_once(study.cells, exclusions)
+  claim result.ledger.removed_count() == excluded.size
+
+  claim result.contrast == contrast and result.steps.size == exclusions.size
   claim result.unfiltered.sample_size() == days_with_both(study.cells, study.days.size, contrast)
   claim result.filtered.sample_size()
-    == days_with_both(result.ledger.kept, study.days.size, contrast)
+    == days_with_both(spared_by(study.cells, exclusions), study.days.size, contrast)
+  claim every at, step in result.steps {
+    step.comparison.sample_size()
+      == days_with_both(spared_by(study.cells, exclusions[..at + 1]), study.days.size, contrast)
+  }
 
-  // A lopsided filter can't go without a warning.
+  // Each effect is worked out from the right cells. The arithmetic in `compare` is only tested.
+  claim identical(result.unfiltered, compare(study.cells, study.days.size, contrast))
+  claim identical(result.filtered, compare(result.ledger.kept, study.days.size, contrast))
+  claim every at, step in result.steps {
+    identical(step.comparison, compare(result.ledger.entries[at].left, study.days.size, contrast))
+  }
+
+  // A lopsided filter can't go without its step's mark, or without a warning.
+  claim every at, step in result.steps {
+    (step.tilt is not none) == is_tilted(study, exclusions, at)
+  }
+
   claim every step in 0..exclusions.size {
     if is_tilted(study, exclusions, step) { warns_of(result.warnings, step) }
   }

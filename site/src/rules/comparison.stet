@@ -21,6 +21,20 @@ pub data Pair { day: Size, control: F64, treated: F64 }
 pub fn Pair.difference(self) -> F64 { @treated - @control }
 
 pub type Comparison { pub readonly pairs: List<Pair>, pub readonly estimate: Estimate? }
+  // However a comparison was made, no day counts twice.
+  claim has_rising_days(@pairs)
+
+spec fn has_rising_days(pairs: [Pair]) -> Bool {
+  every later in 0..pairs.size {
+    every earlier in 0..later { pairs[earlier].day < pairs[later].day }
+  }
+}
+
+pub spec fn is_paired(pairs: [Pair], day: Int) -> Bool {
+  any pair in pairs { pair.day == day }
+}
+
+pub spec fn other_days(pairs: [Pair], day: Int) -> [Pair] { pairs.filter(pair => pair.day != day) }
 
 spec fn has_treatment(cells: [Cell], day: Int, treatment: Int) -> Bool {
   any cell in cells { cell.day == day and cell.treatment == treatment }
@@ -38,10 +52,12 @@ pub fn compare(cells: [Cell], day_count: Size, contrast: Contrast) -> Comparison
   claim result.sample_size()
     == range_list(0, day_count).count(day => has_both(cells, day, contrast))
 
-  // No number of cells or dishes can pass for one more experiment, and no day counts twice.
+  // No number of cells or dishes can pass for one more experiment.
   claim result.sample_size() <= day_count
-  claim every i in 1..result.pairs.size { result.pairs[i - 1].day < result.pairs[i].day }
   claim every pair in result.pairs { has_both(cells, pair.day, contrast) }
+  claim every day: Size {
+    is_paired(result.pairs, day) == (day < day_count and has_both(cells, day, contrast))
+  }
 
   var pairs = List<Pair>()
   for day in 0..day_count {
@@ -65,6 +81,8 @@ pub fn day_mean(cells: [Cell], day: Size, treatment: Size) -> F64? {
 pub fn sizes(cells: [Cell]) -> List<F64> { cells.map(cell => cell.size) }
 
 fn from_pairs(take pairs: List<Pair>) -> Comparison {
+  proved require has_rising_days(pairs)
+
   found = estimate.paired(pairs.map(pair => pair.difference()), rounding(pairs))
   Comparison { pairs, estimate: found }
 }
@@ -79,7 +97,31 @@ pub fn Comparison.verdict(self) -> Verdict { @estimate?.verdict() else :untestab
 pub fn Comparison.has_day(self, day: Size) -> Bool { @pairs.any(pair => pair.day == day) }
 
 pub fn Comparison.without(self, day: Size) -> Comparison {
+  claim identical(result.pairs, other_days(@pairs, day))
+  claim result.sample_size() == @pairs.size - Int(is_paired(@pairs, day))
+
+  prove every at, pair in @pairs {
+    if pair.day == day { @pairs.count(it => it.day != day) == @pairs.size - 1 }
+  } by {
+    count_differs_at(@pairs, at, it => it.day != day, _ => true)
+  }
+
   from_pairs(@pairs.filter(pair => pair.day != day))
+}
+
+// With a day left out, n is the number of other days that have both treatments.
+pub proof fn only_other_days_count(cells: [Cell], day_count: Size, contrast: Contrast, day: Size) {
+  claim compare(cells, day_count, contrast).without(day).sample_size()
+    == range_list(0, day_count).count(other => other != day and has_both(cells, other, contrast))
+
+  if day < day_count {
+    count_differs_at(
+      range_list(0, day_count),
+      day,
+      other => has_both(cells, other, contrast),
+      other => other != day and has_both(cells, other, contrast),
+    )
+  }
 }
 
 // The difference as a fraction of the control's mean.

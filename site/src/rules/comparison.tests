@@ -1,4 +1,4 @@
-import ./fixtures { DrawnCell, drawn_study, study_of }
+import ./fixtures { DrawnCell, Few, drawn_study, study_of }
 
 const first_two = Contrast { control: 0, treated: 1 }
 
@@ -33,4 +33,13 @@ test "rounding error is never a finding" {
 test "measuring every cell twice changes nothing" (cells: List<DrawnCell>) {
   (once, twice) = (drawn_study(cells), drawn_study(cells + cells))
   expect compare(once.cells, 3, first_two) == compare(twice.cells, 3, first_two)
+}
+
+test "leaving out a day is the same as never having measured it" (
+  cells: List<DrawnCell>,
+  day: Few,
+) {
+  all = drawn_study(cells).cells
+  expect compare(all, 3, first_two).without(day)
+    == compare(all.filter(cell => cell.day != day), 3, first_two)
 }

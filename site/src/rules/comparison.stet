@@ -88,7 +88,7 @@ fn from_pairs(take pairs: List<Pair>) -> Comparison {
 }
 
 // A generous bound on what floating point can have added to a difference between these means.
-fn rounding(pairs: [Pair]) -> F64 { pairs.sum(pair => pair.control + pair.treated) * 1e-12 }
+pub fn rounding(pairs: [Pair]) -> F64 { pairs.sum(pair => pair.control + pair.treated) * 1e-12 }
 
 pub fn Comparison.sample_size(self) -> Int { @pairs.size }
 

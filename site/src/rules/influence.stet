@@ -6,7 +6,13 @@ import ./comparison { Comparison }
 pub fn carrying_days(whole: Comparison) -> List<Size> {
   full = whole.estimate?.difference else return []
   if full == 0.0 { return [] }
-  days_where(whole, rest => (rest.estimate?.difference else 0.0) / full <= 0.5)
+
+  // Without the slack, rounding would decide whether a day with exactly half is named.
+  slack = comparison.rounding(whole.pairs)
+  days_where(whole, rest => {
+    left = rest.estimate?.difference else 0.0
+    if full > 0.0 { left <= full / 2.0 + slack } else { left >= full / 2.0 - slack }
+  })
 }
 
 // The days without which a clear verdict would be lost.

@@ -1,10 +1,11 @@
 import ./comparison { Contrast, compare }
 import ./fixtures { study_of }
 
-fn with_gains(gains: [Int]) -> Comparison {
+// Each size is written as a whole number times a power of ten.
+fn with_gains(gains: [Int], control: Int = 100, exponent: Int = 0) -> Comparison {
   var lines = List<Text>()
   for day, gain in gains {
-    lines += ["{day} Control A 100", "{day} Drug A {100 + gain}"]
+    lines += ["{day} Control A {control}e{exponent}", "{day} Drug A {control + gain}e{exponent}"]
   }
 
   compare(study_of(lines.map(line => line[..])).cells, gains.size, Contrast {
@@ -17,6 +18,28 @@ test "a day carries the result if half of the difference goes with it" {
   expect carrying_days(with_gains([2, 2, 10, 2])) == [2]
   expect carrying_days(with_gains([-2, -2, -10, -2])) == [2]
   expect carrying_days(with_gains([2, 2, 9, 2])) == []
+}
+
+test "rounding doesn't spare a day that has exactly half, whatever the unit" {
+  (control, exponent, sign) = (each(10, 47, 160, 98_765), each(-20, -3, -1, 0, 9), each(1, -1))
+  expect carrying_days(with_gains([sign, 3 * sign], control, exponent)) == [1]
+  expect carrying_days(with_gains([1000, 2999], control, exponent)) == []
+}
+
+type Gain = Int where -6 <= it <= 6
+type Gains = List<Gain> where 2 <= it.size <= 6
+
+test "the carrying days are those that whole numbers give" (gains: Gains) {
+  // Both sides of `rest / whole <= 1 / 2` are multiplied out, so that nothing is rounded.
+  (count, total) = (gains.size, gains.sum(gain => Int(gain)))
+  var expected = List<Size>()
+  for day, gain in gains {
+    if total != 0 and 2 * count * (total - gain) * total <= (count - 1) * total * total {
+      expected.push(day)
+    }
+  }
+
+  expect carrying_days(with_gains(gains, exponent: -1)) == expected
 }
 
 test "a day that outvotes all the others carries the result" {

@@ -2,7 +2,7 @@
 import ./balance { Imbalance, count_in, find_imbalance, is_lopsided }
 import ./comparison { Comparison, Contrast, compare, days_with_both }
 import ./exclusion { Exclusion, caught_by, charged_to, excluded_by, spared_by }
-import ./influence
+import ./influence { carries }
 import ./ledger { Ledger }
 import ./study { Cell, Study }
 
@@ -54,6 +54,10 @@ spec fn Tilt.is_true_of(self, study: Study, exclusions: [Exclusion], step: Int) 
   }
 }
 
+spec fn says_it_carries(warnings: [Warning], day: Size) -> Bool {
+  any warning in warnings { warning is :carried_by(days) and days.has(day) }
+}
+
 pub fn analyze(study: Study, exclusions: [Exclusion], contrast: Contrast) -> Analysis {
   spec excluded = excluded_by(study.cells, exclusions)
 
@@ -99,6 +103,11 @@ pub fn analyze(study: Study, exclusions: [Exclusion], contrast: Contrast) -> Ana
       :lopsided_together(found) => found.is_true_of(excluded, study.cells, study.treatments.size)
       else => true
     }
+  }
+
+  // Every day that carries the result after the exclusions is named, and no other day is.
+  claim every day: Size {
+    says_it_carries(result.warnings, day) == carries(result.filtered, day)
   }
 
   accounts = Ledger(study, exclusions)
@@ -173,6 +182,7 @@ fn tilt_warnings(steps: [Step]) -> List<Warning> {
 
 fn day_warnings(filtered: Comparison, day_count: Size) -> List<Warning> {
   claim every warning in result { warning is :carried_by(_) | :decided_by(_) | :unpaired(_) }
+  claim every day: Size { says_it_carries(result, day) == carries(filtered, day) }
 
   carrying = influence.carrying_days(filtered)
   deciding = influence.deciding_days(filtered)

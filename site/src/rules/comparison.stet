@@ -23,6 +23,22 @@ pub fn Pair.difference(self) -> F64 { @treated - @control }
 pub type Comparison { pub readonly pairs: List<Pair>, pub readonly estimate: Estimate? }
   // However a comparison was made, no day counts twice.
   claim has_rising_days(@pairs)
+  claim (@estimate is none) == @pairs.is_empty()
+  claim if @estimate is some(found) { identical(found.difference, effect_of(@pairs)) }
+
+// What's put down to rounding: a millionth of a millionth of all the means together.
+pub spec fn noise_in(pairs: [Pair]) -> F64 {
+  pairs.sum(pair => pair.control + pair.treated) * 1e-12
+}
+
+// The mean of the days' differences. It's zero if there are none, or if it's only noise.
+pub spec fn effect_of(pairs: [Pair]) -> F64 {
+  require pairs.size <= Int.max_value()
+
+  if pairs.size == 0 { return 0.0 }
+  average = pairs.map(pair => pair.treated - pair.control).sum() / F64(pairs.size)
+  if average.abs() <= noise_in(pairs) { 0.0 } else { average }
+}
 
 spec fn has_rising_days(pairs: [Pair]) -> Bool {
   every later in 0..pairs.size {

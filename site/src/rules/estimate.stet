@@ -31,6 +31,12 @@ pub fn scatter(values: [F64]) -> F64 {
 // The paired t-test, given each pair's difference. A difference or a spread within `rounding` is
 // taken as zero, since a test would find that 0.1 + 0.2 is significantly more than 0.3.
 pub fn paired(differences: [F64], rounding: F64) -> Estimate? {
+  claim (result is none) == differences.is_empty()
+  claim if result is some(found) {
+    average = differences.sum() / F64(differences.size)
+    identical(found.difference, if average.abs() <= rounding { 0.0 } else { average })
+  }
+
   if differences.is_empty() { return none }
   count = F64(differences.size)
   t_test(mean(differences), scatter(differences) / count, differences.size - 1, rounding)

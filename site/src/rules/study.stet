@@ -28,9 +28,28 @@ pub type Study {
       and @dishes[cell.dish].day == cell.day
       and @dishes[cell.dish].treatment == cell.treatment
   }
+  // One experiment can't be listed as two, and nor can one treatment.
+  claim are_distinct(@days) and are_distinct(@treatments)
+
+spec fn are_alike(a: Str, b: Str) -> Bool { unicode.name_key(a) == unicode.name_key(b) }
+
+spec fn are_distinct(names: [Text]) -> Bool {
+  every later in 0..names.size {
+    every earlier in 0..later { not are_alike(names[earlier], names[later]) }
+  }
+}
 
 pub fn Study.new(measurements: [Measurement], unit: Str = "") -> Study {
   claim result.cells.size == measurements.size
+
+  // Each row becomes a cell of its size, under the day, the treatment and the dish that it names.
+  claim every at, row in measurements {
+    cell = result.cells[at]
+    cell.size == row.size
+      and are_alike(result.days[cell.day], row.day)
+      and are_alike(result.treatments[cell.treatment], row.treatment)
+      and are_alike(result.dishes[cell.dish].name, row.dish)
+  }
 
   var study = Study { unit }
   for measurement in measurements { study.add(measurement) }

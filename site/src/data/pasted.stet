@@ -118,7 +118,9 @@ fn Row.problem(self, complaint: Str) -> Problem { Problem { message: "Line {@lin
 fn Row.value(self, column: Size, what: Str) -> Text fails Problem {
   text = @values.get(column) else ""
   if text.is_empty() { fail @problem("has no {what}") }
-  text.words().list().join(" ")
+
+  // A no-break space looks like any other, so it mustn't turn one experiment into two.
+  unicode.words(text).join(" ")
 }
 
 fn Row.cell_size(self, column: Size, has_comma: Bool) -> CellSize fails Problem {

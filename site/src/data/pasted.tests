@@ -18,6 +18,11 @@ test "a spreadsheet's columns are found by their headings, in any order" {
   expect found.cells.map(cell => cell.size) == [1.5, 2000.0]
 }
 
+test "the kind of space in a day's name doesn't make it another experiment" {
+  space = each("  ", "\u{a0}", "\u{202f}", "\u{3000}")
+  expect read("day,treatment,size\nDay 1,a,5\nDay{space}1,b,6").days == ["Day 1"]
+}
+
 test "a comma is a decimal mark only when it can't be anything else" {
   expect sizes("day;treatment;size\n1;a;1,5\n1;b;1,234") == [1.5, 1.234]
   expect complaint("day;treatment;size\n1;a;950\n1;b;1,234")

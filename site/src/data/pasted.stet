@@ -90,10 +90,17 @@ fn check_columns(chosen: Columns, header: Row) -> (Size, Size, Size) fails Probl
 }
 
 fn check_counts(all: [Measurement]) fails Problem {
+  // These are counted as the study will count them, whatever their case.
+  written = Set.of(all.map(it => (it.day, it.treatment, it.dish)))
+  var dishes = List<(Text, Text, Text)>()
+  for (day, treatment, dish) in written {
+    dishes.push((unicode.name_key(day), unicode.name_key(treatment), unicode.name_key(dish)))
+  }
+
   counts = [
-    (Set.of(all.map(it => it.day)).size, max_days, "days"),
-    (Set.of(all.map(it => it.treatment)).size, max_treatments, "treatments"),
-    (Set.of(all.map(it => (it.day, it.treatment, it.dish))).size, max_dishes, "dishes"),
+    (Set.of(dishes.map(it => it.0)).size, max_days, "days"),
+    (Set.of(dishes.map(it => it.1)).size, max_treatments, "treatments"),
+    (Set.of(dishes).size, max_dishes, "dishes"),
   ]
   for (count, limit, things) in counts {
     if count <= limit { continue }

@@ -56,6 +56,15 @@ test "a column that numbers the cells isn't taken for the days" {
     == "That makes 101 days, and the page can show 100. Are the columns right?"
 }
 
+test "a table right on every limit is read, even with each name in two cases" {
+  rows = List.filled_by(2000, n => "d{n % 100},t{n / 20},a,5").join("\n")
+  table = "day,treatment,dish,size\n{rows}\n{unicode.upper(rows)}"
+  found = read(table)
+  expect (found.days.size, found.treatments.size, found.dishes.size) == (100, 100, 2000)
+  expect complaint("{table}\nd0,t100,a,5").starts_with("That makes 101 treatments")
+  expect complaint("{table}\nd0,t0,b,5").starts_with("That makes 2001 dishes")
+}
+
 test "no text makes the reader panic" (text: Text, chosen: Columns) {
   _ = complaint("day,treatment,size\n{text}")
   _ = Table { text, columns: chosen }.read() catch _ { return }

@@ -65,11 +65,23 @@ fn split(text: Str, limit: Int = Int.max_value()) -> List<Row> fails Problem {
     }
 
     if not has_row { break }
+    if reader.row.any(value => hides_a_row(value, separator, reader.row.size)) {
+      fail Problem { message: "Line {reader.line} has a quote that takes in the rows below it." }
+    }
+
     values: List<Text> = reader.row.map(value => unicode.trim(value))
     if values.any(value => not value.is_empty()) { rows.push(Row { line: reader.line, values }) }
   }
 
   rows
+}
+
+// Two ditto marks in a column of notes read as one quoted value, and the cells between them would
+// be lost. Unlike a note of several lines, it has a whole row's separators, and its size's digits.
+fn hides_a_row(value: Str, separator: u8, width: Size) -> Bool {
+  if not (value.has('\n') or value.has('\r')) { return false }
+  value.bytes.count(byte => byte == separator) >= width - 1
+    and value.bytes.any(byte => byte.is_digit())
 }
 
 // Returns the columns of the day, the treatment and the size.

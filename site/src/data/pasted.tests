@@ -42,6 +42,19 @@ test "a bad row is named, and never skipped" {
   expect complaint(start) == "A comparison needs cells from two treatments."
 }
 
+test "ditto marks don't swallow the cells between them" {
+  table = each(
+    "day,treatment,size,note\n1,a,1,odd\n1,a,2,\"\n1,a,3,\"\n1,b,4,",
+    "day,note,treatment,size\n1,odd,a,1\n1,\",a,2\n1,\",a,3\n1,,b,4",
+  )
+  expect complaint(table.replace(",", each(",", "\t", ";")).replace("\n", each("\n", "\r\n", "\r")))
+    == "Line 3 has a quote that takes in the rows below it."
+}
+
+test "a quoted note may have several lines" {
+  expect sizes("day,treatment,size,note\n1,a,1,\"2 nuclei,\nfaint\"\n1,b,4,") == [1.0, 4.0]
+}
+
 test "a table with no headings doesn't lose its first cell to them" {
   table = Table { text: "1,a,5\n1,a,6\n1,b,7", columns: Columns { day: 0, treatment: 1, size: 2 } }
   expect table.read() fails Problem {

@@ -1,5 +1,5 @@
-import test_tabs { css, open_tab }
-import ../pilot { open_pilot, paste_table, read_bar, warnings }
+import test_tabs { BrowserTab, css, open_tab }
+import ../pilot { exclude_under, open_pilot, paste_table, read_bar, warnings }
 
 with test_tabs
 
@@ -59,9 +59,25 @@ test "the pooled test follows the exclusions" {
   expect tab.has_text(css("#pooled"), "Pooling all 9 cells")
 }
 
+test "the pooled test leaves out an excluded cell whose day still counts" {
+  tab = open_pilot()
+  exclude_under(tab, "10")
+
+  // By hand, it's 1320 / 7 − 900 / 6, which is 38.6 ± 64.5.
+  expect read_bar(tab, "#effect", ".interval:nth-of-type(3)") == ["-26", "39", "103"]
+  expect tab.has_text(css("#pooled"), "Pooling all 13 cells")
+}
+
+fn filled_dots(tab: BrowserTab) -> List<Int> {
+  [1, 2, 3].map(n => tab.count(css("#effect .interval:nth-of-type({n}) .clear")))
+}
+
 test "only a bar that misses zero has a filled dot" {
   tab = open_pilot()
   tab.click("Exclude Drug dish B of Wed")
-  filled = [1, 2, 3].map(n => tab.count(css("#effect .interval:nth-of-type({n}) .clear")))
-  expect filled == [0, 1, 0]
+  expect filled_dots(tab) == [0, 1, 0]
+
+  // Swapping the treatments puts the bars on the other side of zero.
+  tab.type("Control group", "Drug")
+  expect filled_dots(tab) == [0, 1, 0]
 }

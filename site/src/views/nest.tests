@@ -1,5 +1,5 @@
 import test_tabs { BrowserTab, css }
-import ../pilot { differences, open_pilot, paste_table, warnings }
+import ../pilot { differences, exclude_under, open_pilot, paste_table, warnings }
 
 with test_tabs
 
@@ -67,13 +67,20 @@ test "a new table starts with no exclusions, and Undo brings back the old one wi
   expect differences(tab) == ["+38.0 µm", "+40.0 µm"]
 }
 
-test "a dish's picture has a disc for each cell, which is gray once it's excluded" {
-  tab = open_pilot()
-  tab.click("Exclude Drug dish B of Wed")
-  discs = ["kept", "excluded"].map(part => {
-    path = tab.attribute(css(".dish[aria-pressed=true] .{part}"), "d") else ""
+// How many kept and how many excluded cells a dish's picture has.
+fn discs(tab: BrowserTab, dish: Str) -> List<Int> {
+  ["kept", "excluded"].map(part => {
+    path = tab.attribute(css("[aria-label='Exclude {dish}'] .{part}"), "d") else ""
     path.bytes.count(byte => byte == 'M')
   })
+}
 
-  expect discs == [0, 2]
+test "a dish's picture has a disc for each cell, which is gray once it's excluded" {
+  tab = open_pilot()
+  expect discs(tab, "Drug dish B of Wed") == [2, 0]
+  tab.click("Exclude Drug dish B of Wed")
+  expect discs(tab, "Drug dish B of Wed") == [0, 2]
+  expect tab.name_of(css(".dish[aria-pressed=true]")) == "Exclude Drug dish B of Wed"
+  exclude_under(tab, "10")
+  expect discs(tab, "Control dish A of Mon") == [1, 1]
 }

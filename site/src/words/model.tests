@@ -1,0 +1,147 @@
+// Checks the written record against a plain model, which calls none of the page's own rules.
+import ../rules/analysis { analyze }
+import ../rules/comparison { Contrast }
+import ../rules/fixtures { DrawnCell, DrawnFilter, drawn_study, excluding }
+import ./record
+
+// With these first, each day's and each treatment's name is also its position.
+const first_cells: List<DrawnCell> = [
+  DrawnCell { day: 0, treatment: 0, dish: 0, size: 5 },
+  DrawnCell { day: 1, treatment: 1, dish: 0, size: 5 },
+  DrawnCell { day: 2, treatment: 2, dish: 0, size: 5 },
+]
+
+const outer_two = Contrast { control: 2, treated: 0 }
+
+// `taken_at` is the step of the first filter that catches the cell, or one past the last.
+data Fate { cell: DrawnCell, caught_at: List<Bool>, taken_at: Int }
+
+fn fates_of(cells: [DrawnCell], filters: [DrawnFilter]) -> List<Fate> {
+  var dishes = List<DrawnCell>(), fates = List<Fate>()
+  for cell in cells {
+    dish = DrawnCell { ..cell, size: 0 }
+    if not dishes.has(dish) { dishes.push(dish) }
+    caught_at = filters.map(filter => match filter {
+      :below(limit) => cell.size < limit
+      :above(limit) => cell.size > limit
+      :between(low, high) => low <= cell.size <= high
+      :dish(position) => dishes.get(position) == dish
+      :day(day) => cell.day == day
+    })
+
+    fates.push(Fate { cell, caught_at, taken_at: caught_at.find(true) else filters.size })
+  }
+
+  fates
+}
+
+fn n_before(fates: [Fate], step: Int) -> Int {
+  left = fates.filter(it => it.taken_at >= step).map(it => (it.cell.day, it.cell.treatment))
+  [0, 1, 2].count(
+    day => left.any(it => it.0 == day and it.1 == 0) and left.any(it => it.0 == day and it.1 == 2)
+  )
+}
+
+data Share { treatment: Int, lost: Int, total: Int }
+
+fn shares(fates: [Fate], is_lost: fn(Fate) -> Bool) -> List<Share> {
+  all = [0, 1, 2].map(treatment => {
+    own = fates.filter(it => it.cell.treatment == treatment)
+    Share { treatment, lost: own.count(it => is_lost(it)), total: own.size }
+  })
+
+  all.filter(share => share.total > 0)
+}
+
+fn shares_in_turn(fates: [Fate], step: Int) -> List<Share> {
+  shares(fates.filter(it => it.taken_at >= step), it => it.taken_at == step)
+}
+
+fn Share.said(self) -> Text {
+  "{@lost} of {@total} {@treatment} cells ({(F64(@lost) / F64(@total) * 100.0).to_fixed(1)}%)"
+}
+
+// The warning for the first two treatments that are far apart, if there are any.
+fn warning(subject: Str, verb: Str, all: [Share]) -> Text? {
+  for a in all {
+    for b in all {
+      (own, other) = (a.lost * b.total, b.lost * a.total)
+      is_double = own >= 2 * other and (a.lost >= 10 or 100 * a.lost >= 2 * a.total)
+      if is_double or 100 * (own - other) >= 15 * a.total * b.total {
+        return "- {subject} harder on {a.treatment}. {verb} {a.said()}, but {b.said()}."
+      }
+    }
+  }
+
+  none
+}
+
+// The record, and then the table of cells.
+fn written(cells: [DrawnCell], filters: [DrawnFilter]) -> (Text, Text) {
+  study = drawn_study(cells)
+  found = analyze(study, excluding(filters.map(it => it.filter())), outer_two)
+  (record.write("Drawn", study, found), record.cell_table(study, found))
+}
+
+// The page drops an exclusion of a dish that the study doesn't have.
+fn possible(drawn: [DrawnFilter], cells: [DrawnCell]) -> List<DrawnFilter> {
+  dish_count = Set.of(cells.map(cell => (cell.day, cell.treatment, cell.dish))).size
+  drawn.filter(filter => not (filter is :dish(position) and position >= dish_count))
+}
+
+test "the record has the model's counts, shares and sample sizes" (
+  more: List<DrawnCell>,
+  drawn: List<DrawnFilter>,
+) {
+  cells = first_cells + more
+  filters = possible(drawn, cells)
+  (fates, (text, _)) = (fates_of(cells, filters), written(cells, filters))
+  steps = List.filled_by(filters.size, step => step)
+
+  kept = fates.count(it => it.taken_at == filters.size)
+  expect text.contains("Kept: {kept} cell")
+  expect text.lines().filter_map(line => line.strip_prefix("   - ")).join("\n")
+    == steps.flat_map(step => shares_in_turn(fates, step)).map(share => share.said()).join("\n")
+
+  quoted = text.lines().filter_map(line => (try line.cut_text(", n = ").1).cut(')').0.to_int())
+  expect quoted[..2] == [n_before(fates, 0), n_before(fates, filters.size)]
+  expect quoted[2..] == steps.map(step => n_before(fates, step + 1))
+}
+
+test "the record has the model's lopsided warnings, and no others" (
+  more: List<DrawnCell>,
+  drawn: List<DrawnFilter>,
+) {
+  cells = first_cells + more
+  filters = possible(drawn, cells)
+  (fates, (text, _)) = (fates_of(cells, filters), written(cells, filters))
+
+  var expected = List<Text>()
+  for step in 0..filters.size {
+    subject = "Exclusion {step + 1} falls"
+    in_turn = warning(subject, "It removes", shares_in_turn(fates, step))
+    alone = warning(subject, "By itself it would remove", shares(fates, it => it.caught_at[step]))
+    expected.push(in_turn else alone else continue)
+  }
+
+  in_all = shares(fates, it => it.taken_at < filters.size)
+  together = warning("Together, the exclusions fall", "They remove", in_all)
+  if filters.size > 1 and together is some(line) { expected.push(line) }
+  expect text.lines().filter(line => line.contains("harder on")).join("\n") == expected.join("\n")
+}
+
+test "the saved table gives each cell to the first exclusion that catches it" (
+  more: List<DrawnCell>,
+  drawn: List<DrawnFilter>,
+) {
+  cells = first_cells + more
+  filters = possible(drawn, cells)
+  (_, table) = written(cells, filters)
+  rows = table.lines()
+  expect rows.size == cells.size + 1
+  for at, fate in fates_of(cells, filters) {
+    (cell, taker) =
+      (fate.cell, if fate.taken_at < filters.size { "{fate.taken_at + 1}" } else { "" })
+    expect rows[at + 1] == "{at + 1},{cell.day},{cell.treatment},{cell.dish},{cell.size},{taker}"
+  }
+}

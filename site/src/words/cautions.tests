@@ -35,3 +35,25 @@ test "a filter whose cells had already gone isn't said to remove them" {
     "Exclusion 2 falls harder on Drug. By itself it would remove 2 of 7 Drug cells (28.6%), but 0 of 7 Control cells (0.0%)."
   )
 }
+
+// The days are D0, D1 and so on, and each has a Control of 100.
+fn with_gains(gains: [Int]) -> Study {
+  var lines = List<Text>()
+  for day, gain in gains {
+    lines += ["D{day} Control A 100", "D{day} Drug A {100 + gain}"]
+  }
+
+  study_of(lines.map(line => line[..]))
+}
+
+test "when several days each carry the result, all of them are named" {
+  expect said(with_gains([-10, 9, 8]), [])
+    == ["The days disagree. Leave out D1 or D2, and at least half of the difference goes."]
+}
+
+test "the one day that a verdict rests on is named, whichever way the verdict goes" {
+  // It needs a t of 4.30. That's 4.00 without the last day, and 5.20 or 7.00 without any other.
+  sign = each(1, -1)
+  expect said(with_gains([10, 10, 20, 15].map(gain => sign * gain)), [])
+    == ["D3 carries the verdict. Without D3, the difference is no longer clear."]
+}

@@ -48,6 +48,23 @@ test "the record tells the whole story" {
     """
 }
 
+test "the record gives each step its own effect, and each result its own verdict" {
+  study = three_days()
+  found = analyze(study, excluding([:below(10.0), :day(1), :day(0), :day(2)]), first_two)
+  afterward =
+    write("Pilot", study, found).lines().filter(line => line.contains("afterward")).join("\n")
+  expect afterward.replace("   Difference afterward: ", "").lines() == [
+    "+30.0 (95% CI −35.7 to +95.7, p = 0.188, n = 3)",
+    "+35.0 (95% CI −283 to +353, p = 0.395, n = 2)",
+    "+60.0 (one day gives no interval, n = 1)",
+    "none (no day has both treatments, n = 0)",
+  ]
+  expect result_lines(study, found)[1..] == [
+    "Unfiltered: +38.0 (95% CI −12.4 to +88.4, p = 0.083, n = 3). No clear difference.",
+    "After exclusions: none (no day has both treatments, n = 0). Can't be tested.",
+  ]
+}
+
 fn number(text: Str) -> Int {
   text.replace(",", "").trim().to_int() else panic("not a number")
 }

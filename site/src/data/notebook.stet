@@ -2,7 +2,7 @@
 import json { Json }
 import unicode
 import ../rules/comparison { Contrast }
-import ../rules/exclusion { Exclusion, Filter }
+import ../rules/exclusion { Exclusion, Filter, is_excluded }
 import ../rules/study { Study }
 import ./pasted { Table }
 import ./samples { Sample }
@@ -37,6 +37,11 @@ pub fn Notebook.change_work(edit self, make_change: fn(edit Work)) {
 
 // Saved work may have been edited by hand, so this leaves out whatever the study doesn't have.
 pub fn Work.fitted_to(self, study: Study) -> Work {
+  // That never brings back an excluded cell.
+  claim every cell in study.cells {
+    is_excluded(cell, result.exclusions) == is_excluded(cell, @exclusions)
+  }
+
   has_both = @contrast is some(it) and max(it.control, it.treated) < study.treatments.size
   Work {
     exclusions: @exclusions.filter(exclusion => exclusion.filter.fits(study)),
@@ -47,10 +52,21 @@ pub fn Work.fitted_to(self, study: Study) -> Work {
 pub fn Work.has(self, filter: Filter) -> Bool { @exclusions.any(it => it.filter == filter) }
 
 pub fn Work.add(edit self, filter: Filter) {
+  // Earlier exclusions keep their places, and so the cells that they were charged with.
+  claim if any it in old @exclusions { it.filter == filter } {
+    identical(@exclusions, old @exclusions)
+  } else {
+    identical(@exclusions, old @exclusions + [Exclusion { filter }])
+  }
+
   if not @has(filter) { @exclusions.push(Exclusion { filter }) }
 }
 
-pub fn Work.remove(edit self, filter: Filter) { @exclusions.retain(it => it.filter != filter) }
+pub fn Work.remove(edit self, filter: Filter) {
+  claim identical(@exclusions, (old @exclusions).filter(it => it.filter != filter))
+
+  @exclusions.retain(it => it.filter != filter)
+}
 
 pub fn Work.give_reason(edit self, filter: Filter, reason: Str) {
   if edit @exclusions.first_where(it => it.filter == filter) is some(found) {

@@ -23,12 +23,17 @@ test "a strip has its own dish's cells and mean, and grays them when it's exclud
   expect tab.texts(css(".captions p")) == ["Control 7 of 7 kept", "Drug 5 of 7 kept"]
 }
 
-test "each day's line is at the mean of its dishes" {
-  tab = open_pilot()
+fn day_means(tab: BrowserTab) -> List<Text> {
   box = tab.bounding_box(css(".overview .lane"))
   centers = tab.bounding_boxes(css(".day-mean")).map(line => line.x + line.width / 2.0)
-  expect centers.map(x => read_off(tab, ticks, 100.0 * (x - box.x) / box.width))
-    == ["76", "110", "200", "220", "150", "210"]
+  centers.map(x => read_off(tab, ticks, 100.0 * (x - box.x) / box.width))
+}
+
+test "each day's line is at the mean of its dishes" {
+  tab = open_pilot()
+  expect day_means(tab) == ["76", "110", "200", "220", "150", "210"]
+  tab.click("Exclude Drug dish B of Wed")
+  expect day_means(tab) == ["76", "110", "200", "220", "150", "180"]
 }
 
 // The heights of a histogram's bars, from the smallest size up.

@@ -15,3 +15,11 @@ test "a phone fits the page, and keeps a lopsided exclusion's warning in sight" 
   expect box.y >= 0.0 and box.y + box.height <= 640.0
   expect not tab.overflows_horizontally(css("html"))
 }
+
+test "a phone's summary has the verdict and the n that are left after the exclusions" {
+  tab = open_pilot()
+  tab.resize(360, 640)
+  tab.click("Exclude Mon")
+  tab.click("Exclude Tue")
+  expect tab.texts(css(".gist")) == ["+38.0 → +60.0. Can't be tested, n = 1"]
+}

@@ -1,5 +1,5 @@
 import test_tabs { css }
-import ../pilot { open_pilot }
+import ../pilot { exclude_under, open_pilot }
 
 with test_tabs
 
@@ -16,4 +16,12 @@ test "the variation is divided before and after the exclusions" {
   widths =
     tab.bounding_boxes(css("#levels .bar i")).map(box => (100.0 * box.width / whole).to_fixed(0))
   expect widths == ["20", "64", "6", "9", "44", "25", "24", "8"]
+}
+
+test "an excluded cell adds no variation, though its day still counts" {
+  tab = open_pilot()
+  exclude_under(tab, "10")
+
+  // The speck made up 4,608 of the 5,458 within dishes, and the total is now 35,342.
+  expect tab.texts(css("#levels .level-cell dd")) == ["2.4% was 8.9%"]
 }

@@ -1,0 +1,33 @@
+import test_tabs { css, open_tab }
+import ../pilot { exclude_under, open_pilot, paste_table }
+
+with test_tabs
+
+test "every warning is shown in full, even for a treatment that isn't being compared" {
+  tab = open_tab("/")
+  paste_table(
+    tab,
+    "day,treatment,size\nMon,Control,10\nMon,Low,12\nMon,High,1\nMon,High,3\nTue,High,20",
+  )
+  exclude_under(tab, "2")
+  exclude_under(tab, "4")
+  expect tab.texts(css(".caution p > *")) == [
+    "Exclusion 1 falls harder on High",
+    "It removes 1 of 3 High cells (33.3%), but 0 of 1 Control cells (0.0%).",
+    "Exclusion 2 falls harder on High",
+    "It removes 1 of 2 High cells (50.0%), but 0 of 1 Control cells (0.0%).",
+    "Together, the exclusions fall harder on High",
+    "They remove 2 of 3 High cells (66.7%), but 0 of 1 Control cells (0.0%).",
+    "Mon carries the result",
+    "No other day has both treatments.",
+    "Tue can't count toward n",
+    "A day counts only if it has both Control and Low cells.",
+  ]
+}
+
+test "the all-clear goes as soon as there's one warning" {
+  tab = open_pilot()
+  expect (tab.count(css(".calm")), tab.count(css(".caution"))) == (1, 0)
+  tab.click("Exclude Control dish B of Mon")
+  expect (tab.count(css(".calm")), tab.count(css(".caution"))) == (0, 1)
+}

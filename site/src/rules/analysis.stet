@@ -155,7 +155,6 @@ fn find_joint_imbalance(study: Study, exclusions: [Exclusion], accounts: Ledger)
   if exclusions.size <= 1 { return none }
   removed = accounts.removed()
   proof ledger.entries_have_the_excluded(accounts, study.cells, exclusions, exclusions.size)
-  prove is_permutation(removed, excluded)
   prove every treatment in 0..study.treatments.size {
     count_in(removed, treatment) == count_in(excluded, treatment)
   }

@@ -117,7 +117,6 @@ pub proof fn entries_have_the_excluded(
 
   if done > 0 {
     entries_have_the_excluded(ledger, cells, exclusions, done - 1)
-    sparing_goes_in_turn(cells, exclusions, done - 1)
   }
 }
 

@@ -21,24 +21,50 @@ no server, and your data and exclusions stay in your browser.
 
 ## The rules that it keeps
 
-**The sample size is the number of independent experiments that have both treatments.** That's
-proved, both before and after the exclusions, and so is that no day counts twice. Reading a table,
-and telling its days apart by their names, are only tested.
+The proofs run from a table's rows, once they're read, to the figures and the list of warnings that
+`analyze` returns. They cover calls that return, and don't rule out a panic: some indexes, counts and
+`require` lines are checked at run time. Reading the table, handing `analyze` the open study and its
+exclusions, and all wording and drawing are only tested.
 
-**Every excluded cell is counted in the written record exactly once.** It's proved that the ledger
-behind the record has each excluded cell once, that every other cell is kept, and that the two add
-up to the cells measured. Which cells a filter catches, that the first to catch a cell gets it, and
-turning the ledger into text are only tested. One test reads the cells back out of generated records.
+**The sample size is the number of independent experiments that have both treatments.**
 
-**A filter that removes far more from one treatment always draws a warning.** It's proved that the
-list of warnings has one for such a filter, between any two treatments. That holds whether it's
-judged alone or by what it took of the cells that were left, and for all the exclusions together.
-It's also proved that the check finds an imbalance only where there is one. Handing it the cells
-that were left or removed, and wording and showing the warning, are only tested.
+- Proved: that's n before the exclusions, after each one, after them all, and with any day left out.
+  No day counts twice. Each row is filed under the day and the treatment that it names, and names
+  that Stet's `unicode.name_key` takes for the same are never two days.
+- Only tested: tidying the spaces in a name, and the n that's shown or written.
 
-Everything else is only tested: the means, intervals and p-values, the warning that one day carries
-the result, the shares of variation, saving, and all that's drawn. The statistics are compared with
-published answers, and page tests read the charts back against a study that was worked by hand.
+**Every excluded cell is counted in the written record exactly once.**
+
+- Proved: the ledger behind the record has an entry for each exclusion that was given, in order. An
+  entry has just the cells that its filter is the first to catch, and leaves just those that none
+  has caught so far. Each excluded cell is in it once, every other cell is kept, and the two add up
+  to the cells measured. Adding an exclusion or putting one back leaves the others as they were, and
+  fitting saved work to a study never brings back one of its excluded cells.
+- Only tested: turning the ledger into the record and the saved table of cells.
+
+**A filter that removes far more from one treatment always draws a warning.**
+
+- Proved: the list of warnings has one for such a filter, between any two treatments. That holds
+  whether it's judged alone or by what it took of the cells that were left, and for all the
+  exclusions together. The two treatments that a warning names are themselves that far apart, and
+  the counts in it are theirs. Taking a tenth of one treatment and at most a hundredth of another
+  always counts as far more.
+- Only tested: which pair is named when several are far apart, and the warning's words.
+
+**The page warns when one day carries the result.**
+
+- Proved: the list of warnings names each day without which half or more of the effect after the
+  exclusions would go, and names no other as carrying it. That takes in a day without which the
+  effect would vanish or turn round, given means that aren't negative or beyond all real sizes. Each
+  effect is the mean of its days' differences, and is worked out from the cells left at its step.
+- Only tested: each day's mean, the warning's words, and that the allowance for rounding is enough.
+  The proof is about the floating-point figures, and a test compares them with exact ones.
+
+Everything else is only tested: the intervals and p-values, the warnings about a verdict or an
+unpaired day, telling dishes apart, the shares of variation, reasons, undo and saving. The statistics
+are compared with published answers. The record's counts, shares, sample sizes and lopsided warnings
+are compared with a plain model on generated studies, and its lists of cells are read back. Page
+tests read the charts back against a study that was worked by hand.
 
 ## What the brief left open
 
@@ -48,14 +74,20 @@ published answers, and page tests read the charts back against a study that was 
   for trying several comparisons.
 - **"Far more"** goes by the share of each treatment's cells. It's a share that's 15 points higher,
   or one that's twice as high and comes to 10 cells or 2% of the treatment. A dish has only one
-  treatment, so excluding one nearly always draws the warning.
+  treatment, so excluding one nearly always draws the warning. If several pairs of treatments are far
+  apart, it names the first in the order of the data, which may not be the widest.
 - **A day carries the result** if half or more of the difference goes without it. There's another
   warning if a clear difference would stop being clear.
+- **Rounding** is allowed a millionth of a millionth of all the days' means added up. A difference
+  within that is zero, and a day that's within that of half carries the result.
 - **Variation** is divided by nested sums of squares. These describe the cells that were measured,
   and aren't estimates of variance components.
 - **A row that can't be read stops the table,** since skipping it would be an unrecorded exclusion.
-  Names that differ only in case are the same, and sizes can't be negative. A table may have 100
-  days, 100 treatments and 2,000 dishes. It works with 50,000 cells, though the brush then lags.
+  So do two ditto marks, which would hide the rows between them in one quoted value. A quoted note
+  of several lines is taken for that if it has a digit and as many separators as a row.
+- **Names** that differ only in case, or in the kind or number of spaces between their words, are the
+  same. Sizes can't be negative. A table may have 100 days, 100 treatments and 2,000 dishes. It works
+  with 50,000 cells, though the brush then lags.
 - **The record has the exclusions that stand.** One that's put back leaves no trace.
 
 ## The code
@@ -63,6 +95,9 @@ published answers, and page tests read the charts back against a study that was 
 In site/src, rules/ has the statistics and the proofs, data/ the samples and the table reader, words/
 the record and the warnings, and drawing/ the axes and the brush. None of those has a var or a view.
 The state is in lab.stet, and the markup is in views/.
+
+The spec functions in rules/, and the model in words/model.tests, say again what the code does, on
+purpose. Don't merge them with it, or one slip would change both.
 
 The page uses Stet's look, icons, tabs, dialog, toasts, tooltips, shortcuts, uploads, data_table,
 code_view and undo. It leaves out these parts, which might have fitted:

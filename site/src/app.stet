@@ -13,6 +13,7 @@ import ./views/levels { Levels }
 import ./views/nest { Nest }
 import ./views/paste { PasteDialog }
 import ./views/trail { Trail }
+import ./views/unopened { Unopened }
 import ./views/warnings { Warnings }
 import ./views/write_up { WriteUp }
 import ./words/phrases
@@ -55,6 +56,7 @@ view Page() {
         <Icon name={icons.clipboard_paste}/>"Paste data"
       </button>
     </header>
+    <Unopened/>
     <tabs.Panel id="studies" class="dashboard">
       <div class="bench">
         <Story/>

@@ -2,7 +2,7 @@
 import storage
 import extra/undo
 import ./data/notebook { Notebook, Source, Work, first_source, likely_contrast }
-import ./data/pasted { Table }
+import ./data/pasted { Problem, Table }
 import ./drawing/brush { Brush }
 import ./drawing/scale { Scale }
 import ./rules/analysis { analyze }
@@ -11,16 +11,23 @@ import ./rules/exclusion { Exclusion, Filter }
 import ./rules/study { Study }
 import ./rules/tally
 
-live book = storage.slot("notebook", Notebook {}, on.outside_change: forget_history())
+const storage_key = "notebook"
+
+// A table that an earlier version of the page accepted may be refused by this one.
+pub type SavedTable = missing | readable(Study) | refused(text: Text, problem: Problem)
+
+live book = storage.slot(storage_key, Notebook {}, on.outside_change: forget_history())
 var history = undo.History<Notebook>.new(max_steps: 200)
 var brush: Brush? = none
 
 pub live can_undo = @history.can_undo()
 pub live can_redo = @history.can_redo()
 
+pub live is_damaged = @book.is_unreadable
+
 live table = @book.value.table
-live own_study = readable(@table)
-pub live has_table = @own_study is not none
+pub live saved_table = reread(@table)
+pub live has_table = @saved_table is :readable(_)
 
 pub live source = if @book.value.open == :pasted and not @has_table {
   first_source
@@ -28,9 +35,10 @@ pub live source = if @book.value.open == :pasted and not @has_table {
   @book.value.open
 }
 
-pub live study = match @source {
-  :sample(sample) => sample.grow()
-  :pasted => @own_study else panic("only a readable table is opened")
+pub live study = match (@source, @saved_table) {
+  (:sample(sample), _) => sample.grow()
+  (:pasted, :readable(own)) => own
+  (:pasted, _) => panic("only a readable table is opened")
 }
 
 live work = (@book.value.work.get(@source) else Work {}).fitted_to(@study)
@@ -49,9 +57,12 @@ pub live contrast = @work.contrast else likely_contrast(@study)
 pub live findings = analyze(@study, @exclusions, @contrast)
 pub live tallies = tally.by_dish(@study, @findings.ledger.kept)
 
-fn readable(own: Table?) -> Study? {
-  (try own).read() catch _ { return none }
+fn reread(saved: Table?) -> SavedTable {
+  own = saved else return :missing
+  :readable(own.read() catch problem { return :refused(own.text, problem) })
 }
+
+pub fn saved_text() -> Text { Storage.get(:local, storage_key) else "" }
 
 // A brush that's still held was drawn over the notebook as it used to be, so it's dropped.
 fn save(revised: Notebook) {

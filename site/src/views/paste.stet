@@ -102,7 +102,7 @@ view Mapping(headings: List<Text>, on.accept: Table, on.cancel) {
     }
   }
   <div class="row">
-    if lab.has_table {
+    if lab.saved_table is not :missing {
       <p class="note">"This replaces your earlier table and its exclusions."</p>
     }
     <button type="button" class="end" on.click={on.cancel()}>"Cancel"</button>

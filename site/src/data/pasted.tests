@@ -51,6 +51,23 @@ test "ditto marks don't swallow the cells between them" {
     == "Line 3 has a quote that takes in the rows below it."
 }
 
+test "ditto marks don't swallow a cell when rows leave off their last values" {
+  rows = each("1,a,2,\"\n1,a,3,\",x", "1,a,2,,\"\n1,a,3,\"", "1,a,2,\"\n1,a,NA,\"")
+  expect complaint("day,treatment,size,note,flag\n{rows}\n1,b,4")
+    == "Line 2 has a quote that takes in the rows below it."
+}
+
+test "two ditto marks on one line don't move another column into the sizes" {
+  expect complaint("day,treatment,note,flag,size,perimeter\n1,a,\",\",2,60\n1,b,,,4,70")
+    == "Line 2 has ditto marks that run two columns together."
+}
+
+test "a quoted note with many commas isn't taken for a row" {
+  note = "\"2 nuclei, faint,\nblurred, small\""
+  expect sizes("day,treatment,size,note\n1,a,1,{note}\n1,b,4,") == [1.0, 4.0]
+  expect sizes("note,day,treatment,size\n{note},1,\"a, 5, 6\",1\n,1,b,4") == [1.0, 4.0]
+}
+
 test "a quoted note may have several lines" {
   expect sizes("day,treatment,size,note\n1,a,1,\"2 nuclei,\nfaint\"\n1,b,4,") == [1.0, 4.0]
 }

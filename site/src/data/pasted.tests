@@ -62,6 +62,32 @@ test "two ditto marks on one line don't move another column into the sizes" {
     == "Line 2 has ditto marks that run two columns together."
 }
 
+table Note | text: Str {
+  blank    | ""
+  word     | "odd"
+  number   | "7"
+  ditto    | "\""
+}
+
+// Two notes come before the size, and two after it.
+type NotedRows = List<(Note, Note, Note, Note)> where it.size <= 3
+
+test "whatever its notes, a table is refused or has every row's own size" (noted: NotedRows) {
+  var text = "day,treatment,w,x,size,y,z\n1,a,,,100\n1,b,,,101"
+  for at, (w, x, y, z) in noted {
+    var values: List<Text> = ["1", "b", w.text, x.text, "{102 + at}", y.text, z.text]
+    while values.last() == "" { _ = values.pop() }
+    text.add("\n{values.join(",")}")
+  }
+
+  found = sizes(text.replace(",", each(",", "\t"))) catch _ {
+    expect text.has('"')
+    return
+  }
+
+  expect found == List.filled_by(noted.size + 2, at => F64(100 + at))
+}
+
 test "a quoted note with many commas isn't taken for a row" {
   note = "\"2 nuclei, faint,\nblurred, small\""
   expect sizes("day,treatment,size,note\n1,a,1,{note}\n1,b,4,") == [1.0, 4.0]

@@ -26,7 +26,7 @@ pub fn headings(text: Str) -> List<Text> {
 }
 
 pub fn Table.read(self) -> Study fails Problem {
-  all = split(@text)
+  all = split(@text, size_column: @columns.size)
   header = all.first() else fail Problem { message: "The table is empty." }
   rows = all[1..]
   (day, treatment, size) = check_columns(@columns, header)
@@ -55,7 +55,8 @@ pub fn Table.read(self) -> Study fails Problem {
 }
 
 // The rows that have anything in them.
-fn split(text: Str, limit: Int = Int.max_value()) -> List<Row> fails Problem {
+fn split(text: Str, size_column: Size? = none, limit: Int = Int.max_value()) -> List<Row>
+    fails Problem {
   separator = csv.guess_separator(text)
   repaired = csv.repair(text, separator, csv.Leniency { quotes: :allow_bare })
   var reader = csv.reader(repaired, separator), rows = List<Row>()
@@ -65,8 +66,12 @@ fn split(text: Str, limit: Int = Int.max_value()) -> List<Row> fails Problem {
     }
 
     if not has_row { break }
-    if reader.row.any(value => hides_a_row(value, separator, reader.row.size)) {
+    if hides_a_row(reader.row, separator, size_column) {
       fail Problem { message: "Line {reader.line} has a quote that takes in the rows below it." }
+    }
+
+    if reader.row.any(value => is_between_ditto_marks(value, separator)) {
+      fail Problem { message: "Line {reader.line} has ditto marks that run two columns together." }
     }
 
     values: List<Text> = reader.row.map(value => unicode.trim(value))
@@ -76,13 +81,48 @@ fn split(text: Str, limit: Int = Int.max_value()) -> List<Row> fails Problem {
   rows
 }
 
-// Two ditto marks in a column of notes read as one quoted value, and the cells between them would
-// be lost. Unlike a note of several lines, it has a whole row's separators, and its size's digits.
-fn hides_a_row(value: Str, separator: u8, width: Size) -> Bool {
-  if not (value.has('\n') or value.has('\r')) { return false }
-  value.bytes.count(byte => byte == separator) >= width - 1
-    and value.bytes.any(byte => byte.is_digit())
+// Two ditto marks read as the quotes around one value, and the cells between them would be lost. A
+// real note of several lines differs in that only one of the lines it's written on looks like a
+// row.
+fn hides_a_row(values: [Text], separator: u8, size_column: Size?) -> Bool {
+  if not values.any(value => could_hold_a_row(value, separator)) { return false }
+  rows = written_lines(values, separator).count(line => {
+    has_size = size_column is some(column) and line.get(column) is some(size) and is_number(size)
+    has_size or line.size >= values.size
+  })
+
+  rows > 1
 }
+
+// The values on each line, if the quotes around a line break are taken for ditto marks.
+fn written_lines(values: [Text], separator: u8) -> List<List<Text>> {
+  var lines = List<List<Text>>(), line = List<Text>()
+  for value in values {
+    if not could_hold_a_row(value, separator) {
+      line.push(value)
+      continue
+    }
+
+    for at, part in value.replace("\r", "\n").split('\n').list() {
+      if at > 0 { lines.push(replace(edit line, [])) }
+      for piece in part.split(separator) { line.push(piece) }
+    }
+  }
+
+  lines + [line]
+}
+
+fn could_hold_a_row(value: Str, separator: u8) -> Bool {
+  (value.has('\n') or value.has('\r')) and value.bytes.count(byte => byte == separator) >= 2
+}
+
+// A ditto mark stands alone in its column, so it's next to a separator or the end of a line.
+fn is_between_ditto_marks(value: Str, separator: u8) -> Bool {
+  edges = [separator, '\n', '\r']
+  not value.is_empty() and edges.has(value[0]) and edges.has(value[value.size - 1])
+}
+
+fn is_number(value: Str) -> Bool { unicode.trim(value).replace(",", ".").to_float() is not none }
 
 // Returns the columns of the day, the treatment and the size.
 fn check_columns(chosen: Columns, header: Row) -> (Size, Size, Size) fails Problem {
@@ -94,7 +134,7 @@ fn check_columns(chosen: Columns, header: Row) -> (Size, Size, Size) fails Probl
     fail Problem { message: "One column has been chosen twice." }
   }
 
-  if header.values.get(size) is some(heading) and heading.replace(",", ".").to_float() is not none {
+  if header.values.get(size) is some(heading) and is_number(heading) {
     fail header.problem("should name the columns, but looks like a cell")
   }
 

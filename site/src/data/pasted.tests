@@ -96,6 +96,7 @@ test "a quoted note with many commas isn't taken for a row" {
 
 test "a quoted note may have several lines" {
   expect sizes("day,treatment,size,note\n1,a,1,\"2 nuclei,\nfaint\"\n1,b,4,") == [1.0, 4.0]
+  expect sizes("day,treatment,size,note,x,y\n1,a,1,\"2 nuclei,\nfaint\",8,9\n1,b,4") == [1.0, 4.0]
 }
 
 test "a table with no headings doesn't lose its first cell to them" {

@@ -23,6 +23,12 @@ test "the kind of space in a day's name doesn't make it another experiment" {
   expect read("day,treatment,size\nDay 1,a,5\nDay{space}1,b,6").days == ["Day 1"]
 }
 
+test "a zero-width space in a day's name doesn't raise n" {
+  expect complaint("day,treatment,size\nMon,a,5\nMon,b,6\nMon\u{200b},a,5\nMon\u{200b},b,7")
+    == "Line 4 has a day that differs from line 2's only by an invisible character."
+  expect complaint("day,treatment,size\nMon,a,5\n\u{200b},b,6") == "Line 3 has no day."
+}
+
 test "a comma is a decimal mark only when it can't be anything else" {
   expect sizes("day;treatment;size\n1;a;1,5\n1;b;1,234") == [1.5, 1.234]
   expect complaint("day;treatment;size\n1;a;950\n1;b;1,234")

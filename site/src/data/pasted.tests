@@ -29,6 +29,21 @@ test "a zero-width space in a day's name doesn't raise n" {
   expect complaint("day,treatment,size\nMon,a,5\n\u{200b},b,6") == "Line 3 has no day."
 }
 
+test "no invisible character, anywhere in any name, makes one more of anything" {
+  mark = each("\u{ad}", "\u{200b}", "\u{200d}", "\u{200e}", "\u{2060}", "\u{fe0f}", "\u{feff}")
+  (names, at) = ("d 1,t 1,w 1", each(0..12))
+  marked = "{names[..at]}{mark}{names[at..]}"
+  start = "day,treatment,dish,size\nother,other,other,1\n{marked},2"
+  expect read("{start}\n{marked},3").dishes.size == 2
+
+  mixed = read("{start}\n{names},3") catch problem {
+    expect problem.message.ends_with("only by an invisible character.")
+    return
+  }
+
+  expect (mixed.days.size, mixed.treatments.size, mixed.dishes.size) == (2, 2, 2)
+}
+
 test "a comma is a decimal mark only when it can't be anything else" {
   expect sizes("day;treatment;size\n1;a;1,5\n1;b;1,234") == [1.5, 1.234]
   expect complaint("day;treatment;size\n1;a;950\n1;b;1,234")

@@ -46,6 +46,10 @@ pub fn Table.read(self) -> Study fails Problem {
   })
 
   check_counts(measurements)
+  check_look_alikes(rows, day, "day")
+  check_look_alikes(rows, treatment, "treatment")
+  if @columns.dish is some(dish) { check_look_alikes(rows, dish, "dish") }
+
   found = Study(measurements, unit: unit_of(header.value(size, "heading for the sizes")))
   if found.treatments.size < 2 {
     fail Problem { message: "A comparison needs cells from two treatments." }
@@ -160,6 +164,27 @@ fn check_counts(all: [Measurement]) fails Problem {
       message: "That makes {count} {things}, and the page can show {limit}. Are the columns right?",
     }
   }
+}
+
+// Names that look the same are refused, and not merged. Saved exclusions know days and dishes by
+// position, so merging two in a saved table would move its exclusions onto others.
+fn check_look_alikes(rows: [Row], column: Size, what: Str) fails Problem {
+  var checked = Set<Text>(), first_by_look = Map<Text, (Size, Text)>()
+  for row in rows {
+    if checked.has(row.values[column]) { continue }
+    checked.add(row.values[column])
+
+    name = row.value(column, what)
+    (key, look) = (unicode.name_key(name), unicode.name_key(visible_part(name)))
+    if look.is_empty() { fail row.problem("has no {what}") }
+    (line, first_key) = first_by_look.get_or_insert(look, (row.line, key))
+    if key == first_key { continue }
+    fail row.problem("has a {what} that differs from line {line}'s only by an invisible character")
+  }
+}
+
+fn visible_part(name: Str) -> Text {
+  unicode.words(unicode.split_where(name, unicode.is_default_ignorable).join("")).join(" ")
 }
 
 // "1,234" could be either of two numbers, so a comma is a decimal mark only if no size has a point,

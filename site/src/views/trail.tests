@@ -57,3 +57,11 @@ test "the same range typed twice is recorded once" {
   expect tab.count(css("#trail li")) == 2
     and tab.is_visible("There are no cells left in that range.")
 }
+
+test "a reason that's still being typed outlasts a reload" {
+  tab = open_pilot()
+  tab.click("Exclude Wed")
+  tab.type("Reason for exclusion 1", "Mold")
+  tab.reload()
+  expect tab.value("Reason for exclusion 1") == "Mold"
+}

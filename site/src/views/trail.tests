@@ -1,4 +1,4 @@
-import test_tabs { css }
+import test_tabs { css, open_tab }
 import ../pilot { exclude_under, open_pilot, read_bar }
 
 with test_tabs
@@ -64,4 +64,36 @@ test "a reason that's still being typed outlasts a reload" {
   tab.type("Reason for exclusion 1", "Mold")
   tab.reload()
   expect tab.value("Reason for exclusion 1") == "Mold"
+}
+
+type Interruption = closed | hidden | other_study | earlier_one_put_back | own_one_put_back
+
+test "whatever interrupts a reason, it's saved with its own exclusion and no other" {
+  set_time_limit(120s)
+  for interruption in Interruption.all {
+    (tab, other) = (open_pilot(), open_tab("/"))
+    for day in ["Mon", "Tue", "Wed"] { tab.click("Exclude {day}") }
+    tab.type("Reason for exclusion 2", "Mold")
+    match interruption {
+      :closed => tab.close()
+      :hidden => tab.hide()
+      :other_study => for study in ["One lucky day", "Your data"] { tab.click(study) }
+      :earlier_one_put_back => other.click("Put back exclusion 1")
+      :own_one_put_back => other.click("Put back exclusion 2")
+    }
+
+    if interruption is not :closed | :hidden { tab.click("Log scale") }
+    reasons = List.filled_by(other.count(css(".controls")), at => {
+      other.value("Reason for exclusion {at + 1}")
+    })
+
+    expect reasons.join("/") == match interruption {
+      :earlier_one_put_back => "Mold/"
+      :own_one_put_back => "/"
+      else => "/Mold/"
+    }
+
+    if interruption != :closed { tab.close() }
+    other.close()
+  }
 }

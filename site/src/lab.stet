@@ -16,9 +16,13 @@ const storage_key = "notebook"
 // A table that an earlier version of the page accepted may be refused by this one.
 pub type SavedTable = missing | readable(Study) | refused(text: Text, problem: Problem)
 
-live book = storage.slot(storage_key, Notebook {}, on.outside_change: forget_history())
+// Saving at each key would redo the whole analysis, and leave a step to undo for each letter.
+data TypedReason { source: Source, filter: Filter, text: Text }
+
+live book = storage.slot(storage_key, Notebook {}, on.outside_change: catch_up())
 var history = undo.History<Notebook>.new(max_steps: 200)
 var brush: Brush? = none
+var typed_reason: TypedReason? = none
 
 pub live can_undo = @history.can_undo()
 pub live can_redo = @history.can_redo()
@@ -71,9 +75,10 @@ fn save(revised: Notebook) {
 }
 
 // After another tab has saved, Undo would erase its work.
-fn forget_history() {
+fn catch_up() {
   cancel_brush()
   @history.clear()
+  save_reason()
 }
 
 // Opening another study is a step too, so that Undo never changes one that's out of sight.
@@ -105,8 +110,27 @@ pub fn exclude(filter: Filter) { change(it => it.change_work(open => open.add(fi
 
 pub fn put_back(filter: Filter) { change(it => it.change_work(open => open.remove(filter))) }
 
-pub fn give_reason(filter: Filter, reason: Str) {
-  change(it => it.change_work(open => open.give_reason(filter, reason)))
+pub fn reason_for(exclusion: Exclusion) -> Text {
+  if @typed_reason is some(typed) and typed.filter == exclusion.filter { return typed.text }
+  exclusion.reason
+}
+
+pub fn type_reason(filter: Filter, text: Str) {
+  @typed_reason = TypedReason { source: @source, filter, text }
+}
+
+pub fn save_reason() {
+  typed = @typed_reason.take() else return
+  change(it => {
+    if edit it.work.get(typed.source) is some(own) { own.give_reason(typed.filter, typed.text) }
+  })
+}
+
+task save_reason_on_leaving {
+  loop {
+    await Window.wait_for(["pagehide", "visibilitychange"])
+    save_reason()
+  }
 }
 
 pub fn toggle(filter: Filter) {

@@ -68,8 +68,10 @@ view Description(order: Int, exclusion: Exclusion, removed: Int, is_lopsided: Bo
       <input
         aria-label="Reason for exclusion {order}"
         placeholder="Why? This goes in the record."
-        value={exclusion.reason}
-        on.change={lab.give_reason(exclusion.filter, value)}
+        value={lab.reason_for(exclusion)}
+        on.input={lab.type_reason(exclusion.filter, value)}
+        on.change={lab.save_reason()}
+        on.blur={lab.save_reason()}
       />
       // The next row moves up under the pointer, so a double click mustn't take that one too.
       <button

@@ -36,6 +36,29 @@ test "two tabs add to one record, and neither can undo the other's work" {
   expect first.is_disabled("Undo")
 }
 
+test "a tab that was frozen doesn't erase what another did meanwhile" {
+  tab = open_pilot()
+  tab.click("Exclude Wed")
+  without_wednesday = tab.stored(:local, "notebook")
+  tab.click("Undo")
+
+  tab.hide()
+  tab.store(:local, "notebook", without_wednesday, is_heard: false)
+  tab.show()
+  expect tab.texts(css("#totals")) == ["5 cells excluded, 9 kept"] and tab.is_disabled("Undo")
+  tab.click("Exclude Mon")
+  expect tab.texts(css("#totals")) == ["10 cells excluded, 4 kept"]
+}
+
+test "looking away loses nothing, even with no room to save" {
+  tab = open_pilot()
+  tab.set_storage_full(each(false, true))
+  tab.click("Exclude Wed")
+  tab.hide()
+  tab.show()
+  expect tab.texts(css("#totals")) == ["5 cells excluded, 9 kept"] and tab.is_enabled("Undo")
+}
+
 test "the page goes on working when there's no room to save" {
   tab = open_tab("/")
   tab.set_storage_full(true)

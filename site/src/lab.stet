@@ -81,6 +81,14 @@ fn catch_up() {
   save_reason()
 }
 
+// A tab that's frozen, or in the back/forward cache, doesn't hear another's saves.
+task read_again_on_waking {
+  loop {
+    await Window.wait_for(["pageshow", "visibilitychange"])
+    @book.read_again()
+  }
+}
+
 // Opening another study is a step too, so that Undo never changes one that's out of sight.
 fn change(make_change: fn(edit Notebook)) {
   var revised = Notebook { ..@book.value, open: @source }

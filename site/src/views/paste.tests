@@ -58,3 +58,14 @@ test "a dropped file is read, unless it isn't text" {
   tab.click("Use this table")
   expect differences(tab) == ["+38.0 µm", "+38.0 µm"]
 }
+
+test "a file that isn't text doesn't wipe what was pasted" {
+  tab = open_tab("/")
+  tab.add_file("cells.xlsx", "application/zip", [0x50, 0x4b, 0xff, 0xfe])
+  tab.click("Paste data")
+  tab.paste("Your table", pilot_table)
+  tab.drop_files(css(".drop-zone"), ["cells.xlsx"])
+  expect tab.value("Your table") == pilot_table and tab.count(css("dialog [role=alert]")) == 1
+  tab.paste("Your table", "0")
+  expect tab.count(css("dialog [role=alert]")) == 0
+}

@@ -69,3 +69,23 @@ test "a file that isn't text doesn't wipe what was pasted" {
   tab.paste("Your table", "0")
   expect tab.count(css("dialog [role=alert]")) == 0
 }
+
+type Mishap = escape | cancel | bad_file
+
+test "after any mishap, the dialog still has the table and the columns that were chosen" {
+  tab = open_tab("/")
+  tab.add_file("cells.xlsx", "application/zip", [0x50, 0x4b, 0xff, 0xfe])
+  tab.click("Paste data")
+  tab.paste("Your table", "day,treatment,pixel size,area\n1,a,1,5\n1,b,1,9")
+  tab.type("Size", "area")
+  mishap = each(Mishap.escape, Mishap.cancel, Mishap.bad_file)
+  match mishap {
+    :escape => tab.press_in("Cancel", "escape")
+    :cancel => tab.click("Cancel")
+    :bad_file => tab.drop_files(css(".drop-zone"), ["cells.xlsx"])
+  }
+
+  if mishap != :bad_file { tab.click("Paste data") }
+  tab.click("Use this table")
+  expect differences(tab) == ["+4.00", "+4.00"]
+}

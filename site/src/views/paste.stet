@@ -3,7 +3,7 @@ import icons { Icon }
 import uploads
 import extra/code_view
 import widgets/dialog
-import ../data/columns
+import ../data/columns { Columns }
 import ../data/pasted { Problem, Table }
 import ../lab
 import ../words/phrases
@@ -11,8 +11,11 @@ import ../words/phrases
 const example =
   "day,treatment,dish,area (µm²)\nMon,Control,A,412.5\nMon,Control,A,388.1\nMon,Drug,A,471.9"
 
-// This is kept outside the dialog, so that a stray Escape doesn't lose it.
+data Picked { headings: List<Text>, columns: Columns }
+
+// These are kept outside the dialog, so that a stray Escape doesn't lose them.
 var text = ""
+var picked: Picked? = none
 
 type Preview = ready(summary: Text) | refused(Problem)
 
@@ -30,12 +33,13 @@ pub view PasteDialog(on.close) {
 
     contents = await Files.read_text(files.first() else return)
     @is_unreadable = contents is none
-    @text = contents else ""
+    @text = contents else return
   }
 
   fn accept(table: Table) {
     lab.open_table(table)
     @text = ""
+    @picked = none
     on.close()
   }
 
@@ -60,8 +64,9 @@ pub view PasteDialog(on.close) {
         placeholder={example}
         autofocus
         value={edit @text}
+        on.input={@is_unreadable = false}
       />
-      if @is_unreadable and @text.is_empty() {
+      if @is_unreadable {
         <p class="alert warning" role="alert">
           "That file isn't UTF-8 text. Save it as “CSV UTF-8”, or paste its cells."
         </p>
@@ -77,13 +82,18 @@ pub view PasteDialog(on.close) {
   </dialog.Dialog>
 }
 
+fn first_choice(headings: [Text]) -> Columns {
+  if @picked is some(earlier) and earlier.headings == headings { return earlier.columns }
+  columns.guess(headings)
+}
+
 view Mapping(headings: List<Text>, on.accept: Table, on.cancel) {
-  var chosen = columns.guess(headings)
+  var chosen = first_choice(headings)
   live table = Table { text: @text, columns: @chosen }
   live found = preview(@table)
 
   if not headings.is_empty() {
-    <div class="roles">
+    <div class="roles" on.change={@picked = Picked { headings, columns: @chosen }}>
       <ColumnPicker label="Day" headings={headings} column={edit @chosen.day}/>
       <ColumnPicker label="Treatment" headings={headings} column={edit @chosen.treatment}/>
       <ColumnPicker

@@ -1,5 +1,5 @@
 import test_tabs { BrowserTab, css }
-import ../pilot { differences, open_pilot, warnings }
+import ../pilot { differences, open_pilot, paste_table, pilot_table, warnings }
 
 with test_tabs
 
@@ -46,6 +46,14 @@ test "the brush follows a log scale" {
   // Halfway along is now the geometric mean of 4 and 250.
   drag_and_hold(tab, 127.0, -40.0)
   expect hint(tab) == "Sizes under 32 µm: 1 cell. Escape cancels."
+}
+
+test "on a log scale, a brush past the start takes the cells of size zero" {
+  tab = open_pilot()
+  paste_table(tab, "{pilot_table}\nWed,Drug,B,0")
+  tab.click("Log scale")
+  drag_and_hold(tab, 127.0, -40.0)
+  expect hint(tab) == "Sizes under 32 µm: 2 cells. Escape cancels."
 }
 
 test "a click, an empty range and a drag that's escaped exclude nothing" {

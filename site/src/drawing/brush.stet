@@ -12,8 +12,11 @@ pub fn Brush.new(pointer: Int, start: F64) -> Brush { Brush { pointer, start } }
 // A drag past the smallest or the largest of `sizes` is left open at that end, since "under 150" is
 // what the person means.
 pub fn Brush.move_to(edit self, position: F64, axis: Scale, sizes: [F64]) {
-  low = axis.round_value_at(min(@start, position))
-  high = axis.round_value_at(max(@start, position))
+  (from, to) = (min(@start, position), max(@start, position))
+
+  // A log scale has no zero, and draws cells of that size at its start.
+  low = if from <= 0.0 { 0.0 } else { axis.round_value_at(from) }
+  high = axis.round_value_at(to)
   (least, most) = scale.extent(sizes)
   @filter = match (low <= least, high >= most) {
     _ if (position - @start).abs() < least_travel => none

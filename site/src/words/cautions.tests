@@ -30,6 +30,17 @@ test "a lopsided filter is given with both of its shares" {
   ]
 }
 
+test "a slight imbalance doesn't stand in for a gross one" {
+  study = study_of([
+    "Mon Control A" + " 9".repeat(50),
+    "Mon Low A 1" + " 9".repeat(49),
+    "Mon High A" + " 1".repeat(45) + " 9".repeat(5),
+  ])
+  expect said(study, [:below(2.0)]) == [
+    "Exclusion 1 falls harder on High. It removes 45 of 50 High cells (90.0%), but 0 of 50 Control cells (0.0%).",
+  ]
+}
+
 test "a filter whose cells had already gone isn't said to remove them" {
   expect said(three_days(), [:day(2), :dish(7)]).has(
     "Exclusion 2 falls harder on Drug. By itself it would remove 2 of 7 Drug cells (28.6%), but 0 of 7 Control cells (0.0%)."

@@ -37,7 +37,30 @@ spec fn Loss.is_true_of(self, removed: [Cell], from: [Cell], treatment_count: In
     and @total == count_in(from, @treatment)
 }
 
-// The counts belong to the two treatments that are named, and it's those two that are far apart.
+spec fn in_millionths(removed: Int, total: Int) -> Int {
+  opaque
+
+  if total == 0 { 0 } else { 1_000_000 * removed / total }
+}
+
+// No two treatments that are far apart have a wider gap between their shares than this.
+spec fn is_widest(gap: Int, removed: [Cell], from: [Cell], treatment_count: Int) -> Bool {
+  every a in 0..treatment_count {
+    every b in 0..treatment_count {
+      (lost, total) = (count_in(removed, a), count_in(from, a))
+      (other_lost, other_total) = (count_in(removed, b), count_in(from, b))
+      not is_far_more(lost, total, other_lost, other_total)
+        or in_millionths(lost, total) - in_millionths(other_lost, other_total) <= gap
+    }
+  }
+}
+
+spec fn Imbalance.width(self) -> Int {
+  in_millionths(@heavier.removed, @heavier.total) - in_millionths(@lighter.removed, @lighter.total)
+}
+
+// The counts belong to the two treatments that are named, it's those two that are far apart, and
+// no worse pair hides behind them.
 pub spec fn Imbalance.is_true_of(
   self,
   removed: [Cell],
@@ -47,6 +70,7 @@ pub spec fn Imbalance.is_true_of(
   @heavier.is_true_of(removed, from, treatment_count)
     and @lighter.is_true_of(removed, from, treatment_count)
     and is_far_more(@heavier.removed, @heavier.total, @lighter.removed, @lighter.total)
+    and is_widest(@width(), removed, from, treatment_count)
 }
 
 pub fn find_imbalance(removed: [Cell], from: [Cell], treatment_count: Size) -> Imbalance? {

@@ -55,6 +55,10 @@ spec fn is_widest(gap: Int, removed: [Cell], from: [Cell], treatment_count: Int)
   }
 }
 
+spec fn Imbalance.is_far(self) -> Bool {
+  is_far_more(@heavier.removed, @heavier.total, @lighter.removed, @lighter.total)
+}
+
 spec fn Imbalance.width(self) -> Int {
   in_millionths(@heavier.removed, @heavier.total) - in_millionths(@lighter.removed, @lighter.total)
 }
@@ -69,7 +73,7 @@ pub spec fn Imbalance.is_true_of(
 ) -> Bool {
   @heavier.is_true_of(removed, from, treatment_count)
     and @lighter.is_true_of(removed, from, treatment_count)
-    and is_far_more(@heavier.removed, @heavier.total, @lighter.removed, @lighter.total)
+    and @is_far()
     and is_widest(@width(), removed, from, treatment_count)
 }
 
@@ -84,15 +88,60 @@ pub fn find_imbalance(removed: [Cell], from: [Cell], treatment_count: Size) -> I
   }
 
   all = losses(removed, from, treatment_count)
-  for a in 0..treatment_count {
-    for b in 0..treatment_count {
-      prove all[a].removed == count_in(removed, a) and all[a].total == count_in(from, a)
-      prove all[b].removed == count_in(removed, b) and all[b].total == count_in(from, b)
-      if all[a].far_exceeds(all[b]) { return Imbalance { heavier: all[a], lighter: all[b] } }
+  prove every a in 0..treatment_count {
+    all[a].removed == count_in(removed, a) and all[a].total == count_in(from, a)
+  }
+
+  widest_pair(all)
+}
+
+spec fn is_covered(heavier: Loss, lighter: Loss, widest: Imbalance?) -> Bool {
+  pair = Imbalance { heavier, lighter }
+  not pair.is_far() or (widest is some(found) and pair.width() <= found.width())
+}
+
+// Of the pairs that are far apart, the one whose shares differ most. A tie goes to the first.
+fn widest_pair(all: [Loss]) -> Imbalance? {
+  claim if result is some(found) {
+    found.is_far() and all.has(found.heavier) and all.has(found.lighter)
+  }
+
+  claim every a in all {
+    every b in all { is_covered(a, b, result) }
+  }
+
+  var widest: Imbalance? = none
+  for done, heavier in all {
+    invariant every a in all[..done] {
+      every b in all { is_covered(a, b, widest) }
+    }
+
+    invariant if widest is some(it) { it.is_far() and all.has(it.heavier) and all.has(it.lighter) }
+
+    for tried, lighter in all {
+      invariant every a in all[..done] {
+        every b in all { is_covered(a, b, widest) }
+      }
+
+      invariant every b in all[..tried] { is_covered(heavier, b, widest) }
+      invariant if widest is some(it) {
+        it.is_far() and all.has(it.heavier) and all.has(it.lighter)
+      }
+
+      if not heavier.far_exceeds(lighter) { continue }
+      pair = Imbalance { heavier, lighter }
+      if widest is some(earlier) and earlier.gap() >= pair.gap() { continue }
+      widest = pair
     }
   }
 
-  none
+  widest
+}
+
+fn Imbalance.gap(self) -> Int {
+  claim result == @width()
+
+  @heavier.removed * 1_000_000 / @heavier.total - @lighter.removed * 1_000_000 / @lighter.total
 }
 
 pub fn losses(removed: [Cell], from: [Cell], treatment_count: Size) -> List<Loss> {

@@ -61,19 +61,22 @@ fn Share.said(self) -> Text {
   "{@lost} of {@total} {@treatment} cells ({(F64(@lost) / F64(@total) * 100.0).to_fixed(1)}%)"
 }
 
-// The warning for the first two treatments that are far apart, if there are any.
+// The warning for the widest of the pairs of treatments that are far apart, if there are any.
 fn warning(subject: Str, verb: Str, all: [Share]) -> Text? {
+  var said: Text? = none, widest = (0, 1)
   for a in all {
     for b in all {
       (own, other) = (a.lost * b.total, b.lost * a.total)
       is_double = own >= 2 * other and (a.lost >= 10 or 100 * a.lost >= 2 * a.total)
       if is_double or 100 * (own - other) >= 15 * a.total * b.total {
-        return "- {subject} harder on {a.treatment}. {verb} {a.said()}, but {b.said()}."
+        if (own - other) * widest.1 <= widest.0 * a.total * b.total { continue }
+        widest = (own - other, a.total * b.total)
+        said = "- {subject} harder on {a.treatment}. {verb} {a.said()}, but {b.said()}."
       }
     }
   }
 
-  none
+  said
 }
 
 // The record, and then the table of cells.

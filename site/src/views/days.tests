@@ -1,4 +1,4 @@
-import test_tabs { css }
+import test_tabs { css, role, wait }
 import ../pilot { exclude_under, number_in, open_pilot, read_bar, read_off }
 
 with test_tabs
@@ -31,5 +31,14 @@ test "pointing at a day picks it out in both charts" {
   tab = open_pilot()
   tab.hover("Exclude Tue")
   expect tab.texts(css(".slope.pointed text")) == ["Tue"]
+  expect tab.texts(css(".omission.pointed span")) == ["Without Tue"]
+}
+
+test "a day's two means can be read with the keyboard alone" {
+  tab = open_pilot()
+  tab.press_in("Limit", "tab")
+  tab.press("tab")
+  wait(1s)
+  expect tab.texts(role(:tooltip)) == ["Tue: 200 to 220"]
   expect tab.texts(css(".omission.pointed span")) == ["Without Tue"]
 }

@@ -42,3 +42,12 @@ test "a day's two means can be read with the keyboard alone" {
   expect tab.texts(role(:tooltip)) == ["Tue: 200 to 220"]
   expect tab.texts(css(".omission.pointed span")) == ["Without Tue"]
 }
+
+test "anything on the page that has a tip can take the focus" {
+  tab = open_pilot()
+  tipped = ":is([data-tip], [title], :has(> title))"
+
+  // The shares of variation are also written out below their bars.
+  expect tab.count(css("main {tipped}")) > 0
+  expect tab.count(css("main {tipped}:not(button, [tabindex='0'], #levels *)")) == 0
+}

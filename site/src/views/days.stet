@@ -69,6 +69,7 @@ view Slopes() {
 
 view Slope(pair: Pair, axis: Scale, label_depth: F64?) {
   live name = lab.study.days[pair.day]
+  live means = "{@name}: {rounded(pair.control)} to {rounded(pair.treated)}"
   live from = "{depth(axis, pair.control)}%"
   live to = "{depth(axis, pair.treated)}%"
 
@@ -77,10 +78,14 @@ view Slope(pair: Pair, axis: Scale, label_depth: F64?) {
     class.pointed={links.pointed_day == pair.day}
     class.carrying={@carrying.has(pair.day)}
     role="img"
+    aria-label={@means}
+    data-tip={@means}
+    tabindex="0"
     on.pointerenter={links.point_at_day(pair.day)}
     on.pointerleave={links.point_at_day(none)}
+    on.focus={links.point_at_day(pair.day)}
+    on.blur={links.point_at_day(none)}
   >
-    <title>"{@name}: {rounded(pair.control)} to {rounded(pair.treated)}"</title>
     <line x1="22%" x2="70%" y1={@from} y2={@to}/>
     <circle class="control" cx="22%" cy={@from} r="5.5"/>
     <circle class="treated" cx="70%" cy={@to} r="5.5"/>

@@ -84,3 +84,9 @@ test "a dish's picture has a disc for each cell, which is gray once it's exclude
   exclude_under(tab, "10")
   expect discs(tab, "Control dish A of Mon") == [1, 1]
 }
+
+test "a day whose means are equal shows no difference" {
+  tab = open_pilot()
+  paste_table(tab, "day,treatment,size\nMon,a,0.15\nMon,b,0.1\nMon,b,0.2")
+  expect day_differences(tab) == ["0"]
+}

@@ -90,3 +90,11 @@ test "a day whose means are equal shows no difference" {
   paste_table(tab, "day,treatment,size\nMon,a,0.15\nMon,b,0.1\nMon,b,0.2")
   expect day_differences(tab) == ["0"]
 }
+
+test "rounding error shows nowhere on the page" {
+  tab = open_pilot()
+  rows = List.filled_by(8, day => "{day},a,0.{day + 1}5\n{day},b,0.{day + 1}\n{day},b,0.{day + 2}")
+  paste_table(tab, "day,treatment,size\n{rows.join("\n")}")
+  tab.click("Exclude 7")
+  expect differences(tab) == ["0", "0"] and not tab.screen().contains("e−")
+}

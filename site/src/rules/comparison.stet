@@ -20,6 +20,10 @@ pub data Pair { day: Size, control: F64, treated: F64 }
 
 pub fn Pair.difference(self) -> F64 { @treated - @control }
 
+pub fn Pair.difference_beyond_rounding(self) -> F64 {
+  if @difference().abs() <= rounding([self]) { 0.0 } else { @difference() }
+}
+
 pub type Comparison { pub readonly pairs: List<Pair>, pub readonly estimate: Estimate? }
   // However a comparison was made, no day counts twice.
   claim has_rising_days(@pairs)

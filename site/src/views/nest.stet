@@ -82,7 +82,7 @@ view Day(day: Size) {
     >
       <strong>{@name}</strong>
       <small>
-        if @pair is some(it) { {signed(it.difference())} } else { "not in n" }
+        if @pair is some(it) { {signed(it.difference_beyond_rounding())} } else { "not in n" }
       </small>
     </button>
     <div>

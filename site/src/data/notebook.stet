@@ -26,6 +26,12 @@ pub Notebook is Json
 
 // Exclusions name dishes by position, so those of an earlier table would be wrong for this one.
 pub fn Notebook.replace_table(edit self, table: Table) {
+  claim @table == table and @open == :pasted
+  claim @work.get(:pasted) is some(fresh) and fresh.exclusions.is_empty() and fresh.contrast is none
+  claim every sample: Sample {
+    identical(@work.get(:sample(sample)), (old @work).get(:sample(sample)))
+  }
+
   @table = table
   @work[:pasted] = Work {}
   @open = :pasted
@@ -40,6 +46,11 @@ pub fn Work.fitted_to(self, study: Study) -> Work {
   // That never brings back an excluded cell.
   claim every cell in study.cells {
     is_excluded(cell, result.exclusions) == is_excluded(cell, @exclusions)
+  }
+
+  // Exclusions that all fit keep their order and their reasons.
+  claim if every it in @exclusions { it.filter.fits(study) } {
+    identical(result.exclusions, @exclusions)
   }
 
   has_both = @contrast is some(it) and max(it.control, it.treated) < study.treatments.size
@@ -69,6 +80,17 @@ pub fn Work.remove(edit self, filter: Filter) {
 }
 
 pub fn Work.give_reason(edit self, filter: Filter, reason: Str) {
+  // The whole reason goes to that exclusion, and nothing else changes.
+  claim @exclusions.size == (old @exclusions).size
+  claim every at, before in old @exclusions {
+    identical(@exclusions[at].filter, before.filter)
+      and (before.filter == filter or @exclusions[at].reason == before.reason)
+  }
+
+  claim if old @has(filter) {
+    any it in @exclusions { it.filter == filter and it.reason == reason }
+  }
+
   if edit @exclusions.first_where(it => it.filter == filter) is some(found) {
     found.reason = reason
   }

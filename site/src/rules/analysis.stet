@@ -91,7 +91,7 @@ pub fn analyze(study: Study, exclusions: [Exclusion], contrast: Contrast) -> Ana
     if is_tilted(study, exclusions, step) { warns_of(result.warnings, step) }
   }
 
-  // Nor can a lopsided cut be slipped through in slices that each look fair.
+  // Nor can exclusions that each look fair, if they're lopsided when all are taken together.
   claim if exclusions.size > 1 and is_lopsided(excluded, study.cells, study.treatments.size) {
     any warning in result.warnings { warning is :lopsided_together(_) }
   }
@@ -109,6 +109,10 @@ pub fn analyze(study: Study, exclusions: [Exclusion], contrast: Contrast) -> Ana
   claim every day: Size {
     says_it_carries(result.warnings, day) == carries(result.filtered, day)
   }
+
+  // The exclusions can't change the conclusion without a warning.
+  claim result.warnings.has(:verdict_changed)
+    == (result.filtered.verdict() != result.unfiltered.verdict())
 
   accounts = Ledger(study, exclusions)
   unfiltered = compare(study.cells, study.days.size, contrast)

@@ -30,6 +30,13 @@ pub type Study {
   }
   // One experiment can't be listed as two, and nor can one treatment.
   claim are_distinct(@days) and are_distinct(@treatments)
+  // Nor can one dish, so clicking it out leaves none of its cells behind.
+  claim every later in 0..@dishes.size {
+    every earlier in 0..later {
+      (a, b) = (@dishes[earlier], @dishes[later])
+      a.day != b.day or a.treatment != b.treatment or not are_alike(a.name, b.name)
+    }
+  }
 
 spec fn are_alike(a: Str, b: Str) -> Bool { unicode.name_key(a) == unicode.name_key(b) }
 

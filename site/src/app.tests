@@ -79,6 +79,20 @@ test "a saved table that has been tampered with doesn't break the page" {
   expect tab.texts(css("#totals")) == ["750 cells excluded, 2,250 kept"]
 }
 
+// Saved exclusions go by position. A reader that merged any of these names would move them, so it
+// would need a way to carry old notebooks over.
+test "a notebook that was saved earlier still excludes the same dish and day" {
+  days = ["1", "01", "1.0", "Day 1", "DAY\u{a0}1", "Day1", "Day-1", "Däy 1", "Tue", "Wed"]
+  rows = days.map(day => "{day},a,5\\n{day},b,6").join(`\n`)
+  saved = `{"open":"pasted","table":{"text":"day,treatment,size\n`
+    + rows
+    + `","columns":{"day":0,"treatment":1,"size":2}},"work":[["pasted",{"exclusions":[`
+    + `{"filter":{"dish":15},"reason":"Mold"},{"filter":{"day":8},"reason":""}]}]]}`
+  tab = open_tab("/")
+  tab.store(:local, "notebook", saved)
+  expect tab.texts(css("#trail .what strong"))[1..] == ["b dish 1 of Tue", "All of Wed"]
+}
+
 test "with every cell excluded, each chart says that it has nothing to show" {
   tab = open_pilot()
   exclude_under(tab, "1000")

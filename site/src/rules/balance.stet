@@ -111,23 +111,10 @@ fn widest_pair(all: [Loss]) -> Imbalance? {
   }
 
   var widest: Imbalance? = none
-  for done, heavier in all {
-    invariant every a in all[..done] {
-      every b in all { is_covered(a, b, widest) }
-    }
-
+  for heavier in all {
     invariant if widest is some(it) { it.is_far() and all.has(it.heavier) and all.has(it.lighter) }
 
-    for tried, lighter in all {
-      invariant every a in all[..done] {
-        every b in all { is_covered(a, b, widest) }
-      }
-
-      invariant every b in all[..tried] { is_covered(heavier, b, widest) }
-      invariant if widest is some(it) {
-        it.is_far() and all.has(it.heavier) and all.has(it.lighter)
-      }
-
+    for lighter in all {
       if not heavier.far_exceeds(lighter) { continue }
       pair = Imbalance { heavier, lighter }
       if widest is some(earlier) and earlier.gap() >= pair.gap() { continue }

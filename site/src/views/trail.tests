@@ -97,3 +97,16 @@ test "whatever interrupts a reason, it's saved with its own exclusion and no oth
     other.close()
   }
 }
+
+test "a half-typed reason stays with its study, if a tap leaves the focus in its field" {
+  tab = open_tab("/")
+  tab.click("Exclude Day 1")
+  tab.click("One lucky day")
+  tab.click("Exclude Day 1")
+  tab.type("Reason for exclusion 1", "Mold")
+  tab.fire_event("Dirty dishes", "click")
+  expect tab.value("Reason for exclusion 1") == ""
+  tab.type("Reason for exclusion 1", "Power cut")
+  tab.click("One lucky day")
+  expect tab.value("Reason for exclusion 1") == "Mold"
+}

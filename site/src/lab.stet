@@ -97,16 +97,21 @@ fn change(make_change: fn(edit Notebook)) {
 }
 
 pub fn undo_change() {
+  save_reason()
   var revised = copy @book.value
   if @history.undo(edit revised) { save(revised) }
 }
 
 pub fn redo_change() {
+  save_reason()
   var revised = copy @book.value
   if @history.redo(edit revised) { save(revised) }
 }
 
-pub fn open(chosen: Source) { change(it => it.open = chosen) }
+pub fn open(chosen: Source) {
+  save_reason()
+  change(it => it.open = chosen)
+}
 
 pub fn open_table(own: Table) { change(it => it.replace_table(own)) }
 

@@ -1,14 +1,17 @@
 import ./exclusion { Exclusion, Filter }
 import ./study { CellSize, Measurement, Study }
 
-// Each line is a dish: its day, its treatment, its name, and then its cells' sizes.
+// Each line is a dish: its day, its treatment, its name, and then its cells' sizes. "5×50" is five
+// cells of size 50.
 pub fn study_of(lines: [Str]) -> Study {
   var measurements = List<Measurement>()
   for line in lines {
     words = line.split(' ').list()
     for word in words[3..] {
-      size = CellSize.of(word.to_float() else panic("not a number")) else panic("not a size")
-      measurements.push(Measurement { day: words[0], treatment: words[1], dish: words[2], size })
+      (count, written) = if word.cut_text("×") is (times, some(rest)) { (times, rest) } else { ("1", word) }
+      size = CellSize.of(written.to_float() else panic("not a number")) else panic("not a size")
+      cell = Measurement { day: words[0], treatment: words[1], dish: words[2], size }
+      measurements.grow_by(count.to_int() else panic("not a count"), cell)
     }
   }
 

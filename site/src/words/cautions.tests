@@ -3,8 +3,8 @@ import ../rules/comparison { Contrast }
 import ../rules/exclusion { Filter }
 import ../rules/fixtures { excluding, study_of, three_days }
 
-fn said(study: Study, filters: [Filter]) -> List<Text> {
-  found = analyze(study, excluding(filters), Contrast { control: 0, treated: 1 })
+fn said(study: Study, filters: [Filter], treated: Size = 1) -> List<Text> {
+  found = analyze(study, excluding(filters), Contrast { control: 0, treated })
   found.warnings.map(warning => explain(study, found, warning)).map(it => "{it.title}. {it.detail}")
 }
 
@@ -45,6 +45,35 @@ test "a filter whose cells had already gone isn't said to remove them" {
   expect said(three_days(), [:day(2), :dish(7)]).has(
     "Exclusion 2 falls harder on Drug. By itself it would remove 2 of 7 Drug cells (28.6%), but 0 of 7 Control cells (0.0%)."
   )
+}
+
+fn said_of_cuts(study: Study, filters: [Filter], treated: Size = 1) -> List<Text> {
+  said(study, filters, treated: treated).filter(warning => warning.contains("harder on"))
+}
+
+test "a day that isn't compared can't even out a lopsided cut" {
+  study = study_of([
+    "Mon Control A 10×400",
+    "Mon Drug A 5×50 5×400",
+    "Tue Control A 10×400",
+    "Tue Drug A 5×50 5×400",
+    "Wed Control A 20×50",
+  ])
+  expect said_of_cuts(study, [:below(100.0)]) == [
+    "Exclusion 1 falls harder on Drug. On the days compared, it removes 10 of 20 Drug cells (50.0%), but 0 of 20 Control cells (0.0%).",
+  ]
+}
+
+test "the pair that's compared is given beside a wider one, and no pair is given twice" {
+  study = study_of([
+    "Mon Control A 10×400", "Mon Low A 3×50 7×400", "Mon High A 9×50 400",
+    "Tue Control A 10×400", "Tue Low A 3×50 7×400", "Tue High A 9×50 400",
+  ])
+  widest = "Exclusion 1 falls harder on High. It removes 18 of 20 High cells (90.0%), but 0 of 20 Control cells (0.0%)."
+  expect said_of_cuts(study, [:below(100.0)]) == [
+    "{widest} On the days compared, it removes 6 of 20 Low cells (30.0%), but 0 of 20 Control cells (0.0%).",
+  ]
+  expect said_of_cuts(study, [:below(100.0)], treated: 2) == [widest]
 }
 
 // The days are D0, D1 and so on, and each has a Control of 100.

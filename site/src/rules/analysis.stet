@@ -1,6 +1,6 @@
 // All that the page concludes from a study and its exclusions, with the warnings that go with it.
 import ./balance { Imbalance, count_in, find_imbalance, is_lopsided }
-import ./comparison { Comparison, Contrast, compare, days_with_both }
+import ./comparison { Comparison, Contrast, compare, compared_among, days_with_both }
 import ./exclusion { Exclusion, caught_by, charged_to, excluded_by, spared_by }
 import ./influence { carries }
 import ./ledger { Ledger }
@@ -40,6 +40,30 @@ spec fn is_tilted(study: Study, exclusions: [Exclusion], step: Int) -> Bool {
   (cells, count) = (study.cells, study.treatments.size)
   is_lopsided(charged_to(cells, exclusions, step), spared_by(cells, exclusions[..step]), count)
     or is_lopsided(caught_by(cells, exclusions[step].filter), cells, count)
+}
+
+// The cells that the comparison rested on just before this step.
+spec fn compared_before(
+  study: Study,
+  exclusions: [Exclusion],
+  contrast: Contrast,
+  step: Int,
+) -> [Cell] {
+  require 0 <= step < exclusions.size
+
+  compared_among(spared_by(study.cells, exclusions[..step]), study.days.size, contrast)
+}
+
+spec fn tilts_comparison(
+  study: Study,
+  exclusions: [Exclusion],
+  contrast: Contrast,
+  step: Int,
+) -> Bool {
+  require 0 <= step < exclusions.size
+
+  compared = compared_before(study, exclusions, contrast, step)
+  is_lopsided(caught_by(compared, exclusions[step].filter), compared, study.treatments.size)
 }
 
 spec fn Tilt.is_true_of(self, study: Study, exclusions: [Exclusion], step: Int) -> Bool {
@@ -91,7 +115,12 @@ pub fn analyze(study: Study, exclusions: [Exclusion], contrast: Contrast) -> Ana
     if is_tilted(study, exclusions, step) { warns_of(result.warnings, step) }
   }
 
-  // Nor can exclusions that each look fair, if they're lopsided when all are taken together.
+  // Cells that the effect doesn't rest on can't make it look fair.
+  claim every step in 0..exclusions.size {
+    if tilts_comparison(study, exclusions, contrast, step) { warns_of(result.warnings, step) }
+  }
+
+  // Exclusions that each look fair draw a warning, if they're lopsided when all are taken together.
   claim if exclusions.size > 1 and is_lopsided(excluded, study.cells, study.treatments.size) {
     any warning in result.warnings { warning is :lopsided_together(_) }
   }

@@ -68,6 +68,15 @@ pub spec fn days_with_both(cells: [Cell], day_count: Int, contrast: Contrast) ->
   range_list(0, day_count).count(day => has_both(cells, day, contrast))
 }
 
+// The cells that a comparison rests on: those of its two treatments, on the days that count.
+pub spec fn compared_among(cells: [Cell], day_count: Int, contrast: Contrast) -> [Cell] {
+  cells.filter(cell => {
+    (cell.treatment == contrast.control or cell.treatment == contrast.treated)
+      and cell.day < day_count
+      and has_both(cells, cell.day, contrast)
+  })
+}
+
 pub fn compare(cells: [Cell], day_count: Size, contrast: Contrast) -> Comparison {
   claim result.sample_size()
     == range_list(0, day_count).count(day => has_both(cells, day, contrast))

@@ -8,7 +8,12 @@ pub fn study_of(lines: [Str]) -> Study {
   for line in lines {
     words = line.split(' ').list()
     for word in words[3..] {
-      (count, written) = if word.cut_text("×") is (times, some(rest)) { (times, rest) } else { ("1", word) }
+      (count, written) = if word.cut_text("×") is (times, some(rest)) {
+        (times, rest)
+      } else {
+        ("1", word)
+      }
+
       size = CellSize.of(written.to_float() else panic("not a number")) else panic("not a size")
       cell = Measurement { day: words[0], treatment: words[1], dish: words[2], size }
       measurements.grow_by(count.to_int() else panic("not a count"), cell)

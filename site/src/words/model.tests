@@ -35,11 +35,17 @@ fn fates_of(cells: [DrawnCell], filters: [DrawnFilter]) -> List<Fate> {
   fates
 }
 
+fn has_both(fates: [Fate], day: Int) -> Bool {
+  [0, 2].all(treatment => fates.any(it => it.cell.day == day and it.cell.treatment == treatment))
+}
+
 fn n_before(fates: [Fate], step: Int) -> Int {
-  left = fates.filter(it => it.taken_at >= step).map(it => (it.cell.day, it.cell.treatment))
-  [0, 1, 2].count(
-    day => left.any(it => it.0 == day and it.1 == 0) and left.any(it => it.0 == day and it.1 == 2)
-  )
+  left = fates.filter(it => it.taken_at >= step)
+  [0, 1, 2].count(day => has_both(left, day))
+}
+
+fn compared(fates: [Fate]) -> List<Fate> {
+  fates.filter(it => it.cell.treatment != 1 and has_both(fates, it.cell.day))
 }
 
 data Share { treatment: Int, lost: Int, total: Int }
@@ -61,9 +67,11 @@ fn Share.said(self) -> Text {
   "{@lost} of {@total} {@treatment} cells ({(F64(@lost) / F64(@total) * 100.0).to_fixed(1)}%)"
 }
 
-// The warning for the widest of the pairs of treatments that are far apart, if there are any.
-fn warning(subject: Str, verb: Str, all: [Share]) -> Text? {
-  var said: Text? = none, widest = (0, 1)
+data Finding { verb: Text, pair: (Share, Share) }
+
+// The widest of the pairs of treatments that are far apart, if there are any.
+fn finding(verb: Str, all: [Share]) -> Finding? {
+  var found: Finding? = none, widest = (0, 1)
   for a in all {
     for b in all {
       (own, other) = (a.lost * b.total, b.lost * a.total)
@@ -71,12 +79,29 @@ fn warning(subject: Str, verb: Str, all: [Share]) -> Text? {
       if is_double or 100 * (own - other) >= 15 * a.total * b.total {
         if (own - other) * widest.1 <= widest.0 * a.total * b.total { continue }
         widest = (own - other, a.total * b.total)
-        said = "- {subject} harder on {a.treatment}. {verb} {a.said()}, but {b.said()}."
+        found = Finding { verb, pair: (a, b) }
       }
     }
   }
 
-  said
+  found
+}
+
+fn warning(subject: Str, findings: [Finding]) -> Text {
+  sentences = findings.map(it => "{it.verb} {it.pair.0.said()}, but {it.pair.1.said()}.")
+  "- {subject} harder on {findings[0].pair.0.treatment}. {sentences.join(" ")}"
+}
+
+fn findings_at(fates: [Fate], step: Int) -> List<Finding> {
+  in_turn = finding("It removes", shares_in_turn(fates, step))
+  alone = finding("By itself it would remove", shares(fates, it => it.caught_at[step]))
+  used = compared(fates.filter(it => it.taken_at >= step))
+  on_days = finding("On the days compared, it removes", shares_in_turn(used, step))
+
+  var found = List<Finding>()
+  if in_turn is some(it) { found.push(it) } else if alone is some(it) { found.push(it) }
+  if on_days is some(it) and found.first()?.pair != it.pair { found.push(it) }
+  found
 }
 
 // The record, and then the table of cells.
@@ -121,15 +146,17 @@ test "the record has the model's lopsided warnings, and no others" (
 
   var expected = List<Text>()
   for step in 0..filters.size {
-    subject = "Exclusion {step + 1} falls"
-    in_turn = warning(subject, "It removes", shares_in_turn(fates, step))
-    alone = warning(subject, "By itself it would remove", shares(fates, it => it.caught_at[step]))
-    expected.push(in_turn else alone else continue)
+    findings = findings_at(fates, step)
+    if not findings.is_empty() {
+      expected.push(warning("Exclusion {step + 1} falls", findings))
+    }
   }
 
-  in_all = shares(fates, it => it.taken_at < filters.size)
-  together = warning("Together, the exclusions fall", "They remove", in_all)
-  if filters.size > 1 and together is some(line) { expected.push(line) }
+  together = finding("They remove", shares(fates, it => it.taken_at < filters.size))
+  if filters.size > 1 and together is some(found) {
+    expected.push(warning("Together, the exclusions fall", [found]))
+  }
+
   expect text.lines().filter(line => line.contains("harder on")).join("\n") == expected.join("\n")
 }
 

@@ -7,14 +7,21 @@ import ./ledger { Ledger }
 import ./study { Cell, Study }
 
 // A filter is judged `in_turn`, by what it took of the cells that were left for it, and also
-// `alone`, so that it can't hide behind an earlier exclusion that got to the same cells first.
-pub type Tilt = in_turn(Imbalance) | alone(Imbalance)
+// `alone`, so that it can't hide behind an earlier exclusion that got to the same cells first. And
+// it's judged among just the cells that were being `compared`, which no others can then even out.
+pub type Tilt = in_turn(Imbalance) | alone(Imbalance) | compared(Imbalance)
+
+pub fn Tilt.imbalance(self) -> Imbalance {
+  match self {
+    :in_turn(found) | :alone(found) | :compared(found) => found
+  }
+}
 
 // Where things stand after one exclusion.
-pub data Step { comparison: Comparison, tilt: Tilt? }
+pub data Step { comparison: Comparison, tilts: List<Tilt> }
 
 pub type Warning =
-  | lopsided(step: Size, tilt: Tilt)
+  | lopsided(step: Size, tilts: List<Tilt>)
   | lopsided_together(Imbalance)
   | carried_by(days: List<Size>)
   | decided_by(days: List<Size>)
@@ -30,8 +37,8 @@ pub type Analysis {
   pub readonly warnings: List<Warning>,
 }
 
-spec fn warns_of(warnings: [Warning], step: Int) -> Bool {
-  warnings.count(warning => warning is :lopsided(warned, _) and warned == step) > 0
+spec fn times_warned_of(warnings: [Warning], step: Int) -> Int {
+  warnings.count(warning => warning is :lopsided(warned, _) and warned == step)
 }
 
 spec fn is_tilted(study: Study, exclusions: [Exclusion], step: Int) -> Bool {
@@ -66,7 +73,13 @@ spec fn tilts_comparison(
   is_lopsided(caught_by(compared, exclusions[step].filter), compared, study.treatments.size)
 }
 
-spec fn Tilt.is_true_of(self, study: Study, exclusions: [Exclusion], step: Int) -> Bool {
+spec fn Tilt.is_true_of(
+  self,
+  study: Study,
+  exclusions: [Exclusion],
+  contrast: Contrast,
+  step: Int,
+) -> Bool {
   (cells, count) = (study.cells, study.treatments.size)
   0 <= step < exclusions.size and match self {
     :in_turn(found) => found.is_true_of(
@@ -75,7 +88,33 @@ spec fn Tilt.is_true_of(self, study: Study, exclusions: [Exclusion], step: Int) 
       count,
     )
     :alone(found) => found.is_true_of(caught_by(cells, exclusions[step].filter), cells, count)
+    :compared(found) => {
+      compared = compared_before(study, exclusions, contrast, step)
+      found.is_true_of(caught_by(compared, exclusions[step].filter), compared, count)
+    }
   }
+}
+
+// Each finding is true, neither way of judging goes without its counts, and none is given twice.
+spec fn are_findings(
+  tilts: [Tilt],
+  study: Study,
+  exclusions: [Exclusion],
+  contrast: Contrast,
+  step: Int,
+) -> Bool {
+  require 0 <= step < exclusions.size
+
+  are_true = every tilt in tilts { tilt.is_true_of(study, exclusions, contrast, step) }
+  has_overall = any tilt in tilts { tilt is :in_turn(_) | :alone(_) }
+  has_compared = any tilt in tilts {
+    Tilt.compared(tilt.imbalance()).is_true_of(study, exclusions, contrast, step)
+  }
+
+  are_true
+    and has_overall == is_tilted(study, exclusions, step)
+    and has_compared == tilts_comparison(study, exclusions, contrast, step)
+    and (tilts.size <= 1 or (tilts.size == 2 and tilts[0].imbalance() != tilts[1].imbalance()))
 }
 
 spec fn says_it_carries(warnings: [Warning], day: Size) -> Bool {
@@ -106,18 +145,14 @@ pub fn analyze(study: Study, exclusions: [Exclusion], contrast: Contrast) -> Ana
     identical(step.comparison, compare(result.ledger.entries[at].left, study.days.size, contrast))
   }
 
-  // A lopsided filter can't go without its step's mark, or without a warning.
-  claim every at, step in result.steps {
-    (step.tilt is not none) == is_tilted(study, exclusions, at)
-  }
-
-  claim every step in 0..exclusions.size {
-    if is_tilted(study, exclusions, step) { warns_of(result.warnings, step) }
-  }
-
+  // A lopsided filter can't go without its step's mark, or without a warning, of which it has one.
   // Cells that the effect doesn't rest on can't make it look fair.
+  claim every at, step in result.steps { are_findings(step.tilts, study, exclusions, contrast, at) }
+
   claim every step in 0..exclusions.size {
-    if tilts_comparison(study, exclusions, contrast, step) { warns_of(result.warnings, step) }
+    times_warned_of(result.warnings, step) == Int(
+      is_tilted(study, exclusions, step) or tilts_comparison(study, exclusions, contrast, step)
+    )
   }
 
   // Exclusions that each look fair draw a warning, if they're lopsided when all are taken together.
@@ -128,7 +163,8 @@ pub fn analyze(study: Study, exclusions: [Exclusion], contrast: Contrast) -> Ana
   // Nobody is accused falsely, or with another treatment's counts.
   claim every warning in result.warnings {
     match warning {
-      :lopsided(step, tilt) => tilt.is_true_of(study, exclusions, step)
+      :lopsided(step, tilts) =>
+        step < exclusions.size and are_findings(tilts, study, exclusions, contrast, step)
       :lopsided_together(found) => found.is_true_of(excluded, study.cells, study.treatments.size)
       else => true
     }
@@ -146,9 +182,14 @@ pub fn analyze(study: Study, exclusions: [Exclusion], contrast: Contrast) -> Ana
   accounts = Ledger(study, exclusions)
   unfiltered = compare(study.cells, study.days.size, contrast)
   filtered = compare(accounts.kept, study.days.size, contrast)
-  steps = List.filled_by(exclusions.size, step => Step {
-    comparison: compare(accounts.entries[step].left, study.days.size, contrast),
-    tilt: find_tilt(study, exclusions, accounts, step),
+  comparisons = accounts.entries.map(entry => compare(entry.left, study.days.size, contrast))
+  steps = List.filled_by(exclusions.size, step => {
+    before = if step == 0 { unfiltered } else { comparisons[step - 1] }
+    compared = before.cells_used(accounts.left_before(step, study), contrast)
+    Step {
+      comparison: comparisons[step],
+      tilts: find_tilts(study, exclusions, accounts, compared, step),
+    }
   })
 
   var warnings = tilt_warnings(steps)
@@ -161,10 +202,33 @@ pub fn analyze(study: Study, exclusions: [Exclusion], contrast: Contrast) -> Ana
   Analysis { contrast, ledger: accounts, unfiltered, filtered, steps, warnings }
 }
 
-fn find_tilt(study: Study, exclusions: [Exclusion], accounts: Ledger, step: Size) -> Tilt? {
+fn find_tilts(
+  study: Study,
+  exclusions: [Exclusion],
+  accounts: Ledger,
+  compared: [Cell],
+  step: Size,
+) -> List<Tilt> {
+  var tilts = List<Tilt>()
+  overall = find_overall_tilt(study, exclusions, accounts, step)
+  if overall is some(tilt) { tilts.push(tilt) }
+
+  caught = exclusions[step].filter.caught(compared)
+  if find_imbalance(caught, compared, study.treatments.size) is some(found)
+      and overall?.imbalance() != found {
+    tilts.push(:compared(found))
+  }
+
+  tilts
+}
+
+fn find_overall_tilt(study: Study, exclusions: [Exclusion], accounts: Ledger, step: Size) -> Tilt? {
   proved require accounts.follows(study.cells, exclusions) and step < exclusions.size
   claim (result is not none) == is_tilted(study, exclusions, step)
-  claim if result is some(tilt) { tilt.is_true_of(study, exclusions, step) }
+  claim if result is some(tilt) {
+    tilt is not :compared(_)
+      and every contrast: Contrast { tilt.is_true_of(study, exclusions, contrast, step) }
+  }
 
   entry = accounts.entries[step]
   count = study.treatments.size
@@ -197,16 +261,18 @@ fn find_joint_imbalance(study: Study, exclusions: [Exclusion], accounts: Ledger)
 
 fn tilt_warnings(steps: [Step]) -> List<Warning> {
   claim every position, step in steps {
-    if step.tilt is not none { warns_of(result, position) }
+    times_warned_of(result, position) == Int(not step.tilts.is_empty())
   }
 
   claim every warning in result {
-    warning is :lopsided(position, tilt) and position < steps.size and steps[position].tilt == tilt
+    warning is :lopsided(position, tilts)
+      and position < steps.size
+      and steps[position].tilts == tilts
   }
 
   var warnings = List<Warning>()
   for position, step in steps {
-    if step.tilt is some(tilt) { warnings.push(:lopsided(position, tilt)) }
+    if not step.tilts.is_empty() { warnings.push(:lopsided(position, step.tilts)) }
   }
 
   warnings

@@ -39,7 +39,7 @@ pub view Trail() {
               order={at + 1}
               exclusion={entry.exclusion}
               removed={entry.removed.size}
-              is_lopsided={step.tilt is not none}
+              is_lopsided={not step.tilts.is_empty()}
             />
             <Outcome found={step.comparison} axis={@axis}/>
           </li>

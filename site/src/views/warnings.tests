@@ -31,3 +31,13 @@ test "the all-clear goes as soon as there's one warning" {
   tab.click("Exclude Control dish B of Mon")
   expect (tab.count(css(".calm")), tab.count(css(".caution"))) == (0, 1)
 }
+
+test "a cut that's lopsided only on the days compared is marked, and goes in the record" {
+  tab = open_tab("/")
+  paste_table(tab, "day,treatment,size\nMon,Control,9\nMon,Drug,1\nMon,Drug,9\nTue,Control,1")
+  exclude_under(tab, "2")
+  said =
+    "On the days compared, it removes 1 of 2 Drug cells (50.0%), but 0 of 1 Control cells (0.0%)."
+  expect tab.is_visible(said) and tab.texts(css("#trail .badge")) == ["lopsided"]
+  expect tab.has_text(css(".part"), "Exclusion 1 falls harder on Drug. {said}")
+}

@@ -10,7 +10,7 @@ pub data Caution { title: Text, detail: Text }
 
 pub fn explain(study: Study, found: Analysis, warning: Warning) -> Caution {
   match warning {
-    :lopsided(step, tilt) => lopsided(study, step, tilt)
+    :lopsided(step, tilts) => lopsided(study, step, tilts)
     :lopsided_together(imbalance) => Caution {
       title: "Together, the exclusions fall harder on {heavier(study, imbalance)}",
       detail: "They remove {both_losses(study, imbalance)}.",
@@ -37,15 +37,19 @@ pub fn explain(study: Study, found: Analysis, warning: Warning) -> Caution {
   }
 }
 
-fn lopsided(study: Study, step: Size, tilt: Tilt) -> Caution {
-  (opening, imbalance) = match tilt {
-    :in_turn(found) => ("It removes", found)
-    :alone(found) => ("By itself it would remove", found)
-  }
-
+fn lopsided(study: Study, step: Size, tilts: [Tilt]) -> Caution {
+  findings = tilts.map(tilt => "{opening(tilt)} {both_losses(study, tilt.imbalance())}.")
   Caution {
-    title: "Exclusion {step + 1} falls harder on {heavier(study, imbalance)}",
-    detail: "{opening} {both_losses(study, imbalance)}.",
+    title: "Exclusion {step + 1} falls harder on {heavier(study, tilts[0].imbalance())}",
+    detail: findings.join(" "),
+  }
+}
+
+fn opening(tilt: Tilt) -> Str {
+  match tilt {
+    :in_turn(_) => "It removes"
+    :alone(_) => "By itself it would remove"
+    :compared(_) => "On the days compared, it removes"
   }
 }
 

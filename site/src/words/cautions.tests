@@ -37,7 +37,8 @@ test "a slight imbalance doesn't stand in for a gross one" {
     "Mon High A" + " 1".repeat(45) + " 9".repeat(5),
   ])
   expect said(study, [:below(2.0)]) == [
-    "Exclusion 1 falls harder on High. It removes 45 of 50 High cells (90.0%), but 0 of 50 Control cells (0.0%).",
+    "Exclusion 1 falls harder on High. It removes 45 of 50 High cells (90.0%), but 0 of 50 Control cells (0.0%). "
+      + "On the days compared, it removes 1 of 50 Low cells (2.0%), but 0 of 50 Control cells (0.0%).",
   ]
 }
 

@@ -77,6 +77,32 @@ test "the pair that's compared is given beside a wider one, and no pair is given
   expect said_of_cuts(study, [:below(100.0)], treated: 2) == [widest]
 }
 
+fn sliced() -> Study {
+  study_of([
+    "Mon Control A 100×400", "Mon Drug A 100×400",
+    "Tue Control A 7×20 8×60 35×400", "Tue Drug A 11×20 12×60 27×400",
+    "Wed Control A 7×20 8×60 35×400", "Wed Drug A 11×20 12×60 27×400",
+  ])
+}
+
+const sliced_counts = "46 of 100 Drug cells (46.0%), but 30 of 100 Control cells (30.0%)."
+
+test "a cut that's made in slices draws a warning, wherever a day's exclusion comes" {
+  var filters: List<Filter> = [:below(40.0), :below(100.0)]
+  filters.insert(each(0..=2), :day(0))
+  expect said_of_cuts(sliced(), filters) == [
+    "Together, the size ranges fall harder on Drug. In the dishes left on the days compared, they remove {sliced_counts}",
+  ]
+}
+
+test "a lone size range is warned of once, whether it comes before a day's exclusion or after" {
+  expect said_of_cuts(sliced(), [:day(0), :below(100.0)])
+    == ["Exclusion 2 falls harder on Drug. It removes {sliced_counts}"]
+  expect said_of_cuts(sliced(), [:below(100.0), :day(0)]) == [
+    "The size range falls harder on Drug. In the dishes left on the days compared, it removes {sliced_counts}",
+  ]
+}
+
 // The days are D0, D1 and so on, and each has a Control of 100.
 fn with_gains(gains: [Int]) -> Study {
   var lines = List<Text>()

@@ -1,7 +1,9 @@
 // All that the page concludes from a study and its exclusions, with the warnings that go with it.
 import ./balance { Imbalance, count_in, find_imbalance, is_lopsided }
 import ./comparison { Comparison, Contrast, compare, compared_among, days_with_both }
-import ./exclusion { Exclusion, caught_by, charged_to, excluded_by, spared_by }
+import ./exclusion {
+  Exclusion, caught_by, charged_to, dishes_and_days_in, excluded_by, size_ranges_in, spared_by,
+}
 import ./influence { carries }
 import ./ledger { Ledger }
 import ./study { Cell, Study }
@@ -117,12 +119,29 @@ spec fn are_findings(
     and (tilts.size <= 1 or (tilts.size == 2 and tilts[0].imbalance() != tilts[1].imbalance()))
 }
 
+// The cells that the comparison would rest on if there were no size ranges.
+spec fn compared_uncut(study: Study, exclusions: [Exclusion], contrast: Contrast) -> [Cell] {
+  compared_among(spared_by(study.cells, dishes_and_days_in(exclusions)), study.days.size, contrast)
+}
+
+spec fn Warning.has_counts_of(self, removed: [Cell], from: [Cell], treatment_count: Int) -> Bool {
+  match self {
+    :lopsided(_, tilts) => any tilt in tilts {
+      tilt.imbalance().is_true_of(removed, from, treatment_count)
+    }
+    :lopsided_together(found) => found.is_true_of(removed, from, treatment_count)
+    else => false
+  }
+}
+
 spec fn says_it_carries(warnings: [Warning], day: Size) -> Bool {
   any warning in warnings { warning is :carried_by(days) and days.has(day) }
 }
 
 pub fn analyze(study: Study, exclusions: [Exclusion], contrast: Contrast) -> Analysis {
   spec excluded = excluded_by(study.cells, exclusions)
+  spec uncut = compared_uncut(study, exclusions, contrast)
+  spec cut = excluded_by(uncut, size_ranges_in(exclusions))
 
   // The ledger is that of the exclusions that were given.
   claim result.ledger.follows(study.cells, exclusions)
@@ -158,6 +177,11 @@ pub fn analyze(study: Study, exclusions: [Exclusion], contrast: Contrast) -> Ana
   // Exclusions that each look fair draw a warning, if they're lopsided when all are taken together.
   claim if exclusions.size > 1 and is_lopsided(excluded, study.cells, study.treatments.size) {
     any warning in result.warnings { warning is :lopsided_together(_) }
+  }
+
+  // However a cut is sliced, and whatever comes between the slices, some warning has its counts.
+  claim if is_lopsided(cut, uncut, study.treatments.size) {
+    any warning in result.warnings { warning.has_counts_of(cut, uncut, study.treatments.size) }
   }
 
   // Nobody is accused falsely, or with another treatment's counts.

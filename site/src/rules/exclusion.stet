@@ -37,6 +37,14 @@ pub spec fn spared_by(cells: [Cell], exclusions: [Exclusion]) -> [Cell] {
   cells.filter(cell => not is_excluded(cell, exclusions))
 }
 
+pub spec fn size_ranges_in(exclusions: [Exclusion]) -> [Exclusion] {
+  exclusions.filter(it => it.filter is :below(_) | :above(_) | :between(_, _))
+}
+
+pub spec fn dishes_and_days_in(exclusions: [Exclusion]) -> [Exclusion] {
+  exclusions.filter(it => it.filter is :dish(_) | :day(_))
+}
+
 // The cells that this step's exclusion is the first to catch.
 pub spec fn charged_to(cells: [Cell], exclusions: [Exclusion], step: Int) -> [Cell] {
   require 0 <= step < exclusions.size

@@ -104,6 +104,14 @@ fn findings_at(fates: [Fate], step: Int) -> List<Finding> {
   found
 }
 
+fn is_range(filter: DrawnFilter) -> Bool { filter is not :dish(_) | :day(_) }
+
+fn range_shares(fates: [Fate], filters: [DrawnFilter]) -> List<Share> {
+  steps = List.filled_by(filters.size, step => step)
+  left = fates.filter(it => steps.all(step => is_range(filters[step]) or not it.caught_at[step]))
+  shares(compared(left), it => it.caught_at.has(true))
+}
+
 // The record, and then the table of cells.
 fn written(cells: [DrawnCell], filters: [DrawnFilter]) -> (Text, Text) {
   study = drawn_study(cells)
@@ -144,9 +152,10 @@ test "the record has the model's lopsided warnings, and no others" (
   filters = possible(drawn, cells)
   (fates, (text, _)) = (fates_of(cells, filters), written(cells, filters))
 
-  var expected = List<Text>()
+  var expected = List<Text>(), given = List<Finding>()
   for step in 0..filters.size {
     findings = findings_at(fates, step)
+    given += findings
     if not findings.is_empty() {
       expected.push(warning("Exclusion {step + 1} falls", findings))
     }
@@ -155,6 +164,18 @@ test "the record has the model's lopsided warnings, and no others" (
   together = finding("They remove", shares(fates, it => it.taken_at < filters.size))
   if filters.size > 1 and together is some(found) {
     expected.push(warning("Together, the exclusions fall", [found]))
+    given.push(found)
+  }
+
+  (subject, verb) = if filters.count(is_range) == 1 {
+    ("The size range falls", "it removes")
+  } else {
+    ("Together, the size ranges fall", "they remove")
+  }
+
+  ranges = finding("In the dishes left on the days compared, {verb}", range_shares(fates, filters))
+  if ranges is some(found) and not given.any(it => it.pair == found.pair) {
+    expected.push(warning(subject, [found]))
   }
 
   expect text.lines().filter(line => line.contains("harder on")).join("\n") == expected.join("\n")

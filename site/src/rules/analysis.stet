@@ -25,6 +25,7 @@ pub data Step { comparison: Comparison, tilts: List<Tilt> }
 pub type Warning =
   | lopsided(step: Size, tilts: List<Tilt>)
   | lopsided_together(Imbalance)
+  | lopsided_ranges(Imbalance)
   | carried_by(days: List<Size>)
   | decided_by(days: List<Size>)
   | unpaired(days: List<Size>)
@@ -129,7 +130,8 @@ spec fn Warning.has_counts_of(self, removed: [Cell], from: [Cell], treatment_cou
     :lopsided(_, tilts) => any tilt in tilts {
       tilt.imbalance().is_true_of(removed, from, treatment_count)
     }
-    :lopsided_together(found) => found.is_true_of(removed, from, treatment_count)
+    :lopsided_together(found) | :lopsided_ranges(found) =>
+      found.is_true_of(removed, from, treatment_count)
     else => false
   }
 }
@@ -190,6 +192,7 @@ pub fn analyze(study: Study, exclusions: [Exclusion], contrast: Contrast) -> Ana
       :lopsided(step, tilts) =>
         step < exclusions.size and are_findings(tilts, study, exclusions, contrast, step)
       :lopsided_together(found) => found.is_true_of(excluded, study.cells, study.treatments.size)
+      :lopsided_ranges(found) => found.is_true_of(cut, uncut, study.treatments.size)
       else => true
     }
   }
@@ -219,6 +222,11 @@ pub fn analyze(study: Study, exclusions: [Exclusion], contrast: Contrast) -> Ana
   var warnings = tilt_warnings(steps)
   if find_joint_imbalance(study, exclusions, accounts) is some(imbalance) {
     warnings.push(:lopsided_together(imbalance))
+  }
+
+  if find_range_imbalance(study, exclusions, contrast) is some(imbalance)
+      and not warnings.any(warning => warning.gives(imbalance)) {
+    warnings.push(:lopsided_ranges(imbalance))
   }
 
   warnings += day_warnings(filtered, study.days.size)
@@ -281,6 +289,24 @@ fn find_joint_imbalance(study: Study, exclusions: [Exclusion], accounts: Ledger)
   }
 
   find_imbalance(removed, study.cells, study.treatments.size)
+}
+
+// Takes the size ranges as one filter that comes last, so the order of the exclusions can't matter.
+fn find_range_imbalance(study: Study, exclusions: [Exclusion], contrast: Contrast) -> Imbalance? {
+  ranges = exclusions.filter(it => it.filter.is_size_range())
+  others = exclusions.filter(it => not it.filter.is_size_range())
+  left = study.cells.filter(cell => not others.any(it => it.filter.catches(cell)))
+  compared = compare(left, study.days.size, contrast).cells_used(left, contrast)
+  removed = compared.filter(cell => ranges.any(it => it.filter.catches(cell)))
+  find_imbalance(removed, compared, study.treatments.size)
+}
+
+fn Warning.gives(self, imbalance: Imbalance) -> Bool {
+  match self {
+    :lopsided(_, tilts) => tilts.any(tilt => tilt.imbalance() == imbalance)
+    :lopsided_together(found) | :lopsided_ranges(found) => found == imbalance
+    else => false
+  }
 }
 
 fn tilt_warnings(steps: [Step]) -> List<Warning> {

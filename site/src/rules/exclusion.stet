@@ -70,6 +70,13 @@ pub fn Filter.caught(self, cells: [Cell]) -> List<Cell> {
   cells.filter(cell => @catches(cell))
 }
 
+pub fn Filter.is_size_range(self) -> Bool {
+  match self {
+    :below(_) | :above(_) | :between(_, _) => true
+    :dish(_) | :day(_) => false
+  }
+}
+
 // Whether the study has the dish or the day that this names.
 pub fn Filter.fits(self, study: Study) -> Bool {
   match self {

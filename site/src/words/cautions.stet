@@ -15,6 +15,7 @@ pub fn explain(study: Study, found: Analysis, warning: Warning) -> Caution {
       title: "Together, the exclusions fall harder on {heavier(study, imbalance)}",
       detail: "They remove {both_losses(study, imbalance)}.",
     }
+    :lopsided_ranges(imbalance) => lopsided_ranges(study, found, imbalance)
     :carried_by(days) => carried(study, found.filtered, days)
     :decided_by(days) => Caution {
       title: if days is [day] {
@@ -50,6 +51,20 @@ fn opening(tilt: Tilt) -> Str {
     :in_turn(_) => "It removes"
     :alone(_) => "By itself it would remove"
     :compared(_) => "On the days compared, it removes"
+  }
+}
+
+fn lopsided_ranges(study: Study, found: Analysis, imbalance: Imbalance) -> Caution {
+  count = found.ledger.entries.count(entry => entry.exclusion.filter.is_size_range())
+  (subject, verb) = if count == 1 {
+    ("The size range falls", "it removes")
+  } else {
+    ("Together, the size ranges fall", "they remove")
+  }
+
+  Caution {
+    title: "{subject} harder on {heavier(study, imbalance)}",
+    detail: "In the dishes left on the days compared, {verb} {both_losses(study, imbalance)}.",
   }
 }
 

@@ -1,5 +1,5 @@
-import test_tabs { css, open_tab }
-import ../pilot { exclude_under, open_pilot, paste_table }
+import test_tabs { BrowserTab, css, open_tab }
+import ../pilot { exclude_under, open_pilot, paste_table, warnings }
 
 with test_tabs
 
@@ -40,4 +40,36 @@ test "a cut that's lopsided only on the days compared is marked, and goes in the
     "On the days compared, it removes 1 of 2 Drug cells (50.0%), but 0 of 1 Control cells (0.0%)."
   expect tab.is_visible(said) and tab.texts(css("#trail .badge")) == ["lopsided"]
   expect tab.has_text(css(".part"), "Exclusion 1 falls harder on Drug. {said}")
+}
+
+fn lucky_day_on_a_laptop() -> BrowserTab {
+  tab = open_tab("/")
+  tab.resize(1366, 768)
+  tab.click("One lucky day")
+  for dish in [
+    "Control dish A of Day 1",
+    "Drug dish A of Day 2",
+    "Control dish B of Day 4",
+    "Drug dish C of Day 1",
+  ] {
+    tab.click("Exclude {dish}")
+  }
+
+  tab
+}
+
+test "warnings about dishes don't bury the day that carries the result" {
+  tab = lucky_day_on_a_laptop()
+  expect warnings(tab) == [
+    "Day 3 carries the result",
+    "Exclusion 1 falls harder on Control",
+    "Exclusion 2 falls harder on Drug",
+    "Exclusion 3 falls harder on Control",
+    "Exclusion 4 falls harder on Drug",
+  ]
+  first = tab.bounding_boxes(css(".caution"))[0]
+  expect first.y >= 0.0 and first.y + first.height <= 768.0
+
+  tab.click("Save the record")
+  expect tab.downloads()[0].text().contains("WARNINGS\n- Day 3 carries the result.")
 }

@@ -136,6 +136,15 @@ spec fn Warning.has_counts_of(self, removed: [Cell], from: [Cell], treatment_cou
   }
 }
 
+spec fn rank(warning: Warning) -> Int {
+  match warning {
+    :verdict_changed => 1
+    :carried_by(_) | :decided_by(_) => 2
+    :lopsided(_, _) | :lopsided_together(_) | :lopsided_ranges(_) => 3
+    :unpaired(_) => 4
+  }
+}
+
 spec fn says_it_carries(warnings: [Warning], day: Size) -> Bool {
   any warning in warnings { warning is :carried_by(days) and days.has(day) }
 }
@@ -205,6 +214,13 @@ pub fn analyze(study: Study, exclusions: [Exclusion], contrast: Contrast) -> Ana
   // The exclusions can't change the conclusion without a warning.
   claim result.warnings.has(:verdict_changed)
     == (result.filtered.verdict() != result.unfiltered.verdict())
+
+  // No warning is buried under one that matters less.
+  claim every later in 0..result.warnings.size {
+    every earlier in 0..later {
+      rank(result.warnings[earlier]) <= rank(result.warnings[later])
+    }
+  }
 
   accounts = Ledger(study, exclusions)
   unfiltered = compare(study.cells, study.days.size, contrast)

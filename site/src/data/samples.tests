@@ -23,7 +23,7 @@ test "the lucky day carries its result" {
 test "the tempting cut makes a discovery out of nothing" {
   found = analyzed(:tempting_cut, [:below(330.0)])
   expect found.unfiltered.verdict() == :unclear and found.filtered.verdict() == :larger
-  expect found.warnings[0] is :lopsided(0, _)
+  expect found.warnings is [:verdict_changed, :lopsided(0, _)]
 }
 
 test "the missing controls leave each dose its own sample size" {

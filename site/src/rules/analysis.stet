@@ -235,6 +235,21 @@ pub fn analyze(study: Study, exclusions: [Exclusion], contrast: Contrast) -> Ana
     }
   })
 
+  var warnings = List<Warning>()
+  if filtered.verdict() != unfiltered.verdict() { warnings.push(:verdict_changed) }
+  warnings += influence_warnings(filtered)
+  warnings += lopsided_warnings(study, exclusions, contrast, accounts, steps)
+  warnings += unpaired_warnings(filtered, study.days.size)
+  Analysis { contrast, ledger: accounts, unfiltered, filtered, steps, warnings }
+}
+
+fn lopsided_warnings(
+  study: Study,
+  exclusions: [Exclusion],
+  contrast: Contrast,
+  accounts: Ledger,
+  steps: [Step],
+) -> List<Warning> {
   var warnings = tilt_warnings(steps)
   if find_joint_imbalance(study, exclusions, accounts) is some(imbalance) {
     warnings.push(:lopsided_together(imbalance))
@@ -245,9 +260,7 @@ pub fn analyze(study: Study, exclusions: [Exclusion], contrast: Contrast) -> Ana
     warnings.push(:lopsided_ranges(imbalance))
   }
 
-  warnings += day_warnings(filtered, study.days.size)
-  if filtered.verdict() != unfiltered.verdict() { warnings.push(:verdict_changed) }
-  Analysis { contrast, ledger: accounts, unfiltered, filtered, steps, warnings }
+  warnings
 }
 
 fn find_tilts(
@@ -344,17 +357,22 @@ fn tilt_warnings(steps: [Step]) -> List<Warning> {
   warnings
 }
 
-fn day_warnings(filtered: Comparison, day_count: Size) -> List<Warning> {
-  claim every warning in result { warning is :carried_by(_) | :decided_by(_) | :unpaired(_) }
+fn influence_warnings(filtered: Comparison) -> List<Warning> {
+  claim every warning in result { warning is :carried_by(_) | :decided_by(_) }
   claim every day: Size { says_it_carries(result, day) == carries(filtered, day) }
 
   carrying = influence.carrying_days(filtered)
   deciding = influence.deciding_days(filtered)
-  unpaired = List.filled_by(day_count, day => Size(day)).filter(day => not filtered.has_day(day))
 
   var warnings = List<Warning>()
   if not carrying.is_empty() { warnings.push(:carried_by(carrying)) }
   if not deciding.is_empty() { warnings.push(:decided_by(deciding)) }
-  if not unpaired.is_empty() { warnings.push(:unpaired(unpaired)) }
   warnings
+}
+
+fn unpaired_warnings(filtered: Comparison, day_count: Size) -> List<Warning> {
+  claim every warning in result { warning is :unpaired(_) }
+
+  unpaired = List.filled_by(day_count, day => Size(day)).filter(day => not filtered.has_day(day))
+  if unpaired.is_empty() { [] } else { [:unpaired(unpaired)] }
 }

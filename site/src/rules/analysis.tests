@@ -46,5 +46,6 @@ test "a day that loses its last control stops counting" {
   found = analyzed(lines, [:above(50.0), :below(2.0)])
   expect found.steps.map(step => step.comparison.sample_size()) == [2, 1]
   expect found.unfiltered.sample_size() == 2 and found.filtered.sample_size() == 1
-  expect found.warnings.last_items(3) == [:carried_by([0]), :unpaired([1]), :verdict_changed]
+  expect found.warnings
+    is [:verdict_changed, :carried_by([0]), :lopsided(1, _), :lopsided_together(_), :unpaired([1])]
 }

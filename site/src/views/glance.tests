@@ -3,14 +3,12 @@ import ../pilot { open_pilot }
 
 with test_tabs
 
-test "a phone fits the page, and keeps a lopsided exclusion's warning in sight" {
+test "a phone fits the page, and keeps the first warning in sight, with a count of the rest" {
   tab = open_pilot()
   tab.resize(360, 640)
   tab.click("Exclude Control dish A of Mon")
-  expect tab.texts(css(".glance > span")) == [
-    "+38.0 → +30.0. No clear difference, n = 3",
-    "Exclusion 1 falls harder on Control, and 1 more",
-  ]
+  expect tab.texts(css(".glance > span"))
+    == ["+38.0 → +30.0. No clear difference, n = 3", "Wed carries the result, and 1 more"]
   box = tab.bounding_box(css(".glance"))
   expect box.y >= 0.0 and box.y + box.height <= 640.0
   expect not tab.overflows_horizontally(css("html"))

@@ -23,7 +23,7 @@ test "the effect and the warnings follow the brush, and stay when it's let go" {
   drag_and_hold(tab, 50.0, -40.0)
   expect hint(tab) == "Sizes under 50 µm: 1 cell. Escape cancels."
   expect differences(tab) == ["+38.0 µm", "+30.0 µm"]
-  expect warnings(tab) == ["Exclusion 1 falls harder on Control", "Wed carries the result"]
+  expect warnings(tab) == ["Wed carries the result", "Exclusion 1 falls harder on Control"]
 
   tab.pointer_up()
   tab.point_at(overview, x_of(tab, 200.0), 20.0)

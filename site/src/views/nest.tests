@@ -14,7 +14,11 @@ test "clicking out a dish redraws the effect beside the unfiltered one" {
   expect day_differences(tab) == ["+34.0", "+20.0", "+30.0"]
   expect tab.texts(css(".verdict")) == ["No clear difference", "Clearly larger"]
   expect tab.attribute(dish, "data-tip") == "Dish B: 0 of 2 cells kept"
-  expect warnings(tab)[0] == "Exclusion 1 falls harder on Drug"
+  expect warnings(tab) == [
+    "The exclusions change the conclusion",
+    "The verdict is one day from being lost",
+    "Exclusion 1 falls harder on Drug",
+  ]
 
   tab.click(dish)
   expect differences(tab) == ["+38.0 µm", "+38.0 µm"] and warnings(tab) == []

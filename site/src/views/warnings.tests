@@ -12,14 +12,14 @@ test "every warning is shown in full, even for a treatment that isn't being comp
   exclude_under(tab, "2")
   exclude_under(tab, "4")
   expect tab.texts(css(".caution p > *")) == [
+    "Mon carries the result",
+    "No other day has both treatments.",
     "Exclusion 1 falls harder on High",
     "It removes 1 of 3 High cells (33.3%), but 0 of 1 Control cells (0.0%).",
     "Exclusion 2 falls harder on High",
     "It removes 1 of 2 High cells (50.0%), but 0 of 1 Control cells (0.0%).",
     "Together, the exclusions fall harder on High",
     "They remove 2 of 3 High cells (66.7%), but 0 of 1 Control cells (0.0%).",
-    "Mon carries the result",
-    "No other day has both treatments.",
     "Tue can't count toward n",
     "A day counts only if it has both Control and Low cells.",
   ]

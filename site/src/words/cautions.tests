@@ -15,18 +15,18 @@ test "one large day is named, with what's left without it" {
 }
 
 test "the last day standing carries the result" {
-  expect said(three_days(), [:day(0), :day(2)]).last_items(3) == [
+  expect said(three_days(), [:day(0), :day(2)]).filter(it => not it.contains("harder on")) == [
+    "The exclusions change the conclusion. “No clear difference” has become “Can't be tested”, so report both.",
     "Tue carries the result. No other day has both treatments.",
     "Mon and Wed can't count toward n. A day counts only if it has both Control and Drug cells.",
-    "The exclusions change the conclusion. “No clear difference” has become “Can't be tested”, so report both.",
   ]
 }
 
 test "a lopsided filter is given with both of its shares" {
   expect said(three_days(), [:dish(7)]) == [
-    "Exclusion 1 falls harder on Drug. It removes 2 of 7 Drug cells (28.6%), but 0 of 7 Control cells (0.0%).",
-    "The verdict is one day from being lost. Without Mon or Wed, the difference is no longer clear.",
     "The exclusions change the conclusion. “No clear difference” has become “Clearly larger”, so report both.",
+    "The verdict is one day from being lost. Without Mon or Wed, the difference is no longer clear.",
+    "Exclusion 1 falls harder on Drug. It removes 2 of 7 Drug cells (28.6%), but 0 of 7 Control cells (0.0%).",
   ]
 }
 

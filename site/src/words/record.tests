@@ -34,10 +34,10 @@ test "the record tells the whole story" {
        Difference afterward: +30.0 (95% CI −35.7 to +95.7, p = 0.188, n = 3)
 
     WARNINGS
+    - Wed carries the result. Without it, the difference goes from +30.0 to +15.0.
     - Exclusion 1 falls harder on Control. It removes 1 of 7 Control cells (14.3%), but 0 of 7 Drug cells (0.0%).
     - Exclusion 2 falls harder on Control. It removes 1 of 6 Control cells (16.7%), but 0 of 7 Drug cells (0.0%).
     - Together, the exclusions fall harder on Control. They remove 2 of 7 Control cells (28.6%), but 0 of 7 Drug cells (0.0%).
-    - Wed carries the result. Without it, the difference goes from +30.0 to +15.0.
 
     METHOD
     {method}

@@ -106,6 +106,8 @@ spec fn are_findings(
   contrast: Contrast,
   step: Int,
 ) -> Bool {
+  opaque
+
   require 0 <= step < exclusions.size
 
   are_true = every tilt in tilts { tilt.is_true_of(study, exclusions, contrast, step) }
@@ -123,6 +125,24 @@ spec fn are_findings(
 // The cells that the comparison would rest on if there were no size ranges.
 spec fn compared_uncut(study: Study, exclusions: [Exclusion], contrast: Contrast) -> [Cell] {
   compared_among(spared_by(study.cells, dishes_and_days_in(exclusions)), study.days.size, contrast)
+}
+
+spec fn Warning.is_true_of(
+  self,
+  study: Study,
+  exclusions: [Exclusion],
+  contrast: Contrast,
+) -> Bool {
+  (count, uncut) = (study.treatments.size, compared_uncut(study, exclusions, contrast))
+  match self {
+    :lopsided(step, tilts) =>
+      step < exclusions.size and are_findings(tilts, study, exclusions, contrast, step)
+    :lopsided_together(found) =>
+      found.is_true_of(excluded_by(study.cells, exclusions), study.cells, count)
+    :lopsided_ranges(found) =>
+      found.is_true_of(excluded_by(uncut, size_ranges_in(exclusions)), uncut, count)
+    else => true
+  }
 }
 
 spec fn Warning.has_counts_of(self, removed: [Cell], from: [Cell], treatment_count: Int) -> Bool {
@@ -196,15 +216,7 @@ pub fn analyze(study: Study, exclusions: [Exclusion], contrast: Contrast) -> Ana
   }
 
   // Nobody is accused falsely, or with another treatment's counts.
-  claim every warning in result.warnings {
-    match warning {
-      :lopsided(step, tilts) =>
-        step < exclusions.size and are_findings(tilts, study, exclusions, contrast, step)
-      :lopsided_together(found) => found.is_true_of(excluded, study.cells, study.treatments.size)
-      :lopsided_ranges(found) => found.is_true_of(cut, uncut, study.treatments.size)
-      else => true
-    }
-  }
+  claim every warning in result.warnings { warning.is_true_of(study, exclusions, contrast) }
 
   // Every day that carries the result after the exclusions is named, and no other day is.
   claim every day: Size {
@@ -225,15 +237,7 @@ pub fn analyze(study: Study, exclusions: [Exclusion], contrast: Contrast) -> Ana
   accounts = Ledger(study, exclusions)
   unfiltered = compare(study.cells, study.days.size, contrast)
   filtered = compare(accounts.kept, study.days.size, contrast)
-  comparisons = accounts.entries.map(entry => compare(entry.left, study.days.size, contrast))
-  steps = List.filled_by(exclusions.size, step => {
-    before = if step == 0 { unfiltered } else { comparisons[step - 1] }
-    compared = before.cells_used(accounts.left_before(step, study), contrast)
-    Step {
-      comparison: comparisons[step],
-      tilts: find_tilts(study, exclusions, accounts, compared, step),
-    }
-  })
+  steps = take_steps(study, exclusions, contrast, accounts, unfiltered)
 
   var warnings = List<Warning>()
   if filtered.verdict() != unfiltered.verdict() { warnings.push(:verdict_changed) }
@@ -243,6 +247,37 @@ pub fn analyze(study: Study, exclusions: [Exclusion], contrast: Contrast) -> Ana
   Analysis { contrast, ledger: accounts, unfiltered, filtered, steps, warnings }
 }
 
+fn take_steps(
+  study: Study,
+  exclusions: [Exclusion],
+  contrast: Contrast,
+  accounts: Ledger,
+  unfiltered: Comparison,
+) -> List<Step> {
+  proved require accounts.follows(study.cells, exclusions)
+  proved require unfiltered.has_the_days_of(study.cells, study.days.size, contrast)
+  claim result.size == exclusions.size
+  claim every at, step in result {
+    left = accounts.entries[at].left
+    identical(step.comparison, compare(left, study.days.size, contrast))
+      and step.comparison.sample_size() == days_with_both(left, study.days.size, contrast)
+  }
+
+  claim every at, step in result { are_findings(step.tilts, study, exclusions, contrast, at) }
+
+  comparisons = List.filled_by(
+    exclusions.size,
+    step => compare(accounts.entries[step].left, study.days.size, contrast),
+  )
+  List.filled_by(exclusions.size, step => {
+    before = if step == 0 { unfiltered } else { comparisons[step - 1] }
+    Step {
+      comparison: comparisons[step],
+      tilts: find_tilts(study, exclusions, contrast, accounts, before, step),
+    }
+  })
+}
+
 fn lopsided_warnings(
   study: Study,
   exclusions: [Exclusion],
@@ -250,6 +285,35 @@ fn lopsided_warnings(
   accounts: Ledger,
   steps: [Step],
 ) -> List<Warning> {
+  proved require accounts.follows(study.cells, exclusions) and steps.size == exclusions.size
+  proved require every at, step in steps {
+    are_findings(step.tilts, study, exclusions, contrast, at)
+  }
+
+  spec excluded = excluded_by(study.cells, exclusions)
+  spec uncut = compared_uncut(study, exclusions, contrast)
+  spec cut = excluded_by(uncut, size_ranges_in(exclusions))
+  claim every warning in result { rank(warning) == 3 }
+  claim every warning in result { warning.is_true_of(study, exclusions, contrast) }
+  claim every step in 0..exclusions.size {
+    times_warned_of(result, step) == Int(
+      is_tilted(study, exclusions, step) or tilts_comparison(study, exclusions, contrast, step)
+    )
+  }
+
+  claim if exclusions.size > 1 and is_lopsided(excluded, study.cells, study.treatments.size) {
+    any warning in result { warning is :lopsided_together(_) }
+  }
+
+  claim if is_lopsided(cut, uncut, study.treatments.size) {
+    any warning in result { warning.has_counts_of(cut, uncut, study.treatments.size) }
+  }
+
+  prove every at, step in steps {
+    step.tilts.is_empty()
+      != (is_tilted(study, exclusions, at) or tilts_comparison(study, exclusions, contrast, at))
+  }
+
   var warnings = tilt_warnings(steps)
   if find_joint_imbalance(study, exclusions, accounts) is some(imbalance) {
     warnings.push(:lopsided_together(imbalance))
@@ -266,14 +330,25 @@ fn lopsided_warnings(
 fn find_tilts(
   study: Study,
   exclusions: [Exclusion],
+  contrast: Contrast,
   accounts: Ledger,
-  compared: [Cell],
+  before: Comparison,
   step: Size,
 ) -> List<Tilt> {
+  proved require accounts.follows(study.cells, exclusions) and step < exclusions.size
+  proved require before.has_the_days_of(
+    spared_by(study.cells, exclusions[..step]),
+    study.days.size,
+    contrast,
+  )
+  claim are_findings(result, study, exclusions, contrast, step)
+
   var tilts = List<Tilt>()
   overall = find_overall_tilt(study, exclusions, accounts, step)
   if overall is some(tilt) { tilts.push(tilt) }
 
+  compared = before.cells_used(accounts.left_before(step, study), contrast)
+  prove identical(compared, compared_before(study, exclusions, contrast, step))
   caught = exclusions[step].filter.caught(compared)
   if find_imbalance(caught, compared, study.treatments.size) is some(found)
       and overall?.imbalance() != found {
@@ -322,11 +397,21 @@ fn find_joint_imbalance(study: Study, exclusions: [Exclusion], accounts: Ledger)
 
 // Takes the size ranges as one filter that comes last, so the order of the exclusions can't matter.
 fn find_range_imbalance(study: Study, exclusions: [Exclusion], contrast: Contrast) -> Imbalance? {
+  spec uncut = compared_uncut(study, exclusions, contrast)
+  spec cut = excluded_by(uncut, size_ranges_in(exclusions))
+  claim (result is not none) == is_lopsided(cut, uncut, study.treatments.size)
+  claim if result is some(found) { found.is_true_of(cut, uncut, study.treatments.size) }
+
   ranges = exclusions.filter(it => it.filter.is_size_range())
   others = exclusions.filter(it => not it.filter.is_size_range())
+  prove identical(ranges, size_ranges_in(exclusions))
+  prove identical(others, dishes_and_days_in(exclusions))
   left = study.cells.filter(cell => not others.any(it => it.filter.catches(cell)))
+  prove identical(left, spared_by(study.cells, others))
   compared = compare(left, study.days.size, contrast).cells_used(left, contrast)
+  prove identical(compared, uncut)
   removed = compared.filter(cell => ranges.any(it => it.filter.catches(cell)))
+  prove identical(removed, cut)
   find_imbalance(removed, compared, study.treatments.size)
 }
 

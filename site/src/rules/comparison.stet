@@ -77,6 +77,17 @@ pub spec fn compared_among(cells: [Cell], day_count: Int, contrast: Contrast) ->
   })
 }
 
+pub spec fn Comparison.has_the_days_of(
+  self,
+  cells: [Cell],
+  day_count: Int,
+  contrast: Contrast,
+) -> Bool {
+  every day: Size {
+    is_paired(@pairs, day) == (day < day_count and has_both(cells, day, contrast))
+  }
+}
+
 pub fn compare(cells: [Cell], day_count: Size, contrast: Contrast) -> Comparison {
   claim result.sample_size()
     == range_list(0, day_count).count(day => has_both(cells, day, contrast))
@@ -84,9 +95,7 @@ pub fn compare(cells: [Cell], day_count: Size, contrast: Contrast) -> Comparison
   // No number of cells or dishes can pass for one more experiment.
   claim result.sample_size() <= day_count
   claim every pair in result.pairs { has_both(cells, pair.day, contrast) }
-  claim every day: Size {
-    is_paired(result.pairs, day) == (day < day_count and has_both(cells, day, contrast))
-  }
+  claim result.has_the_days_of(cells, day_count, contrast)
 
   var pairs = List<Pair>()
   for day in 0..day_count {
@@ -162,6 +171,12 @@ pub fn Comparison.relative_difference(self) -> F64? {
 
 // Those of `cells` that the comparison rests on.
 pub fn Comparison.cells_used(self, cells: [Cell], contrast: Contrast) -> List<Cell> {
+  claim every day_count: Size {
+    if @has_the_days_of(cells, day_count, contrast) {
+      identical(result, compared_among(cells, day_count, contrast))
+    }
+  }
+
   cells.filter(cell => {
     (cell.treatment == contrast.control or cell.treatment == contrast.treated)
       and @has_day(cell.day)

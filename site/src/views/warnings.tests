@@ -1,4 +1,4 @@
-import test_tabs { BrowserTab, css, open_tab }
+import test_tabs { BrowserTab, becomes_true, css, open_tab }
 import ../pilot { exclude_under, open_pilot, paste_table, warnings }
 
 with test_tabs
@@ -72,4 +72,11 @@ test "warnings about dishes don't bury the day that carries the result" {
 
   tab.click("Save the record")
   expect tab.downloads()[0].text().contains("WARNINGS\n- Day 3 carries the result.")
+}
+
+test "the panel says so when a warning is out of sight" {
+  tab = lucky_day_on_a_laptop()
+  last = tab.bounding_boxes(css(".caution"))[4]
+  expect last.y + last.height > 768.0
+  expect becomes_true(2s, () => tab.texts(css(".more")) == ["5 warnings in all. Show more"])
 }

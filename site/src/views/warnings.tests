@@ -1,4 +1,4 @@
-import test_tabs { BrowserTab, becomes_true, css, open_tab }
+import test_tabs { BoundingBox, BrowserTab, becomes_true, css, open_tab }
 import ../pilot { exclude_under, open_pilot, paste_table, warnings }
 
 with test_tabs
@@ -79,4 +79,42 @@ test "the panel says so when a warning is out of sight" {
   last = tab.bounding_boxes(css(".caution"))[4]
   expect last.y + last.height > 768.0
   expect becomes_true(2s, () => tab.texts(css(".more")) == ["5 warnings in all. Show more"])
+}
+
+// Whether the box is within the window, and within the part of the pinned panel that shows.
+fn is_in_sight(tab: BrowserTab, box: BoundingBox, window_height: Int) -> Bool {
+  panel = tab.bounding_box(css(".conclusion"))
+  box.y >= max(0.0, panel.y) - 1.0
+    and box.y + box.height <= min(F64(window_height), panel.y + panel.height) + 1.0
+}
+
+fn expect_notice_just_if_needed(tab: BrowserTab, window_height: Int) {
+  expect becomes_true(2s, () => {
+    if tab.bounding_boxes(css(".caution")).all(box => is_in_sight(tab, box, window_height)) {
+      return not tab.is_visible(css(".more"))
+    }
+
+    notice = tab.bounding_box(css(".more"))
+    notice.y >= 0.0 and notice.y + notice.height <= F64(window_height)
+  })
+}
+
+test "however tall the window, and however it's scrolled, hidden warnings get a notice in sight" {
+  set_time_limit(120s)
+  tab = lucky_day_on_a_laptop()
+  for height in [1000, 300, 460, 640, 800] {
+    tab.resize(1100, height)
+    expect_notice_just_if_needed(tab, height)
+    for id in ["#levels", ".caution:last-child", "h1"] {
+      tab.hover(css(id))
+      expect_notice_just_if_needed(tab, height)
+    }
+  }
+
+  for _ in 0..4 {
+    tab.press("ctrl+z")
+    expect_notice_just_if_needed(tab, 800)
+  }
+
+  expect tab.count(css(".caution")) == 1
 }

@@ -6,8 +6,9 @@ h1 em { color: var(--muted-foreground); font-weight: 400; }
 .studies { max-width: 100%; margin: 0; }
 
 .dashboard {
+  --conclusion-width: 25.5rem;
   display: grid;
-  grid-template: "bench conclusion" auto "details conclusion" 1fr / minmax(0, 1fr) 25.5rem;
+  grid-template: "bench conclusion" auto "details conclusion" 1fr / minmax(0, 1fr) var(--conclusion-width);
   align-items: start;
   gap: 1rem;
   margin: 0.85rem 0 0;

@@ -21,3 +21,27 @@ section { display: grid; gap: 0.4rem; }
 div :global(svg) { margin-top: 0.1rem; }
 p { margin: 0; overflow-wrap: anywhere; }
 span { display: block; color: var(--foreground); }
+
+.more { display: none; }
+
+/* The pinned panel can run past the window's edge, so its notice is fixed to the window. */
+@media screen and (width > 1060px) {
+  section { padding-bottom: 2rem; }
+  .caution { scroll-margin-bottom: 2rem; }
+
+  .more {
+    position: fixed;
+    bottom: 0;
+    display: flex;
+    align-items: center;
+    justify-content: center;
+    gap: 0.35rem;
+    width: var(--conclusion-width);
+    height: 1.6rem;
+    border-radius: 10px 10px 0 0;
+    background: var(--caution);
+    color: var(--sheet);
+    font-size: 0.8rem;
+    font-weight: 600;
+  }
+}

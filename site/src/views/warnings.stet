@@ -1,12 +1,35 @@
+import browser
 import icons { Icon }
 import ../lab
 import ../words/cautions
+import ../words/numbers { counted }
+
+// Layout is in fractions of a pixel, so a box that's all there may measure a hair under the whole.
+const nearly_all = 0.98
 
 pub view Warnings() {
+  var is_cut_off = Map<Int, Bool>()
+  live count = lab.findings.warnings.size
+  live hidden = List.filled_by(@count, i => @is_cut_off.get(i) == true)
+
+  fn watch(element: HTMLElement, position: Int) {
+    IntersectionObserver(changes => {
+      for change in changes {
+        @is_cut_off[position] = change.intersection_ratio < nearly_all
+      }
+    }, threshold: nearly_all).observe(element)
+  }
+
+  // Goes on down the list, and then back to its top.
+  fn show_more() {
+    next = @hidden.find_last_where(it => not it).map(last_shown => last_shown + 1) else 0
+    Window.scroll_into_view("warning-{next % @count}")
+  }
+
   <section id="warnings" aria-label="Warnings" aria-live="polite">
     for i, warning in lab.findings.warnings key i {
       caution = cautions.explain(lab.study, lab.findings, warning)
-      <div class="caution">
+      <div class="caution" id="warning-{i}" on.mount={watch(element, i)}>
         <Icon name={icons.triangle_alert}/>
         <p><strong>{caution.title}</strong> <span>{caution.detail}</span></p>
       </div>
@@ -18,4 +41,10 @@ pub view Warnings() {
       </div>
     }
   </section>
+  if @hidden.has(true) {
+    <button class="plain more" on.click={show_more()}>
+      <Icon name={icons.chevrons_up_down}/>
+      "{counted(@count, "warning", "warnings")} in all. Show more"
+    </button>
+  }
 }

@@ -118,3 +118,13 @@ test "however tall the window, and however it's scrolled, hidden warnings get a 
 
   expect tab.count(css(".caution")) == 1
 }
+
+test "the notice leads to each warning in turn, and then back to the first" {
+  tab = lucky_day_on_a_laptop()
+  tab.resize(1366, 320)
+  for position in [0, 1, 2, 3, 4, 0] {
+    tab.click("5 warnings in all. Show more")
+    box = tab.bounding_boxes(css(".caution"))[position]
+    expect is_in_sight(tab, box, 320) and not box.overlaps(tab.bounding_box(css(".more")))
+  }
+}

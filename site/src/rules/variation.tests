@@ -10,6 +10,18 @@ test "each level gets the variation that was put in at that level" {
     == [64.0, 16.0, 4.0, 1.0].map(square => square / 85.0)
 }
 
+test "each day has one vote in a treatment, and each dish one in its day" {
+  study = study_of([
+    "Mon Control A 60 100",
+    "Mon Control B 120",
+    "Mon Drug A 140",
+    "Tue Control A 160",
+    "Tue Drug A 2×170 2×230",
+  ])
+  expect divide(study.cells).map(share => share.fraction)
+    == [1600.0, 3600.0, 400.0, 1100.0].map(squares => squares / 6700.0)
+}
+
 test "cells that don't vary have nothing to divide" {
   expect divide([]) == [] and divide(study_of(["Mon Control A 0.1 0.1 0.1"]).cells) == []
 }

@@ -1,5 +1,5 @@
-import test_tabs { css }
-import ../pilot { exclude_under, open_pilot }
+import test_tabs { css, open_tab }
+import ../pilot { exclude_under, open_pilot, paste_table }
 
 with test_tabs
 
@@ -24,4 +24,16 @@ test "an excluded cell adds no variation, though its day still counts" {
 
   // The speck made up 4,608 of the 5,458 within dishes, and the total is now 35,342.
   expect tab.texts(css("#levels .level-cell dd")) == ["2.4% was 8.9%"]
+}
+
+test "treatments get none of the variation when there's no effect, however uneven the counts" {
+  tab = open_tab("/")
+  monday = "Mon,Control,100\n".repeat(90) + "Mon,Drug,100\n".repeat(10)
+  tuesday = "Tue,Control,200\n".repeat(10) + "Tue,Drug,200\n".repeat(90)
+  paste_table(tab, "day,treatment,size\n{monday}{tuesday}")
+  expect tab.texts(css("#levels dd")) == ["0.0%", "100.0%", "0.0%", "0.0%"]
+}
+
+test "a study with equal counts throughout has the shares that counting cells gives" {
+  expect open_tab("/").texts(css("#levels dd")) == ["1.1%", "12.2%", "1.9%", "84.7%"]
 }

@@ -1,4 +1,4 @@
-import ./comparison { Contrast, compare }
+import ./comparison { compare }
 import ./fixtures { DrawnCell, drawn_study, study_of }
 import ./study { Study }
 
@@ -6,7 +6,7 @@ const first_two = Contrast { control: 0, treated: 1 }
 
 fn fractions(study: Study) -> List<F64> {
   found = compare(study.cells, study.days.size, first_two)
-  divide(found.cells_used(study.cells, first_two)).map(share => share.fraction)
+  divide(found, study.cells, first_two).map(share => share.fraction)
 }
 
 test "each level gets the variation that was put in at that level" {
@@ -15,8 +15,7 @@ test "each level gets the variation that was put in at that level" {
     "Mon Control A 5 7", "Mon Control B 9 11", "Tue Control A 13 15", "Tue Control B 17 19",
     "Mon Drug A 21 23", "Mon Drug B 25 27", "Tue Drug A 29 31", "Tue Drug B 33 35",
   ])
-  expect divide(study.cells).map(share => share.fraction)
-    == [64.0, 16.0, 4.0, 1.0].map(square => square / 85.0)
+  expect fractions(study) == [64.0, 16.0, 4.0, 1.0].map(square => square / 85.0)
 }
 
 test "each day has one vote in a treatment, and each dish one in its day" {
@@ -27,17 +26,22 @@ test "each day has one vote in a treatment, and each dish one in its day" {
     "Tue Control A 160",
     "Tue Drug A 2×170 2×230",
   ])
-  expect divide(study.cells).map(share => share.fraction)
-    == [1600.0, 3600.0, 400.0, 1100.0].map(squares => squares / 6700.0)
+  expect fractions(study) == [1600.0, 3600.0, 400.0, 1100.0].map(squares => squares / 6700.0)
 }
 
 test "cells that don't vary have nothing to divide" {
-  expect divide([]) == [] and divide(study_of(["Mon Control A 0.1 0.1 0.1"]).cells) == []
+  expect fractions(study_of([])) == []
+  expect fractions(study_of(["Mon Control A 0.1 0.1 0.1", "Mon Drug A 0.1"])) == []
+}
+
+test "an effect that's only rounding gives treatments nothing" {
+  expect fractions(study_of(["Mon Control A 0.15", "Mon Drug A 0.1 0.2"])) == [0.0, 0.0, 0.0, 1.0]
+  expect fractions(study_of(["Mon Control A 1000000000000", "Mon Drug A 1000000000001"])) == []
 }
 
 test "the shares add up to the whole" (cells: List<DrawnCell>) {
-  shares = divide(drawn_study(cells).cells)
-  expect shares.is_empty() or shares.sum(share => share.fraction).is_near(1.0, 1e-9)
+  shares = fractions(drawn_study(cells))
+  expect shares.is_empty() or shares.sum().is_near(1.0, 1e-9)
 }
 
 // A plain model, which gives each cell its weight and goes through the cells one at a time.

@@ -17,15 +17,13 @@ table meaning(level: Level) -> Str {
 }
 
 pub view Levels() {
-  live unfiltered = lab.findings.unfiltered
-  live before = variation.divide(@unfiltered.cells_used(lab.study.cells, lab.contrast))
-  live after =
-    variation.divide(lab.findings.filtered.cells_used(lab.findings.ledger.kept, lab.contrast))
+  live before = variation.divide(lab.findings.unfiltered, lab.study.cells, lab.contrast)
+  live after = variation.divide(lab.findings.filtered, lab.findings.ledger.kept, lab.contrast)
 
   <section class="panel" id="levels">
     <header>
       <h2>"Where the variation lives"</h2>
-      <p class="note">"Shares of the sum of squares, among the cells that are compared"</p>
+      <p class="note">"Shares of the weighted sum of squares, among the cells that are compared"</p>
     </header>
     <Bar label="Unfiltered" shares={@before}/>
     <Bar label="After exclusions" shares={@after}/>
@@ -45,6 +43,9 @@ pub view Levels() {
         </div>
       }
     </dl>
+    <p class="note" id="weights">
+      "Cells are weighed as they are for the effect. Each treatment on each compared day has equal weight, shared equally among its dishes, and a dish's weight is shared equally among its cells."
+    </p>
   </section>
 }
 

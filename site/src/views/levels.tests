@@ -7,23 +7,24 @@ test "the variation is divided before and after the exclusions" {
   tab = open_pilot()
   tab.click("Exclude Mon")
 
-  // The sums of squares are 4,500, 2,500, 2,400 and 800. With Monday they were 12,361, 39,413,
-  // 3,936 and 5,458.
+  // The weighted sums of squares are 1,600, 1,300, 900 and 350. With Monday they were 2,166,
+  // 15,184, 1,476 and 1,527.
   expect tab.texts(css("#levels dd"))
-    == ["44.1% was 20.2%", "24.5% was 64.4%", "23.5% was 6.4%", "7.8% was 8.9%"]
+    == ["38.6% was 10.6%", "31.3% was 74.6%", "21.7% was 7.3%", "8.4% was 7.5%"]
+  expect tab.has_text(css("#weights"), "Each treatment on each compared day has equal weight")
 
   whole = tab.bounding_boxes(css("#levels .bar"))[0].width
   widths =
     tab.bounding_boxes(css("#levels .bar i")).map(box => (100.0 * box.width / whole).to_fixed(0))
-  expect widths == ["20", "64", "6", "9", "44", "25", "24", "8"]
+  expect widths == ["11", "75", "7", "8", "39", "31", "22", "8"]
 }
 
 test "an excluded cell adds no variation, though its day still counts" {
   tab = open_pilot()
   exclude_under(tab, "10")
 
-  // The speck made up 4,608 of the 5,458 within dishes, and the total is now 35,342.
-  expect tab.texts(css("#levels .level-cell dd")) == ["2.4% was 8.9%"]
+  // The speck made up 1,152 of the 1,527 within dishes, and the total is now 15,025.
+  expect tab.texts(css("#levels .level-cell dd")) == ["2.5% was 7.5%"]
 }
 
 test "treatments get none of the variation when there's no effect, however uneven the counts" {

@@ -1,4 +1,4 @@
-import test_tabs { css, open_tab }
+import test_tabs { BrowserTab, css, open_tab }
 import ../pilot { differences, paste_table, pilot_table }
 
 with test_tabs
@@ -88,4 +88,44 @@ test "after any mishap, the dialog still has the table and the columns that were
   if mishap != :bad_file { tab.click("Paste data") }
   tab.click("Use this table")
   expect differences(tab) == ["+4.00", "+4.00"]
+}
+
+fn preview_of(rows: [Str]) -> BrowserTab {
+  tab = open_tab("/")
+  tab.click("Paste data")
+  tab.paste("Your table", "day,genotype,size\n{rows.join("\n")}")
+  tab
+}
+
+fn alerts(tab: BrowserTab) -> List<Text> { tab.texts(css("dialog .alert.warning")) }
+
+const case_advice =
+  "To keep them apart, rename them in the table so that they differ in more than case."
+
+test "the dialog says which treatments it merges, and which days it doesn't" {
+  tab = preview_of([
+    "1,WT,10", "1,Aa,12", "1,aa,20", "01,WT,11", "01,Aa,13", "1.0,WT,9", "1.0,aa,22",
+  ])
+  expect alerts(tab) == [
+    "Aa and aa are read as one treatment. {case_advice}",
+    "1, 01 and 1.0 are read as three days. If they're one experiment, rename them in the table so that they match.",
+  ]
+  tab.click("Use this table")
+  expect tab.texts(css(".n")) == ["n = 3 days", "n = 3 days"]
+}
+
+test "a table that's refused for having one treatment is told of the merge" {
+  tab = preview_of(["1,AA,10", "1,Aa,12", "1,aa,20"])
+  expect tab.is_disabled("Use this table")
+  expect alerts(tab) == [
+    "A comparison needs cells from two treatments.",
+    "AA, Aa and aa are read as one treatment. {case_advice}",
+  ]
+}
+
+test "names that leave no doubt draw no warning" {
+  tab = preview_of([
+    "1,Control,1", "1,Drug,2", "2,Control,3", "2,Drug,4", "10,Control,5", "10,Drug,6",
+  ])
+  expect alerts(tab) == [] and tab.is_enabled("Use this table")
 }

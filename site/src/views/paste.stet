@@ -4,9 +4,9 @@ import uploads
 import extra/code_view
 import widgets/dialog
 import ../data/columns { Columns }
-import ../data/pasted { Problem, Table }
+import ../data/pasted { Table }
 import ../lab
-import ../words/phrases
+import ../words/preview
 
 const example =
   "day,treatment,dish,area (µm²)\nMon,Control,A,412.5\nMon,Control,A,388.1\nMon,Drug,A,471.9"
@@ -16,13 +16,6 @@ data Picked { headings: List<Text>, columns: Columns }
 // These are kept outside the dialog, so that a stray Escape doesn't lose them.
 var text = ""
 var picked: Picked? = none
-
-type Preview = ready(summary: Text) | refused(Problem)
-
-fn preview(table: Table) -> Preview {
-  study = table.read() catch problem { return :refused(problem) }
-  :ready("{phrases.design(study)}. The treatments are {study.treatments.join(", ")}.")
-}
 
 pub view PasteDialog(on.close) {
   var is_unreadable = false
@@ -90,7 +83,7 @@ fn first_choice(headings: [Text]) -> Columns {
 view Mapping(headings: List<Text>, on.accept: Table, on.cancel) {
   var chosen = first_choice(headings)
   live table = Table { text: @text, columns: @chosen }
-  live found = preview(@table)
+  live found = preview.of(@table)
 
   if not headings.is_empty() {
     <div class="roles" on.change={@picked = Picked { headings, columns: @chosen }}>
@@ -106,10 +99,11 @@ view Mapping(headings: List<Text>, on.accept: Table, on.cancel) {
     </div>
   }
   if not @text.is_blank() {
-    match @found {
+    match @found.outcome {
       :ready(summary) => <p class="alert success" role="status">{summary}</p>
       :refused(problem) => <p class="alert warning" role="status">{problem.message}</p>
     }
+    for doubt in @found.doubts { <p class="alert warning" role="status">{doubt}</p> }
   }
   <div class="row">
     if lab.saved_table is not :missing {
@@ -119,7 +113,7 @@ view Mapping(headings: List<Text>, on.accept: Table, on.cancel) {
     <button
       type="button"
       class="primary"
-      disabled={@found is :refused(_)}
+      disabled={@found.outcome is :refused(_)}
       on.click={on.accept(@table)}
     >
       "Use this table"

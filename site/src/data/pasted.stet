@@ -18,6 +18,9 @@ pub data Table { text: Text, columns: Columns }
 
 pub data Problem { message: Text }
 
+// A table whose rows have all been read, with each name as it was spelled.
+pub data Sheet { measurements: List<Measurement>, unit: Text }
+
 data Row { line: Size, values: List<Text> }
 
 pub fn headings(text: Str) -> List<Text> {
@@ -25,7 +28,9 @@ pub fn headings(text: Str) -> List<Text> {
   first.first()?.values else []
 }
 
-pub fn Table.read(self) -> Study fails Problem {
+pub fn Table.read(self) -> Study fails Problem { @sheet().study() }
+
+pub fn Table.sheet(self) -> Sheet fails Problem {
   all = split(@text, size_column: @columns.size)
   header = all.first() else fail Problem { message: "The table is empty." }
   rows = all[1..]
@@ -50,7 +55,11 @@ pub fn Table.read(self) -> Study fails Problem {
   check_look_alikes(rows, treatment, "treatment")
   if @columns.dish is some(dish) { check_look_alikes(rows, dish, "dish") }
 
-  found = Study(measurements, unit: unit_of(header.value(size, "heading for the sizes")))
+  Sheet { measurements, unit: unit_of(header.value(size, "heading for the sizes")) }
+}
+
+pub fn Sheet.study(self) -> Study fails Problem {
+  found = Study(@measurements, unit: @unit)
   if found.treatments.size < 2 {
     fail Problem { message: "A comparison needs cells from two treatments." }
   }

@@ -68,3 +68,7 @@ pub fn runs(numbers: [Int]) -> Text {
 
   parts.join(", ")
 }
+
+const small_numbers = ["no", "one", "two", "three", "four", "five", "six", "seven", "eight", "nine"]
+
+pub fn in_words(count: Int) -> Text { small_numbers.get(count) else count.with_commas() }

@@ -61,7 +61,10 @@ pub fn effect(study: Study, found: Comparison) -> Text {
 
 // Such as "Day 1, Day 2 or Day 4".
 pub fn day_list(study: Study, days: [Size], conjunction: Str) -> Text {
-  var names = days.map(day => study.days[day])
+  listed(days.map(day => study.days[day]), conjunction)
+}
+
+pub fn listed(take names: List<Text>, conjunction: Str) -> Text {
   last = names.pop() else return ""
   if names.is_empty() { last } else { "{names.join(", ")} {conjunction} {last}" }
 }

@@ -1,6 +1,8 @@
 // What the dialog says of a table before it's used.
-import ../data/pasted { Problem, Table }
-import ./phrases
+import ../data/pasted { Problem, Sheet, Table }
+import ../data/spellings
+import ./numbers { in_words }
+import ./phrases { listed }
 
 pub type Outcome = ready(summary: Text) | refused(Problem)
 
@@ -8,8 +10,33 @@ pub type Outcome = ready(summary: Text) | refused(Problem)
 pub data Preview { outcome: Outcome, doubts: List<Text> = [] }
 
 pub fn of(table: Table) -> Preview {
-  study = table.read() catch problem { return Preview { outcome: :refused(problem) } }
-  Preview {
-    outcome: :ready("{phrases.design(study)}. The treatments are {study.treatments.join(", ")}."),
+  sheet = table.sheet() catch problem { return Preview { outcome: :refused(problem) } }
+  Preview { outcome: outcome_of(sheet), doubts: doubts_of(sheet) }
+}
+
+fn outcome_of(sheet: Sheet) -> Outcome {
+  study = sheet.study() catch problem { return :refused(problem) }
+  :ready("{phrases.design(study)}. The treatments are {study.treatments.join(", ")}.")
+}
+
+fn doubts_of(sheet: Sheet) -> List<Text> {
+  merged = spellings.merged_treatments(sheet.measurements)
+    .map(names => "{listed(names, "and")} are read as one treatment.")
+  split = spellings.split_days(sheet.measurements)
+    .map(names => "{listed(names, "and")} are read as {in_words(names.size)} days.")
+
+  var doubts = List<Text>()
+  if not merged.is_empty() {
+    doubts.push(
+      "{merged.join(" ")} To keep them apart, rename them in the table so that they differ in more than case."
+    )
   }
+
+  if not split.is_empty() {
+    doubts.push(
+      "{split.join(" ")} If they're one experiment, rename them in the table so that they match."
+    )
+  }
+
+  doubts
 }

@@ -93,6 +93,14 @@ test "a notebook that was saved earlier still excludes the same dish and day" {
   expect tab.texts(css("#trail .what strong"))[1..] == ["b dish 1 of Tue", "All of Wed"]
 }
 
+test "a saved table keeps its columns, though they'd now be guessed otherwise" {
+  saved = `{"open":"pasted","table":{"text":"day,treatment,pixel size,area\n1,a,1,5\n1,b,2,9",`
+    + `"columns":{"day":0,"treatment":1,"size":2}},"work":[]}`
+  tab = open_tab("/")
+  tab.store(:local, "notebook", saved)
+  expect differences(tab) == ["+1.00", "+1.00"]
+}
+
 test "with every cell excluded, each chart says that it has nothing to show" {
   tab = open_pilot()
   exclude_under(tab, "1000")

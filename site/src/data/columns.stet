@@ -11,9 +11,9 @@ pub data Columns {
 
 // In each list, the likelier words come first.
 const size_words = ["size", "area", "diameter", "length", "volume", "width", "value"]
-const treatment_words = ["treat", "condition", "group", "genotype", "drug", "strain"]
+const treatment_words = ["treat", "treatment", "condition", "group", "genotype", "drug", "strain"]
 const dish_words = ["dish", "well", "coverslip", "technical", "plate", "flask"]
-const day_words = ["experiment", "day", "date", "rep", "batch", "run", "trial"]
+const day_words = ["experiment", "day", "date", "rep", "replicate", "batch", "run", "trial"]
 
 pub fn guess(headings: [Text]) -> Columns {
   var unclaimed = headings.map(heading => unicode.lower(heading))
@@ -23,20 +23,32 @@ pub fn guess(headings: [Text]) -> Columns {
   Columns { day: claim_column(edit unclaimed, day_words), treatment, dish, size }
 }
 
-// Blanks the heading that it finds, so that no column is given two roles.
+// A heading that's just one of the words beats any that only contains one. This blanks the heading
+// that it finds, so that no column is given two roles.
 fn claim_column(edit headings: List<Text>, words: [Str]) -> Size? {
+  exact = headings.map(without_unit).map(name => if words.has(name) { name } else { Text() })
+  column = find_column(exact, words) else try find_column(headings, words)
+  headings[column] = ""
+  column
+}
+
+fn find_column(headings: [Text], words: [Str]) -> Size? {
   for word in words {
-    column = headings.find_where(heading => heading.contains(word)) else continue
-    headings[column] = ""
-    return column
+    return headings.find_where(heading => heading.contains(word)) else continue
   }
 
   none
 }
 
+fn without_unit(heading: Str) -> Text { unicode.trim(split_off_unit(heading).0) }
+
 // The unit of "Area (µm²)" or "Area [µm²]" is "µm²".
-pub fn unit_of(heading: Str) -> Text {
+pub fn unit_of(heading: Str) -> Text { split_off_unit(heading).1 }
+
+// Returns what's outside the first brackets, and then what's in them.
+fn split_off_unit(heading: Str) -> (Text, Text) {
   plain = heading.replace("[", "(").replace("]", ")")
-  (_, some(rest)) = plain.cut('(') else return ""
-  rest.cut(')').0.trim()
+  (before, some(rest)) = plain.cut('(') else return (heading, "")
+  (unit, after) = rest.cut(')')
+  ("{before}{after else ""}", unit.trim())
 }

@@ -76,8 +76,8 @@ test "after any mishap, the dialog still has the table and the columns that were
   tab = open_tab("/")
   tab.add_file("cells.xlsx", "application/zip", [0x50, 0x4b, 0xff, 0xfe])
   tab.click("Paste data")
-  tab.paste("Your table", "day,treatment,pixel size,area\n1,a,1,5\n1,b,1,9")
-  tab.type("Size", "area")
+  tab.paste("Your table", "day,treatment,area,perimeter\n1,a,1,5\n1,b,1,9")
+  tab.type("Size", "perimeter")
   mishap = each(Mishap.escape, Mishap.cancel, Mishap.bad_file)
   match mishap {
     :escape => tab.press_in("Cancel", "escape")

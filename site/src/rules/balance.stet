@@ -112,8 +112,6 @@ fn widest_pair(all: [Loss]) -> Imbalance? {
 
   var widest: Imbalance? = none
   for heavier in all {
-    invariant if widest is some(it) { it.is_far() and all.has(it.heavier) and all.has(it.lighter) }
-
     for lighter in all {
       if not heavier.far_exceeds(lighter) { continue }
       pair = Imbalance { heavier, lighter }

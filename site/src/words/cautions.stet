@@ -1,8 +1,9 @@
 // Puts each warning into words.
-import ../rules/analysis { Analysis, Tilt, Warning }
+import ../rules/analysis { Analysis, Warning }
 import ../rules/balance { Imbalance }
 import ../rules/comparison { Comparison }
 import ../rules/study { Study }
+import ../rules/tilt { Tilt }
 import ./numbers { signed, with_unit }
 import ./phrases { day_list }
 

@@ -9,24 +9,38 @@ no server, and your data and exclusions stay in your browser.
     stet run --watch    # serves the page, and needs Node 22.15 or later
     stet release        # writes it to site/dist
 
-## Open questions for the owner
+## What the owner has decided
 
-Each of these can mislead a student, and the brief doesn't settle it.
+1. **Each exclusion is also judged on the days compared,** by what it takes of the two compared
+   treatments on the days that counted toward n just before it. It still has one warning at most,
+   which gives this finding after any other, unless their treatments and counts are the same. The
+   warning's title goes by its first finding.
+2. **The size ranges are also judged as one filter,** whatever the order of the exclusions. That goes
+   by the compared treatments' cells that the dish and day exclusions leave, on the days where they
+   leave both. There's no warning if another already gives the same treatments and counts.
+3. **Variation weighs cells as the effect does.** Each treatment on each compared day has equal
+   weight, shared equally among its dishes, and a dish's weight is shared equally among its cells.
+4. **Warnings come in this order,** on the page and in the record: a changed conclusion, days that
+   carry the result or the verdict, lopsided exclusions, and days that can't count. If one is out of
+   sight in the pinned panel, a notice gives their number, and pressing it scrolls to the next.
+5. **The dialog warns of doubtful names,** and still lets the table be used. The genotypes Aa and aa
+   are read as one treatment, and 1, 01 and 1.0 as three days, until they're renamed in the table.
+   A day's number may have a sign, and a decimal point or comma, but no exponent.
+6. **A heading that's just a known word beats one that only contains it,** so "Area (µm²)" beats
+   "Pixel size". Case and a unit in brackets are ignored. The size's column is guessed first, and
+   then the treatment's, the dish's and the day's from those left. A saved table keeps its columns.
 
-1. **Should a filter also be judged among just the days that are compared?** One that takes half of
-   Drug and none of Control on those days draws no warning, if a day with only Control evens out
-   the totals.
-2. **Should a run of size filters be judged as one?** A cut of 45% against 30% draws a warning. Made
-   in two slices, after a day has been excluded, it may draw none.
-3. **Is "far more" strict enough?** Nothing is said of 29% against 15%, of 99% against 85%, or of
-   excluding a dish of 9 cells out of 600, which has a full vote in its day's mean.
-4. **Which names are the same?** The genotypes Aa and aa are one treatment, while 1, 01 and 1.0 are
-   three days. The dialog lists the treatments and counts the days, but asks about neither.
-5. **Should days come before treatments when variation is divided?** If each day has far more cells
-   of one treatment, treatments can get 64% of the variation when the effect is zero.
-6. **Should the record list what was tried and put back,** and each comparison that was looked at?
-7. **Should the warnings about days come first?** After four dishes are excluded, a laptop shows them
-   only if the pinned panel is scrolled.
+These limits stay:
+
+- **"Far more" has thresholds.** There's no lopsided warning for 29% against 15%, for 99% against
+  85%, or for a dish of 9 cells in 600, though that dish has a full vote in its day's mean.
+- **The record lists only the exclusions that stand.** One that's put back leaves no trace, and nor
+  does a comparison that was tried.
+- **The check for ditto marks may refuse a real note,** if two of its lines look like rows, or if it
+  starts and ends with a separator or a line break.
+- **A mended table starts with no exclusions.**
+- **The saved table of cells writes "-/-" with an apostrophe before it,** so that a spreadsheet
+  doesn't take it for a formula.
 
 ## Using it
 
@@ -70,7 +84,11 @@ exclusions, and all wording and drawing are only tested.
   exclusions together. The two treatments that a warning names are themselves that far apart, the
   counts in it are theirs, and no other such pair has a wider gap, with shares taken to a millionth.
   Taking a tenth of one treatment and at most a hundredth of another always counts as far more.
-- Only tested: the warning's words.
+- Proved: an exclusion that takes far more of one compared treatment, on the days compared, has a
+  warning with those counts. No exclusion has two warnings, or one that gives the same counts twice.
+  If the size ranges as one take far more, some warning has their counts. Every lopsided warning's
+  counts are true.
+- Only tested: the warning's words, and that the size ranges' warning doesn't repeat another.
 
 **The page warns when one day carries the result.**
 
@@ -81,13 +99,16 @@ exclusions, and all wording and drawing are only tested.
 - Only tested: each day's mean, the warning's words, and that the allowance for rounding is enough.
   The proof is about the floating-point figures, and a test compares them with exact ones.
 
-It's also proved that there's a warning whenever the exclusions change the verdict.
+It's also proved that there's a warning whenever the exclusions change the verdict, and that the list
+of warnings is in the order above. And when the effect is zero, any share of the variation that's
+given to treatments is zero. Handing `divide` the right comparison is only tested.
 
 Everything else is only tested: the intervals, p-values and verdicts, the warnings about a day that's
-unpaired or that decides the verdict, the shares of variation, undo and saving. The statistics
-are compared with published answers. The record's counts, shares, sample sizes and lopsided warnings
-are compared with a plain model on generated studies, and its lists of cells are read back. Page
-tests read the charts back against a study that was worked by hand.
+unpaired or that decides the verdict, the other shares of variation, the notice of hidden warnings,
+the dialog's warnings, the column guess, undo and saving. The statistics are compared with published
+answers. The shares of variation, and the record's counts, shares, sample sizes and lopsided warnings,
+are compared with plain models on generated studies, and the record's lists of cells are read back.
+Page tests read the charts back against a study that was worked by hand.
 
 ## What the brief left open
 
@@ -98,32 +119,30 @@ tests read the charts back against a study that was worked by hand.
 - **"Far more"** goes by the share of each treatment's cells. It's a share that's 15 points higher,
   or one that's twice as high and comes to 10 cells or 2% of the treatment. A dish has only one
   treatment, so excluding one nearly always draws the warning. If several pairs of treatments are far
-  apart, it names the widest, even if that isn't the pair being compared.
+  apart, it names the widest, and then the pair that's being compared, if that's far apart too.
 - **A day carries the result** if half or more of the difference goes without it. There's another
   warning if a clear difference would stop being clear.
 - **Rounding** is allowed a millionth of a millionth of all the days' means added up. A difference
   within that is zero, and a day that's within that of half carries the result.
-- **Variation** is divided by nested sums of squares. These describe the cells that were measured,
-  and aren't estimates of variance components.
+- **Variation** is divided by nested, weighted sums of squares. These describe the cells that were
+  measured, and aren't estimates of variance components.
 - **A row that can't be read stops the table,** since skipping it would be an unrecorded exclusion.
-  So do two ditto marks, which would hide the rows or columns between them in one quoted value. A
-  quoted note of several lines is taken for that if two of its lines look like rows.
+  So do two ditto marks, which would hide the rows or columns between them in one quoted value.
 - **Names** that differ only in case, or in the kind or number of spaces between their words, are the
   same. Two that differ only by an invisible character stop the table. Sizes can't be negative. A
   table may have 100 days, 100 treatments and 2,000 dishes. It works with 50,000 cells, though the
   brush then lags, and with 2,000 dishes too a change takes seconds.
 - **A saved table that's no longer accepted** stays saved until another replaces it. The page says
-  why, and offers the table and a backup of its exclusions. A mended table starts with none.
-- **The record has the exclusions that stand.** One that's put back leaves no trace.
+  why, and offers the table and a backup of its exclusions.
 
 ## The code
 
 In site/src, rules/ has the statistics and the proofs, data/ the samples and the table reader, words/
-the record and the warnings, and drawing/ the axes and the brush. None of those has a var or a view.
-The state is in lab.stet, and the markup is in views/.
+the record, the warnings and the dialog's preview, and drawing/ the axes and the brush. None of those
+has a var or a view. The state is in lab.stet, and the markup is in views/.
 
-The spec functions in rules/, and the model in words/model.tests, say again what the code does, on
-purpose. Don't merge them with it, or one slip would change both.
+The spec functions in rules/, and the models in words/model.tests and rules/variation.tests, say again
+what the code does, on purpose. Don't merge them with it, or one slip would change both.
 
 The page uses Stet's look, icons, tabs, dialog, toasts, tooltips, shortcuts, uploads, data_table,
 code_view and undo. It leaves out these parts, which might have fitted:

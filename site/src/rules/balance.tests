@@ -18,6 +18,12 @@ test "a few stray cells aren't far more, unless the treatment has few to lose" {
   expect is_far(1, 50, 0, 50) and not is_far(1, 51, 0, 50)
 }
 
+test "the cases that README.md says draw no warning aren't far more" {
+  expect not is_far(29, 100, 15, 100)
+    and not is_far(99, 100, 85, 100)
+    and not is_far(9, 600, 0, 600)
+}
+
 test "shares are compared, and not counts" {
   expect not is_far(300, 3000, 10, 100)
   expect is_far(30, 100, 30, 3000)

@@ -20,18 +20,33 @@ no server, and your data and exclusions stay in your browser.
    leave both. There's no warning if another already gives the same treatments and counts.
 3. **Variation weighs cells as the effect does.** Each treatment on each compared day has equal
    weight, shared equally among its dishes, and a dish's weight is shared equally among its cells.
-4. **Warnings come in this order,** on the page and in the record: a changed conclusion, days that
-   carry the result or the verdict, lopsided exclusions, and days that can't count. If one is out of
-   sight in the pinned panel, a notice gives their number, and pressing it scrolls to the next.
+4. **Warnings come in this order,** on the page and in the record: a changed conclusion, changed
+   adjusted verdicts, a pair that's clear only until it's adjusted, days that carry the result or
+   the verdict, lopsided exclusions, and days that can't count. If one is out of sight in the pinned
+   panel, a notice gives their number, and pressing it scrolls to the next.
 5. **The dialog warns of doubtful names,** and still lets the table be used. The genotypes Aa and aa
    are read as one treatment, and 1, 01 and 1.0 as three days, until they're renamed in the table.
    A day's number may have a sign, and a decimal point or comma, but no exponent.
 6. **A heading that's just a known word beats one that only contains it,** so "Area (µm²)" beats
    "Pixel size". Case and a unit in brackets are ignored. The size's column is guessed first, and
    then the treatment's, the dish's and the day's from those left. A saved table keeps its columns.
+7. **With three or more treatments, an overview compares each with the control.** A row has the
+   figures and the warnings that choosing it would bring, and so does the record. Rows follow the
+   brush, and never move the dishes. Treatments outside the comparison have at least eight colors.
+8. **Their p-values are adjusted by Holm's method,** before and after the exclusions, with the same
+   m. That's the number of rows whose unfiltered n is at least 2. A clear verdict becomes "No clear
+   difference" if its unrounded adjusted p is 0.05 or more. The intervals aren't adjusted, and
+   warnings about days go by the pair's own verdict.
+9. **A new table's control** is the first treatment that has just a control's name, or else the first
+   that has one as a whole word, such as "DMSO 0.1%", or else the first of all. Work that was saved
+   earlier opens on the comparison that it had.
+10. **A day that's itself excluded** doesn't draw "can't count toward n". One that loses a treatment
+    in any other way does.
 
 These limits stay:
 
+- **Nothing allows for trying several controls.** The adjustment covers the comparisons with the one
+  that's chosen.
 - **"Far more" has thresholds.** There's no lopsided warning for 29% against 15%, for 99% against
   85%, or for a dish of 9 cells in 600, though that dish has a full vote in its day's mean.
 - **The record lists only the exclusions that stand.** One that's put back leaves no trace, and nor
@@ -114,8 +129,7 @@ Page tests read the charts back against a study that was worked by hand.
 
 - **A day is one independent experiment.** The page can't tell whether yours really were.
 - **The effect** is the mean of the days' differences, with a paired t-test. A day's mean is the mean
-  of its dishes' means. A difference is "clear" if its 95% interval leaves out zero. Nothing corrects
-  for trying several comparisons.
+  of its dishes' means. A difference is "clear" if its 95% interval leaves out zero.
 - **"Far more"** goes by the share of each treatment's cells. It's a share that's 15 points higher,
   or one that's twice as high and comes to 10 cells or 2% of the treatment. A dish has only one
   treatment, so excluding one nearly always draws the warning. If several pairs of treatments are far

@@ -151,7 +151,7 @@ pub fn analyze(study: Study, exclusions: [Exclusion], contrast: Contrast) -> Ana
   if filtered.verdict() != unfiltered.verdict() { warnings.push(:verdict_changed) }
   warnings += influence_warnings(filtered)
   warnings += lopsided_warnings(study, exclusions, contrast, accounts, steps)
-  warnings += unpaired_warnings(filtered, study.days.size)
+  warnings += unpaired_warnings(filtered, study.days.size, exclusions)
   Analysis { contrast, ledger: accounts, unfiltered, filtered, steps, warnings }
 }
 
@@ -275,9 +275,11 @@ fn influence_warnings(filtered: Comparison) -> List<Warning> {
   warnings
 }
 
-fn unpaired_warnings(filtered: Comparison, day_count: Size) -> List<Warning> {
+// Someone who has excluded a whole day needn't be told that it doesn't count.
+fn unpaired_warnings(filtered: Comparison, day_count: Size, exclusions: [Exclusion]) -> List<Warning> {
   claim every warning in result { warning is :unpaired(_) }
 
-  unpaired = List.filled_by(day_count, day => Size(day)).filter(day => not filtered.has_day(day))
+  unpaired = List.filled_by(day_count, day => Size(day))
+    .filter(day => not filtered.has_day(day) and not exclusions.any(it => it.filter == :day(day)))
   if unpaired.is_empty() { [] } else { [:unpaired(unpaired)] }
 }

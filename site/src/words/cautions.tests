@@ -18,8 +18,24 @@ test "the last day standing carries the result" {
   expect said(three_days(), [:day(0), :day(2)]).filter(it => not it.contains("harder on")) == [
     "The exclusions change the conclusion. “No clear difference” has become “Can't be tested”, so report both.",
     "Tue carries the result. No other day has both treatments.",
-    "Mon and Wed can't count toward n. A day counts only if it has both Control and Drug cells.",
   ]
+}
+
+fn said_of_n(study: Study, filters: [Filter]) -> List<Text> {
+  said(study, filters).filter(warning => warning.contains("toward n"))
+}
+
+test "a day that's emptied in any way but by excluding it is said not to count" {
+  rule = "can't count toward n. A day counts only if it has both Control and Drug cells."
+  expect said_of_n(three_days(), [:dish(0), :dish(1), :dish(2), :dish(5)]) == ["Mon and Wed {rule}"]
+  expect said_of_n(three_days(), [:below(120.0), :day(2)]) == ["Mon {rule}"]
+}
+
+test "excluding a day ends the warning that it can't count, whichever came first" {
+  var filters: List<Filter> = [:dish(3)]
+  expect said_of_n(three_days(), filters).size == 1
+  filters.insert(each(0, 1), :day(1))
+  expect said_of_n(three_days(), filters) == []
 }
 
 test "a lopsided filter is given with both of its shares" {

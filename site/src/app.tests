@@ -101,6 +101,31 @@ test "a saved table keeps its columns, though they'd now be guessed otherwise" {
   expect differences(tab) == ["+1.00", "+1.00"]
 }
 
+const taxol_rows = ["day,treatment,size", "1,Taxol,9", "1,DMSO 0.1%,5", "1,Torin,3"]
+
+test "a new table opens on the control that's named by a whole word, and stays on it" {
+  tab = open_tab("/")
+  paste_table(tab, taxol_rows.join("\n"))
+  expect (tab.value("Treated group"), tab.value("Control group")) == ("0", "1")
+  tab.reload()
+  expect differences(tab) == ["+4.00", "+4.00"]
+}
+
+test "a table that was saved earlier keeps its comparison, though nobody chose it" {
+  work = each("", `["pasted",{"exclusions":[]}]`)
+  saved = `{"open":"pasted","table":{"text":"`
+    + taxol_rows.join(`\n`)
+    + `","columns":{"day":0,"treatment":1,"size":2}},"work":[`
+    + work
+    + "]}"
+  tab = open_tab("/")
+  tab.store(:local, "notebook", saved)
+  expect (tab.value("Treated group"), tab.value("Control group")) == ("1", "0")
+  tab.click("Exclude Torin dish 1 of 1")
+  tab.reload()
+  expect differences(tab) == ["−4.00", "−4.00"]
+}
+
 test "with every cell excluded, each chart says that it has nothing to show" {
   tab = open_pilot()
   exclude_under(tab, "1000")

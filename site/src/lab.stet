@@ -1,7 +1,7 @@
 // The page's state, and every way to change it.
 import storage
 import extra/undo
-import ./data/notebook { Notebook, Source, Work, first_source, likely_contrast }
+import ./data/notebook { Notebook, Source, Work, default_contrast, first_source }
 import ./data/pasted { Problem, Table }
 import ./drawing/brush { Brush }
 import ./drawing/scale { Scale }
@@ -57,7 +57,7 @@ pub live exclusions = if @draft is some(filter) {
   @work.exclusions
 }
 
-pub live contrast = @work.contrast else likely_contrast(@study)
+pub live contrast = @work.contrast else default_contrast(@study)
 pub live findings = analyze(@study, @exclusions, @contrast)
 pub live tallies = tally.by_dish(@study, @findings.ledger.kept)
 
@@ -113,7 +113,7 @@ pub fn open(chosen: Source) {
   change(it => it.open = chosen)
 }
 
-pub fn open_table(own: Table) { change(it => it.replace_table(own)) }
+pub fn open_table(own: Table, first: Contrast) { change(it => it.replace_table(own, first)) }
 
 pub fn compare(chosen: Contrast) { change(it => it.change_work(open => open.contrast = chosen)) }
 

@@ -13,7 +13,8 @@ pub type Source = sample(Sample) | pasted
 
 pub const first_source = Source.sample(:dirty_dishes)
 
-// The contrast is none until the person has chosen one.
+// A new table's contrast is saved with it. A sample's is none until the person has chosen one, and
+// so is that of a table that an earlier version of the page saved.
 pub data Work { exclusions: List<Exclusion> = [], contrast: Contrast? = none }
 
 pub data Notebook {
@@ -25,15 +26,17 @@ pub data Notebook {
 pub Notebook is Json
 
 // Exclusions name dishes by position, so those of an earlier table would be wrong for this one.
-pub fn Notebook.replace_table(edit self, table: Table) {
+pub fn Notebook.replace_table(edit self, table: Table, contrast: Contrast) {
   claim @table == table and @open == :pasted
-  claim @work.get(:pasted) is some(fresh) and fresh.exclusions.is_empty() and fresh.contrast is none
+  claim @work.get(:pasted) is some(fresh)
+    and fresh.exclusions.is_empty()
+    and fresh.contrast == contrast
   claim every sample: Sample {
     identical(@work.get(:sample(sample)), (old @work).get(:sample(sample)))
   }
 
   @table = table
-  @work[:pasted] = Work {}
+  @work[:pasted] = Work { contrast }
   @open = :pasted
 }
 
@@ -103,8 +106,25 @@ pub fn Source.title(self) -> Str {
   }
 }
 
-// The control is the treatment that's named like one, or else the first.
+// A new table's control is the treatment that's named like one, or else the first that has such a
+// name as a whole word, or else the first of all.
 pub fn likely_contrast(study: Study) -> Contrast {
-  control = study.treatments.find_where(name => control_names.has(unicode.lower(name))) else 0
+  named = study.treatments.find_where(is_control_name)
+  first_against(named else (study.treatments.find_where(has_control_word) else 0))
+}
+
+// Work that was saved without a contrast has always opened on this one, so it mustn't change.
+pub fn default_contrast(study: Study) -> Contrast {
+  first_against(study.treatments.find_where(is_control_name) else 0)
+}
+
+fn first_against(control: Size) -> Contrast {
   Contrast { control, treated: if control == 0 { 1 } else { 0 } }
+}
+
+fn is_control_name(name: Text) -> Bool { control_names.has(unicode.lower(name)) }
+
+fn has_control_word(name: Text) -> Bool {
+  words = unicode.split_where(unicode.lower(name), c => not unicode.is_word_char(c)).join(" ")
+  control_names.any(known => " {words} ".contains(" {known} "))
 }

@@ -6,6 +6,7 @@ import widgets/dialog
 import ../data/columns { Columns }
 import ../data/pasted { Table }
 import ../lab
+import ../rules/comparison { Contrast }
 import ../words/preview
 
 const example =
@@ -29,8 +30,8 @@ pub view PasteDialog(on.close) {
     @text = contents else return
   }
 
-  fn accept(table: Table) {
-    lab.open_table(table)
+  fn accept(table: Table, contrast: Contrast) {
+    lab.open_table(table, contrast)
     @text = ""
     @picked = none
     on.close()
@@ -68,7 +69,7 @@ pub view PasteDialog(on.close) {
       <Mapping
         key={@headings.join("\n")}
         headings={@headings}
-        on.accept={accept(value)}
+        on.accept={accept(value.0, value.1)}
         on.cancel={on.close()}
       />
     </uploads.DropZone>
@@ -80,7 +81,7 @@ fn first_choice(headings: [Text]) -> Columns {
   columns.guess(headings)
 }
 
-view Mapping(headings: List<Text>, on.accept: Table, on.cancel) {
+view Mapping(headings: List<Text>, on.accept: (Table, Contrast), on.cancel) {
   var chosen = first_choice(headings)
   live table = Table { text: @text, columns: @chosen }
   live found = preview.of(@table)
@@ -100,7 +101,7 @@ view Mapping(headings: List<Text>, on.accept: Table, on.cancel) {
   }
   if not @text.is_blank() {
     match @found.outcome {
-      :ready(summary) => <p class="alert success" role="status">{summary}</p>
+      :ready(summary, _) => <p class="alert success" role="status">{summary}</p>
       :refused(problem) => <p class="alert warning" role="status">{problem.message}</p>
     }
     for doubt in @found.doubts { <p class="alert warning" role="status">{doubt}</p> }
@@ -114,7 +115,7 @@ view Mapping(headings: List<Text>, on.accept: Table, on.cancel) {
       type="button"
       class="primary"
       disabled={@found.outcome is :refused(_)}
-      on.click={on.accept(@table)}
+      on.click={if @found.outcome is :ready(_, contrast) { on.accept((@table, contrast)) }}
     >
       "Use this table"
     </button>

@@ -1,10 +1,12 @@
 // What the dialog says of a table before it's used.
+import ../data/notebook { likely_contrast }
 import ../data/pasted { Problem, Sheet, Table }
 import ../data/spellings
+import ../rules/comparison { Contrast }
 import ./numbers { in_words }
 import ./phrases { listed }
 
-pub type Outcome = ready(summary: Text) | refused(Problem)
+pub type Outcome = ready(summary: Text, contrast: Contrast) | refused(Problem)
 
 // The doubts are about names that may not be read as they were meant. They don't stop a table.
 pub data Preview { outcome: Outcome, doubts: List<Text> = [] }
@@ -16,7 +18,8 @@ pub fn of(table: Table) -> Preview {
 
 fn outcome_of(sheet: Sheet) -> Outcome {
   study = sheet.study() catch problem { return :refused(problem) }
-  :ready("{phrases.design(study)}. The treatments are {study.treatments.join(", ")}.")
+  summary = "{phrases.design(study)}. The treatments are {study.treatments.join(", ")}."
+  :ready(summary, likely_contrast(study))
 }
 
 fn doubts_of(sheet: Sheet) -> List<Text> {

@@ -19,7 +19,7 @@ text { fill: var(--muted-foreground); font-size: 12px; dominant-baseline: centra
 .omission {
   flex: 1;
   display: grid;
-  grid-template-columns: 6.2rem minmax(0, 1fr);
+  grid-template-columns: var(--label-width, 6.2rem) minmax(0, 1fr);
   align-items: center;
   gap: 0.5rem;
   padding-inline: 0.3rem;
@@ -28,5 +28,6 @@ text { fill: var(--muted-foreground); font-size: 12px; dominant-baseline: centra
   overflow-wrap: anywhere;
 }
 
+.long-names { --label-width: 8.5rem; }
 .omission.axis { flex: none; }
 .omission.pointed { background: var(--paper); }

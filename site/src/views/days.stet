@@ -4,6 +4,7 @@ import ../lab
 import ../rules/comparison { Pair }
 import ../rules/influence
 import ../words/numbers { rounded, tick_label }
+import ./dated { Dated }
 import ./intervals { IntervalBar, Ticks, effect_axis }
 import ./links
 
@@ -97,7 +98,7 @@ view LeaveOneOut() {
   live rows = @whole.pairs.map(pair => (pair.day, @whole.without(pair.day).estimate))
   live axis = effect_axis(@rows.map(row => row.1) + [@whole.estimate])
 
-  <div class="omissions">
+  <div class="omissions" class.long-names={lab.study.days.any(day => day.char_count() > 7)}>
     <div class="omission">
       <strong>"All days"</strong><IntervalBar found={@whole.estimate} axis={@axis}/>
     </div>
@@ -109,7 +110,7 @@ view LeaveOneOut() {
         on.pointerenter={links.point_at_day(day)}
         on.pointerleave={links.point_at_day(none)}
       >
-        <span>"Without {lab.study.days[day]}"</span>
+        <span><Dated text="Without {lab.study.days[day]}"/></span>
         <IntervalBar found={rest} axis={@axis} is_faint={true}/>
       </div>
     }

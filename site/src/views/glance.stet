@@ -5,6 +5,7 @@ import ../rules/comparison { Comparison }
 import ../words/cautions
 import ../words/numbers { signed }
 import ../words/phrases
+import ./dated { Dated }
 
 fn difference(found: Comparison) -> Text {
   found.estimate.map(it => signed(it.difference)) else "none"
@@ -22,8 +23,10 @@ pub view Glance() {
     if @found.warnings.first() is some(warning) {
       <span class="alarm">
         <Icon name={icons.triangle_alert}/>
-        {cautions.explain(lab.study, @found, warning).title}
-        if @found.warnings.size > 1 { ", and {@found.warnings.size - 1} more" }
+        <span>
+          <Dated text={cautions.explain(lab.study, @found, warning).title}/>
+          if @found.warnings.size > 1 { ", and {@found.warnings.size - 1} more" }
+        </span>
       </span>
     }
   </button>

@@ -78,6 +78,7 @@
 
 @media (min-width: 621px) {
   .long-names { --day-width: 6.4rem; --name-width: 6rem; }
+  .long-names .day-label strong { font-size: 0.9rem; }
 }
 
 @media (max-width: 620px) {

@@ -11,7 +11,8 @@ import ./lane
 import ./links { tint }
 
 pub view Nest() {
-  live has_long_names = (lab.study.days + lab.study.treatments).any(name => name.char_count() > 9)
+  live has_long_names = lab.study.days.any(name => name.char_count() > 7)
+    or lab.study.treatments.any(name => name.char_count() > 9)
 
   <section
     class="panel dark nest"

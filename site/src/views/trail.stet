@@ -6,6 +6,7 @@ import ../rules/comparison { Comparison }
 import ../rules/exclusion { Exclusion }
 import ../words/numbers { cell_count, signed }
 import ../words/phrases
+import ./dated { Dated }
 import ./intervals { IntervalBar, Ticks, effect_axis }
 import ./range_form { RangeForm }
 
@@ -60,7 +61,7 @@ view Description(order: Int, exclusion: Exclusion, removed: Int, is_lopsided: Bo
   <div class="what">
     <span class="order">"{order}"</span>
     <p>
-      <strong>"{phrases.filter(lab.study, exclusion.filter)} "</strong>
+      <strong><Dated text="{phrases.filter(lab.study, exclusion.filter)} "/></strong>
       <span class="note">{cell_count(removed)}</span>
       if is_lopsided { " " <span class="badge warning">"lopsided"</span> }
     </p>

@@ -3,6 +3,7 @@ import icons { Icon }
 import ../lab
 import ../words/cautions
 import ../words/numbers { counted }
+import ./dated { Dated }
 
 // Layout is in fractions of a pixel, so a box that's all there may measure a hair under the whole.
 const nearly_all = 0.98
@@ -31,7 +32,9 @@ pub view Warnings() {
       caution = cautions.explain(lab.study, lab.findings, warning)
       <div class="caution" id="warning-{i}" on.mount={watch(element, i)}>
         <Icon name={icons.triangle_alert}/>
-        <p><strong>{caution.title}</strong> <span>{caution.detail}</span></p>
+        <p>
+          <strong><Dated text={caution.title}/></strong> <span><Dated text={caution.detail}/></span>
+        </p>
       </div>
     }
     if lab.findings.warnings.is_empty() {

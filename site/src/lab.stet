@@ -5,9 +5,9 @@ import ./data/notebook { Notebook, Source, Work, default_contrast, first_source 
 import ./data/pasted { Problem, Table }
 import ./drawing/brush { Brush }
 import ./drawing/scale { Scale }
-import ./rules/analysis { analyze }
 import ./rules/comparison { Contrast }
 import ./rules/exclusion { Exclusion, Filter }
+import ./rules/overview { survey }
 import ./rules/study { Study }
 import ./rules/tally
 
@@ -58,8 +58,10 @@ pub live exclusions = if @draft is some(filter) {
 }
 
 pub live contrast = @work.contrast else default_contrast(@study)
-pub live findings = analyze(@study, @exclusions, @contrast)
-pub live tallies = tally.by_dish(@study, @findings.ledger.kept)
+live control = @contrast.control
+pub live overview = survey(@study, @exclusions, @control)
+pub live findings = @overview.row_of(@contrast.treated)
+pub live tallies = tally.by_dish(@study, @overview.ledger.kept)
 
 fn reread(saved: Table?) -> SavedTable {
   own = saved else return :missing
@@ -151,7 +153,7 @@ pub fn toggle(filter: Filter) {
 }
 
 pub fn would_remove_any(filter: Filter) -> Bool {
-  @findings.ledger.kept.any(cell => filter.catches(cell))
+  @overview.ledger.kept.any(cell => filter.catches(cell))
 }
 
 pub fn start_brush(pointer: Int, position: F64) { @brush = Brush(pointer, position) }

@@ -1,11 +1,11 @@
 // Each sample has to do what its story says.
-import ../rules/analysis { Analysis, analyze }
-import ../rules/comparison { Contrast }
+import ../rules/analysis { Analysis }
 import ../rules/exclusion { Filter }
 import ../rules/fixtures { excluding }
+import ../rules/overview { survey }
 
 fn analyzed(sample: Sample, filters: [Filter], treated: Size = 1) -> Analysis {
-  analyze(sample.grow(), excluding(filters), Contrast { control: 0, treated })
+  survey(sample.grow(), excluding(filters), 0).row_of(treated)
 }
 
 test "the dirty dishes hide a real effect" {

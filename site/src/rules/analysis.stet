@@ -1,13 +1,12 @@
-// All that the page concludes from a study and its exclusions, with the warnings that go with it.
+// All that the page concludes about one pair of treatments, with the warnings that go with it.
 import ./balance { Imbalance, is_lopsided }
 import ./comparison { Comparison, Contrast, compare, days_with_both }
 import ./exclusion { Exclusion, excluded_by, size_ranges_in, spared_by }
 import ./influence { carries }
-import ./ledger { Ledger }
 import ./study { Cell, Study }
 import ./tilt {
-  Tilt, are_findings, compared_uncut, find_joint_imbalance, find_range_imbalance, find_tilts,
-  is_tilted, tilts_comparison,
+  Audit, Tilt, are_findings, compared_uncut, find_range_imbalance, find_tilts, is_tilted,
+  tilts_comparison,
 }
 
 // Where things stand after one exclusion.
@@ -16,7 +15,7 @@ pub data Step { comparison: Comparison, tilts: List<Tilt> }
 pub type Warning =
   | lopsided(step: Size, tilts: List<Tilt>)
   | lopsided_together(Imbalance)
-  | lopsided_ranges(Imbalance)
+  | lopsided_ranges(imbalance: Imbalance, range_count: Int)
   | carried_by(days: List<Size>)
   | decided_by(days: List<Size>)
   | unpaired(days: List<Size>)
@@ -24,7 +23,6 @@ pub type Warning =
 
 pub type Analysis {
   pub readonly contrast: Contrast,
-  pub readonly ledger: Ledger,
   pub readonly unfiltered: Comparison,
   pub readonly filtered: Comparison,
   pub readonly steps: List<Step>,
@@ -47,7 +45,7 @@ spec fn Warning.is_true_of(
       step < exclusions.size and are_findings(tilts, study, exclusions, contrast, step)
     :lopsided_together(found) =>
       found.is_true_of(excluded_by(study.cells, exclusions), study.cells, count)
-    :lopsided_ranges(found) =>
+    :lopsided_ranges(found, _) =>
       found.is_true_of(excluded_by(uncut, size_ranges_in(exclusions)), uncut, count)
     else => true
   }
@@ -58,7 +56,7 @@ spec fn Warning.has_counts_of(self, removed: [Cell], from: [Cell], treatment_cou
     :lopsided(_, tilts) => any tilt in tilts {
       tilt.imbalance().is_true_of(removed, from, treatment_count)
     }
-    :lopsided_together(found) | :lopsided_ranges(found) =>
+    :lopsided_together(found) | :lopsided_ranges(found, _) =>
       found.is_true_of(removed, from, treatment_count)
     else => false
   }
@@ -68,7 +66,7 @@ spec fn rank(warning: Warning) -> Int {
   match warning {
     :verdict_changed => 1
     :carried_by(_) | :decided_by(_) => 2
-    :lopsided(_, _) | :lopsided_together(_) | :lopsided_ranges(_) => 3
+    :lopsided(_, _) | :lopsided_together(_) | :lopsided_ranges(_, _) => 3
     :unpaired(_) => 4
   }
 }
@@ -77,15 +75,16 @@ spec fn says_it_carries(warnings: [Warning], day: Size) -> Bool {
   any warning in warnings { warning is :carried_by(days) and days.has(day) }
 }
 
-pub fn analyze(study: Study, exclusions: [Exclusion], contrast: Contrast) -> Analysis {
+pub fn analyze(
+  study: Study,
+  exclusions: [Exclusion],
+  contrast: Contrast,
+  audit: Audit,
+) -> Analysis {
+  proved require audit.is_of(study, exclusions)
   spec excluded = excluded_by(study.cells, exclusions)
   spec uncut = compared_uncut(study, exclusions, contrast)
   spec cut = excluded_by(uncut, size_ranges_in(exclusions))
-
-  // The ledger is that of the exclusions that were given.
-  claim result.ledger.follows(study.cells, exclusions)
-  claim result.ledger.has_each_once(study.cells, exclusions)
-  claim result.ledger.removed_count() == excluded.size
 
   claim result.contrast == contrast and result.steps.size == exclusions.size
   claim result.unfiltered.sample_size() == days_with_both(study.cells, study.days.size, contrast)
@@ -98,9 +97,9 @@ pub fn analyze(study: Study, exclusions: [Exclusion], contrast: Contrast) -> Ana
 
   // Each effect is worked out from the right cells. The arithmetic in `compare` is only tested.
   claim identical(result.unfiltered, compare(study.cells, study.days.size, contrast))
-  claim identical(result.filtered, compare(result.ledger.kept, study.days.size, contrast))
+  claim identical(result.filtered, compare(audit.ledger.kept, study.days.size, contrast))
   claim every at, step in result.steps {
-    identical(step.comparison, compare(result.ledger.entries[at].left, study.days.size, contrast))
+    identical(step.comparison, compare(audit.ledger.entries[at].left, study.days.size, contrast))
   }
 
   // A lopsided filter can't go without its step's mark, or without a warning, of which it has one.
@@ -142,31 +141,30 @@ pub fn analyze(study: Study, exclusions: [Exclusion], contrast: Contrast) -> Ana
     }
   }
 
-  accounts = Ledger(study, exclusions)
   unfiltered = compare(study.cells, study.days.size, contrast)
-  filtered = compare(accounts.kept, study.days.size, contrast)
-  steps = take_steps(study, exclusions, contrast, accounts, unfiltered)
+  filtered = compare(audit.ledger.kept, study.days.size, contrast)
+  steps = take_steps(study, exclusions, contrast, audit, unfiltered)
 
   var warnings = List<Warning>()
   if filtered.verdict() != unfiltered.verdict() { warnings.push(:verdict_changed) }
   warnings += influence_warnings(filtered)
-  warnings += lopsided_warnings(study, exclusions, contrast, accounts, steps)
+  warnings += lopsided_warnings(study, exclusions, contrast, audit, steps)
   warnings += unpaired_warnings(filtered, study.days.size, exclusions)
-  Analysis { contrast, ledger: accounts, unfiltered, filtered, steps, warnings }
+  Analysis { contrast, unfiltered, filtered, steps, warnings }
 }
 
 fn take_steps(
   study: Study,
   exclusions: [Exclusion],
   contrast: Contrast,
-  accounts: Ledger,
+  audit: Audit,
   unfiltered: Comparison,
 ) -> List<Step> {
-  proved require accounts.follows(study.cells, exclusions)
+  proved require audit.is_of(study, exclusions)
   proved require unfiltered.has_the_days_of(study.cells, study.days.size, contrast)
   claim result.size == exclusions.size
   claim every at, step in result {
-    left = accounts.entries[at].left
+    left = audit.ledger.entries[at].left
     identical(step.comparison, compare(left, study.days.size, contrast))
       and step.comparison.sample_size() == days_with_both(left, study.days.size, contrast)
   }
@@ -175,13 +173,13 @@ fn take_steps(
 
   comparisons = List.filled_by(
     exclusions.size,
-    step => compare(accounts.entries[step].left, study.days.size, contrast),
+    step => compare(audit.ledger.entries[step].left, study.days.size, contrast),
   )
   List.filled_by(exclusions.size, step => {
     before = if step == 0 { unfiltered } else { comparisons[step - 1] }
     Step {
       comparison: comparisons[step],
-      tilts: find_tilts(study, exclusions, contrast, accounts, before, step),
+      tilts: find_tilts(study, exclusions, contrast, audit, before, step),
     }
   })
 }
@@ -190,10 +188,10 @@ fn lopsided_warnings(
   study: Study,
   exclusions: [Exclusion],
   contrast: Contrast,
-  accounts: Ledger,
+  audit: Audit,
   steps: [Step],
 ) -> List<Warning> {
-  proved require accounts.follows(study.cells, exclusions) and steps.size == exclusions.size
+  proved require audit.is_of(study, exclusions) and steps.size == exclusions.size
   proved require every at, step in steps {
     are_findings(step.tilts, study, exclusions, contrast, at)
   }
@@ -223,13 +221,11 @@ fn lopsided_warnings(
   }
 
   var warnings = tilt_warnings(steps)
-  if find_joint_imbalance(study, exclusions, accounts) is some(imbalance) {
-    warnings.push(:lopsided_together(imbalance))
-  }
+  if audit.joint is some(imbalance) { warnings.push(:lopsided_together(imbalance)) }
 
-  if find_range_imbalance(study, exclusions, contrast) is some(imbalance)
+  if find_range_imbalance(study, exclusions, contrast, audit) is some(imbalance)
       and not warnings.any(warning => warning.gives(imbalance)) {
-    warnings.push(:lopsided_ranges(imbalance))
+    warnings.push(:lopsided_ranges(imbalance, exclusions.count(it => it.filter.is_size_range())))
   }
 
   warnings
@@ -238,7 +234,7 @@ fn lopsided_warnings(
 fn Warning.gives(self, imbalance: Imbalance) -> Bool {
   match self {
     :lopsided(_, tilts) => tilts.any(tilt => tilt.imbalance() == imbalance)
-    :lopsided_together(found) | :lopsided_ranges(found) => found == imbalance
+    :lopsided_together(found) | :lopsided_ranges(found, _) => found == imbalance
     else => false
   }
 }
@@ -276,10 +272,15 @@ fn influence_warnings(filtered: Comparison) -> List<Warning> {
 }
 
 // Someone who has excluded a whole day needn't be told that it doesn't count.
-fn unpaired_warnings(filtered: Comparison, day_count: Size, exclusions: [Exclusion]) -> List<Warning> {
+fn unpaired_warnings(
+  filtered: Comparison,
+  day_count: Size,
+  exclusions: [Exclusion],
+) -> List<Warning> {
   claim every warning in result { warning is :unpaired(_) }
 
-  unpaired = List.filled_by(day_count, day => Size(day))
+  unpaired = List
+    .filled_by(day_count, day => Size(day))
     .filter(day => not filtered.has_day(day) and not exclusions.any(it => it.filter == :day(day)))
   if unpaired.is_empty() { [] } else { [:unpaired(unpaired)] }
 }

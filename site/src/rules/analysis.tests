@@ -1,8 +1,9 @@
 import ./exclusion { Filter }
 import ./fixtures { excluding, study_of }
+import ./overview { survey }
 
 fn analyzed(lines: [Str], filters: [Filter]) -> Analysis {
-  analyze(study_of(lines), excluding(filters), Contrast { control: 0, treated: 1 })
+  survey(study_of(lines), excluding(filters), 0).row_of(1)
 }
 
 fn tilts(found: Analysis) -> List<Text> {

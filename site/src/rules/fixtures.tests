@@ -67,3 +67,24 @@ pub fn three_days() -> Study {
     "Wed Drug B 230 250",
   ])
 }
+
+// Each series is a treatment, and then its one cell's size on each day from Monday on. A dash is a
+// day without it. The dishes are numbered in the order that they're written.
+pub fn study_of_series(series: [Str]) -> Study {
+  var lines = List<Text>()
+  for one in series {
+    words = one.split(' ').list()
+    for at, size in words[1..] {
+      if size != "-" { lines.push("{["Mon", "Tue", "Wed", "Thu", "Fri"][at]} {words[0]} A {size}") }
+    }
+  }
+
+  study_of(lines.map(line => line[..]))
+}
+
+pub fn base_study(y: Str = "104 128 120 144", more: [Str] = []) -> Study {
+  y_series = "Y {y}"
+  var series: List<Str> = ["Control 100 120 110 130", "X 110 132 124 146", y_series, "Z 99 118 113 170"]
+  series.extend(more)
+  study_of_series(series)
+}

@@ -101,15 +101,57 @@ pub spec fn compared_uncut(study: Study, exclusions: [Exclusion], contrast: Cont
   compared_among(spared_by(study.cells, dishes_and_days_in(exclusions)), study.days.size, contrast)
 }
 
+// What the exclusions do to the whole study. It's the same for every pair of treatments, so it's
+// worked out once. `uncut` has the cells that the dish and day exclusions leave.
+pub data Audit { ledger: Ledger, overall: List<Tilt?>, joint: Imbalance?, uncut: List<Cell> }
+
+spec fn is_overall_tilt(found: Tilt?, study: Study, exclusions: [Exclusion], step: Int) -> Bool {
+  require 0 <= step < exclusions.size
+
+  (found is not none) == is_tilted(study, exclusions, step) and if found is some(tilt) {
+    tilt is not :compared(_)
+      and every contrast: Contrast { tilt.is_true_of(study, exclusions, contrast, step) }
+  }
+}
+
+spec fn is_joint_imbalance(found: Imbalance?, study: Study, exclusions: [Exclusion]) -> Bool {
+  (excluded, count) = (excluded_by(study.cells, exclusions), study.treatments.size)
+  (found is not none) == (exclusions.size > 1 and is_lopsided(excluded, study.cells, count))
+    and if found is some(imbalance) { imbalance.is_true_of(excluded, study.cells, count) }
+}
+
+pub spec fn Audit.is_of(self, study: Study, exclusions: [Exclusion]) -> Bool {
+  @ledger.follows(study.cells, exclusions)
+    and is_joint_imbalance(@joint, study, exclusions)
+    and identical(@uncut, spared_by(study.cells, dishes_and_days_in(exclusions)))
+    and @overall.size == exclusions.size
+    and every step, found in @overall { is_overall_tilt(found, study, exclusions, step) }
+}
+
+pub fn Audit.new(study: Study, exclusions: [Exclusion]) -> Audit {
+  claim result.is_of(study, exclusions)
+  claim result.ledger.has_each_once(study.cells, exclusions)
+  claim result.ledger.removed_count() == excluded_by(study.cells, exclusions).size
+
+  accounts = Ledger(study, exclusions)
+  overall = List.filled_by(exclusions.size, step => find_overall_tilt(study, exclusions, accounts, step))
+  joint = find_joint_imbalance(study, exclusions, accounts)
+  others = exclusions.filter(it => not it.filter.is_size_range())
+  prove identical(others, dishes_and_days_in(exclusions))
+  uncut = study.cells.filter(cell => not others.any(it => it.filter.catches(cell)))
+  prove identical(uncut, spared_by(study.cells, others))
+  Audit { ledger: accounts, overall, joint, uncut }
+}
+
 pub fn find_tilts(
   study: Study,
   exclusions: [Exclusion],
   contrast: Contrast,
-  accounts: Ledger,
+  audit: Audit,
   before: Comparison,
   step: Size,
 ) -> List<Tilt> {
-  proved require accounts.follows(study.cells, exclusions) and step < exclusions.size
+  proved require audit.is_of(study, exclusions) and step < exclusions.size
   proved require before.has_the_days_of(
     spared_by(study.cells, exclusions[..step]),
     study.days.size,
@@ -118,10 +160,10 @@ pub fn find_tilts(
   claim are_findings(result, study, exclusions, contrast, step)
 
   var tilts = List<Tilt>()
-  overall = find_overall_tilt(study, exclusions, accounts, step)
+  overall = audit.overall[step]
   if overall is some(tilt) { tilts.push(tilt) }
 
-  compared = before.cells_used(accounts.left_before(step, study), contrast)
+  compared = before.cells_used(audit.ledger.left_before(step, study), contrast)
   prove identical(compared, compared_before(study, exclusions, contrast, step))
   caught = exclusions[step].filter.caught(compared)
   if find_imbalance(caught, compared, study.treatments.size) is some(found)
@@ -134,11 +176,7 @@ pub fn find_tilts(
 
 fn find_overall_tilt(study: Study, exclusions: [Exclusion], accounts: Ledger, step: Size) -> Tilt? {
   proved require accounts.follows(study.cells, exclusions) and step < exclusions.size
-  claim (result is not none) == is_tilted(study, exclusions, step)
-  claim if result is some(tilt) {
-    tilt is not :compared(_)
-      and every contrast: Contrast { tilt.is_true_of(study, exclusions, contrast, step) }
-  }
+  claim is_overall_tilt(result, study, exclusions, step)
 
   entry = accounts.entries[step]
   count = study.treatments.size
@@ -149,14 +187,10 @@ fn find_overall_tilt(study: Study, exclusions: [Exclusion], accounts: Ledger, st
   :alone(try find_imbalance(exclusions[step].filter.caught(study.cells), study.cells, count))
 }
 
-pub fn find_joint_imbalance(study: Study, exclusions: [Exclusion], accounts: Ledger) -> Imbalance? {
+fn find_joint_imbalance(study: Study, exclusions: [Exclusion], accounts: Ledger) -> Imbalance? {
   proved require accounts.follows(study.cells, exclusions)
   spec excluded = excluded_by(study.cells, exclusions)
-  claim (result is not none)
-    == (exclusions.size > 1 and is_lopsided(excluded, study.cells, study.treatments.size))
-  claim if result is some(found) {
-    found.is_true_of(excluded, study.cells, study.treatments.size)
-  }
+  claim is_joint_imbalance(result, study, exclusions)
 
   // A lone exclusion already has a warning of its own.
   if exclusions.size <= 1 { return none }
@@ -174,19 +208,17 @@ pub fn find_range_imbalance(
   study: Study,
   exclusions: [Exclusion],
   contrast: Contrast,
+  audit: Audit,
 ) -> Imbalance? {
+  proved require audit.is_of(study, exclusions)
   spec uncut = compared_uncut(study, exclusions, contrast)
   spec cut = excluded_by(uncut, size_ranges_in(exclusions))
   claim (result is not none) == is_lopsided(cut, uncut, study.treatments.size)
   claim if result is some(found) { found.is_true_of(cut, uncut, study.treatments.size) }
 
   ranges = exclusions.filter(it => it.filter.is_size_range())
-  others = exclusions.filter(it => not it.filter.is_size_range())
   prove identical(ranges, size_ranges_in(exclusions))
-  prove identical(others, dishes_and_days_in(exclusions))
-  left = study.cells.filter(cell => not others.any(it => it.filter.catches(cell)))
-  prove identical(left, spared_by(study.cells, others))
-  compared = compare(left, study.days.size, contrast).cells_used(left, contrast)
+  compared = compare(audit.uncut, study.days.size, contrast).cells_used(audit.uncut, contrast)
   prove identical(compared, uncut)
   removed = compared.filter(cell => ranges.any(it => it.filter.catches(cell)))
   prove identical(removed, cut)

@@ -7,7 +7,7 @@ import ./intervals { IntervalBar, Ticks, effect_axis }
 import ./links { tint }
 
 pub view Effect() {
-  live pooled = lab.findings.filtered.pooled(lab.findings.ledger.kept, lab.contrast)
+  live pooled = lab.findings.filtered.pooled(lab.overview.ledger.kept, lab.contrast)
   live axis =
     effect_axis([lab.findings.unfiltered.estimate, lab.findings.filtered.estimate, @pooled])
 
@@ -48,7 +48,7 @@ pub view Effect() {
       <Ticks axis={@axis}/>
     </div>
     if @pooled?.interval is some(range) {
-      used = lab.findings.filtered.cells_used(lab.findings.ledger.kept, lab.contrast)
+      used = lab.findings.filtered.cells_used(lab.overview.ledger.kept, lab.contrast)
       <p class="note" id="pooled">
         "A difference is clear if its bar misses zero. "
         "Pooling all {cell_count(used.size)} would give {p_value(range.p)}. But cells that share a dish and a day aren't independent, so n counts days."

@@ -18,7 +18,7 @@ table meaning(level: Level) -> Str {
 
 pub view Levels() {
   live before = variation.divide(lab.findings.unfiltered, lab.study.cells, lab.contrast)
-  live after = variation.divide(lab.findings.filtered, lab.findings.ledger.kept, lab.contrast)
+  live after = variation.divide(lab.findings.filtered, lab.overview.ledger.kept, lab.contrast)
 
   <section class="panel" id="levels">
     <header>

@@ -18,12 +18,12 @@ live title: Text = if lab.source is :sample(sample) {
   "Pasted data"
 }
 
-live text = record.write(@title, lab.study, lab.findings)
+live text = record.write(@title, lab.study, lab.overview, lab.contrast.treated)
 
 fn download_record() { Files.download(File([@text], "exclusions.txt")) }
 
 fn download_cells() {
-  Files.download(File([record.cell_table(lab.study, lab.findings)], "cells.csv"))
+  Files.download(File([record.cell_table(lab.study, lab.overview.ledger)], "cells.csv"))
 }
 
 pub view WriteUp() {

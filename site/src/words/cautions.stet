@@ -16,7 +16,7 @@ pub fn explain(study: Study, found: Analysis, warning: Warning) -> Caution {
       title: "Together, the exclusions fall harder on {heavier(study, imbalance)}",
       detail: "They remove {both_losses(study, imbalance)}.",
     }
-    :lopsided_ranges(imbalance) => lopsided_ranges(study, found, imbalance)
+    :lopsided_ranges(imbalance, count) => lopsided_ranges(study, imbalance, count)
     :carried_by(days) => carried(study, found.filtered, days)
     :decided_by(days) => Caution {
       title: if days is [day] {
@@ -55,8 +55,7 @@ fn opening(tilt: Tilt) -> Str {
   }
 }
 
-fn lopsided_ranges(study: Study, found: Analysis, imbalance: Imbalance) -> Caution {
-  count = found.ledger.entries.count(entry => entry.exclusion.filter.is_size_range())
+fn lopsided_ranges(study: Study, imbalance: Imbalance, count: Int) -> Caution {
   (subject, verb) = if count == 1 {
     ("The size range falls", "it removes")
   } else {

@@ -1,10 +1,9 @@
-import ../rules/analysis { analyze }
-import ../rules/comparison { Contrast }
 import ../rules/exclusion { Filter }
 import ../rules/fixtures { excluding, study_of, three_days }
+import ../rules/overview { survey }
 
 fn said(study: Study, filters: [Filter], treated: Size = 1) -> List<Text> {
-  found = analyze(study, excluding(filters), Contrast { control: 0, treated })
+  found = survey(study, excluding(filters), 0).row_of(treated)
   found.warnings.map(warning => explain(study, found, warning)).map(it => "{it.title}. {it.detail}")
 }
 

@@ -1,7 +1,6 @@
 // Checks the written record against a plain model, which calls none of the page's own rules.
-import ../rules/analysis { analyze }
-import ../rules/comparison { Contrast }
 import ../rules/fixtures { DrawnCell, DrawnFilter, drawn_study, excluding }
+import ../rules/overview { survey }
 import ./record
 
 // With these first, each day's and each treatment's name is also its position.
@@ -10,8 +9,6 @@ const first_cells: List<DrawnCell> = [
   DrawnCell { day: 1, treatment: 1, dish: 0, size: 5 },
   DrawnCell { day: 2, treatment: 2, dish: 0, size: 5 },
 ]
-
-const outer_two = Contrast { control: 2, treated: 0 }
 
 // `taken_at` is the step of the first filter that catches the cell, or one past the last.
 data Fate { cell: DrawnCell, caught_at: List<Bool>, taken_at: Int }
@@ -115,8 +112,8 @@ fn range_shares(fates: [Fate], filters: [DrawnFilter]) -> List<Share> {
 // The record, and then the table of cells.
 fn written(cells: [DrawnCell], filters: [DrawnFilter]) -> (Text, Text) {
   study = drawn_study(cells)
-  found = analyze(study, excluding(filters.map(it => it.filter())), outer_two)
-  (record.write("Drawn", study, found), record.cell_table(study, found))
+  found = survey(study, excluding(filters.map(it => it.filter())), 2)
+  (record.write("Drawn", study, found, 0), record.cell_table(study, found.ledger))
 }
 
 // The page drops an exclusion of a dish that the study doesn't have.

@@ -2,6 +2,8 @@
 import csv
 import ../rules/analysis { Analysis }
 import ../rules/balance
+import ../rules/ledger { Ledger }
+import ../rules/overview { Overview }
 import ../rules/study { Study }
 import ./cautions
 import ./numbers { cell_count }
@@ -13,16 +15,17 @@ const method =
     + "that several exclusions catch is counted under the first. Each share is of the cells that "
     + "were left at that step. A difference is clear if its 95% interval leaves out zero."
 
-pub fn write(title: Str, study: Study, found: Analysis) -> Text {
+pub fn write(title: Str, study: Study, all: Overview, treated: Size) -> Text {
+  found = all.row_of(treated)
   warnings = found.warnings.map(warning => cautions.explain(study, found, warning))
-  steps = List.filled_by(found.steps.size, step => exclusion_lines(study, found, step))
+  steps = List.filled_by(found.steps.size, step => exclusion_lines(study, all.ledger, found, step))
   sections = [
-    section("RECORD OF EXCLUSIONS", summary(title, study, found)),
+    section("RECORD OF EXCLUSIONS", summary(title, study, all.ledger)),
     section("RESULT", result_lines(study, found)),
     section("EXCLUSIONS, IN ORDER", steps.flatten()),
     section("WARNINGS", warnings.map(caution => "- {caution.title}. {caution.detail}")),
     section("METHOD", [method]),
-    section("EXCLUDED CELLS, NUMBERED IN THE ORDER OF THE DATA", cell_lists(found)),
+    section("EXCLUDED CELLS, NUMBERED IN THE ORDER OF THE DATA", cell_lists(all.ledger)),
   ]
   sections.join("\n\n")
 }
@@ -31,8 +34,8 @@ fn section(heading: Str, lines: [Text]) -> Text {
   if lines.is_empty() { "{heading}\nNone." } else { "{heading}\n{lines.join("\n")}" }
 }
 
-fn summary(title: Str, study: Study, found: Analysis) -> List<Text> {
-  (removed, kept) = (found.ledger.removed_count(), found.ledger.kept.size)
+fn summary(title: Str, study: Study, ledger: Ledger) -> List<Text> {
+  (removed, kept) = (ledger.removed_count(), ledger.kept.size)
   [
     "{title}: {phrases.design(study)}.",
     "Excluded: {cell_count(removed)}. Kept: {cell_count(kept)}.",
@@ -48,11 +51,10 @@ fn result_lines(study: Study, found: Analysis) -> List<Text> {
   ]
 }
 
-fn exclusion_lines(study: Study, found: Analysis, step: Size) -> List<Text> {
-  entry = found.ledger.entries[step]
+fn exclusion_lines(study: Study, ledger: Ledger, found: Analysis, step: Size) -> List<Text> {
+  entry = ledger.entries[step]
   reason = entry.exclusion.reason
-  losses =
-    balance.losses(entry.removed, found.ledger.left_before(step, study), study.treatments.size)
+  losses = balance.losses(entry.removed, ledger.left_before(step, study), study.treatments.size)
   shares = losses.filter(loss => loss.total > 0).map(loss => "   - {phrases.loss(study, loss)}")
 
   var lines: List<Text> = [
@@ -64,17 +66,17 @@ fn exclusion_lines(study: Study, found: Analysis, step: Size) -> List<Text> {
   lines
 }
 
-fn cell_lists(found: Analysis) -> List<Text> {
-  List.filled_by(found.ledger.entries.size, step => {
-    listed = numbers.runs(found.ledger.entries[step].removed.map(cell => cell.number))
+fn cell_lists(ledger: Ledger) -> List<Text> {
+  List.filled_by(ledger.entries.size, step => {
+    listed = numbers.runs(ledger.entries[step].removed.map(cell => cell.number))
     "By exclusion {step + 1}: {if listed.is_empty() { "none" } else { listed }}"
   })
 }
 
 // Every cell, with the number of the exclusion that took it, if any.
-pub fn cell_table(study: Study, found: Analysis) -> Text {
+pub fn cell_table(study: Study, ledger: Ledger) -> Text {
   var taken_by = List.filled(study.cells.size, Text())
-  for step, entry in found.ledger.entries {
+  for step, entry in ledger.entries {
     for cell in entry.removed { taken_by[cell.number - 1] = "{step + 1}" }
   }
 

@@ -1,9 +1,6 @@
-import ../rules/analysis { analyze }
-import ../rules/comparison { Contrast }
 import ../rules/exclusion { Exclusion }
 import ../rules/fixtures { DrawnCell, DrawnFilter, drawn_study, excluding, study_of, three_days }
-
-const first_two = Contrast { control: 0, treated: 1 }
+import ../rules/overview { survey }
 
 test "the record tells the whole story" {
   study = three_days()
@@ -11,7 +8,7 @@ test "the record tells the whole story" {
     Exclusion { filter: :below(10.0), reason: "Debris" },
     Exclusion { filter: :dish(0) },
   ]
-  expect write("Pilot", study, analyze(study, exclusions, first_two)) == """
+  expect write("Pilot", study, survey(study, exclusions, 0), 1) == """
     RECORD OF EXCLUSIONS
     Pilot: 14 cells in 8 dishes, from 3 independent experiments.
     Excluded: 2 cells. Kept: 12 cells.
@@ -50,16 +47,16 @@ test "the record tells the whole story" {
 
 test "the record gives each step its own effect, and each result its own verdict" {
   study = three_days()
-  found = analyze(study, excluding([:below(10.0), :day(1), :day(0), :day(2)]), first_two)
+  found = survey(study, excluding([:below(10.0), :day(1), :day(0), :day(2)]), 0)
   afterward =
-    write("Pilot", study, found).lines().filter(line => line.contains("afterward")).join("\n")
+    write("Pilot", study, found, 1).lines().filter(line => line.contains("afterward")).join("\n")
   expect afterward.replace("   Difference afterward: ", "").lines() == [
     "+30.0 (95% CI −35.7 to +95.7, p = 0.188, n = 3)",
     "+35.0 (95% CI −283 to +353, p = 0.395, n = 2)",
     "+60.0 (one day gives no interval, n = 1)",
     "none (no day has both treatments, n = 0)",
   ]
-  expect result_lines(study, found)[1..] == [
+  expect result_lines(study, found.row_of(1))[1..] == [
     "Unfiltered: +38.0 (95% CI −12.4 to +88.4, p = 0.083, n = 3). No clear difference.",
     "After exclusions: none (no day has both treatments, n = 0). Can't be tested.",
   ]
@@ -88,7 +85,7 @@ test "the text itself counts and lists each excluded cell exactly once" (
   study = drawn_study(cells)
   if study.treatments.size < 2 { return }
   filters = drawn.map(it => it.filter()).filter(filter => filter.fits(study))
-  text = write("Drawn", study, analyze(study, excluding(filters), first_two))
+  text = write("Drawn", study, survey(study, excluding(filters), 0), 1)
 
   var listed = List<Int>(), counted = 0
   for line in text.lines() {
@@ -104,8 +101,8 @@ test "the text itself counts and lists each excluded cell exactly once" (
 
 test "the table has every cell, and what took it" {
   study = study_of(["Mon Control A 4 100.5", "Mon Drug B 5 90"])
-  found = analyze(study, excluding([:below(10.0), :dish(1)]), first_two)
-  expect cell_table(study, found).lines() == [
+  found = survey(study, excluding([:below(10.0), :dish(1)]), 0)
+  expect cell_table(study, found.ledger).lines() == [
     "cell,day,treatment,dish,size,excluded by",
     "1,Mon,Control,A,4,1",
     "2,Mon,Control,A,100.5,",

@@ -135,11 +135,24 @@ pub fn losses(removed: [Cell], from: [Cell], treatment_count: Size) -> List<Loss
     loss.treatment == treatment and loss.is_true_of(removed, from, treatment_count)
   }
 
+  (lost, totals) = (counts(removed, treatment_count), counts(from, treatment_count))
   List.filled_by(treatment_count, treatment => Loss {
     treatment,
-    removed: removed.count(cell => cell.treatment == treatment),
-    total: from.count(cell => cell.treatment == treatment),
+    removed: lost[treatment],
+    total: totals[treatment],
   })
+}
+
+fn counts(cells: [Cell], treatment_count: Size) -> List<Size> {
+  claim result.size == treatment_count
+  claim every treatment, count in result { count == count_in(cells, treatment) }
+
+  var found = List.filled(treatment_count, Size(0))
+  for cell in cells {
+    if cell.treatment < treatment_count { found[cell.treatment] += 1 }
+  }
+
+  found
 }
 
 // Cross-multiplying keeps this exact, so rounding can't spare a filter that's right on a limit.

@@ -97,21 +97,42 @@ pub fn compare(cells: [Cell], day_count: Size, contrast: Contrast) -> Comparison
   claim every pair in result.pairs { has_both(cells, pair.day, contrast) }
   claim result.has_the_days_of(cells, day_count, contrast)
 
+  (controls, treateds) =
+    (by_day(cells, day_count, contrast.control), by_day(cells, day_count, contrast.treated))
+
   var pairs = List<Pair>()
   for day in 0..day_count {
-    control = day_mean(cells, day, contrast.control) else continue
-    treated = day_mean(cells, day, contrast.treated) else continue
+    treated = mean_of_dishes(treateds[day]) else continue
+    control = mean_of_dishes(controls[day]) else continue
     pairs.push(Pair { day, control, treated })
   }
 
   from_pairs(pairs)
 }
 
-// Each dish has one vote, so a crowded dish doesn't drown out a sparse one.
+// A search for each day's cells would be too slow, with a hundred treatments to compare.
+fn by_day(cells: [Cell], day_count: Size, treatment: Size) -> List<List<Cell>> {
+  claim result.size == day_count
+  claim every day, own in result {
+    identical(own, cells.filter(cell => cell.day == day and cell.treatment == treatment))
+  }
+
+  var days = List.filled(day_count, List<Cell>())
+  for cell in cells {
+    if cell.treatment == treatment and cell.day < day_count { days[cell.day].push(cell) }
+  }
+
+  days
+}
+
 pub fn day_mean(cells: [Cell], day: Size, treatment: Size) -> F64? {
   claim (result is not none) == has_treatment(cells, day, treatment)
 
-  own = cells.filter(cell => cell.day == day and cell.treatment == treatment)
+  mean_of_dishes(cells.filter(cell => cell.day == day and cell.treatment == treatment))
+}
+
+// Each dish has one vote, so a crowded dish doesn't drown out a sparse one.
+fn mean_of_dishes(own: [Cell]) -> F64? {
   if own.is_empty() { return none }
   mean(own.group_by(cell => cell.dish).map((_, dish) => mean(sizes(dish))))
 }
@@ -177,9 +198,12 @@ pub fn Comparison.cells_used(self, cells: [Cell], contrast: Contrast) -> List<Ce
     }
   }
 
+  last = @pairs.last() else return []
+  is_counted = List.filled_by(last.day + 1, day => @has_day(day))
   cells.filter(cell => {
     (cell.treatment == contrast.control or cell.treatment == contrast.treated)
-      and @has_day(cell.day)
+      and cell.day <= last.day
+      and is_counted[cell.day]
   })
 }
 

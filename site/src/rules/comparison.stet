@@ -1,6 +1,6 @@
 // Compares two treatments with the experiment as the unit. Cells are averaged into dishes, and
 // dishes into days, and only the days are counted.
-import ./estimate { Estimate, Verdict, mean }
+import ./estimate { Estimate, Probability, Verdict, mean }
 import ./study { Cell }
 
 // The two treatments to compare. A difference is `treated` minus `control`.
@@ -152,6 +152,8 @@ pub fn rounding(pairs: [Pair]) -> F64 { pairs.sum(pair => pair.control + pair.tr
 pub fn Comparison.sample_size(self) -> Int { @pairs.size }
 
 pub fn Comparison.verdict(self) -> Verdict { @estimate?.verdict() else :untestable }
+
+pub fn Comparison.p_value(self) -> Probability? { @estimate?.interval?.p }
 
 pub fn Comparison.has_day(self, day: Size) -> Bool { @pairs.any(pair => pair.day == day) }
 

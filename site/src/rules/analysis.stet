@@ -1,7 +1,9 @@
 // All that the page concludes about one pair of treatments, with the warnings that go with it.
 import ./balance { Imbalance, is_lopsided }
 import ./comparison { Comparison, Contrast, compare, days_with_both }
+import ./estimate { Verdict }
 import ./exclusion { Exclusion, excluded_by, size_ranges_in, spared_by }
+import ./holm { Adjusted }
 import ./influence { carries }
 import ./study { Cell, Study }
 import ./tilt {
@@ -12,6 +14,12 @@ import ./tilt {
 // Where things stand after one exclusion.
 pub data Step { comparison: Comparison, tilts: List<Tilt> }
 
+// A treatment whose adjusted verdict the exclusions change.
+pub data Shift { treatment: Size, before: Verdict, after: Verdict }
+
+// Where a pair stands among all the comparisons with its control. The shifts are of all of those.
+pub data Adjustment { unfiltered: Adjusted, filtered: Adjusted, shifts: List<Shift> }
+
 pub type Warning =
   | lopsided(step: Size, tilts: List<Tilt>)
   | lopsided_together(Imbalance)
@@ -20,11 +28,14 @@ pub type Warning =
   | decided_by(days: List<Size>)
   | unpaired(days: List<Size>)
   | verdict_changed
+  | adjusted_verdicts_changed(List<Shift>)
+  | clear_until_adjusted
 
 pub type Analysis {
   pub readonly contrast: Contrast,
   pub readonly unfiltered: Comparison,
   pub readonly filtered: Comparison,
+  pub readonly adjustment: Adjustment?,
   pub readonly steps: List<Step>,
   pub readonly warnings: List<Warning>,
 }
@@ -65,9 +76,11 @@ spec fn Warning.has_counts_of(self, removed: [Cell], from: [Cell], treatment_cou
 spec fn rank(warning: Warning) -> Int {
   match warning {
     :verdict_changed => 1
-    :carried_by(_) | :decided_by(_) => 2
-    :lopsided(_, _) | :lopsided_together(_) | :lopsided_ranges(_, _) => 3
-    :unpaired(_) => 4
+    :adjusted_verdicts_changed(_) => 2
+    :clear_until_adjusted => 3
+    :carried_by(_) | :decided_by(_) => 4
+    :lopsided(_, _) | :lopsided_together(_) | :lopsided_ranges(_, _) => 5
+    :unpaired(_) => 6
   }
 }
 
@@ -80,6 +93,7 @@ pub fn analyze(
   exclusions: [Exclusion],
   contrast: Contrast,
   audit: Audit,
+  take adjustment: Adjustment?,
 ) -> Analysis {
   proved require audit.is_of(study, exclusions)
   spec excluded = excluded_by(study.cells, exclusions)
@@ -147,10 +161,11 @@ pub fn analyze(
 
   var warnings = List<Warning>()
   if filtered.verdict() != unfiltered.verdict() { warnings.push(:verdict_changed) }
+  if adjustment is some(it) { warnings += adjustment_warnings(filtered, it) }
   warnings += influence_warnings(filtered)
   warnings += lopsided_warnings(study, exclusions, contrast, audit, steps)
   warnings += unpaired_warnings(filtered, study.days.size, exclusions)
-  Analysis { contrast, unfiltered, filtered, steps, warnings }
+  Analysis { contrast, unfiltered, filtered, adjustment, steps, warnings }
 }
 
 fn take_steps(
@@ -199,7 +214,7 @@ fn lopsided_warnings(
   spec excluded = excluded_by(study.cells, exclusions)
   spec uncut = compared_uncut(study, exclusions, contrast)
   spec cut = excluded_by(uncut, size_ranges_in(exclusions))
-  claim every warning in result { rank(warning) == 3 }
+  claim every warning in result { rank(warning) == 5 }
   claim every warning in result { warning.is_true_of(study, exclusions, contrast) }
   claim every step in 0..exclusions.size {
     times_warned_of(result, step) == Int(
@@ -253,6 +268,19 @@ fn tilt_warnings(steps: [Step]) -> List<Warning> {
   var warnings = List<Warning>()
   for position, step in steps {
     if not step.tilts.is_empty() { warnings.push(:lopsided(position, step.tilts)) }
+  }
+
+  warnings
+}
+
+fn adjustment_warnings(filtered: Comparison, adjustment: Adjustment) -> List<Warning> {
+  var warnings = List<Warning>()
+  if not adjustment.shifts.is_empty() {
+    warnings.push(:adjusted_verdicts_changed(adjustment.shifts))
+  }
+
+  if filtered.verdict().is_clear() and not adjustment.filtered.verdict.is_clear() {
+    warnings.push(:clear_until_adjusted)
   }
 
   warnings

@@ -1,4 +1,6 @@
-import ./fixtures { base_study, excluding }
+import ./exclusion { Filter }
+import ./fixtures { base_study, excluding, three_days }
+import ./holm { Adjusted }
 
 test "there's a row for each treatment but the control, in the table's order" {
   control = each(0..4)
@@ -13,4 +15,82 @@ test "each row has its own n and its own warnings" {
   expect rows.map(row => row.filtered.sample_size()) == [3, 4, 4]
   expect rows.map(row => row.warnings.has(:unpaired([1]))) == [true, false, false]
   expect rows.map(row => row.warnings.has(:carried_by([3]))) == [false, false, true]
+}
+
+fn said(adjusted: Adjusted) -> Text {
+  "{adjusted.p.map(p => p.to_fixed(3)) else "none"} {adjusted.verdict.name}"
+}
+
+fn before(all: Overview) -> List<Text> {
+  all.rows.filter_map(row => said((try row.adjustment).unfiltered))
+}
+
+fn after(all: Overview) -> List<Text> {
+  all.rows.filter_map(row => said((try row.adjustment).filtered))
+}
+
+fn adjusted(study: Study, filters: [Filter] = []) -> Overview {
+  survey(study, excluding(filters), 0)
+}
+
+const base_figures: List<Text> = ["0.006 larger", "0.046 larger", "0.393 unclear"]
+
+test "the rows are adjusted for each other, whichever is the control" {
+  all = adjusted(base_study())
+  expect all.m == 3 and before(all) == base_figures and after(all) == base_figures
+  expect after(survey(base_study(), [], 1)) == ["0.006 smaller", "0.033 smaller", "0.762 unclear"]
+}
+
+test "excluding a whole treatment doesn't lower m, or rescue another" {
+  study = base_study(y: "103 128 120 145")
+  expect after(adjusted(study))[1] == "0.072 unclear"
+  expect adjusted(study).row_of(2).warnings[0] == :clear_until_adjusted
+
+  all = adjusted(study, [:dish(12), :dish(13), :dish(14), :dish(15)])
+  expect all.m == 3 and all.row_of(3).filtered.sample_size() == 0
+  expect after(all) == ["0.006 larger", "0.072 unclear", "none untestable"]
+  expect all.row_of(2).warnings[..2] == [
+    :adjusted_verdicts_changed([Shift { treatment: 3, before: :unclear, after: :untestable }]),
+    :clear_until_adjusted,
+  ]
+}
+
+test "one treatment's exclusions can change another's adjusted verdict" {
+  all = adjusted(base_study(), [:dish(5), :dish(6), :dish(7)])
+  expect before(all) == base_figures
+  expect after(all) == ["none untestable", "0.068 unclear", "0.787 unclear"]
+  expect all.row_of(1).warnings[..3]
+    is [:verdict_changed, :adjusted_verdicts_changed([_, _]), :carried_by(_)]
+}
+
+test "m counts the rows that have two days, even one that has no p" {
+  few = adjusted(base_study(more: ["Once 150", "Alone - - - - 90"]))
+  expect few.m == 3 and few.rows.map(row => row.unfiltered.sample_size()) == [4, 4, 4, 1, 0]
+  expect after(few) == base_figures + ["none untestable", "none untestable"]
+
+  flat = adjusted(base_study(more: ["Once 150", "Alone - - - - 90", "Flat 105 125 115 135"]))
+  expect flat.m == 4 and flat.row_of(6).unfiltered.sample_size() == 4
+  expect after(flat)[..3] == ["0.008 larger", "0.068 unclear", "0.787 unclear"]
+  expect after(flat)[5] == "none untestable"
+  expect adjusted(base_study(more: ["Twice 150 160"])).m == 4
+}
+
+test "twins share the larger adjusted p" {
+  all = adjusted(base_study(more: ["Twin 104 128 120 144"]))
+  expect all.m == 4
+  expect after(all) == ["0.008 larger", "0.068 unclear", "0.393 unclear", "0.068 unclear"]
+}
+
+test "a day's exclusion adjusts the rows afresh, and none says that the day can't count" {
+  all = adjusted(base_study(), [:day(3)])
+  expect after(all) == ["0.027 larger", "0.107 unclear", "1.000 unclear"]
+  expect all.rows.all(row => row.filtered.sample_size() == 3)
+  expect not all.rows.any(row => row.warnings.any(warning => warning is :unpaired(_)))
+  expect all.row_of(1).warnings[0]
+    == :adjusted_verdicts_changed([Shift { treatment: 2, before: :larger, after: :unclear }])
+}
+
+test "two treatments aren't adjusted" {
+  all = adjusted(three_days(), [:dish(7)])
+  expect all.m is none and all.rows[0].adjustment is none
 }

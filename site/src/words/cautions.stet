@@ -1,10 +1,10 @@
 // Puts each warning into words.
-import ../rules/analysis { Analysis, Warning }
+import ../rules/analysis { Analysis, Shift, Warning }
 import ../rules/balance { Imbalance }
 import ../rules/comparison { Comparison }
 import ../rules/study { Study }
 import ../rules/tilt { Tilt }
-import ./numbers { signed, with_unit }
+import ./numbers { in_words, p_value, signed, with_unit }
 import ./phrases { day_list }
 
 pub data Caution { title: Text, detail: Text }
@@ -36,6 +36,34 @@ pub fn explain(study: Study, found: Analysis, warning: Warning) -> Caution {
       detail: "“{phrases.verdict(found.unfiltered.verdict())}” has become "
         + "“{phrases.verdict(found.filtered.verdict())}”, so report both.",
     }
+    :adjusted_verdicts_changed(shifts) => shifted(study, shifts)
+    :clear_until_adjusted => clear_until_adjusted(study, found)
+  }
+}
+
+fn shifted(study: Study, shifts: [Shift]) -> Caution {
+  changes = shifts.map(shift => {
+    "{study.treatments[shift.treatment]} goes from “{phrases.verdict(shift.before)}” to "
+      + "“{phrases.verdict(shift.after)}”."
+  })
+
+  // A phone's summary shows only the title, and a list of names could fill its screen.
+  changed = if shifts is [shift] {
+    "{study.treatments[shift.treatment]}'s adjusted verdict"
+  } else {
+    "{in_words(shifts.size)} adjusted verdicts"
+  }
+
+  Caution { title: "The exclusions change {changed}", detail: changes.join(" ") }
+}
+
+fn clear_until_adjusted(study: Study, found: Analysis) -> Caution {
+  (some(own), some(adjusted)) = (found.filtered.p_value(), found.adjustment?.filtered.p)
+    else panic("a clear difference has a p")
+
+  Caution {
+    title: "{study.treatments[found.contrast.treated]} is clear by itself, but not once adjusted",
+    detail: "Allowing for the other treatments that were tried, {p_value(own)} becomes {p_value(adjusted)}.",
   }
 }
 

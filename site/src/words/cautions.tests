@@ -1,5 +1,5 @@
 import ../rules/exclusion { Filter }
-import ../rules/fixtures { excluding, study_of, three_days }
+import ../rules/fixtures { base_study, excluding, study_of, three_days }
 import ../rules/overview { survey }
 
 fn said(study: Study, filters: [Filter], treated: Size = 1) -> List<Text> {
@@ -138,4 +138,19 @@ test "the one day that a verdict rests on is named, whichever way the verdict go
   sign = each(1, -1)
   expect said(with_gains([10, 10, 20, 15].map(gain => sign * gain)), [])
     == ["D3 carries the verdict. Without D3, the difference is no longer clear."]
+}
+
+test "every changed adjusted verdict is named, and then the pair that's only clear by itself" {
+  expect said(base_study(), [:dish(5), :dish(6), :dish(7)], treated: 2)[..2] == [
+    "The exclusions change two adjusted verdicts. X goes from “Clearly larger” to “Can't be tested”. "
+      + "Y goes from “Clearly larger” to “No clear difference”.",
+    "Y is clear by itself, but not once adjusted. Allowing for the other treatments that were tried, p = 0.023 becomes p = 0.068.",
+  ]
+  expect said(base_study(), [:day(3)])[0]
+    == "The exclusions change Y's adjusted verdict. Y goes from “Clearly larger” to “No clear difference”."
+}
+
+test "a warning about days goes by the pair's own verdict" {
+  expect said(base_study(y: "103 128 120 145"), [], treated: 2)[1]
+    .starts_with("The verdict is one day from being lost.")
 }

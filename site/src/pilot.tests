@@ -7,6 +7,7 @@
 //
 // Monday's first dish has a speck of size 4. Without that, Monday's difference is 10.
 import test_tabs { BrowserTab, css, open_tab }
+import ./rules/study { Study }
 
 pub const pilot_table = """
   day,treatment,dish,size (µm)
@@ -35,6 +36,14 @@ pub fn paste_table(tab: BrowserTab, table: Str) {
 pub fn open_pilot() -> BrowserTab {
   tab = open_tab("/")
   paste_table(tab, pilot_table)
+  tab
+}
+
+// For a study that has one dish of each treatment on each day.
+pub fn open_study(study: Study) -> BrowserTab {
+  rows = study.cells.map(cell => "{study.days[cell.day]},{study.treatments[cell.treatment]},{cell.size}")
+  tab = open_tab("/")
+  paste_table(tab, "day,treatment,size\n{rows.join("\n")}")
   tab
 }
 

@@ -13,7 +13,7 @@ h3 { margin: 0; color: var(--muted-foreground); font: 600 0.78rem var(--font-san
 
 ul { margin: 0.25rem 0 0; padding: 0; list-style: none; font-size: 0.78rem; line-height: 1.5; }
 li { margin: 0; }
-.reason::first-letter { text-transform: uppercase; }
+:is(.reason, .adjusted)::first-letter { text-transform: uppercase; }
 
 .forest {
   display: grid;

@@ -1,6 +1,7 @@
 // The treatment's effect after the exclusions, beside the unfiltered one.
 import ../lab
 import ../rules/comparison { Comparison }
+import ../rules/holm { Adjusted }
 import ../words/numbers { cell_count, counted, p_value, percent, signed }
 import ../words/phrases
 import ./intervals { IntervalBar, Ticks, effect_axis }
@@ -29,14 +30,25 @@ pub view Effect() {
       </div>
     </header>
     <div class="sides">
-      <Side id="unfiltered" heading="Unfiltered" found={lab.findings.unfiltered}/>
+      <Side
+        id="unfiltered"
+        heading="Unfiltered"
+        found={lab.findings.unfiltered}
+        adjusted={lab.findings.adjustment?.unfiltered}
+      />
       <Side
         id="filtered"
         heading="After exclusions"
         found={lab.findings.filtered}
+        adjusted={lab.findings.adjustment?.filtered}
         aria-live="polite"
       />
     </div>
+    if lab.overview.m is some(m) {
+      <p class="note" id="adjustment">
+        "Adjusted by {phrases.holm(lab.study, lab.contrast.control, m)}. The verdicts and intervals here aren't adjusted."
+      </p>
+    }
     <div class="forest">
       <span>"Unfiltered"</span>
       <IntervalBar found={lab.findings.unfiltered.estimate} axis={@axis} is_faint={true}/>
@@ -63,7 +75,7 @@ view TreatmentPicker(label: Str, chosen: Size, on.pick: Size) {
   </select>
 }
 
-view Side(heading: Str, found: Comparison, ...div) {
+view Side(heading: Str, found: Comparison, adjusted: Adjusted?, ...div) {
   <div class="side" ...>
     <h3>{heading}</h3>
     <p class="difference">
@@ -89,6 +101,7 @@ view Side(heading: Str, found: Comparison, ...div) {
         <strong class="n">"n = {counted(found.sample_size(), "day", "days")}"</strong>
         if found.estimate?.interval is some(range) { ", {p_value(range.p)}" }
       </li>
+      if adjusted is some(it) { <li class="adjusted">{phrases.adjusted_p(it)}</li> }
     </ul>
   </div>
 }

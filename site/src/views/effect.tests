@@ -1,5 +1,6 @@
 import test_tabs { BrowserTab, css, open_tab }
-import ../pilot { exclude_under, open_pilot, paste_table, read_bar, warnings }
+import ../pilot { exclude_under, open_pilot, open_study, paste_table, read_bar, warnings }
+import ../rules/fixtures { base_study }
 
 with test_tabs
 
@@ -80,4 +81,33 @@ test "only a bar that misses zero has a filled dot" {
   // Swapping the treatments puts the bars on the other side of zero.
   tab.type("Control group", "Drug")
   expect filled_dots(tab) == [0, 1, 0]
+}
+
+test "the panel keeps the pair's own verdict, and adds its adjusted p and m" {
+  tab = open_study(base_study(y: "103 128 120 145"))
+  tab.type("Treated group", "Y")
+  expect tab.texts(css("#filtered p, #filtered li")) == [
+    "+9.00",
+    "Clearly larger",
+    "7.8% above Control",
+    "95% CI +1.10 to +16.9",
+    "n = 4 days, p = 0.036",
+    "Adjusted p = 0.072",
+  ]
+  expect tab.has_text(css("#adjustment"), "Holm's method, for m = 3 comparisons with Control.")
+  expect warnings(tab)[0] == "Y is clear by itself, but not once adjusted"
+
+  for day in ["Mon", "Tue", "Wed", "Thu"] { tab.click("Exclude Z dish 1 of {day}") }
+  expect tab.has_text(css("#adjustment"), "m = 3")
+  expect tab.texts(css(".adjusted")) == ["Adjusted p = 0.072", "Adjusted p = 0.072"]
+  expect tab.texts(css("#warning-0 p > *")) == [
+    "The exclusions change Z's adjusted verdict",
+    "Z goes from “No clear difference” to “Can't be tested”.",
+  ]
+  tab.type("Treated group", "Z")
+  expect tab.texts(css(".adjusted")) == ["Adjusted p = 0.393", "No adjusted p"]
+}
+
+test "a study of two treatments has no adjusted p" {
+  expect not open_tab("/").screen().lower_ascii().contains("adjusted")
 }

@@ -3,6 +3,7 @@ import ../rules/balance { Loss }
 import ../rules/comparison { Comparison, Contrast }
 import ../rules/estimate { Interval, Verdict }
 import ../rules/exclusion { Filter }
+import ../rules/holm { Adjusted }
 import ../rules/study { Study }
 import ./numbers { cell_count, counted, exact, p_value, percent, signed, with_unit }
 
@@ -57,6 +58,14 @@ pub fn effect(study: Study, found: Comparison) -> Text {
   difference = with_unit(signed(estimate.difference), study.unit)
   range = estimate.interval else return "{difference} ({why_untestable(found)}, {n})"
   "{difference} (95% CI {interval(range)}, {p_value(range.p)}, {n})"
+}
+
+pub fn adjusted_p(adjusted: Adjusted) -> Text {
+  adjusted.p.map(p => "adjusted {p_value(p)}") else "no adjusted p"
+}
+
+pub fn holm(study: Study, control: Size, m: Int) -> Text {
+  "Holm's method, for m = {counted(m, "comparison", "comparisons")} with {study.treatments[control]}"
 }
 
 // Such as "Day 1, Day 2 or Day 4".

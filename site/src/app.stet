@@ -13,6 +13,7 @@ import ./views/levels { Levels }
 import ./views/nest { Nest }
 import ./views/paste { PasteDialog }
 import ./views/trail { Trail }
+import ./views/treatments { Treatments }
 import ./views/unopened { Unopened }
 import ./views/warnings { Warnings }
 import ./views/write_up { WriteUp }
@@ -60,6 +61,7 @@ view Page() {
     <tabs.Panel id="studies" class="dashboard">
       <div class="bench">
         <Story/>
+        if lab.overview.m is some(m) { <Treatments m={m}/> }
         <Nest/>
         <Glance/>
       </div>

@@ -60,6 +60,10 @@ pub fn effect(study: Study, found: Comparison) -> Text {
   "{difference} (95% CI {interval(range)}, {p_value(range.p)}, {n})"
 }
 
+pub fn difference_heading(study: Study) -> Text {
+  if study.unit.is_empty() { "difference" } else { "difference ({study.unit})" }
+}
+
 pub fn adjusted_p(adjusted: Adjusted) -> Text {
   adjusted.p.map(p => "adjusted {p_value(p)}") else "no adjusted p"
 }

@@ -1,0 +1,95 @@
+// The overview, which is a forest plot of every treatment against the control.
+import ../drawing/scale { Scale }
+import ../lab
+import ../rules/analysis { Analysis }
+import ../rules/comparison { Comparison }
+import ../rules/holm { Adjusted }
+import ../words/numbers { p_value, signed }
+import ../words/phrases
+import ./intervals { IntervalBar, Ticks, effect_axis }
+import ./links { tint }
+
+pub view Treatments(m: Int) {
+  live axis =
+    effect_axis(lab.overview.rows.flat_map(row => [row.unfiltered.estimate, row.filtered.estimate]))
+
+  <section class="panel dark" id="treatments" aria-label="Overview of every treatment">
+    <header>
+      <h2>
+        "Every treatment minus "
+        <span class="control">{lab.study.treatments[lab.contrast.control]}</span>
+      </h2>
+      <p class="note">
+        "Pick a row to compare it. Verdicts are adjusted by {phrases.holm(lab.study, lab.contrast.control, m)}. "
+        "The 95% intervals aren't adjusted."
+      </p>
+    </header>
+    <div class="plot">
+      <ul>
+        for row in lab.overview.rows key row.contrast.treated { <Row found={row} axis={@axis}/> }
+      </ul>
+      <div class="axis">
+        <div class="bar"><Ticks axis={@axis}/></div>
+        <span class="amount note">{phrases.difference_heading(lab.study)}</span>
+      </div>
+    </div>
+  </section>
+}
+
+view Row(found: Analysis, axis: Scale) {
+  adjustment = found.adjustment else return
+  name = lab.study.treatments[found.contrast.treated]
+
+  <li class={tint(found.contrast.treated)}>
+    <div class="title">
+      <button
+        class="plain pick"
+        aria-label="Compare {name}"
+        aria-pressed={found.contrast == lab.contrast}
+        on.click={lab.compare(found.contrast)}
+      >
+        {name}
+      </button>
+    </div>
+    <Figures
+      label="Unfiltered"
+      found={found.unfiltered}
+      adjusted={adjustment.unfiltered}
+      axis={axis}
+      is_faint={true}
+    />
+    <Figures
+      label="After exclusions"
+      found={found.filtered}
+      adjusted={adjustment.filtered}
+      axis={axis}
+    />
+  </li>
+}
+
+view Figures(
+  label: Str,
+  found: Comparison,
+  adjusted: Adjusted,
+  axis: Scale,
+  is_faint: Bool = false,
+) {
+  <div class="figures" class.before={is_faint}>
+    <span class="stage">{label}</span>
+    <div class="bar"><IntervalBar found={found.estimate} axis={axis} is_faint={is_faint}/></div>
+    <span class="amount">
+      <b>{found.estimate.map(it => signed(it.difference)) else "None"}</b>
+      if found.estimate?.interval is some(range) {
+        " ({phrases.interval(range)})"
+      } else {
+        " (no interval)"
+      }
+    </span>
+    <span class="count">"n = {found.sample_size()}"</span>
+    <span class="own">{found.p_value().map(p => p_value(p)) else "no p"}</span>
+    <span class="holm">{phrases.adjusted_p(adjusted)}</span>
+    <b class="judgment" class.is-clear={adjusted.verdict.is_clear()}>
+      {phrases.verdict(adjusted.verdict)}
+    </b>
+  </div>
+}

@@ -1,5 +1,5 @@
 /* This is as dark as the dishes below it, so that a treatment has the very same color in both. */
-#treatments { --sheet: #10142a; --rule: #262c4a; gap: 0.4rem; padding: 0.7rem 0.6rem 0.4rem; container-type: inline-size; }
+#treatments { --sheet: #10142a; --rule: #262c4a; --popover-width: 24rem; gap: 0.4rem; padding: 0.7rem 0.6rem 0.4rem; container-type: inline-size; }
 #treatments > header { gap: 0.15rem 1rem; padding-inline: 0.4rem; }
 h2 { font-size: 1.15rem; overflow-wrap: anywhere; }
 h2 span { color: var(--tint); }
@@ -18,11 +18,35 @@ li { --accent-ink: var(--tint); position: relative; padding: 0.15rem 0.4rem 0.25
 li:hover { background: #ffffff0a; }
 li.treated { background: #ffffff12; box-shadow: inset 3px 0 var(--tint); }
 
-.title { grid-column: 1 / -1; display: grid; contain: inline-size; }
+.title { grid-column: 1 / -1; display: grid; grid-template-columns: fit-content(50%) minmax(0, 1fr); column-gap: 0.7rem; contain: inline-size; }
 .pick { min-height: 1.5rem; padding: 0; color: var(--tint); font-size: 0.88rem; font-weight: 700; overflow-wrap: anywhere; }
 
 /* The name's button covers its whole row. */
 .pick::after { content: ""; position: absolute; inset: 0; }
+
+.flag {
+  position: relative;
+  display: flex;
+  align-items: center;
+  justify-self: end;
+  gap: 0.3rem;
+  width: auto;
+  max-width: 100%;
+  height: 1.5rem;
+  min-height: 0;
+  padding: 0 0.5rem;
+  border-radius: 0.75rem;
+  background: var(--caution-wash);
+  color: var(--caution);
+  font-size: inherit;
+}
+
+.flag span { overflow: hidden; text-overflow: ellipsis; white-space: nowrap; }
+.flag:hover span { text-decoration: underline; }
+
+.readout { display: grid; gap: 0.5rem; font-size: 0.8rem; line-height: 1.35; overflow-wrap: anywhere; }
+.readout h3 { margin: 0; font-size: 0.9rem; }
+.readout strong { display: block; color: var(--caution); }
 
 .figures, .axis { align-items: center; grid-auto-rows: 1.15rem; font-variant-numeric: tabular-nums; white-space: nowrap; }
 .before, .stage { color: var(--muted-foreground); }

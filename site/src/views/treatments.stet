@@ -1,11 +1,15 @@
 // The overview, which is a forest plot of every treatment against the control.
+import icons { Icon }
+import widgets/menus
 import ../drawing/scale { Scale }
 import ../lab
 import ../rules/analysis { Analysis }
 import ../rules/comparison { Comparison }
 import ../rules/holm { Adjusted }
-import ../words/numbers { p_value, signed }
+import ../words/cautions
+import ../words/numbers { counted, p_value, signed }
 import ../words/phrases
+import ./dated { Dated }
 import ./intervals { IntervalBar, Ticks, effect_axis }
 import ./links { tint }
 
@@ -50,6 +54,7 @@ view Row(found: Analysis, axis: Scale) {
       >
         {name}
       </button>
+      if not found.warnings.is_empty() { <Flag name={name} found={found}/> }
     </div>
     <Figures
       label="Unfiltered"
@@ -65,6 +70,30 @@ view Row(found: Analysis, axis: Scale) {
       axis={axis}
     />
   </li>
+}
+
+// The warnings open over the page, since room for them in the row would move the dishes.
+view Flag(name: Str, found: Analysis) {
+  live said = cautions.explain_all(lab.study, found)
+
+  <menus.Popover class="plain flag" popup_label="Warnings for {name}">
+    view label() {
+      <Icon name={icons.triangle_alert}/>
+      <span>
+        <b>"{counted(@said.size, "warning", "warnings")}: "</b>
+        {@said.map(caution => caution.title).join(" · ")}
+      </span>
+    }
+    <div class="readout">
+      <h3>{phrases.contrast(lab.study, found.contrast)}</h3>
+      for i, caution in @said key i {
+        <p>
+          <strong><Dated text={caution.title}/></strong>
+          <span><Dated text={caution.detail}/></span>
+        </p>
+      }
+    </div>
+  </menus.Popover>
 }
 
 view Figures(

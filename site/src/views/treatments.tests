@@ -1,6 +1,6 @@
 import test_tabs { BrowserTab, css, open_tab }
-import ../pilot { differences, open_study, read_bar }
-import ../rules/fixtures { base_study }
+import ../pilot { differences, exclude_under, open_study, read_bar, warnings }
+import ../rules/fixtures { base_study, study_of }
 
 with test_tabs
 
@@ -84,4 +84,80 @@ test "only a study of three or more treatments has an overview" {
   expect tab.has_text(css("#treatments"), "m = 2") and names(tab) == ["Low dose", "High dose"]
   expect tab.texts(css(".before .count")) == ["n = 3", "n = 4"]
   expect tab.texts(css(".before .holm"))[0] == "adjusted p = 0.022"
+}
+
+// Opens a row's flag, reads each title and its detail, and closes it again.
+fn read_flag(tab: BrowserTab, row: Int) -> List<Text> {
+  tab.click(css("#treatments li:nth-child({row}) .flag"))
+  said = tab.texts(css(".readout p > *"))
+  tab.press("escape")
+  said
+}
+
+test "a row's carrying day can be read while another row is chosen" {
+  tab = open_study(base_study())
+  expect warnings(tab) == [] and tab.has_text(css(".calm"), "The overview has warnings for others.")
+  expect tab.texts(css(".flag"))
+    == ["1 warning: The verdict is one day from being lost", "1 warning: Thu carries the result"]
+  expect read_flag(tab, 3)
+    == ["Thu carries the result", "Without it, the difference goes from +10.0 to 0."]
+  expect tab.value("Treated group") == "1"
+}
+
+test "a row's lopsided cut can be read while another row is chosen" {
+  tab = open_study(study_of([
+    "Mon Control A 10×400", "Mon Low A 3×50 7×400", "Mon High A 9×50 400",
+    "Tue Control A 10×400", "Tue Low A 3×50 7×400", "Tue High A 9×50 400",
+  ]))
+  tab.click("Compare High")
+  exclude_under(tab, "100")
+  expect read_flag(tab, 1).any(
+    said => said.ends_with(
+      "On the days compared, it removes 6 of 20 Low cells (30.0%), but 0 of 20 Control cells (0.0%)."
+    )
+  )
+}
+
+test "each row names its own days that can't count" {
+  tab = open_tab("/")
+  tab.click("Missing controls")
+  expect read_flag(tab, 1).has("Day 2 and Day 3 can't count toward n")
+  expect read_flag(tab, 2)[0] == "Day 3 can't count toward n"
+}
+
+test "a row has just the warnings that choosing it brings" {
+  set_time_limit(120s)
+  tab = open_study(base_study())
+  for day in ["Tue", "Wed", "Thu"] { tab.click("Exclude X dish 1 of {day}") }
+  flagged = [1, 2, 3].map(row => read_flag(tab, row))
+  for at, name in names(tab) {
+    tab.click("Compare {name}")
+    expect tab.texts(css(".caution p > *")) == flagged[at]
+  }
+}
+
+// How far below the top of the overview the dishes are, which doesn't depend on scrolling.
+fn depth_of_dishes(tab: BrowserTab) -> F64 {
+  tab.bounding_box(css(".nest")).y - tab.bounding_box(css("#treatments")).y
+}
+
+test "the rows follow the brush without moving the dishes, at any width" {
+  set_time_limit(120s)
+  tab = open_study(base_study(more: ["Hydroxychloroquine-sulfate-at-100-µM 101 125 112 133"]))
+  lane = css(".overview .lane")
+  for width in [1366, 1100, 700, 360] {
+    tab.resize(width, 900)
+    (depth, before) = (depth_of_dishes(tab), lines(tab))
+    length = tab.bounding_box(lane).width
+    tab.point_at(lane, 1.0, 20.0)
+    tab.pointer_down()
+    for part in [0.2, 0.45, 0.99] {
+      tab.point_at(lane, part * length, 20.0)
+      expect lines(tab) != before and depth_of_dishes(tab) == depth
+      expect not tab.overflows_horizontally(css("html"))
+    }
+
+    tab.press("escape")
+    tab.pointer_up()
+  }
 }

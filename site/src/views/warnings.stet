@@ -40,7 +40,12 @@ pub view Warnings() {
     if lab.findings.warnings.is_empty() {
       <div class="calm">
         <Icon name={icons.circle_check}/>
-        <p>"No one day carries the result, and no exclusion is lopsided."</p>
+        <p>
+          "No one day carries the result, and no exclusion is lopsided."
+          if lab.overview.rows.any(row => not row.warnings.is_empty()) {
+            " That's for this pair. The overview has warnings for others."
+          }
+        </p>
       </div>
     }
   </section>

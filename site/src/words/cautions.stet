@@ -9,6 +9,10 @@ import ./phrases { day_list }
 
 pub data Caution { title: Text, detail: Text }
 
+pub fn explain_all(study: Study, found: Analysis) -> List<Caution> {
+  found.warnings.map(warning => explain(study, found, warning))
+}
+
 pub fn explain(study: Study, found: Analysis, warning: Warning) -> Caution {
   match warning {
     :lopsided(step, tilts) => lopsided(study, step, tilts)

@@ -9,7 +9,6 @@
   /* Microscopists use green and magenta, since color-blind readers can tell them apart. */
   --control: light-dark(#1b7f3b, #6fe392);
   --treated: light-dark(#ad24c4, #f28bff);
-  --bystander: light-dark(#2f6fa8, #7db4e6);
   --faint: light-dark(#66708a, #8e99b5);
   --accent-ink: light-dark(#3343b8, #9fb0ff);
   --caution: light-dark(#8a4b00, #ffc46b);
@@ -23,7 +22,15 @@ body { background: var(--paper); }
 
 .control { --tint: var(--control); }
 .treated { --tint: var(--treated); }
-.bystander { --tint: var(--bystander); }
+.tint-blue { --tint: light-dark(#2f6fa8, #5ea9f5); }
+.tint-orange { --tint: light-dark(#b85000, #ff9838); }
+.tint-cyan { --tint: light-dark(#00797f, #4fe6ef); }
+.tint-yellow { --tint: light-dark(#776c00, #f5e94f); }
+.tint-red { --tint: light-dark(#c62828, #ff5c5c); }
+.tint-violet { --tint: light-dark(#5b45d6, #9a86ff); }
+.tint-silver { --tint: light-dark(#4a5060, #bcc5da); }
+.tint-tan { --tint: light-dark(#7a5230, #b89a6e); }
+.tint-pink { --tint: light-dark(#b03a5b, #ffbfc4); }
 
 .panel {
   display: grid;

@@ -58,7 +58,7 @@ li.treated { background: #ffffff12; box-shadow: inset 3px 0 var(--tint); }
 .is-clear { font-weight: 700; }
 
 /* With less room, the figures go under their bar, and on a phone they take two lines. */
-@container (width < 50rem) {
+@container (width < 47rem) {
   .plot { grid-template-columns: auto minmax(0, 1fr) auto auto auto minmax(7.2rem, auto); }
   .bar { grid-column: 2 / -1; margin-right: 0.5rem; }
   .amount { grid-column: 1 / 3; }

@@ -1,5 +1,5 @@
 import test_tabs { BrowserTab, css, open_tab }
-import ../pilot { differences, exclude_under, open_study, read_bar, warnings }
+import ../pilot { differences, exclude_under, open_study, paste_table, read_bar, warnings }
 import ../rules/fixtures { base_study, study_of }
 
 with test_tabs
@@ -159,5 +159,24 @@ test "the rows follow the brush without moving the dishes, at any width" {
 
     tab.press("escape")
     tab.pointer_up()
+  }
+}
+
+// The class that sets an element's color.
+fn tint_of(tab: BrowserTab, selector: Str) -> Text {
+  classes = tab.attribute(css(selector), "class") else panic("it has no class")
+  classes.replace("arm ", "")
+}
+
+test "eight other treatments have colors of their own, which match in the overview and the dishes" {
+  set_time_limit(120s)
+  tab = open_tab("/")
+  paste_table(tab, "day,treatment,size\n" + List.filled_by(10, at => "Mon,T{at},{at}").join("\n"))
+  for control in [0, 4] {
+    tab.type("Control group", "T{control}")
+    in_dishes = List.filled_by(10, at => tint_of(tab, ".arm:nth-child({at + 1})"))
+    in_overview = List.filled_by(9, at => tint_of(tab, "#treatments li:nth-child({at + 1})"))
+    expect Set.of(in_dishes).size == 10
+    expect in_overview == in_dishes.filter(it => it != "control")
   }
 }

@@ -32,17 +32,20 @@ fn fates_of(cells: [DrawnCell], filters: [DrawnFilter]) -> List<Fate> {
   fates
 }
 
-fn has_both(fates: [Fate], day: Int) -> Bool {
-  [0, 2].all(treatment => fates.any(it => it.cell.day == day and it.cell.treatment == treatment))
+// The control is always treatment 2, and the one that's chosen is 0.
+fn has_both(fates: [Fate], day: Int, treated: Int) -> Bool {
+  [treated, 2].all(
+    treatment => fates.any(it => it.cell.day == day and it.cell.treatment == treatment)
+  )
 }
 
-fn n_before(fates: [Fate], step: Int) -> Int {
+fn n_before(fates: [Fate], step: Int, treated: Int = 0) -> Int {
   left = fates.filter(it => it.taken_at >= step)
-  [0, 1, 2].count(day => has_both(left, day))
+  [0, 1, 2].count(day => has_both(left, day, treated))
 }
 
-fn compared(fates: [Fate]) -> List<Fate> {
-  fates.filter(it => it.cell.treatment != 1 and has_both(fates, it.cell.day))
+fn compared(fates: [Fate], treated: Int) -> List<Fate> {
+  fates.filter(it => [treated, 2].has(it.cell.treatment) and has_both(fates, it.cell.day, treated))
 }
 
 data Share { treatment: Int, lost: Int, total: Int }
@@ -89,10 +92,10 @@ fn warning(subject: Str, findings: [Finding]) -> Text {
   "- {subject} harder on {findings[0].pair.0.treatment}. {sentences.join(" ")}"
 }
 
-fn findings_at(fates: [Fate], step: Int) -> List<Finding> {
+fn findings_at(fates: [Fate], step: Int, treated: Int) -> List<Finding> {
   in_turn = finding("It removes", shares_in_turn(fates, step))
   alone = finding("By itself it would remove", shares(fates, it => it.caught_at[step]))
-  used = compared(fates.filter(it => it.taken_at >= step))
+  used = compared(fates.filter(it => it.taken_at >= step), treated)
   on_days = finding("On the days compared, it removes", shares_in_turn(used, step))
 
   var found = List<Finding>()
@@ -103,10 +106,10 @@ fn findings_at(fates: [Fate], step: Int) -> List<Finding> {
 
 fn is_range(filter: DrawnFilter) -> Bool { filter is not :dish(_) | :day(_) }
 
-fn range_shares(fates: [Fate], filters: [DrawnFilter]) -> List<Share> {
+fn range_shares(fates: [Fate], filters: [DrawnFilter], treated: Int) -> List<Share> {
   steps = List.filled_by(filters.size, step => step)
   left = fates.filter(it => steps.all(step => is_range(filters[step]) or not it.caught_at[step]))
-  shares(compared(left), it => it.caught_at.has(true))
+  shares(compared(left, treated), it => it.caught_at.has(true))
 }
 
 // The record, and then the table of cells.
@@ -138,20 +141,19 @@ test "the record has the model's counts, shares and sample sizes" (
 
   quoted = text.lines().filter_map(line => (try line.cut_text(", n = ").1).cut(')').0.to_int())
   expect quoted[..2] == [n_before(fates, 0), n_before(fates, filters.size)]
-  expect quoted[2..] == steps.map(step => n_before(fates, step + 1))
+  in_rows = [0, 1].flat_map(
+    treated => [0, filters.size].map(step => n_before(fates, step, treated: treated))
+  )
+  expect quoted[2..] == steps.map(step => n_before(fates, step + 1)) + in_rows
+  expect text.contains(
+    "for m = {[0, 1].count(treated => n_before(fates, 0, treated: treated) >= 2)} comparison"
+  )
 }
 
-test "the record has the model's lopsided warnings, and no others" (
-  more: List<DrawnCell>,
-  drawn: List<DrawnFilter>,
-) {
-  cells = first_cells + more
-  filters = possible(drawn, cells)
-  (fates, (text, _)) = (fates_of(cells, filters), written(cells, filters))
-
+fn lopsided(fates: [Fate], filters: [DrawnFilter], treated: Int) -> List<Text> {
   var expected = List<Text>(), given = List<Finding>()
   for step in 0..filters.size {
-    findings = findings_at(fates, step)
+    findings = findings_at(fates, step, treated)
     given += findings
     if not findings.is_empty() {
       expected.push(warning("Exclusion {step + 1} falls", findings))
@@ -170,12 +172,42 @@ test "the record has the model's lopsided warnings, and no others" (
     ("Together, the size ranges fall", "they remove")
   }
 
-  ranges = finding("In the dishes left on the days compared, {verb}", range_shares(fates, filters))
+  ranges = finding(
+    "In the dishes left on the days compared, {verb}",
+    range_shares(fates, filters, treated),
+  )
   if ranges is some(found) and not given.any(it => it.pair == found.pair) {
     expected.push(warning(subject, [found]))
   }
 
-  expect text.lines().filter(line => line.contains("harder on")).join("\n") == expected.join("\n")
+  expected
+}
+
+test "the record has the model's lopsided warnings, and no others" (
+  more: List<DrawnCell>,
+  drawn: List<DrawnFilter>,
+) {
+  cells = first_cells + more
+  filters = possible(drawn, cells)
+  (fates, (text, _)) = (fates_of(cells, filters), written(cells, filters))
+
+  (first, second) = (lopsided(fates, filters, 0), lopsided(fates, filters, 1))
+  shared = first.filter(line => second.has(line))
+
+  // Each paragraph that has any, by its first line.
+  expected: List<(Text, List<Text>)> = [
+    ("WARNINGS", first),
+    ("Every comparison has these warnings, as well as its own.", shared),
+    ("0 minus 2.", first.filter(line => not shared.has(line))),
+    ("1 minus 2.", second.filter(line => not shared.has(line))),
+  ]
+  var found = List<(Text, List<Text>)>()
+  for paragraph in text.split_text("\n\n") {
+    lines: List<Text> = paragraph.lines().map(line => Text(line))
+    found.push((lines[0], lines.filter(line => line.contains("harder on"))))
+  }
+
+  expect found.filter(it => not it.1.is_empty()) == expected.filter(it => not it.1.is_empty())
 }
 
 test "the saved table gives each cell to the first exclusion that catches it" (

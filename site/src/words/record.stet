@@ -2,11 +2,13 @@
 import csv
 import ../rules/analysis { Analysis }
 import ../rules/balance
+import ../rules/comparison { Comparison }
+import ../rules/holm { Adjusted }
 import ../rules/ledger { Ledger }
 import ../rules/overview { Overview }
 import ../rules/study { Study }
 import ./cautions
-import ./numbers { cell_count }
+import ./numbers { cell_count, p_value }
 import ./phrases
 
 const method =
@@ -15,18 +17,33 @@ const method =
     + "that several exclusions catch is counted under the first. Each share is of the cells that "
     + "were left at that step. A difference is clear if its 95% interval leaves out zero."
 
+const adjustment_method =
+  "The comparisons with the control were adjusted by Holm's method, where m is the number of them "
+    + "whose unfiltered n is at least 2. Their p-values were sorted, smallest first, and multiplied "
+    + "by m, m − 1 and so on. Each product was raised to the largest before it, and capped at 1. That "
+    + "was done separately before and after the exclusions, with the same m. A clear difference "
+    + "stays clear only if its adjusted p is under 0.05. The intervals aren't adjusted, and nothing "
+    + "allows for trying several controls."
+
 pub fn write(title: Str, study: Study, all: Overview, treated: Size) -> Text {
   found = all.row_of(treated)
-  warnings = found.warnings.map(warning => cautions.explain(study, found, warning))
   steps = List.filled_by(found.steps.size, step => exclusion_lines(study, all.ledger, found, step))
-  sections = [
+  var sections: List<Text> = [
     section("RECORD OF EXCLUSIONS", summary(title, study, all.ledger)),
     section("RESULT", result_lines(study, found)),
     section("EXCLUSIONS, IN ORDER", steps.flatten()),
-    section("WARNINGS", warnings.map(caution => "- {caution.title}. {caution.detail}")),
-    section("METHOD", [method]),
-    section("EXCLUDED CELLS, NUMBERED IN THE ORDER OF THE DATA", cell_lists(all.ledger)),
+    section("WARNINGS", warning_lines(study, found)),
   ]
+  var methods: List<Text> = [method]
+  if all.m is some(m) {
+    sections.push(overview_section(study, all.rows, m))
+    methods.push(adjustment_method)
+  }
+
+  sections.push(section("METHOD", methods))
+  sections.push(
+    section("EXCLUDED CELLS, NUMBERED IN THE ORDER OF THE DATA", cell_lists(all.ledger))
+  )
   sections.join("\n\n")
 }
 
@@ -43,11 +60,53 @@ fn summary(title: Str, study: Study, ledger: Ledger) -> List<Text> {
 }
 
 fn result_lines(study: Study, found: Analysis) -> List<Text> {
-  (before, after) = (found.unfiltered, found.filtered)
   [
     "Mean cell size, {phrases.contrast(study, found.contrast)}.",
-    "Unfiltered: {phrases.effect(study, before)}. {phrases.verdict(before.verdict())}.",
-    "After exclusions: {phrases.effect(study, after)}. {phrases.verdict(after.verdict())}.",
+    "Unfiltered: {outcome(study, found.unfiltered)}",
+    "After exclusions: {outcome(study, found.filtered)}",
+  ]
+}
+
+fn outcome(study: Study, found: Comparison) -> Text {
+  "{phrases.effect(study, found)}. {phrases.verdict(found.verdict())}."
+}
+
+fn warning_lines(study: Study, found: Analysis) -> List<Text> {
+  cautions.explain_all(study, found).map(caution => "- {caution.title}. {caution.detail}")
+}
+
+fn overview_section(study: Study, rows: [Analysis], m: Int) -> Text {
+  warnings = rows.map(row => warning_lines(study, row))
+  shared = warnings[0].filter(line => warnings.all(others => others.has(line)))
+
+  var lines: List<Text> = ["Adjusted by {phrases.holm(study, rows[0].contrast.control, m)}."]
+  if not shared.is_empty() {
+    lines += ["", "Every comparison has these warnings, as well as its own."]
+    lines += shared
+  }
+
+  for at, row in rows {
+    lines += ["", "{phrases.contrast(study, row.contrast)}."]
+    for stage in stages(row) {
+      lines.push("{stage.label}: {outcome(study, stage.found)}")
+      lines.push(
+        "  Adjusted: {stage.adjusted.p.map(p => p_value(p)) else "no p"}. {phrases.verdict(stage.adjusted.verdict)}."
+      )
+    }
+
+    lines += warnings[at].filter(line => not shared.has(line))
+  }
+
+  section("EVERY TREATMENT AGAINST THE CONTROL", lines)
+}
+
+data Stage { label: Text, found: Comparison, adjusted: Adjusted }
+
+fn stages(row: Analysis) -> List<Stage> {
+  adjustment = row.adjustment else panic("an overview's rows are adjusted")
+  [
+    Stage { label: "Unfiltered", found: row.unfiltered, adjusted: adjustment.unfiltered },
+    Stage { label: "After exclusions", found: row.filtered, adjusted: adjustment.filtered },
   ]
 }
 

@@ -1,5 +1,7 @@
 import ../rules/exclusion { Exclusion }
-import ../rules/fixtures { DrawnCell, DrawnFilter, drawn_study, excluding, study_of, three_days }
+import ../rules/fixtures {
+  DrawnCell, DrawnFilter, base_study, drawn_study, excluding, study_of, three_days,
+}
 import ../rules/overview { survey }
 
 test "the record tells the whole story" {
@@ -109,4 +111,70 @@ test "the table has every cell, and what took it" {
     "3,Mon,Drug,B,5,1",
     "4,Mon,Drug,B,90,2",
   ]
+}
+
+fn overview_in(text: Str) -> Text {
+  rest = text.cut_text("EVERY TREATMENT AGAINST THE CONTROL\n").1 else panic("there's no overview")
+  rest.cut_text("\n\nMETHOD").0
+}
+
+test "the record has every row's figures, verdicts and warnings, whichever is chosen" {
+  study = base_study()
+  text = write("Base", study, survey(study, excluding([:day(3)]), 0), each(1..=3))
+  expect text.contains("METHOD\n{method}\n{adjustment_method}\n")
+  expect overview_in(text) == """
+    Adjusted by Holm's method, for m = 3 comparisons with Control.
+
+    Every comparison has these warnings, as well as its own.
+    - The exclusions change Y's adjusted verdict. Y goes from “Clearly larger” to “No clear difference”.
+
+    X minus Control.
+    Unfiltered: +13.0 (95% CI +8.89 to +17.1, p = 0.002, n = 4). Clearly larger.
+      Adjusted: p = 0.006. Clearly larger.
+    After exclusions: +12.0 (95% CI +7.03 to +17.0, p = 0.009, n = 3). Clearly larger.
+      Adjusted: p = 0.027. Clearly larger.
+    - The verdict is one day from being lost. Without Tue or Wed, the difference is no longer clear.
+
+    Y minus Control.
+    Unfiltered: +9.00 (95% CI +2.38 to +15.6, p = 0.023, n = 4). Clearly larger.
+      Adjusted: p = 0.046. Clearly larger.
+    After exclusions: +7.33 (95% CI −0.256 to +14.9, p = 0.053, n = 3). No clear difference.
+      Adjusted: p = 0.107. No clear difference.
+    - The exclusions change the conclusion. “Clearly larger” has become “No clear difference”, so report both.
+
+    Z minus Control.
+    Unfiltered: +10.0 (95% CI −22.0 to +42.0, p = 0.393, n = 4). No clear difference.
+      Adjusted: p = 0.393. No clear difference.
+    After exclusions: 0 (95% CI −6.57 to +6.57, p = 1.000, n = 3). No clear difference.
+      Adjusted: p = 1.000. No clear difference.
+    """
+}
+
+test "the record says that a day carries one treatment's result while another is chosen" {
+  study = base_study()
+  expect overview_in(write("Base", study, survey(study, [], 0), 1)).cut_text("Z minus Control.").1
+      is some(rest)
+    and rest.contains("- Thu carries the result.")
+}
+
+test "the record lists another treatment's excluded cells once" {
+  study = base_study()
+  text = write("Base", study, survey(study, excluding([:dish(5), :dish(6), :dish(7)]), 0), 2)
+  expect text.contains("Excluded: 3 cells.") and text.contains("  Adjusted: no p. Can't be tested.")
+  expect text.lines().filter(line => line.starts_with("By exclusion"))
+    == ["By exclusion 1: 6", "By exclusion 2: 7", "By exclusion 3: 8"]
+}
+
+test "the record has a cut that's lopsided for a pair that isn't chosen" {
+  study = study_of([
+    "Mon Control A 10×400", "Mon Low A 3×50 7×400", "Mon High A 9×50 400",
+    "Tue Control A 10×400", "Tue Low A 3×50 7×400", "Tue High A 9×50 400",
+  ])
+  text = write("Doses", study, survey(study, excluding([:below(100.0)]), 0), 2)
+  expect overview_in(text).contains(
+    "On the days compared, it removes 6 of 20 Low cells (30.0%), but 0 of 20 Control cells (0.0%)."
+  )
+  expect text.contains("Excluded: 24 cells.")
+  expect text.lines().filter(line => line.starts_with("By exclusion"))
+    == ["By exclusion 1: 11–13, 21–29, 41–43, 51–59"]
 }

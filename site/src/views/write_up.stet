@@ -26,6 +26,10 @@ fn download_cells() {
   Files.download(File([record.cell_table(lab.study, lab.overview.ledger)], "cells.csv"))
 }
 
+fn download_overview(m: Int) {
+  Files.download(File([record.overview_table(lab.study, lab.overview.rows, m)], "overview.csv"))
+}
+
 pub view WriteUp() {
   var shown = Part.record
 
@@ -39,6 +43,11 @@ pub view WriteUp() {
         <button class="small" on.click={download_cells()}>
           <Icon name={icons.download}/>"Save every cell"
         </button>
+        if lab.overview.m is some(m) {
+          <button class="small" on.click={download_overview(m)}>
+            <Icon name={icons.download}/>"Save the overview"
+          </button>
+        }
       </div>
     </header>
     <tabs.Tabs

@@ -1,5 +1,6 @@
 import test_tabs { css }
-import ../pilot { differences, exclude_under, open_pilot, paste_table }
+import ../pilot { differences, exclude_under, open_pilot, open_study, paste_table }
+import ../rules/fixtures { base_study }
 
 with test_tabs
 
@@ -42,4 +43,20 @@ test "the table has each dish's counts, and the mean of what's kept" {
     "Wed Drug A 1 0 180",
     "Wed Drug B 2 0 240",
   ]
+}
+
+test "the overview can be saved, where there is one" {
+  tab = open_study(base_study())
+  tab.click("Save the overview")
+  saved = tab.downloads()[0].text().replace(`"`, "").lines()
+  expect saved.size == 7 and saved[6].starts_with("Z,Control,After exclusions,10,")
+  tab.click("Dirty dishes")
+  expect not tab.is_visible("Save the overview")
+}
+
+test "the record's account is of the row that's picked" {
+  tab = open_study(base_study())
+  tab.click("Compare Z")
+  tab.click("Save the record")
+  expect tab.downloads()[0].text().contains("RESULT\nMean cell size, Z minus Control.")
 }

@@ -153,6 +153,42 @@ pub fn cell_table(study: Study, ledger: Ledger) -> Text {
     ])
   }
 
-  // Without the byte-order mark, Excel garbles a unit such as µm².
-  "\u{feff}{out.take_text()}"
+  with_mark(out.take_text())
 }
+
+// A line for each row's unfiltered figures, and one for those after the exclusions. The numbers
+// aren't rounded, and one that a row doesn't have is left blank.
+pub fn overview_table(study: Study, rows: [Analysis], m: Int) -> Text {
+  var out = csv.Writer.for_people(',')
+  out.write_row([
+    "treatment", "control", "cells", phrases.difference_heading(study),
+    "95% CI low (not adjusted)", "95% CI high (not adjusted)", "n", "p", "verdict",
+    "m", "adjusted p (Holm)", "adjusted verdict",
+  ])
+  for row in rows {
+    for stage in stages(row) {
+      interval = stage.found.estimate?.interval
+      out.write_row([
+        study.treatments[row.contrast.treated],
+        study.treatments[row.contrast.control],
+        stage.label,
+        in_full(stage.found.estimate?.difference),
+        in_full(interval?.low),
+        in_full(interval?.high),
+        "{stage.found.sample_size()}",
+        in_full(interval?.p),
+        phrases.verdict(stage.found.verdict()),
+        "{m}",
+        in_full(stage.adjusted.p),
+        phrases.verdict(stage.adjusted.verdict),
+      ])
+    }
+  }
+
+  with_mark(out.take_text())
+}
+
+fn in_full(value: F64?) -> Text { value.map(it => numbers.exact(it)) else "" }
+
+// Without the byte-order mark, Excel garbles a unit such as µm².
+fn with_mark(table: Str) -> Text { "\u{feff}{table}" }

@@ -1,3 +1,4 @@
+import csv
 import ../rules/exclusion { Exclusion }
 import ../rules/fixtures {
   DrawnCell, DrawnFilter, base_study, drawn_study, excluding, study_of, three_days,
@@ -177,4 +178,34 @@ test "the record has a cut that's lopsided for a pair that isn't chosen" {
   expect text.contains("Excluded: 24 cells.")
   expect text.lines().filter(line => line.starts_with("By exclusion"))
     == ["By exclusion 1: 11–13, 21–29, 41–43, 51–59"]
+}
+
+// The table's lines as a spreadsheet would read them, with each fraction given to three places.
+fn read_back(table: Str) -> List<Text> {
+  var reader = csv.reader(table.strip_prefix("\u{feff}") else table, ','), lines = List<Text>()
+  while reader.next() {
+    values = reader.row.map(value => {
+      if value.has('.') and value.to_float() is some(number) { number.to_fixed(3) } else { value }
+    })
+
+    lines.push(values.join("|"))
+  }
+
+  lines
+}
+
+test "the saved overview has two lines for each row, in numbers that a spreadsheet can read" {
+  study = base_study(more: ["=Alone - - - - 90"])
+  all = survey(study, excluding([:dish(5), :dish(6), :dish(7)]), 0)
+  expect read_back(overview_table(study, all.rows, 3)) == [
+    "treatment|control|cells|difference|95% CI low (not adjusted)|95% CI high (not adjusted)|n|p|verdict|m|adjusted p (Holm)|adjusted verdict",
+    "X|Control|Unfiltered|13|8.891|17.109|4|0.002|Clearly larger|3|0.006|Clearly larger",
+    "X|Control|After exclusions|10|||1||Can't be tested|3||Can't be tested",
+    "Y|Control|Unfiltered|9|2.375|15.625|4|0.023|Clearly larger|3|0.046|Clearly larger",
+    "Y|Control|After exclusions|9|2.375|15.625|4|0.023|Clearly larger|3|0.068|No clear difference",
+    "Z|Control|Unfiltered|10|-22.010|42.010|4|0.393|No clear difference|3|0.393|No clear difference",
+    "Z|Control|After exclusions|10|-22.010|42.010|4|0.393|No clear difference|3|0.787|No clear difference",
+    "'=Alone|Control|Unfiltered||||0||Can't be tested|3||Can't be tested",
+    "'=Alone|Control|After exclusions||||0||Can't be tested|3||Can't be tested",
+  ]
 }

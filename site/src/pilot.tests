@@ -41,7 +41,8 @@ pub fn open_pilot() -> BrowserTab {
 
 // For a study that has one dish of each treatment on each day.
 pub fn open_study(study: Study) -> BrowserTab {
-  rows = study.cells.map(cell => "{study.days[cell.day]},{study.treatments[cell.treatment]},{cell.size}")
+  rows =
+    study.cells.map(cell => "{study.days[cell.day]},{study.treatments[cell.treatment]},{cell.size}")
   tab = open_tab("/")
   paste_table(tab, "day,treatment,size\n{rows.join("\n")}")
   tab

@@ -40,7 +40,7 @@ pub type Analysis {
   pub readonly warnings: List<Warning>,
 }
 
-spec fn times_warned_of(warnings: [Warning], step: Int) -> Int {
+pub spec fn times_warned_of(warnings: [Warning], step: Int) -> Int {
   warnings.count(warning => warning is :lopsided(warned, _) and warned == step)
 }
 
@@ -84,7 +84,13 @@ spec fn rank(warning: Warning) -> Int {
   }
 }
 
-spec fn says_it_carries(warnings: [Warning], day: Size) -> Bool {
+pub spec fn names_shift(warnings: [Warning], shift: Shift) -> Bool {
+  any warning in warnings {
+    warning is :adjusted_verdicts_changed(shifts) and shifts.has(shift)
+  }
+}
+
+pub spec fn says_it_carries(warnings: [Warning], day: Size) -> Bool {
   any warning in warnings { warning is :carried_by(days) and days.has(day) }
 }
 
@@ -147,6 +153,17 @@ pub fn analyze(
   // The exclusions can't change the conclusion without a warning.
   claim result.warnings.has(:verdict_changed)
     == (result.filtered.verdict() != result.unfiltered.verdict())
+
+  // Nor can they change an adjusted verdict, and nor can a pair pass for clear once it's adjusted.
+  claim identical(result.adjustment, adjustment)
+  claim every shift: Shift {
+    names_shift(result.warnings, shift) == (adjustment is some(it) and it.shifts.has(shift))
+  }
+
+  claim result.warnings.has(:clear_until_adjusted)
+    == (result.filtered.verdict().is_clear()
+      and adjustment is some(it)
+      and not it.filtered.verdict.is_clear())
 
   // No warning is buried under one that matters less.
   claim every later in 0..result.warnings.size {
@@ -274,6 +291,18 @@ fn tilt_warnings(steps: [Step]) -> List<Warning> {
 }
 
 fn adjustment_warnings(filtered: Comparison, adjustment: Adjustment) -> List<Warning> {
+  claim every warning in result {
+    warning is :adjusted_verdicts_changed(_) | :clear_until_adjusted
+  }
+
+  claim every later in 0..result.size {
+    every earlier in 0..later { rank(result[earlier]) <= rank(result[later]) }
+  }
+
+  claim every shift: Shift { names_shift(result, shift) == adjustment.shifts.has(shift) }
+  claim result.has(:clear_until_adjusted)
+    == (filtered.verdict().is_clear() and not adjustment.filtered.verdict.is_clear())
+
   var warnings = List<Warning>()
   if not adjustment.shifts.is_empty() {
     warnings.push(:adjusted_verdicts_changed(adjustment.shifts))

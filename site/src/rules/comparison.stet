@@ -153,7 +153,10 @@ pub fn Comparison.sample_size(self) -> Int { @pairs.size }
 
 pub fn Comparison.verdict(self) -> Verdict { @estimate?.verdict() else :untestable }
 
-pub fn Comparison.p_value(self) -> Probability? { @estimate?.interval?.p }
+pub fn Comparison.p_value(self) -> Probability? {
+  range = try @estimate?.interval
+  Probability.of(range.p) else panic("a p-value is from 0 to 1")
+}
 
 pub fn Comparison.has_day(self, day: Size) -> Bool { @pairs.any(pair => pair.day == day) }
 

@@ -4,7 +4,7 @@ import ./student { Freedom }
 pub type Probability = F64 where 0.0 <= it <= 1.0
 
 // A 95% confidence interval, with the p-value of the matching two-sided t-test.
-pub data Interval { low: F64, high: F64, p: Probability }
+pub data Interval { low: F64, high: F64, p: F64 }
 
 // There's no interval if the values have no spread to judge by, as when there's only one.
 pub data Estimate { difference: F64, interval: Interval? }

@@ -75,7 +75,9 @@ pub fn study_of_series(series: [Str]) -> Study {
   for one in series {
     words = one.split(' ').list()
     for at, size in words[1..] {
-      if size != "-" { lines.push("{["Mon", "Tue", "Wed", "Thu", "Fri"][at]} {words[0]} A {size}") }
+      if size != "-" {
+        lines.push("{["Mon", "Tue", "Wed", "Thu", "Fri"][at]} {words[0]} A {size}")
+      }
     }
   }
 
@@ -84,7 +86,12 @@ pub fn study_of_series(series: [Str]) -> Study {
 
 pub fn base_study(y: Str = "104 128 120 144", more: [Str] = []) -> Study {
   y_series = "Y {y}"
-  var series: List<Str> = ["Control 100 120 110 130", "X 110 132 124 146", y_series, "Z 99 118 113 170"]
+  var series: List<Str> = [
+    "Control 100 120 110 130",
+    "X 110 132 124 146",
+    y_series,
+    "Z 99 118 113 170",
+  ]
   series.extend(more)
   study_of_series(series)
 }

@@ -1,12 +1,15 @@
 // Every treatment against the control. Which of them is chosen isn't known here, so choosing one
 // can't change or hide what's said of another.
-import ./analysis { Adjustment, Analysis, Shift, analyze }
-import ./comparison { Contrast, compare }
-import ./exclusion { Exclusion, excluded_by }
+import ./analysis {
+  Adjustment, Analysis, Shift, analyze, names_shift, says_it_carries, times_warned_of,
+}
+import ./comparison { Comparison, Contrast, compare, days_with_both }
+import ./exclusion { Exclusion, excluded_by, spared_by }
 import ./holm
+import ./influence { carries }
 import ./ledger { Ledger }
 import ./study { Cell, Study }
-import ./tilt { Audit }
+import ./tilt { Audit, is_tilted, tilts_comparison }
 
 // `m` is the number of comparisons that the rows are adjusted for. With only two treatments there's
 // one row, which isn't adjusted, and `m` is none.
@@ -16,6 +19,20 @@ pub type Overview {
   pub readonly rows: List<Analysis>,
 }
 
+spec fn is_fair(found: Adjustment, unfiltered: Comparison, filtered: Comparison) -> Bool {
+  found.unfiltered.is_no_bolder_than(unfiltered)
+    and found.unfiltered.judges(unfiltered)
+    and found.filtered.is_no_bolder_than(filtered)
+    and found.filtered.judges(filtered)
+}
+
+spec fn has_shifted(found: Adjustment, contrast: Contrast, shift: Shift) -> Bool {
+  shift.treatment == contrast.treated
+    and shift.before == found.unfiltered.verdict
+    and shift.after == found.filtered.verdict
+    and shift.before != shift.after
+}
+
 pub fn survey(study: Study, exclusions: [Exclusion], control: Size) -> Overview {
   require control < study.treatments.size
 
@@ -23,6 +40,63 @@ pub fn survey(study: Study, exclusions: [Exclusion], control: Size) -> Overview 
   claim result.ledger.follows(study.cells, exclusions)
   claim result.ledger.has_each_once(study.cells, exclusions)
   claim result.ledger.removed_count() == excluded_by(study.cells, exclusions).size
+
+  // Each treatment but the control has a row, in the table's order, with all that's claimed of
+  // `analyze`.
+  claim result.rows.size == study.treatments.size - 1
+  claim every at, row in result.rows {
+    row.contrast.control == control and row.contrast.treated == at + Int(at >= control)
+  }
+
+  claim every row in result.rows {
+    identical(
+      row,
+      analyze(study, exclusions, row.contrast, Audit(study, exclusions), row.adjustment),
+    )
+  }
+
+  // A row's n is the number of days that have both its treatment and the control.
+  claim every row in result.rows {
+    row.unfiltered.sample_size() == days_with_both(study.cells, study.days.size, row.contrast)
+      and row.filtered.sample_size()
+        == days_with_both(spared_by(study.cells, exclusions), study.days.size, row.contrast)
+  }
+
+  // No row goes without its warning of a lopsided filter or a carrying day.
+  claim every row in result.rows {
+    every step in 0..exclusions.size {
+      if is_tilted(study, exclusions, step)
+          or tilts_comparison(study, exclusions, row.contrast, step) {
+        times_warned_of(row.warnings, step) == 1
+      }
+    }
+  }
+
+  claim every row in result.rows {
+    every day: Size {
+      says_it_carries(row.warnings, day) == carries(row.filtered, day)
+    }
+  }
+
+  // No exclusion can lower m, since it goes by the unfiltered cells alone.
+  claim (result.m is none) == (study.treatments.size == 2)
+  claim if result.m is some(m) {
+    m == result.rows.count(row => days_with_both(study.cells, study.days.size, row.contrast) >= 2)
+  }
+
+  claim every row in result.rows { (row.adjustment is none) == (result.m is none) }
+  claim every row in result.rows {
+    if row.adjustment is some(it) { is_fair(it, row.unfiltered, row.filtered) }
+  }
+
+  // Whichever row is chosen, it names just the treatments whose adjusted verdicts have changed.
+  claim every chosen in result.rows {
+    every shift: Shift {
+      names_shift(chosen.warnings, shift) == any row in result.rows {
+        row.adjustment is some(it) and has_shifted(it, row.contrast, shift)
+      }
+    }
+  }
 
   audit = Audit(study, exclusions)
   all = contrasts(study, control)
@@ -38,6 +112,23 @@ pub fn survey(study: Study, exclusions: [Exclusion], control: Size) -> Overview 
 
 // Returns m, and an adjustment for each contrast.
 fn adjust_all(study: Study, kept: [Cell], all: [Contrast]) -> (Int, List<Adjustment>) {
+  claim result.0
+    == all.count(contrast => days_with_both(study.cells, study.days.size, contrast) >= 2)
+  claim result.1.size == all.size
+  claim every at, it in result.1 {
+    is_fair(
+      it,
+      compare(study.cells, study.days.size, all[at]),
+      compare(kept, study.days.size, all[at]),
+    )
+  }
+
+  claim every it in result.1 {
+    every shift: Shift {
+      it.shifts.has(shift) == any at in 0..all.size { has_shifted(result.1[at], all[at], shift) }
+    }
+  }
+
   unfiltered = all.map(contrast => compare(study.cells, study.days.size, contrast))
   filtered = all.map(contrast => compare(kept, study.days.size, contrast))
   m = unfiltered.count(found => found.sample_size() >= 2)
@@ -67,5 +158,7 @@ fn contrasts(study: Study, control: Size) -> List<Contrast> {
 }
 
 pub fn Overview.row_of(self, treated: Size) -> read Analysis {
+  claim result.contrast.treated == treated and any row in @rows { identical(row, result) }
+
   @rows.first_where(row => row.contrast.treated == treated) else panic("the control has no row")
 }

@@ -108,10 +108,11 @@ pub data Audit { ledger: Ledger, overall: List<Tilt?>, joint: Imbalance?, uncut:
 spec fn is_overall_tilt(found: Tilt?, study: Study, exclusions: [Exclusion], step: Int) -> Bool {
   require 0 <= step < exclusions.size
 
-  (found is not none) == is_tilted(study, exclusions, step) and if found is some(tilt) {
-    tilt is not :compared(_)
-      and every contrast: Contrast { tilt.is_true_of(study, exclusions, contrast, step) }
-  }
+  (found is not none) == is_tilted(study, exclusions, step)
+    and if found is some(tilt) {
+      tilt is not :compared(_)
+        and every contrast: Contrast { tilt.is_true_of(study, exclusions, contrast, step) }
+    }
 }
 
 spec fn is_joint_imbalance(found: Imbalance?, study: Study, exclusions: [Exclusion]) -> Bool {
@@ -134,7 +135,10 @@ pub fn Audit.new(study: Study, exclusions: [Exclusion]) -> Audit {
   claim result.ledger.removed_count() == excluded_by(study.cells, exclusions).size
 
   accounts = Ledger(study, exclusions)
-  overall = List.filled_by(exclusions.size, step => find_overall_tilt(study, exclusions, accounts, step))
+  prove excluded_by(study.cells, exclusions).size + spared_by(study.cells, exclusions).size
+    == study.cells.size
+  overall =
+    List.filled_by(exclusions.size, step => find_overall_tilt(study, exclusions, accounts, step))
   joint = find_joint_imbalance(study, exclusions, accounts)
   others = exclusions.filter(it => not it.filter.is_size_range())
   prove identical(others, dishes_and_days_in(exclusions))

@@ -8,7 +8,10 @@ pub fn point_at_day(day: Size?) { @pointed_day = day }
 
 pub fn point_at_dish(dish: Size?) { @pointed_dish = dish }
 
-const bystander_tints: List<Literal> = ["tint-blue", "tint-orange", "tint-cyan", "tint-yellow", "tint-red", "tint-violet", "tint-silver", "tint-tan", "tint-pink"]
+const bystander_tints: List<Literal> = [
+  "tint-blue", "tint-orange", "tint-cyan", "tint-yellow", "tint-red", "tint-violet", "tint-silver",
+  "tint-tan", "tint-pink",
+]
 
 // The class that sets a treatment's color. The others keep theirs whichever row is picked, so there
 // are nine, of which eight are left beside the picked row's.

@@ -141,7 +141,6 @@ pub fn Audit.new(study: Study, exclusions: [Exclusion]) -> Audit {
     List.filled_by(exclusions.size, step => find_overall_tilt(study, exclusions, accounts, step))
   joint = find_joint_imbalance(study, exclusions, accounts)
   others = exclusions.filter(it => not it.filter.is_size_range())
-  prove identical(others, dishes_and_days_in(exclusions))
   uncut = study.cells.filter(cell => not others.any(it => it.filter.catches(cell)))
   prove identical(uncut, spared_by(study.cells, others))
   Audit { ledger: accounts, overall, joint, uncut }

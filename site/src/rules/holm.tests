@@ -1,5 +1,5 @@
 // The method in the ticket's own words.
-fn by_sorting(all: [Probability], m: Int) -> List<F64> {
+pub fn by_sorting(all: [Probability], m: Int) -> List<F64> {
   var adjusted = List.filled(all.size, 0.0), largest = 0.0
   for rank, at in all.sorted_indexes((a, b) => a < b) {
     largest = max(largest, all[at] * F64(m - rank))

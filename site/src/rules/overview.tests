@@ -1,6 +1,7 @@
 import ./exclusion { Filter }
-import ./fixtures { base_study, excluding, three_days }
-import ./holm { Adjusted }
+import ./fixtures { Digit, DrawnFilter, base_study, excluding, three_days }
+import ./holm { Adjusted, by_sorting }
+import ./study { Measurement }
 
 test "there's a row for each treatment but the control, in the table's order" {
   control = each(0..4)
@@ -93,4 +94,34 @@ test "a day's exclusion adjusts the rows afresh, and none says that the day can'
 test "two treatments aren't adjusted" {
   all = adjusted(three_days(), [:dish(7)])
   expect all.m is none and all.rows[0].adjustment is none
+}
+
+// The cells are dealt out to four treatments, a day at a time, and a size of 0 leaves a gap.
+fn dealt(sizes: [Digit]) -> Study {
+  first: List<Digit> = [1, 5, 7, 9, 2]
+  var measurements = List<Measurement>()
+  for at, size in first + sizes {
+    if size > 0 {
+      measurements.push(Measurement {
+        day: "{at / 4}",
+        treatment: "{at % 4}",
+        dish: "A",
+        size: F64(size),
+      })
+    }
+  }
+
+  Study(measurements)
+}
+
+test "both sets of figures are adjusted apart, with the one m" (
+  sizes: List<Digit>,
+  drawn: DrawnFilter,
+) {
+  all = adjusted(dealt(sizes), [drawn.filter()])
+  m = all.rows.count(row => row.unfiltered.sample_size() > 1)
+  expect all.rows.filter_map(row => F64(try row.adjustment?.unfiltered.p))
+    == by_sorting(all.rows.filter_map(row => row.unfiltered.p_value()), m)
+  expect all.rows.filter_map(row => F64(try row.adjustment?.filtered.p))
+    == by_sorting(all.rows.filter_map(row => row.filtered.p_value()), m)
 }

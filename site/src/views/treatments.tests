@@ -180,3 +180,35 @@ test "eight other treatments have colors of their own, which match in the overvi
     expect in_overview == in_dishes.filter(it => it != "control")
   }
 }
+
+test "a long list of warnings opens within a phone's screen, and scrolls" {
+  set_time_limit(120s)
+  tab = open_study(base_study())
+  for day in ["Mon", "Tue", "Wed", "Thu"] { tab.click("Exclude X dish 1 of {day}") }
+  tab.resize(360, 500)
+  tab.click(css("#treatments li:nth-child(1) .flag"))
+  tab.hover(css(".readout p:last-child"))
+  for target in [".floating-panel:has(.readout)", ".readout p:last-child"] {
+    box = tab.bounding_box(css(target))
+    expect box.x >= 0.0
+      and box.x + box.width <= 360.0
+      and box.y >= 0.0
+      and box.y + box.height <= 500.0
+  }
+}
+
+test "a hundred treatments all get a row, on the page and in the record" {
+  set_time_limit(120s)
+  rows = List.filled_by(300, at => "{at / 100},T{at % 100},{100 + at % 100 + at * at % 7}")
+  tab = open_tab("/")
+  paste_table(tab, "day,treatment,size\n{rows.join("\n")}")
+  tab.click("Compare T99")
+  expect names(tab).size == 99 and tab.has_text(css("#adjustment"), "m = 99 ")
+  tab.click("Save the record")
+  expect tab.downloads()[0].text().lines().count(line => line.starts_with("  Adjusted:")) == 198
+}
+
+test "random use of the overview doesn't break the page" {
+  set_time_limit(120s)
+  open_study(base_study(more: ["Once 150"])).run_random_steps(50)
+}

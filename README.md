@@ -63,16 +63,20 @@ These limits stay:
   table with a row for each cell, and columns for the day, the treatment, the dish and the size.
 - **Click** a dish or a day to exclude it, or **drag** across the cells to brush away a range of
   sizes. A range can be typed too. The effect is redrawn beside the unfiltered one as you go.
+- With three or more treatments, **pick** a row of the overview to compare it, or press its flag to
+  read its warnings.
 - Further down are the effect after each exclusion, the effect without each day, and the variation
   divided among treatments, days, dishes and cells.
-- Give each exclusion a reason, and copy or save the written record. Ctrl+Z undoes a change.
+- Give each exclusion a reason, and copy or save the written record. The overview can be saved for a
+  spreadsheet too. Ctrl+Z undoes a change.
 
 ## The rules that it keeps
 
-The proofs run from a table's rows, once they're read, to the figures and the list of warnings that
-`analyze` returns. They cover calls that return, and don't rule out a panic: some indexes, counts and
-`require` lines are checked at run time. Reading the table, handing `analyze` the open study and its
-exclusions, and all wording and drawing are only tested.
+The proofs run from a table's rows, once they're read, to the figures and the warnings that `survey`
+returns for each treatment against the control. They cover calls that return, and don't rule out a
+panic: some indexes, counts and `require` lines are checked at run time, as is that a p is from 0 to 1.
+Reading the table, handing `survey` the open study, its exclusions and its control, and all wording
+and drawing are only tested.
 
 **The sample size is the number of independent experiments that have both treatments.**
 
@@ -114,16 +118,32 @@ exclusions, and all wording and drawing are only tested.
 - Only tested: each day's mean, the warning's words, and that the allowance for rounding is enough.
   The proof is about the floating-point figures, and a test compares them with exact ones.
 
+**No exclusion lowers m, and adjusting never lowers a p or makes a difference clear.**
+
+- Proved: m is the number of rows that have at least two days with both treatments before any
+  exclusion. A row has an adjusted p just if it has a p, and it's never the lower. Its adjusted
+  verdict is its own, except that a clear one is lost at 0.05 or more. Every row warns of just the
+  treatments whose adjusted verdicts the exclusions change, with both verdicts. A row warns that it's
+  clear only by itself just when that's so.
+- Only tested: how far each p is raised. That's compared with a model that sorts, using the same m.
+
+**Each row has its own n, and choosing one never hides another's warning.**
+
+- Proved: each treatment but the control has a row, in the table's order. All that's said above of n,
+  lopsided filters and carrying days holds for every row. `survey` isn't told which row is chosen.
+- Only tested: that the flags and the record give each row's warnings, and the saved overview.
+
 It's also proved that there's a warning whenever the exclusions change the verdict, and that the list
 of warnings is in the order above. And when the effect is zero, any share of the variation that's
 given to treatments is zero. Handing `divide` the right comparison is only tested.
 
 Everything else is only tested: the intervals, p-values and verdicts, the warnings about a day that's
 unpaired or that decides the verdict, the other shares of variation, the notice of hidden warnings,
-the dialog's warnings, the column guess, undo and saving. The statistics are compared with published
-answers. The shares of variation, and the record's counts, shares, sample sizes and lopsided warnings,
-are compared with plain models on generated studies, and the record's lists of cells are read back.
-Page tests read the charts back against a study that was worked by hand.
+the dialog's warnings, the guesses at the columns and the control, undo and saving. The statistics are
+compared with published answers. The shares of variation, and the record's counts, shares, sample
+sizes and lopsided warnings, are compared with plain models on generated studies, and the record's
+lists of cells are read back. Page tests read the charts back against studies that were worked by
+hand.
 
 ## What the brief left open
 
@@ -138,6 +158,11 @@ Page tests read the charts back against a study that was worked by hand.
   warning if a clear difference would stop being clear.
 - **Rounding** is allowed a millionth of a millionth of all the days' means added up. A difference
   within that is zero, and a day that's within that of half carries the result.
+- **A whole word** ends at anything but a letter or a digit. So "ctrl_1" and "Wild-type" have a
+  control's name, and "WT1" and "siCtrl" don't. A new table's comparison is saved along with it.
+- **A row's warnings** open over the page, so that they never move the dishes. Its flag has their
+  number, and as many of their titles as fit. The record gives a warning that all rows share once.
+- **The saved overview** has unrounded numbers, both verdicts and m, but no warnings.
 - **Variation** is divided by nested, weighted sums of squares. These describe the cells that were
   measured, and aren't estimates of variance components.
 - **A row that can't be read stops the table,** since skipping it would be an unrecorded exclusion.
@@ -145,7 +170,8 @@ Page tests read the charts back against a study that was worked by hand.
 - **Names** that differ only in case, or in the kind or number of spaces between their words, are the
   same. Two that differ only by an invisible character stop the table. Sizes can't be negative. A
   table may have 100 days, 100 treatments and 2,000 dishes. It works with 50,000 cells, though the
-  brush then lags, and with 2,000 dishes too a change takes seconds.
+  brush then lags, and with 2,000 dishes too a change takes seconds. With 100 treatments that can be
+  twice as long, since every row is worked out.
 - **A saved table that's no longer accepted** stays saved until another replaces it. The page says
   why, and offers the table and a backup of its exclusions.
 
@@ -155,12 +181,15 @@ In site/src, rules/ has the statistics and the proofs, data/ the samples and the
 the record, the warnings and the dialog's preview, and drawing/ the axes and the brush. None of those
 has a var or a view. The state is in lab.stet, and the markup is in views/.
 
-The spec functions in rules/, and the models in words/model.tests and rules/variation.tests, say again
-what the code does, on purpose. Don't merge them with it, or one slip would change both.
+The spec functions in rules/, and the models in words/model.tests, rules/variation.tests and
+rules/holm.tests, say again what the code does, on purpose. Don't merge them with it, or one slip
+would change both.
 
-The page uses Stet's look, icons, tabs, dialog, toasts, tooltips, shortcuts, uploads, data_table,
-code_view and undo. It leaves out these parts, which might have fitted:
+The page uses Stet's look, icons, tabs, dialog, toasts, tooltips, menus, shortcuts, uploads,
+data_table, code_view and undo. It leaves out these parts, which might have fitted:
 
+- data_table, for the overview. That's a forest plot, whose bars share an axis that cards on a phone
+  would lose. Its rows mustn't be sorted or paged, or change their height under the brush.
 - range_slider, which picks one range of whole numbers. Sizes have fractions, and several ranges can go.
 - tree_view, which draws a list of rows. Here the dishes are pictures, beside cells on a shared axis.
 - zoomable, whose drag would compete with the brush. The log scale spreads out the small sizes.

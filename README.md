@@ -42,6 +42,12 @@ no server, and your data and exclusions stay in your browser.
    earlier opens on the comparison that it had.
 10. **A day that's itself excluded** doesn't draw "can't count toward n". One that loses a treatment
     in any other way does.
+11. **A typed range can be for one day.** It then takes only that day's cells, in every treatment,
+    with the same edges. It's listed as "Sizes under 150 µm² on Tue", and shaded only across that
+    day. The choice goes back to "All days" after each exclusion, and when another study or table is
+    opened. The brush always takes all days.
+12. **A row's flag gives its own titles first,** and then those that every row shares. The opened
+    list and the record keep the order above.
 
 These limits stay:
 
@@ -62,7 +68,8 @@ These limits stay:
 - Pick one of four made-up studies, each with its own trap. Or choose **Paste data**, and give it a
   table with a row for each cell, and columns for the day, the treatment, the dish and the size.
 - **Click** a dish or a day to exclude it, or **drag** across the cells to brush away a range of
-  sizes. A range can be typed too. The effect is redrawn beside the unfiltered one as you go.
+  sizes. A range can be typed too, for all days or for one. The effect is redrawn beside the
+  unfiltered one as you go.
 - With three or more treatments, **pick** a row of the overview to compare it, or press its flag to
   read its warnings.
 - Further down are the effect after each exclusion, the effect without each day, and the variation

@@ -1,0 +1,76 @@
+// Work that was saved before a range could have a day. The page of that time wrote both of these
+// texts, so don't make them again with this one.
+import test_tabs { open_tab }
+import ./pilot { differences }
+
+const saved = `{"open":"pasted","table":{"text":"day,treatment,size\n`
+  + `Mon,Control,80\nMon,Control,100\nMon,Control,120\nMon,Drug,90\nMon,Drug,130\nMon,Drug,160\n`
+  + `Tue,Control,70\nTue,Control,300\nTue,Drug,320\nTue,Drug,900\n`
+  + `Wed,Control,200\nWed,Drug,240\nThu,Control,210\nThu,Drug,260",`
+  + `"columns":{"day":0,"treatment":1,"size":2}},"work":[["pasted",{"exclusions":[`
+  + `{"filter":{"below":95},"reason":"dust"},{"filter":{"above":320},"reason":""},`
+  + `{"filter":{"between":[120,130]},"reason":""},{"filter":{"dish":7},"reason":""},`
+  + `{"filter":{"day":3},"reason":""}],"contrast":{"control":0,"treated":1}}]]}`
+
+const record = """
+  RECORD OF EXCLUSIONS
+  Pasted data: 14 cells in 8 dishes, from 4 independent experiments.
+  Excluded: 8 cells. Kept: 6 cells.
+
+  RESULT
+  Mean cell size, Drug minus Control.
+  Unfiltered: +135 (95% CI −172 to +443, p = 0.256, n = 4). No clear difference.
+  After exclusions: +40.0 (95% CI −9.68 to +89.7, p = 0.074, n = 3). No clear difference.
+
+  EXCLUSIONS, IN ORDER
+  1. Sizes under 95: 3 cells
+     - 2 of 7 Control cells (28.6%)
+     - 1 of 7 Drug cells (14.3%)
+     Reason: dust
+     Difference afterward: +109 (95% CI −105 to +322, p = 0.204, n = 4)
+  2. Sizes over 320: 1 cell
+     - 0 of 5 Control cells (0.0%)
+     - 1 of 6 Drug cells (16.7%)
+     Reason: none given
+     Difference afterward: +36.3 (95% CI +16.4 to +56.1, p = 0.010, n = 4)
+  3. Sizes from 120 to 130: 2 cells
+     - 1 of 5 Control cells (20.0%)
+     - 1 of 5 Drug cells (20.0%)
+     Reason: none given
+     Difference afterward: +42.5 (95% CI +15.3 to +69.7, p = 0.016, n = 4)
+  4. Drug dish 1 of Thu: 1 cell
+     - 0 of 4 Control cells (0.0%)
+     - 1 of 4 Drug cells (25.0%)
+     Reason: none given
+     Difference afterward: +40.0 (95% CI −9.68 to +89.7, p = 0.074, n = 3)
+  5. All of Thu: 1 cell
+     - 1 of 4 Control cells (25.0%)
+     - 0 of 3 Drug cells (0.0%)
+     Reason: none given
+     Difference afterward: +40.0 (95% CI −9.68 to +89.7, p = 0.074, n = 3)
+
+  WARNINGS
+  - Exclusion 1 falls harder on Control. It removes 2 of 7 Control cells (28.6%), but 1 of 7 Drug cells (14.3%).
+  - Exclusion 2 falls harder on Drug. It removes 1 of 6 Drug cells (16.7%), but 0 of 5 Control cells (0.0%).
+  - Exclusion 4 falls harder on Drug. It removes 1 of 4 Drug cells (25.0%), but 0 of 4 Control cells (0.0%).
+  - Exclusion 5 falls harder on Control. It removes 1 of 4 Control cells (25.0%), but 0 of 3 Drug cells (0.0%).
+
+  METHOD
+  Cells were averaged by dish, and dishes by day and treatment. The days were compared by a two-sided paired t-test, where n is the number of days that have both treatments. A cell that several exclusions catch is counted under the first. Each share is of the cells that were left at that step. A difference is clear if its 95% interval leaves out zero.
+
+  EXCLUDED CELLS, NUMBERED IN THE ORDER OF THE DATA
+  By exclusion 1: 1, 4, 7
+  By exclusion 2: 10
+  By exclusion 3: 3, 5
+  By exclusion 4: 14
+  By exclusion 5: 13
+  """
+
+test "work that was saved earlier has the same exclusions, figures and record" with test_tabs {
+  tab = open_tab("/")
+  tab.store(:local, "notebook", saved)
+  tab.reload()
+  expect differences(tab) == ["+135", "+40.0"]
+  tab.click("Save the record")
+  expect tab.downloads()[0].text() == record
+}

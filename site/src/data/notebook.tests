@@ -1,3 +1,4 @@
+import ../rules/fixtures { excluding }
 import ../rules/study { Measurement }
 
 fn study_with(treatments: [Str]) -> Study {
@@ -20,4 +21,9 @@ test "a word ends at anything but a letter or a digit" {
   expect control_of(["Taxol", name]) == name
   expect control_of(["Taxol", "WT1", "siCtrl", "Controlled", "Mocké", "Wild", "Wild types"])
     == "Taxol"
+}
+
+test "a saved range for a day that the study doesn't have is left out" {
+  work = Work { exclusions: excluding([:on_day(1, :below(5.0)), :on_day(0, :below(5.0))]) }
+  expect work.fitted_to(study_with(["Control", "Drug"])).exclusions == work.exclusions[1..]
 }

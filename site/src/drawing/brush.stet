@@ -32,6 +32,6 @@ pub fn stretch(filter: Filter, axis: Scale) -> (F64, F64)? {
     :below(limit) => (0.0, axis.position(limit))
     :above(limit) => (axis.position(limit), 100.0)
     :between(low, high) => (axis.position(low), axis.position(high))
-    :dish(_) | :day(_) => none
+    :on_day(_, _) | :dish(_) | :day(_) => none
   }
 }

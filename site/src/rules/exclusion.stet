@@ -2,9 +2,18 @@
 import json { Json }
 import ./study { Cell, Study }
 
-// A range of sizes applies to every dish alike. `between` takes in both of its ends, while `below`
-// and `above` spare a cell that's right on the limit.
-pub type Filter = below(F64) | above(F64) | between(F64, F64) | dish(Size) | day(Size)
+// `between` takes in both of its ends, while `below` and `above` spare a cell that's right on the
+// limit.
+pub type SizeRange = below(F64) | above(F64) | between(F64, F64)
+
+// The first three are ranges for all days, which saved work has under these names.
+pub type Filter =
+  | below(F64)
+  | above(F64)
+  | between(F64, F64)
+  | on_day(day: Size, range: SizeRange)
+  | dish(Size)
+  | day(Size)
 
 pub data Exclusion { filter: Filter, reason: Text = "" }
 pub Exclusion is Json
@@ -16,6 +25,9 @@ pub spec fn is_caught(cell: Cell, filter: Filter) -> Bool {
     :below(limit) => cell.size < limit
     :above(limit) => limit < cell.size
     :between(low, high) => low <= cell.size and cell.size <= high
+    :on_day(day, :below(limit)) => cell.day == day and cell.size < limit
+    :on_day(day, :above(limit)) => cell.day == day and limit < cell.size
+    :on_day(day, :between(low, high)) => cell.day == day and low <= cell.size and cell.size <= high
     :dish(dish) => cell.dish == dish
     :day(day) => cell.day == day
   }
@@ -38,7 +50,7 @@ pub spec fn spared_by(cells: [Cell], exclusions: [Exclusion]) -> [Cell] {
 }
 
 pub spec fn size_ranges_in(exclusions: [Exclusion]) -> [Exclusion] {
-  exclusions.filter(it => it.filter is :below(_) | :above(_) | :between(_, _))
+  exclusions.filter(it => it.filter is :below(_) | :above(_) | :between(_, _) | :on_day(_, _))
 }
 
 pub spec fn dishes_and_days_in(exclusions: [Exclusion]) -> [Exclusion] {
@@ -52,6 +64,14 @@ pub spec fn charged_to(cells: [Cell], exclusions: [Exclusion], step: Int) -> [Ce
   caught_by(spared_by(cells, exclusions[..step]), exclusions[step].filter)
 }
 
+pub fn SizeRange.on_all_days(self) -> Filter {
+  match self {
+    :below(limit) => :below(limit)
+    :above(limit) => :above(limit)
+    :between(low, high) => :between(low, high)
+  }
+}
+
 pub fn Filter.catches(self, cell: Cell) -> Bool {
   claim result == is_caught(cell, self)
 
@@ -59,6 +79,7 @@ pub fn Filter.catches(self, cell: Cell) -> Bool {
     :below(limit) => cell.size < limit
     :above(limit) => cell.size > limit
     :between(low, high) => low <= cell.size <= high
+    :on_day(day, range) => cell.day == day and range.on_all_days().catches(cell)
     :dish(dish) => cell.dish == dish
     :day(day) => cell.day == day
   }
@@ -72,7 +93,7 @@ pub fn Filter.caught(self, cells: [Cell]) -> List<Cell> {
 
 pub fn Filter.is_size_range(self) -> Bool {
   match self {
-    :below(_) | :above(_) | :between(_, _) => true
+    :below(_) | :above(_) | :between(_, _) | :on_day(_, _) => true
     :dish(_) | :day(_) => false
   }
 }
@@ -82,6 +103,6 @@ pub fn Filter.fits(self, study: Study) -> Bool {
   match self {
     :below(_) | :above(_) | :between(_, _) => true
     :dish(dish) => dish < study.dishes.size
-    :day(day) => day < study.days.size
+    :day(day) | :on_day(day, _) => day < study.days.size
   }
 }

@@ -41,13 +41,24 @@ pub fn excluding(filters: [Filter]) -> List<Exclusion> {
   filters.map(filter => Exclusion { filter })
 }
 
-pub type DrawnFilter = below(Digit) | above(Digit) | between(Digit, Digit) | dish(Digit) | day(Few)
+pub type DrawnFilter =
+  | below(Digit)
+  | above(Digit)
+  | between(Digit, Digit)
+  | below_on(Few, Digit)
+  | above_on(Few, Digit)
+  | between_on(Few, Digit, Digit)
+  | dish(Digit)
+  | day(Few)
 
 pub fn DrawnFilter.filter(self) -> Filter {
   match self {
     :below(limit) => :below(F64(limit))
     :above(limit) => :above(F64(limit))
     :between(low, high) => :between(F64(low), F64(high))
+    :below_on(day, limit) => :on_day(day, :below(F64(limit)))
+    :above_on(day, limit) => :on_day(day, :above(F64(limit)))
+    :between_on(day, low, high) => :on_day(day, :between(F64(low), F64(high)))
     :dish(dish) => :dish(dish)
     :day(day) => :day(day)
   }
@@ -94,4 +105,18 @@ pub fn base_study(y: Str = "104 128 120 144", more: [Str] = []) -> Study {
   ]
   series.extend(more)
   study_of_series(series)
+}
+
+// Tuesday's debris is nearly as big as Monday's healthy cells.
+pub fn dirty_tuesday(more: [Str] = []) -> Study {
+  var lines: List<Str> = [
+    "Mon Control A 80 100 120 140",
+    "Mon Drug A 90 120 130 160",
+    "Tue Control A 70 300 320 340",
+    "Tue Drug A 30 320 340 360",
+    "Wed Control A 200 220 240 260",
+    "Wed Drug A 212 240 260 280",
+  ]
+  lines.extend(more)
+  study_of(lines)
 }

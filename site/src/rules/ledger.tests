@@ -1,4 +1,4 @@
-import ./fixtures { DrawnCell, DrawnFilter, drawn_study, excluding, study_of }
+import ./fixtures { DrawnCell, DrawnFilter, dirty_tuesday, drawn_study, excluding, study_of }
 
 fn numbers(cells: [Cell]) -> List<Int> { cells.map(cell => cell.number) }
 
@@ -14,6 +14,17 @@ test "a cell on the limit is spared by an open range, and caught by a closed one
   study = study_of(["Mon Control A 1 2 3 4"])
   expect numbers(Ledger(study, excluding([:below(2.0), :above(3.0)])).kept) == [2, 3]
   expect numbers(Ledger(study, excluding([:between(2.0, 3.0)])).kept) == [1, 4]
+}
+
+test "a range for one day takes only that day's cells, with the same edges" {
+  ranges = excluding([
+    :on_day(2, :between(212.0, 220.0)),
+    :on_day(0, :below(100.0)),
+    :on_day(0, :above(130.0)),
+    :on_day(2, :below(150.0)),
+  ])
+  expect Ledger(dirty_tuesday(), ranges).entries.map(entry => numbers(entry.removed))
+    == [[18, 21], [1, 5], [4, 8], []]
 }
 
 test "the order of the exclusions doesn't change what's kept" (

@@ -118,6 +118,20 @@ test "a lone size range is warned of once, whether it comes before a day's exclu
   ]
 }
 
+test "ranges for one day are judged together with the other size ranges" {
+  filters: List<Filter> = [
+    :below(40.0), :on_day(1, :below(100.0)), :on_day(2, :below(100.0)), :day(0),
+  ]
+  expect said_of_cuts(sliced(), filters) == [
+    "Together, the size ranges fall harder on Drug. In the dishes left on the days compared, they remove {sliced_counts}",
+  ]
+}
+
+test "a day that its own range empties is said not to count" {
+  expect said_of_n(three_days(), [:on_day(1, :below(1000.0))])
+    == ["Tue can't count toward n. A day counts only if it has both Control and Drug cells."]
+}
+
 // The days are D0, D1 and so on, and each has a Control of 100.
 fn with_gains(gains: [Int]) -> Study {
   var lines = List<Text>()

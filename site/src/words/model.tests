@@ -22,6 +22,9 @@ fn fates_of(cells: [DrawnCell], filters: [DrawnFilter]) -> List<Fate> {
       :below(limit) => cell.size < limit
       :above(limit) => cell.size > limit
       :between(low, high) => low <= cell.size <= high
+      :below_on(day, limit) => cell.day == day and cell.size < limit
+      :above_on(day, limit) => cell.day == day and cell.size > limit
+      :between_on(day, low, high) => cell.day == day and low <= cell.size <= high
       :dish(position) => dishes.get(position) == dish
       :day(day) => cell.day == day
     })

@@ -18,6 +18,7 @@ pub fn filter(study: Study, rule: Filter) -> Text {
     :below(limit) => with_unit("Sizes under {exact(limit)}", study.unit)
     :above(limit) => with_unit("Sizes over {exact(limit)}", study.unit)
     :between(low, high) => with_unit("Sizes from {exact(low)} to {exact(high)}", study.unit)
+    :on_day(day, range) => "{filter(study, range.on_all_days())} on {study.days[day]}"
     :dish(dish) => study.dish_title(dish)
     :day(day) => "All of {study.days[day]}"
   }

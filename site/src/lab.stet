@@ -24,6 +24,9 @@ var history = undo.History<Notebook>.new(max_steps: 200)
 var brush: Brush? = none
 var typed_reason: TypedReason? = none
 
+// The day that the next typed range is for, or none for all days.
+pub var range_day: Size? = none
+
 pub live can_undo = @history.can_undo()
 pub live can_redo = @history.can_redo()
 
@@ -115,13 +118,19 @@ pub fn open(chosen: Source) {
   change(it => it.open = chosen)
 }
 
-pub fn open_table(own: Table, first: Contrast) { change(it => it.replace_table(own, first)) }
+pub fn open_table(own: Table, first: Contrast) {
+  @range_day = none
+  change(it => it.replace_table(own, first))
+}
 
 pub fn compare(chosen: Contrast) { change(it => it.change_work(open => open.contrast = chosen)) }
 
 pub fn is_excluded(filter: Filter) -> Bool { @work.has(filter) }
 
-pub fn exclude(filter: Filter) { change(it => it.change_work(open => open.add(filter))) }
+pub fn exclude(filter: Filter) {
+  @range_day = none
+  change(it => it.change_work(open => open.add(filter)))
+}
 
 pub fn put_back(filter: Filter) { change(it => it.change_work(open => open.remove(filter))) }
 
@@ -150,6 +159,15 @@ task save_reason_on_leaving {
 
 pub fn toggle(filter: Filter) {
   if is_excluded(filter) { put_back(filter) } else { exclude(filter) }
+}
+
+pub fn choose_range_day(day: Size?) { @range_day = day }
+
+// A day goes by its position, so it can't outlast its study, which Undo or another tab may change.
+task forget_range_day {
+  restart on @source, @table
+
+  @range_day = none
 }
 
 pub fn would_remove_any(filter: Filter) -> Bool {

@@ -79,3 +79,10 @@ pub fn exclude_under(tab: BrowserTab, limit: Str) {
   tab.type("Limit", limit)
   tab.click("Exclude")
 }
+
+pub const day_choice = "Day of the range"
+
+pub fn exclude_under_on(tab: BrowserTab, limit: Str, day: Str) {
+  tab.type(day_choice, day)
+  exclude_under(tab, limit)
+}

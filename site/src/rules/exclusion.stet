@@ -72,6 +72,11 @@ pub fn SizeRange.on_all_days(self) -> Filter {
   }
 }
 
+// With no day, it's for all of them.
+pub fn SizeRange.on(self, day: Size?) -> Filter {
+  if day is some(only) { :on_day(only, self) } else { @on_all_days() }
+}
+
 pub fn Filter.catches(self, cell: Cell) -> Bool {
   claim result == is_caught(cell, self)
 

@@ -1,12 +1,12 @@
 // The brush's twin, for the keyboard and for a limit that a protocol has already set.
 import ../lab
-import ../rules/exclusion { Filter }
+import ../rules/exclusion { SizeRange }
 import ../rules/study { CellSize }
 import ./lane
 
 type Reach = under | over | between
 
-fn filter_of(reach: Reach, limit: CellSize?, other_limit: CellSize?) -> Filter? {
+fn range_of(reach: Reach, limit: CellSize?, other_limit: CellSize?) -> SizeRange? {
   first: F64 = try limit
   match reach {
     :under => :below(first)
@@ -22,7 +22,7 @@ pub view RangeForm() {
   var reach = Reach.under
   var limit: CellSize? = none
   var other_limit: CellSize? = none
-  live filter = filter_of(@reach, @limit, @other_limit)
+  live filter = range_of(@reach, @limit, @other_limit)?.on(lab.range_day)
 
   fn submit() {
     if lane.exclude_sizes(@filter else return) { (@limit, @other_limit) = (none, none) }
@@ -39,6 +39,17 @@ pub view RangeForm() {
       <input aria-label="Other limit" inputmode="decimal" value={edit @other_limit}/>
     }
     <span>{lab.study.unit}</span>
+    <div class="when">
+      <span>"on"</span>
+      <select
+        aria-label="Day of the range"
+        value={lab.range_day}
+        on.change={lab.choose_range_day(value)}
+      >
+        <option value="">"All days"</option>
+        for i, name in lab.study.days key i { <option value="{i}">{name}</option> }
+      </select>
+    </div>
     <button disabled={@filter is none}>"Exclude"</button>
   </form>
 }

@@ -1,0 +1,189 @@
+import test_tabs { BrowserTab, css, open_tab }
+import ../pilot {
+  day_choice, differences, exclude_under, exclude_under_on, open_pilot, open_study, paste_table,
+  pilot_table, warnings,
+}
+import ../rules/fixtures { dirty_tuesday }
+
+with test_tabs
+
+fn choices(tab: BrowserTab) -> List<Text> { tab.texts(css(".when option")) }
+
+fn chosen(tab: BrowserTab) -> Text {
+  choices(tab)[tab.value(day_choice).to_int().map(day => day + 1) else 0]
+}
+
+fn listed(tab: BrowserTab) -> List<Text> { tab.texts(css("#trail .what strong"))[1..] }
+
+fn download(tab: BrowserTab, button: Str) -> Text {
+  tab.click(button)
+  (tab.downloads().last() else panic("nothing was saved")).text()
+}
+
+// What follows `label` on each line of the record that starts with it.
+fn recorded(tab: BrowserTab, label: Str) -> List<Text> {
+  text = download(tab, "Save the record")
+  text.lines().filter_map(line => Text(try line.trim().strip_prefix(label)))
+}
+
+fn taken(tab: BrowserTab) -> List<Text> { recorded(tab, "By exclusion ") }
+
+test "a range for Tuesday takes its debris, and leaves Monday's cells" {
+  tab = open_study(dirty_tuesday())
+  expect choices(tab) == ["All days", "Mon", "Tue", "Wed"] and chosen(tab) == "All days"
+  exclude_under_on(tab, "150", "Tue")
+  expect listed(tab) == ["Sizes under 150 on Tue"] and chosen(tab) == "All days"
+  expect differences(tab) == ["+12.7", "+17.7"]
+  expect warnings(tab)
+    == ["The exclusions change the conclusion", "The verdict is one day from being lost"]
+
+  expect recorded(tab, "1. ") == ["Sizes under 150 on Tue: 2 cells"] and taken(tab) == ["1: 9, 13"]
+  expect recorded(tab, "Unfiltered: ")
+    == ["+12.7 (95% CI −4.24 to +29.6, p = 0.084, n = 3). No clear difference."]
+  expect recorded(tab, "After exclusions: ")
+    == ["+17.7 (95% CI +11.4 to +23.9, p = 0.007, n = 3). Clearly larger."]
+  expect download(tab, "Save every cell").lines()[1..].filter(row => not row.ends_with(","))
+    == ["9,Tue,Control,1,70,1", "13,Tue,Drug,1,30,1"]
+}
+
+test "a range for all days is as it was, and the brush takes all days whichever is chosen" {
+  tab = open_study(dirty_tuesday())
+  exclude_under(tab, "95")
+  expect recorded(tab, "1. ") == ["Sizes under 95: 4 cells"] and taken(tab) == ["1: 1, 5, 9, 13"]
+  expect differences(tab)[1] == "+18.2" and tab.has_text(css("#filtered"), "p = 0.003")
+
+  tab.click("Undo")
+  tab.type(day_choice, "Tue")
+
+  // This is Tuesday's own lane. Its sizes run from 30 to 360, with a margin of 4% at each end.
+  lane = css(`.day[aria-label="Tue"] .control .lane`)
+  tab.point_at(lane, tab.bounding_box(lane).width * (65.0 / 330.0 + 0.04) / 1.08, 10.0)
+  tab.pointer_down()
+  tab.point_at(lane, 1.0, 10.0)
+  tab.pointer_up()
+  expect taken(tab) == ["1: 1, 5, 9, 13"] and chosen(tab) == "All days"
+}
+
+test "the same limit on two days is two exclusions, each with its own reason and its own way back" {
+  set_time_limit(120s)
+  tab = open_study(dirty_tuesday())
+  for day in ["Tue", "Mon"] { exclude_under_on(tab, "95", day) }
+  tab.type("Reason for exclusion 2", "dust")
+  for is_reloaded in [false, true] {
+    if is_reloaded { tab.reload() }
+    expect listed(tab) == ["Sizes under 95 on Tue", "Sizes under 95 on Mon"]
+    expect taken(tab) == ["1: 9, 13", "2: 1, 5"] and differences(tab)[1] == "+18.2"
+    expect recorded(tab, "Reason: ") == ["none given", "dust"]
+  }
+
+  tab.click("Put back exclusion 1")
+  expect listed(tab) == ["Sizes under 95 on Mon"] and tab.value("Reason for exclusion 1") == "dust"
+  expect differences(tab)[1] == "+13.2" and tab.has_text(css("#filtered"), "p = 0.085")
+  tab.click("Undo")
+  expect differences(tab)[1] == "+18.2"
+}
+
+test "each kind of range can have a day, and keeps its edges" {
+  set_time_limit(120s)
+  tab = open_study(dirty_tuesday())
+  tab.type("Kind of range", "between")
+  tab.type(day_choice, "Wed")
+  tab.type("Limit", "212")
+  tab.type("Other limit", "220")
+  tab.click("Exclude")
+  expect listed(tab) == ["Sizes from 212 to 220 on Wed"] and taken(tab) == ["1: 18, 21"]
+  expect differences(tab)[1] == "+15.6"
+
+  tab.click("Undo")
+  tab.type("Kind of range", "under")
+  exclude_under_on(tab, "100", "Mon")
+  expect taken(tab) == ["1: 1, 5"]
+
+  tab.click("Undo")
+  tab.type("Kind of range", "over")
+  tab.type(day_choice, "Mon")
+  tab.type("Limit", "130")
+  tab.click("Exclude")
+  expect listed(tab) == ["Sizes over 130 on Mon"] and taken(tab) == ["1: 4, 8"]
+  expect differences(tab)[1] == "+12.1"
+}
+
+test "the day comes after the unit" {
+  tab = open_pilot()
+  exclude_under_on(tab, "150", "Wed")
+  expect listed(tab) == ["Sizes under 150 µm on Wed"]
+}
+
+test "a day with no cells in the range adds nothing, and stays chosen until another table opens" {
+  tab = open_study(dirty_tuesday())
+  exclude_under_on(tab, "150", "Wed")
+  expect tab.is_visible("There are no cells left in that range.")
+  expect listed(tab) == [] and chosen(tab) == "Wed"
+
+  paste_table(tab, "day,treatment,size\nThu,Control,5\nThu,Drug,6\nFri,Control,7\nFri,Drug,9")
+  expect choices(tab) == ["All days", "Thu", "Fri"] and chosen(tab) == "All days"
+  exclude_under(tab, "8")
+  expect listed(tab) == ["Sizes under 8"]
+}
+
+test "a range for one day takes that day's cells of every treatment" {
+  tab = open_study(dirty_tuesday(more: [
+    "Mon Low A 85 105 125 145",
+    "Tue Low A 50 310 330 350",
+    "Wed Low A 202 222 242 262",
+  ]))
+  exclude_under_on(tab, "150", "Tue")
+  expect taken(tab) == ["1: 9, 13, 29"] and tab.has_text(css("#treatments"), "m = 2 ")
+  expect tab.texts(css(".figures:last-child :is(.amount b, .count, .holm)"))
+    == ["+17.7", "n = 3", "adjusted p = 0.013", "+5.67", "n = 3", "adjusted p = 0.136"]
+}
+
+type Leaving = other_study | same_table | undone_table | other_tabs_table | dish | all_days
+
+test "the choice goes back to all days with another study or table, or after any exclusion" {
+  set_time_limit(120s)
+  leaving = each(Leaving.all)
+  renamed = pilot_table.replace("Tue", "Fri")
+  tab = open_pilot()
+  paste_table(tab, renamed)
+  tab.type(day_choice, "Fri")
+  match leaving {
+    :other_study => for study in ["One lucky day", "Your data"] { tab.click(study) }
+    :same_table => paste_table(tab, renamed)
+    :undone_table => tab.click("Undo")
+    :other_tabs_table => paste_table(open_tab("/"), pilot_table)
+    :dish => tab.click("Exclude Drug dish B of Wed")
+    :all_days => tab.type(day_choice, "All days")
+  }
+
+  expect chosen(tab) == "All days"
+  exclude_under(tab, "200")
+  expect listed(tab).last() == "Sizes under 200 µm"
+}
+
+test "the choice outlasts a reason, another comparison and another tab's exclusion" {
+  set_time_limit(120s)
+  (tab, other) = (open_pilot(), open_tab("/"))
+  tab.click("Exclude Drug dish B of Wed")
+  tab.type(day_choice, "Tue")
+  tab.type("Reason for exclusion 1", "Mold")
+  tab.type("Control group", "Drug")
+  other.click("Exclude Mon")
+  exclude_under(tab, "200")
+  expect listed(tab) == ["Drug dish B of Wed", "All of Mon", "Sizes under 200 µm on Tue"]
+}
+
+test "the form fits a small phone, however long a day's name is" {
+  day = "Tuesday-the-tenth-of-November-2026-after-the-incubator-was-mended"
+  tab = open_tab("/")
+  paste_table(tab, pilot_table.replace("Tue", day))
+  tab.resize(320, 640)
+  exclude_under_on(tab, "200", day)
+  tab.type("Kind of range", "between")
+  tab.type(day_choice, day)
+  form = tab.bounding_box(css("#trail form"))
+  expect form.x >= 0.0 and form.x + form.width <= 320.0
+  expect tab.bounding_boxes(css("#trail form :is(select, input, button)"))
+    .all(box => box.x >= form.x and box.x + box.width <= form.x + form.width)
+  expect not tab.overflows_horizontally(css("html"))
+}

@@ -26,12 +26,14 @@ pub fn Brush.move_to(edit self, position: F64, axis: Scale, sizes: [F64]) {
   }
 }
 
-// The stretch of the axis that a filter covers, if it goes by size.
-pub fn stretch(filter: Filter, axis: Scale) -> (F64, F64)? {
+// The stretch of the axis that a filter covers in one day's lanes, if it goes by size. With no day,
+// that's in the lane that has all days.
+pub fn stretch(filter: Filter, day: Size?, axis: Scale) -> (F64, F64)? {
   match filter {
     :below(limit) => (0.0, axis.position(limit))
     :above(limit) => (axis.position(limit), 100.0)
     :between(low, high) => (axis.position(low), axis.position(high))
+    :on_day(only, range) if day == only => stretch(range.on_all_days(), day, axis)
     :on_day(_, _) | :dish(_) | :day(_) => none
   }
 }

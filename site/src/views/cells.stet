@@ -11,7 +11,7 @@ import ./links { tint }
 pub view Strips(day: Size, treatment: Size, dishes: List<Tally>) {
   live mean = comparison.day_mean(lab.overview.ledger.kept, day, treatment)
 
-  <Lane>
+  <Lane day={day}>
     if @mean is some(size) {
       <i class="day-mean" style.left="{lane.axis.position(size)}%"></i>
     }

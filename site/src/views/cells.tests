@@ -1,5 +1,5 @@
 import test_tabs { BrowserTab, css }
-import ../pilot { number_in, open_pilot, read_off }
+import ../pilot { exclude_under_on, number_in, open_pilot, read_off }
 
 with test_tabs
 
@@ -49,6 +49,14 @@ test "a histogram keeps the outline of what's been excluded" {
   expect bars(tab, ".histogram.treated .all") == [50.0, 50.0, 50.0, 50.0, 100.0, 50.0]
   expect bars(tab, ".histogram.treated .kept") == [50.0, 50.0, 50.0, 50.0]
   expect bars(tab, ".histogram.control .kept") == [50.0, 100.0, 50.0, 50.0]
+}
+
+test "a histogram grays just the cells that a range for one day takes" {
+  tab = open_pilot()
+  exclude_under_on(tab, "220", "Tue")
+  expect bars(tab, ".histogram.treated .all") == [50.0, 50.0, 50.0, 50.0, 100.0, 50.0]
+  expect bars(tab, ".histogram.treated .kept") == [50.0, 50.0, 50.0, 100.0, 50.0]
+  expect tab.texts(css(".captions p")) == ["Control 5 of 7 kept", "Drug 6 of 7 kept"]
 }
 
 test "pointing at a dish lights up its cells" {

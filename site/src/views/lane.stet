@@ -8,8 +8,6 @@ import ../rules/exclusion { Filter }
 pub var is_log = false
 pub live axis = if @is_log { scale.logarithmic(lab.sizes) } else { scale.linear(lab.sizes) }
 
-live bands = lab.exclusions.filter_map(it => brush.stretch(it.filter, @axis))
-
 pub fn toggle_log() { @is_log = not @is_log }
 
 // Returns false, and says why, if the filter would only clutter the record.
@@ -25,7 +23,10 @@ pub fn exclude_sizes(filter: Filter) -> Bool {
 
 fn position(event: PointerEvent) -> F64 { 100.0 * event.x / max(event.width, 1.0) }
 
-pub view Lane(children: view()) {
+// `day` is that of the lane's cells, if they all have the same.
+pub view Lane(children: view(), day: Size? = none) {
+  live bands = lab.exclusions.filter_map(it => brush.stretch(it.filter, day, @axis))
+
   <div
     class="lane"
     on.pointerdown={

@@ -1,5 +1,9 @@
 import test_tabs { BrowserTab, css }
-import ../pilot { differences, open_pilot, paste_table, pilot_table, warnings }
+import ../pilot {
+  differences, exclude_under, exclude_under_on, open_pilot, open_study, paste_table, pilot_table,
+  warnings,
+}
+import ../rules/fixtures { dirty_tuesday }
 
 with test_tabs
 
@@ -86,4 +90,28 @@ test "a finger can brush, and a touch that's interrupted leaves nothing" {
     if is_interrupted { tab.cancel_touch() } else { tab.finger_up() }
     expect differences(tab)[1] == if is_interrupted { "+38.0 µm" } else { "+30.0 µm" }
   }
+}
+
+// How many bands are across the histograms, and then across each day's two lanes.
+fn band_counts(tab: BrowserTab) -> List<Int> {
+  [".overview", `[aria-label="Mon"]`, `[aria-label="Tue"]`, `[aria-label="Wed"]`].map(
+    part => tab.count(css("{part} .band"))
+  )
+}
+
+test "a range for one day is shaded only across that day, and one for all days everywhere" {
+  tab = open_study(dirty_tuesday())
+  exclude_under_on(tab, "150", "Tue")
+  expect band_counts(tab) == [0, 0, 2, 0]
+  exclude_under_on(tab, "85", "Mon")
+  expect band_counts(tab) == [0, 2, 2, 0]
+  exclude_under(tab, "95")
+  expect band_counts(tab) == [1, 4, 4, 2]
+}
+
+test "a day's band ends at its limit" {
+  tab = open_pilot()
+  exclude_under_on(tab, "170", "Wed")
+  bands = tab.bounding_boxes(css(".band"))
+  expect bands.size == 2 and bands.all(band => band.width.is_near(x_of(tab, 170.0), 1.0))
 }

@@ -6,7 +6,7 @@ import ../lab
 import ../rules/analysis { Analysis }
 import ../rules/comparison { Comparison }
 import ../rules/holm { Adjusted }
-import ../words/cautions
+import ../words/cautions { Caution }
 import ../words/numbers { counted, p_value, signed }
 import ../words/phrases
 import ./dated { Dated }
@@ -16,6 +16,8 @@ import ./links { tint }
 pub view Treatments(m: Int) {
   live axis =
     effect_axis(lab.overview.rows.flat_map(row => [row.unfiltered.estimate, row.filtered.estimate]))
+  live said = lab.overview.rows.map(row => cautions.explain_all(lab.study, row))
+  live shared = cautions.shared_titles(@said)
 
   <section class="panel dark" id="treatments" aria-label="Overview of every treatment">
     <header>
@@ -30,7 +32,9 @@ pub view Treatments(m: Int) {
     </header>
     <div class="plot">
       <ul>
-        for row in lab.overview.rows key row.contrast.treated { <Row found={row} axis={@axis}/> }
+        for at, row in lab.overview.rows key row.contrast.treated {
+          <Row found={row} said={@said[at]} shared={@shared} axis={@axis}/>
+        }
       </ul>
       <div class="axis">
         <div class="bar"><Ticks axis={@axis}/></div>
@@ -40,7 +44,7 @@ pub view Treatments(m: Int) {
   </section>
 }
 
-view Row(found: Analysis, axis: Scale) {
+view Row(found: Analysis, said: List<Caution>, shared: List<Text>, axis: Scale) {
   adjustment = found.adjustment else return
   name = lab.study.treatments[found.contrast.treated]
 
@@ -54,7 +58,9 @@ view Row(found: Analysis, axis: Scale) {
       >
         {name}
       </button>
-      if not found.warnings.is_empty() { <Flag name={name} found={found}/> }
+      if not said.is_empty() {
+        <Flag name={name} found={found} said={said} shared={shared}/>
+      }
     </div>
     <Figures
       label="Unfiltered"
@@ -73,20 +79,18 @@ view Row(found: Analysis, axis: Scale) {
 }
 
 // The warnings open over the page, since room for them in the row would move the dishes.
-view Flag(name: Str, found: Analysis) {
-  live said = cautions.explain_all(lab.study, found)
-
+view Flag(name: Str, found: Analysis, said: List<Caution>, shared: List<Text>) {
   <menus.Popover class="plain flag" popup_label="Warnings for {name}">
     view label() {
       <Icon name={icons.triangle_alert}/>
       <span>
-        <b>"{counted(@said.size, "warning", "warnings")}: "</b>
-        {@said.map(caution => caution.title).join(" · ")}
+        <b>"{counted(said.size, "warning", "warnings")}: "</b>
+        {cautions.own_titles_first(said, shared).join(" · ")}
       </span>
     }
     <div class="readout">
       <h3>{phrases.contrast(lab.study, found.contrast)}</h3>
-      for i, caution in @said key i {
+      for i, caution in said key i {
         <p>
           <strong><Dated text={caution.title}/></strong>
           <span><Dated text={caution.detail}/></span>

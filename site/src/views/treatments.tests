@@ -104,6 +104,19 @@ test "a row's carrying day can be read while another row is chosen" {
   expect tab.value("Treated group") == "1"
 }
 
+test "a flag gives its row's own titles first, and its list and the record keep their order" {
+  (own, shared) =
+    ("The verdict is one day from being lost", "The exclusions change Y's adjusted verdict")
+  tab = open_study(base_study())
+  tab.click("Exclude Thu")
+  flags = tab.texts(css(".flag"))
+  expect flags[0] == "2 warnings: {own} · {shared}" and flags[2] == "1 warning: {shared}"
+  expect read_flag(tab, 1).chunks(2).map(caution => caution[0]) == [shared, own]
+
+  tab.click("Save the record")
+  expect tab.downloads()[0].text().contains("WARNINGS\n- {shared}.")
+}
+
 test "a row's lopsided cut can be read while another row is chosen" {
   tab = open_study(study_of([
     "Mon Control A 10×400", "Mon Low A 3×50 7×400", "Mon High A 9×50 400",

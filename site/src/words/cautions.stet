@@ -13,6 +13,18 @@ pub fn explain_all(study: Study, found: Analysis) -> List<Caution> {
   found.warnings.map(warning => explain(study, found, warning))
 }
 
+// The titles that every row has. A flag shows no details, so those may differ.
+pub fn shared_titles(rows: [List<Caution>]) -> List<Text> {
+  first = rows.first() else return []
+  first.map(it => it.title).filter(title => rows.all(row => row.any(it => it.title == title)))
+}
+
+// A phone has room for just the start of a flag, which should tell its row from the others.
+pub fn own_titles_first(said: [Caution], shared: [Text]) -> List<Text> {
+  titles = said.map(it => it.title)
+  titles.filter(title => not shared.has(title)) + titles.filter(title => shared.has(title))
+}
+
 pub fn explain(study: Study, found: Analysis, warning: Warning) -> Caution {
   match warning {
     :lopsided(step, tilts) => lopsided(study, step, tilts)

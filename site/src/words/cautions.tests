@@ -168,3 +168,13 @@ test "a warning about days goes by the pair's own verdict" {
   expect said(base_study(y: "103 128 120 145"), [], treated: 2)[1]
     .starts_with("The verdict is one day from being lost.")
 }
+
+test "a title goes last in a flag only if every row has it, whatever its details" {
+  rows: List<List<Caution>> = ["a b c d", "a b c", "c e a"].map(titles => {
+    titles.split(' ').list().map(title => Caution { title, detail: titles })
+  })
+
+  expect rows.map(said => own_titles_first(said, shared_titles(rows)).join(" "))
+    == ["b d a c", "b a c", "e c a"]
+  expect shared_titles(rows + [List<Caution>()]) == []
+}

@@ -65,6 +65,11 @@ pub spec fn charged_to(cells: [Cell], exclusions: [Exclusion], step: Int) -> [Ce
 }
 
 pub fn SizeRange.on_all_days(self) -> Filter {
+  // A range has the same edges, whether it's for one day or for all.
+  claim every cell: Cell {
+    is_caught(cell, result) == is_caught(cell, :on_day(cell.day, self))
+  }
+
   match self {
     :below(limit) => :below(limit)
     :above(limit) => :above(limit)
@@ -74,6 +79,11 @@ pub fn SizeRange.on_all_days(self) -> Filter {
 
 // With no day, it's for all of them.
 pub fn SizeRange.on(self, day: Size?) -> Filter {
+  claim every cell: Cell {
+    is_caught(cell, result)
+      == (is_caught(cell, @on_all_days()) and (day is none or day == cell.day))
+  }
+
   if day is some(only) { :on_day(only, self) } else { @on_all_days() }
 }
 
@@ -84,7 +94,11 @@ pub fn Filter.catches(self, cell: Cell) -> Bool {
     :below(limit) => cell.size < limit
     :above(limit) => cell.size > limit
     :between(low, high) => low <= cell.size <= high
-    :on_day(day, range) => cell.day == day and range.on_all_days().catches(cell)
+    :on_day(day, range) => cell.day == day and match range {
+      :below(limit) => cell.size < limit
+      :above(limit) => cell.size > limit
+      :between(low, high) => low <= cell.size <= high
+    }
     :dish(dish) => cell.dish == dish
     :day(day) => cell.day == day
   }

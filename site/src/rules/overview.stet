@@ -41,6 +41,13 @@ pub fn survey(study: Study, exclusions: [Exclusion], control: Size) -> Overview 
   claim result.ledger.has_each_once(study.cells, exclusions)
   claim result.ledger.removed_count() == excluded_by(study.cells, exclusions).size
 
+  // A range for one day never takes a cell from another day.
+  claim every entry in result.ledger.entries {
+    if entry.exclusion.filter is :on_day(day, _) {
+      every cell in entry.removed { cell.day == day }
+    }
+  }
+
   // Each treatment but the control has a row, in the table's order, with all that's claimed of
   // `analyze`.
   claim result.rows.size == study.treatments.size - 1

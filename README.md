@@ -103,6 +103,13 @@ and drawing are only tested.
   the samples' work alone, and fitting saved work to a study never brings back an excluded cell.
 - Only tested: turning the ledger into the record and the saved table of cells.
 
+**A range for one day never takes a cell from another day.**
+
+- Proved: the ledger charges it only with that day's cells. Of those, it catches just the ones that
+  the same range for all days would. All that's proved of other exclusions holds for it too.
+- Only tested: that the form hands over the day that's chosen, the choice's return to "All days", the
+  wording and the band. So is that work saved earlier opens with the same record, word for word.
+
 **A filter that removes far more from one treatment always draws a warning.**
 
 - Proved: the list of warnings has one for such a filter, between any two treatments. That holds
@@ -138,7 +145,8 @@ and drawing are only tested.
 
 - Proved: each treatment but the control has a row, in the table's order. All that's said above of n,
   lopsided filters and carrying days holds for every row. `survey` isn't told which row is chosen.
-- Only tested: that the flags and the record give each row's warnings, and the saved overview.
+- Only tested: that the flags and the record give each row's warnings, the order of a flag's titles,
+  and the saved overview.
 
 It's also proved that there's a warning whenever the exclusions change the verdict, and that the list
 of warnings is in the order above. And when the effect is zero, any share of the variation that's
@@ -161,6 +169,11 @@ hand.
   or one that's twice as high and comes to 10 cells or 2% of the treatment. A dish has only one
   treatment, so excluding one nearly always draws the warning. If several pairs of treatments are far
   apart, it names the widest, and then the pair that's being compared, if that's far apart too.
+- **A range for one day is judged like any other size range.** Its shares, in the record and for "far
+  more", are of each treatment's cells on all days, or on all the days compared. So in a long study,
+  one that's uneven within its day may draw no warning.
+- **The choice of day** also goes back to "All days" after a brush, or a click that excludes a dish or
+  a day. It stays if the range had no cells, or if the exclusion was made in another tab.
 - **A day carries the result** if half or more of the difference goes without it. There's another
   warning if a clear difference would stop being clear.
 - **Rounding** is allowed a millionth of a millionth of all the days' means added up. A difference
@@ -168,7 +181,8 @@ hand.
 - **A whole word** ends at anything but a letter or a digit. So "ctrl_1" and "Wild-type" have a
   control's name, and "WT1" and "siCtrl" don't. A new table's comparison is saved along with it.
 - **A row's warnings** open over the page, so that they never move the dishes. Its flag has their
-  number, and as many of their titles as fit. The record gives a warning that all rows share once.
+  number, and as many of their titles as fit. There a title counts as shared if every row has it,
+  even with other details. The record gives a warning that all rows share once.
 - **The saved overview** has unrounded numbers, both verdicts and m, but no warnings.
 - **Variation** is divided by nested, weighted sums of squares. These describe the cells that were
   measured, and aren't estimates of variance components.

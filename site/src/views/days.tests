@@ -1,5 +1,5 @@
 import test_tabs { css, role, wait }
-import ../pilot { exclude_under, number_in, open_pilot, read_bar, read_off }
+import ../pilot { day_choice, exclude_under, number_in, open_pilot, read_bar, read_off }
 
 with test_tabs
 
@@ -37,6 +37,8 @@ test "pointing at a day picks it out in both charts" {
 test "a day's two means can be read with the keyboard alone" {
   tab = open_pilot()
   tab.press_in("Limit", "tab")
+  expect tab.is_focused(day_choice)
+  tab.press("tab")
   tab.press("tab")
   wait(1s)
   expect tab.texts(role(:tooltip)) == ["Tue: 200 to 220"]

@@ -79,78 +79,74 @@ These limits stay:
 
 ## The rules that it keeps
 
-The proofs run from a table's rows, once they're read, to the figures and the warnings that `survey`
-returns for each treatment against the control. They cover calls that return, and don't rule out a
-panic: some indexes, counts and `require` lines are checked at run time, as is that a p is from 0 to 1.
-Reading the table, handing `survey` the open study, its exclusions and its control, and all wording
-and drawing are only tested.
+The proofs start from a table's rows, once they're read, and end at each treatment's figures and list
+of warnings. **What comes before and after that is only tested:** reading the table, passing on the
+study, control and exclusions that you chose, and all that's shown, written or saved. The proofs also
+don't rule out that a calculation stops with an error.
 
 **The sample size is the number of independent experiments that have both treatments.**
 
-- Proved: that's n before the exclusions, after each one, after them all, and with any day left out.
-  No day counts twice. Each row is filed under the day and the treatment that it names, and names
-  that Stet's `unicode.name_key` takes for the same are never two days.
-- Only tested: tidying the spaces in a name, refusing names that differ only invisibly, and the n
-  that's shown or written.
+- Proved: n is the number of days that have both. That holds before the exclusions, after each one,
+  and with any day left out. Each cell is filed under the day and the treatment that its row names.
+  No day counts twice, even if its name is written in both capitals and small letters.
+- Only tested: tidying the spaces in a name, and refusing names that differ only invisibly.
 
 **Every excluded cell is counted in the written record exactly once.**
 
-- Proved: the ledger behind the record has an entry for each exclusion that was given, in order. An
-  entry has just the cells that its filter is the first to catch, and leaves just those that none
-  has caught so far. Each excluded cell is in it once, every other cell is kept, and the two add up
-  to the cells measured. No dish is listed twice, so excluding one takes all of its cells. Adding an
-  exclusion, giving its reason or putting it back leaves the others as they were. A new table leaves
-  the samples' work alone, and fitting saved work to a study never brings back an excluded cell.
-- Only tested: turning the ledger into the record and the saved table of cells.
+- Proved: in the lists that the record is written from, each excluded cell is counted once, under the
+  first exclusion that catches it. Every other cell is kept, and the two add up to the cells measured.
+  Excluding a dish leaves none of its cells behind.
+- Proved: adding an exclusion, giving its reason or putting it back keeps the other exclusions, with
+  their order and their reasons. A new table leaves your work on the made-up studies alone. Checking
+  saved exclusions against their study never brings back an excluded cell.
 
 **A range for one day never takes a cell from another day.**
 
-- Proved: the ledger charges it only with that day's cells. Of those, it catches just the ones that
-  the same range for all days would. All that's proved of other exclusions holds for it too.
-- Only tested: that the form hands over the day that's chosen, the choice's return to "All days", the
-  wording and the band. So is that work saved earlier opens with the same record, word for word.
+- Proved: it catches only that day's cells, and just those that the same range for all days would.
+- Only tested: that work saved before there were such ranges opens with the same record.
 
 **A filter that removes far more from one treatment always draws a warning.**
 
-- Proved: the list of warnings has one for such a filter, between any two treatments. That holds
-  whether it's judged alone or by what it took of the cells that were left, and for all the
-  exclusions together. The two treatments that a warning names are themselves that far apart, the
-  counts in it are theirs, and no other such pair has a wider gap, with shares taken to a millionth.
-  Taking a tenth of one treatment and at most a hundredth of another always counts as far more.
-- Proved: an exclusion that takes far more of one compared treatment, on the days compared, has a
-  warning with those counts. No exclusion has two warnings, or one that gives the same counts twice.
-  If the size ranges as one take far more, some warning has their counts. Every lopsided warning's
-  counts are true.
-- Only tested: the warning's words, and that the size ranges' warning doesn't repeat another.
+That goes by the thresholds for "far more" in the next section, and by shares over all days or all the
+days compared. So a range for one day can be very uneven within its day, and draw no such warning.
+
+- Proved: there's a warning if an exclusion takes far more of any treatment than of another, or would
+  have if it had come first. There's also one if it takes far more of one compared treatment on the
+  days compared. These findings share one warning, which never gives the same counts twice.
+- Proved: there's a warning if all the exclusions together take far more, or if the size ranges
+  together do on the days compared. So one range may come up in several warnings.
+- Proved: a warning's counts are true, and its two treatments are far apart. No other such pair has a
+  wider gap, to within a millionth. A tenth of one treatment against a hundredth of another always
+  counts as far more.
+- Only tested: that the size ranges' warning doesn't repeat another's counts.
 
 **The page warns when one day carries the result.**
 
-- Proved: the list of warnings names each day without which half or more of the effect after the
-  exclusions would go, and names no other as carrying it. That takes in a day without which the
-  effect would vanish or turn round, given means that aren't negative or beyond all real sizes. Each
-  effect is the mean of its days' differences, and is worked out from the cells left at its step.
-- Only tested: each day's mean, the warning's words, and that the allowance for rounding is enough.
-  The proof is about the floating-point figures, and a test compares them with exact ones.
+- Proved: a day is named just when half or more of the effect after the exclusions would go without
+  it, allowing for rounding. That includes an effect that would vanish or turn round. Each effect is
+  the mean of its days' differences, and is worked out from the cells left at that step.
+- Only tested: each day's mean, and that the allowance for rounding is enough.
 
-**No exclusion lowers m, and adjusting never lowers a p or makes a difference clear.**
+**Adjusting never lowers a p or makes a difference clear, and no exclusion lowers m,** which is the
+number of comparisons that it allows for.
 
-- Proved: m is the number of rows that have at least two days with both treatments before any
-  exclusion. A row has an adjusted p just if it has a p, and it's never the lower. Its adjusted
-  verdict is its own, except that a clear one is lost at 0.05 or more. Every row warns of just the
-  treatments whose adjusted verdicts the exclusions change, with both verdicts. A row warns that it's
-  clear only by itself just when that's so.
-- Only tested: how far each p is raised. That's compared with a model that sorts, using the same m.
+- Proved: with three or more treatments, m is the number that share at least two days with the control
+  before any exclusion. Every p has an adjusted p, which is never lower. Adjusting changes a verdict
+  only when a clear one has an adjusted p of 0.05 or more. That then becomes "No clear difference",
+  with a warning if it's the verdict after the exclusions.
+- Proved: every row of the overview warns of just the treatments whose adjusted verdicts the exclusions
+  change, with the verdicts before and after.
+- Only tested: that each p is raised as far as Holm's method says for that m. The proof would accept a
+  p that wasn't raised at all.
 
-**Each row has its own n, and choosing one never hides another's warning.**
+**Each row of the overview has its own n, and choosing one never hides another's warning.**
 
-- Proved: each treatment but the control has a row, in the table's order. All that's said above of n,
-  lopsided filters and carrying days holds for every row. `survey` isn't told which row is chosen.
-- Only tested: that the flags and the record give each row's warnings, the order of a flag's titles,
-  and the saved overview.
+- Proved: each treatment but the control has a row, in the table's order. The rules above hold for
+  every row, and its figures and warnings don't depend on which row is chosen.
 
-It's also proved that there's a warning whenever the exclusions change the verdict, and that the list
-of warnings is in the order above. And when the effect is zero, any share of the variation that's
-given to treatments is zero. Handing `divide` the right comparison is only tested.
+Three more things are proved. There's a warning whenever the exclusions change the verdict. Warnings
+come in the order that the owner decided. And when the effect is zero, treatments get none of the
+variation.
 
 Everything else is only tested: the intervals, p-values and verdicts, the warnings about a day that's
 unpaired or that decides the verdict, the other shares of variation, the notice of hidden warnings,
@@ -170,8 +166,8 @@ hand.
   treatment, so excluding one nearly always draws the warning. If several pairs of treatments are far
   apart, it names the widest, and then the pair that's being compared, if that's far apart too.
 - **A range for one day is judged like any other size range.** Its shares, in the record and for "far
-  more", are of each treatment's cells on all days, or on all the days compared. So in a long study,
-  one that's uneven within its day may draw no warning.
+  more", are of each treatment's cells on all days, or on all the days compared. So with just four
+  days, one that takes 90% of a treatment on its day and 48% of the other may draw no lopsided warning.
 - **The choice of day** also goes back to "All days" after a brush, or a click that excludes a dish or
   a day. It stays if the range had no cells, or if the exclusion was made in another tab.
 - **A day carries the result** if half or more of the difference goes without it. There's another

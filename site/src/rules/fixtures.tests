@@ -120,3 +120,22 @@ pub fn dirty_tuesday(more: [Str] = []) -> Study {
   lines.extend(more)
   study_of(lines)
 }
+
+// Twenty cells of each treatment on each of four days. On Tuesday some are small, and `control` and
+// `drug` are that day's dishes.
+pub fn uneven_tuesday(
+  control: Str = "7×50 13×410",
+  drug: Str = "12×50 8×417",
+  monday: (Str, Str) = ("20×400", "20×400"),
+  more: [Str] = [],
+) -> Study {
+  own: List<Text> = [
+    "Mon Control A {monday.0}", "Mon Drug A {monday.1}",
+    "Tue Control A {control}", "Tue Drug A {drug}",
+    "Wed Control A 20×420", "Wed Drug A 20×434",
+    "Thu Control A 20×430", "Thu Drug A 20×451",
+  ]
+  var lines: List<Str> = own.map(line => line[..])
+  lines.extend(more)
+  study_of(lines)
+}

@@ -3,7 +3,7 @@ import ../pilot {
   day_choice, differences, exclude_under, exclude_under_on, open_pilot, open_study, paste_table,
   pilot_table, warnings,
 }
-import ../rules/fixtures { dirty_tuesday }
+import ../rules/fixtures { dirty_tuesday, uneven_tuesday }
 
 with test_tabs
 
@@ -44,6 +44,19 @@ test "a range for Tuesday takes its debris, and leaves Monday's cells" {
     == ["+17.7 (95% CI +11.4 to +23.9, p = 0.007, n = 3). Clearly larger."]
   expect download(tab, "Save every cell").lines()[1..].filter(row => not row.ends_with(","))
     == ["9,Tue,Control,1,70,1", "13,Tue,Drug,1,30,1"]
+}
+
+test "a range that's uneven on its own day is warned of, on the page and in the record" {
+  tab = open_study(uneven_tuesday())
+  exclude_under_on(tab, "100", "Tue")
+  expect differences(tab) == ["−13.0", "+10.5"]
+
+  title = "Exclusion 1 falls harder on Drug"
+  detail = "On Tue, it removes 12 of 20 Drug cells (60.0%), but 7 of 20 Control cells (35.0%)."
+  expect tab.texts(css(".caution p > *")) == [title, detail]
+  expect tab.texts(css("#trail .badge")) == ["lopsided"]
+  expect recorded(tab, "- ")
+    == ["7 of 80 Control cells (8.8%)", "12 of 80 Drug cells (15.0%)", "{title}. {detail}"]
 }
 
 test "a range for all days is as it was, and the brush takes all days whichever is chosen" {

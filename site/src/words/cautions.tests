@@ -1,5 +1,5 @@
 import ../rules/exclusion { Filter }
-import ../rules/fixtures { base_study, excluding, study_of, three_days }
+import ../rules/fixtures { base_study, excluding, study_of, three_days, uneven_tuesday }
 import ../rules/overview { survey }
 
 fn said(study: Study, filters: [Filter], treated: Size = 1) -> List<Text> {
@@ -130,6 +130,65 @@ test "ranges for one day are judged together with the other size ranges" {
 test "a day that its own range empties is said not to count" {
   expect said_of_n(three_days(), [:on_day(1, :below(1000.0))])
     == ["Tue can't count toward n. A day counts only if it has both Control and Drug cells."]
+}
+
+const small_on_tuesday = Filter.on_day(1, :below(100.0))
+const tuesdays_counts = "12 of 20 Drug cells (60.0%), but 7 of 20 Control cells (35.0%)."
+
+test "a range for one day is judged on that day, with the same thresholds" {
+  expect said_of_cuts(uneven_tuesday(), [small_on_tuesday])
+    == ["Exclusion 1 falls harder on Drug. On Tue, it removes {tuesdays_counts}"]
+  expect said_of_cuts(uneven_tuesday(drug: "10×50 10×417"), [small_on_tuesday]) == [
+    "Exclusion 1 falls harder on Drug. On Tue, it removes 10 of 20 Drug cells (50.0%), but 7 of 20 Control cells (35.0%).",
+  ]
+  expect said_of_cuts(uneven_tuesday(drug: "9×50 11×417"), [small_on_tuesday]) == []
+  expect said_of_cuts(uneven_tuesday(), [:below(100.0)]) == []
+}
+
+test "a day's finding comes after those for all days, unless it has the same counts" {
+  counts = "12 of 20 Drug cells (60.0%), but 2 of 20 Control cells (10.0%)."
+  expect said_of_cuts(uneven_tuesday(control: "2×50 18×410"), [small_on_tuesday]) == [
+    "Exclusion 1 falls harder on Drug. It removes 12 of 80 Drug cells (15.0%), but 2 of 80 Control cells (2.5%). "
+      + "On Tue, it removes {counts}",
+  ]
+
+  one_day = study_of(["Tue Control A 2×50 18×410", "Tue Drug A 12×50 8×417"])
+  expect said_of_cuts(one_day, [:on_day(0, :below(100.0))])
+    == ["Exclusion 1 falls harder on Drug. It removes {counts}"]
+}
+
+test "a range for one day can't hide behind an earlier exclusion" {
+  study = uneven_tuesday(drug: "5×30 7×50 8×417")
+  expect said_of_cuts(study, [:below(40.0), small_on_tuesday]) == [
+    "Exclusion 1 falls harder on Drug. It removes 5 of 80 Drug cells (6.3%), but 0 of 80 Control cells (0.0%).",
+    "Exclusion 2 falls harder on Drug. On Tue, by itself it would remove {tuesdays_counts}",
+  ]
+}
+
+test "two days' ranges that even each other out are both warned of" {
+  study = uneven_tuesday(monday: ("12×50 8×400", "7×50 13×400"))
+  expect said_of_cuts(study, [small_on_tuesday, :on_day(0, :below(100.0))]) == [
+    "Exclusion 1 falls harder on Drug. On Tue, it removes {tuesdays_counts}",
+    "Exclusion 2 falls harder on Control. On Mon, it removes 12 of 20 Control cells (60.0%), but 7 of 20 Drug cells (35.0%).",
+  ]
+}
+
+test "on a range's own day, the pair that's compared is given beside a wider one" {
+  study = uneven_tuesday(more: [
+    "Mon Low A 20×405",
+    "Tue Low A 13×50 7×405",
+    "Wed Low A 20×405",
+    "Thu Low A 20×405",
+  ])
+  widest = "Exclusion 1 falls harder on Low. On Tue, it removes 13 of 20 Low cells (65.0%), but 7 of 20 Control cells (35.0%)."
+  expect said_of_cuts(study, [small_on_tuesday])
+    == ["{widest} On Tue, it removes {tuesdays_counts}"]
+  expect said_of_cuts(study, [small_on_tuesday], treated: 2) == [widest]
+}
+
+test "the size ranges' warning doesn't repeat a day's finding" {
+  expect said_of_cuts(uneven_tuesday(), [small_on_tuesday, :day(0), :day(2), :day(3)])
+    == ["Exclusion 1 falls harder on Drug. On Tue, it removes {tuesdays_counts}"]
 }
 
 // The days are D0, D1 and so on, and each has a Control of 100.

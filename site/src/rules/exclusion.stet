@@ -49,6 +49,11 @@ pub spec fn spared_by(cells: [Cell], exclusions: [Exclusion]) -> [Cell] {
   cells.filter(cell => not is_excluded(cell, exclusions))
 }
 
+// With no day, that's all of them.
+pub spec fn measured_on(cells: [Cell], day: Size?) -> [Cell] {
+  cells.filter(cell => day is none or day == cell.day)
+}
+
 pub spec fn size_ranges_in(exclusions: [Exclusion]) -> [Exclusion] {
   exclusions.filter(it => it.filter is :below(_) | :above(_) | :between(_, _) | :on_day(_, _))
 }

@@ -3,8 +3,9 @@
 import ./analysis {
   Adjustment, Analysis, Shift, analyze, names_shift, says_it_carries, times_warned_of,
 }
+import ./balance { is_lopsided }
 import ./comparison { Comparison, Contrast, compare, days_with_both }
-import ./exclusion { Exclusion, excluded_by, spared_by }
+import ./exclusion { Exclusion, charged_to, excluded_by, measured_on, spared_by }
 import ./holm
 import ./influence { carries }
 import ./ledger { Ledger }
@@ -69,7 +70,7 @@ pub fn survey(study: Study, exclusions: [Exclusion], control: Size) -> Overview 
         == days_with_both(spared_by(study.cells, exclusions), study.days.size, row.contrast)
   }
 
-  // No row goes without its warning of a lopsided filter or a carrying day.
+  // No row goes without its warning of a lopsided filter.
   claim every row in result.rows {
     every step in 0..exclusions.size {
       if is_tilted(study, exclusions, step)
@@ -79,6 +80,20 @@ pub fn survey(study: Study, exclusions: [Exclusion], control: Size) -> Overview 
     }
   }
 
+  // However many other days there are, they can't hide a range that's uneven on its own.
+  claim every row in result.rows {
+    every step in 0..exclusions.size {
+      if exclusions[step].filter is :on_day(day, _) and is_lopsided(
+        charged_to(study.cells, exclusions, step),
+        measured_on(spared_by(study.cells, exclusions[..step]), day),
+        study.treatments.size,
+      ) {
+        times_warned_of(row.warnings, step) == 1
+      }
+    }
+  }
+
+  // No row goes without its warning of a carrying day.
   claim every row in result.rows {
     every day: Size {
       says_it_carries(row.warnings, day) == carries(row.filtered, day)

@@ -95,15 +95,38 @@ fn warning(subject: Str, findings: [Finding]) -> Text {
   "- {subject} harder on {findings[0].pair.0.treatment}. {sentences.join(" ")}"
 }
 
-fn findings_at(fates: [Fate], step: Int, treated: Int) -> List<Finding> {
-  in_turn = finding("It removes", shares_in_turn(fates, step))
-  alone = finding("By itself it would remove", shares(fates, it => it.caught_at[step]))
+// `verbs` are for what it takes in its turn, by itself, and of the pair that's compared.
+fn judged(fates: [Fate], step: Int, treated: Int, verbs: [Text]) -> List<Finding> {
+  in_turn = finding(verbs[0], shares_in_turn(fates, step))
+  alone = finding(verbs[1], shares(fates, it => it.caught_at[step]))
   used = compared(fates.filter(it => it.taken_at >= step), treated)
-  on_days = finding("On the days compared, it removes", shares_in_turn(used, step))
+  of_pair = finding(verbs[2], shares_in_turn(used, step))
 
   var found = List<Finding>()
   if in_turn is some(it) { found.push(it) } else if alone is some(it) { found.push(it) }
-  if on_days is some(it) and found.first()?.pair != it.pair { found.push(it) }
+  if of_pair is some(it) { found.push(it) }
+  found
+}
+
+fn findings_at(fates: [Fate], filter: DrawnFilter, step: Int, treated: Int) -> List<Finding> {
+  verbs: List<Text> = [
+    "It removes",
+    "By itself it would remove",
+    "On the days compared, it removes",
+  ]
+  var all = judged(fates, step, treated, verbs)
+
+  // A range for one day is judged again, as if the table had only that day.
+  if filter is :below_on(day, _) | :above_on(day, _) | :between_on(day, _, _) {
+    own = ["it removes", "by itself it would remove", "it removes"].map(verb => "On {day}, {verb}")
+    all += judged(fates.filter(it => it.cell.day == day), step, treated, own)
+  }
+
+  var found = List<Finding>()
+  for it in all {
+    if not found.any(earlier => earlier.pair == it.pair) { found.push(it) }
+  }
+
   found
 }
 
@@ -156,7 +179,7 @@ test "the record has the model's counts, shares and sample sizes" (
 fn lopsided(fates: [Fate], filters: [DrawnFilter], treated: Int) -> List<Text> {
   var expected = List<Text>(), given = List<Finding>()
   for step in 0..filters.size {
-    findings = findings_at(fates, step, treated)
+    findings = findings_at(fates, filters[step], step, treated)
     given += findings
     if not findings.is_empty() {
       expected.push(warning("Exclusion {step + 1} falls", findings))

@@ -13,8 +13,8 @@ no server, and your data and exclusions stay in your browser.
 
 1. **Each exclusion is also judged on the days compared,** by what it takes of the two compared
    treatments on the days that counted toward n just before it. It still has one warning at most,
-   which gives this finding after any other, unless their treatments and counts are the same. The
-   warning's title goes by its first finding.
+   which gives this finding after the one for all days, unless their treatments and counts are the
+   same. The warning's title goes by its first finding.
 2. **The size ranges are also judged as one filter,** whatever the order of the exclusions. That goes
    by the compared treatments' cells that the dish and day exclusions leave, on the days where they
    leave both. There's no warning if another already gives the same treatments and counts.
@@ -48,6 +48,10 @@ no server, and your data and exclusions stay in your browser.
     opened. The brush always takes all days.
 12. **A row's flag gives its own titles first,** and then those that every row shares. The opened
     list and the record keep the order above.
+13. **A range for one day is also judged on that day,** as if the table had no other: in its turn, by
+    itself, and for the compared pair. These findings come last in its one warning, begin "On Tue,"
+    and never repeat the same treatments and counts. The shares in the record's list are still of
+    all days, and exclusions that are taken together aren't judged day by day.
 
 These limits stay:
 
@@ -107,12 +111,15 @@ don't rule out that a calculation stops with an error.
 
 **A filter that removes far more from one treatment always draws a warning.**
 
-That goes by the thresholds for "far more" in the next section, and by shares over all days or all the
-days compared. So a range for one day can be very uneven within its day, and draw no such warning.
+That goes by the thresholds for "far more" in the next section. A range for all days isn't judged day
+by day, so it can be uneven on one of them and draw no such warning.
 
 - Proved: there's a warning if an exclusion takes far more of any treatment than of another, or would
   have if it had come first. There's also one if it takes far more of one compared treatment on the
-  days compared. These findings share one warning, which never gives the same counts twice.
+  days compared.
+- Proved: a range for one day also draws a warning if it does any of that among just that day's cells.
+  An exclusion's findings share one warning, which has the day's last and never gives the same counts
+  twice.
 - Proved: there's a warning if all the exclusions together take far more, or if the size ranges
   together do on the days compared. So one range may come up in several warnings.
 - Proved: a warning's counts are true, and its two treatments are far apart. No other such pair has a
@@ -165,9 +172,8 @@ hand.
   or one that's twice as high and comes to 10 cells or 2% of the treatment. A dish has only one
   treatment, so excluding one nearly always draws the warning. If several pairs of treatments are far
   apart, it names the widest, and then the pair that's being compared, if that's far apart too.
-- **A range for one day is judged like any other size range.** Its shares, in the record and for "far
-  more", are of each treatment's cells on all days, or on all the days compared. So with just four
-  days, one that takes 90% of a treatment on its day and 48% of the other may draw no lopsided warning.
+- **A day's finding counts as another warning** under the owner's rule 2. So if every other day is
+  excluded after a range for Tue, the size ranges' warning doesn't repeat that range's counts.
 - **The choice of day** also goes back to "All days" after a brush, or a click that excludes a dish or
   a day. It stays if the range had no cells, or if the exclusion was made in another tab.
 - **A day carries the result** if half or more of the difference goes without it. There's another

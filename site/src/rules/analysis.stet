@@ -7,8 +7,7 @@ import ./holm { Adjusted }
 import ./influence { carries }
 import ./study { Cell, Study }
 import ./tilt {
-  Audit, Tilt, are_findings, compared_uncut, find_range_imbalance, find_tilts, is_tilted,
-  tilts_comparison,
+  Audit, Tilt, are_findings, compared_uncut, find_range_imbalance, find_tilts, needs_warning,
 }
 
 // Where things stand after one exclusion.
@@ -65,7 +64,7 @@ spec fn Warning.is_true_of(
 spec fn Warning.has_counts_of(self, removed: [Cell], from: [Cell], treatment_count: Int) -> Bool {
   match self {
     :lopsided(_, tilts) => any tilt in tilts {
-      tilt.imbalance().is_true_of(removed, from, treatment_count)
+      tilt.imbalance.is_true_of(removed, from, treatment_count)
     }
     :lopsided_together(found) | :lopsided_ranges(found, _) =>
       found.is_true_of(removed, from, treatment_count)
@@ -127,9 +126,7 @@ pub fn analyze(
   claim every at, step in result.steps { are_findings(step.tilts, study, exclusions, contrast, at) }
 
   claim every step in 0..exclusions.size {
-    times_warned_of(result.warnings, step) == Int(
-      is_tilted(study, exclusions, step) or tilts_comparison(study, exclusions, contrast, step)
-    )
+    times_warned_of(result.warnings, step) == Int(needs_warning(study, exclusions, contrast, step))
   }
 
   // Exclusions that each look fair draw a warning, if they're lopsided when all are taken together.
@@ -234,9 +231,7 @@ fn lopsided_warnings(
   claim every warning in result { rank(warning) == 5 }
   claim every warning in result { warning.is_true_of(study, exclusions, contrast) }
   claim every step in 0..exclusions.size {
-    times_warned_of(result, step) == Int(
-      is_tilted(study, exclusions, step) or tilts_comparison(study, exclusions, contrast, step)
-    )
+    times_warned_of(result, step) == Int(needs_warning(study, exclusions, contrast, step))
   }
 
   claim if exclusions.size > 1 and is_lopsided(excluded, study.cells, study.treatments.size) {
@@ -248,8 +243,7 @@ fn lopsided_warnings(
   }
 
   prove every at, step in steps {
-    step.tilts.is_empty()
-      != (is_tilted(study, exclusions, at) or tilts_comparison(study, exclusions, contrast, at))
+    step.tilts.is_empty() != needs_warning(study, exclusions, contrast, at)
   }
 
   var warnings = tilt_warnings(steps)
@@ -265,7 +259,7 @@ fn lopsided_warnings(
 
 fn Warning.gives(self, imbalance: Imbalance) -> Bool {
   match self {
-    :lopsided(_, tilts) => tilts.any(tilt => tilt.imbalance() == imbalance)
+    :lopsided(_, tilts) => tilts.any(tilt => tilt.imbalance == imbalance)
     :lopsided_together(found) | :lopsided_ranges(found, _) => found == imbalance
     else => false
   }

@@ -8,11 +8,11 @@ fn analyzed(lines: [Str], filters: [Filter]) -> Analysis {
 
 fn tilts(found: Analysis) -> List<Text> {
   found.warnings.filter_map(warning => match warning {
-    :lopsided(step, [:in_turn(it), ..]) =>
+    :lopsided(step, [Tilt { basis: :in_turn, day: none, imbalance: it }, ..]) =>
       some("{step} takes {it.heavier.removed} of {it.heavier.total}")
-    :lopsided(step, [:alone(it), ..]) =>
+    :lopsided(step, [Tilt { basis: :alone, day: none, imbalance: it }, ..]) =>
       some("{step} alone takes {it.heavier.removed} of {it.heavier.total}")
-    :lopsided(step, [:compared(it), ..]) =>
+    :lopsided(step, [Tilt { basis: :compared, day: none, imbalance: it }, ..]) =>
       some("{step} takes {it.heavier.removed} of the {it.heavier.total} compared")
     :lopsided_together(it) => some("all take {it.heavier.removed} of {it.heavier.total}")
     else => none

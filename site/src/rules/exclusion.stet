@@ -51,7 +51,7 @@ pub spec fn spared_by(cells: [Cell], exclusions: [Exclusion]) -> [Cell] {
 
 // With no day, that's all of them.
 pub spec fn measured_on(cells: [Cell], day: Size?) -> [Cell] {
-  cells.filter(cell => day is none or day == cell.day)
+  if day is some(only) { cells.filter(cell => cell.day == only) } else { cells }
 }
 
 pub spec fn size_ranges_in(exclusions: [Exclusion]) -> [Exclusion] {
@@ -67,6 +67,15 @@ pub spec fn charged_to(cells: [Cell], exclusions: [Exclusion], step: Int) -> [Ce
   require 0 <= step < exclusions.size
 
   caught_by(spared_by(cells, exclusions[..step]), exclusions[step].filter)
+}
+
+pub proof fn other_days_lose_nothing(cells: [Cell], filter: Filter, day: Size) {
+  require filter is :on_day(own, _) and own == day
+  claim identical(caught_by(measured_on(cells, day), filter), caught_by(cells, filter))
+
+  if cells.size > 0 {
+    other_days_lose_nothing(cells[..cells.size - 1], filter, day)
+  }
 }
 
 pub fn SizeRange.on_all_days(self) -> Filter {

@@ -3,14 +3,13 @@
 import ./analysis {
   Adjustment, Analysis, Shift, analyze, names_shift, says_it_carries, times_warned_of,
 }
-import ./balance { is_lopsided }
 import ./comparison { Comparison, Contrast, compare, days_with_both }
-import ./exclusion { Exclusion, charged_to, excluded_by, measured_on, spared_by }
+import ./exclusion { Exclusion, excluded_by, spared_by }
 import ./holm
 import ./influence { carries }
 import ./ledger { Ledger }
 import ./study { Cell, Study }
-import ./tilt { Audit, is_tilted, tilts_comparison }
+import ./tilt { Audit, needs_warning, skews_its_day }
 
 // `m` is the number of comparisons that the rows are adjusted for. With only two treatments there's
 // one row, which isn't adjusted, and `m` is none.
@@ -73,8 +72,7 @@ pub fn survey(study: Study, exclusions: [Exclusion], control: Size) -> Overview 
   // No row goes without its warning of a lopsided filter.
   claim every row in result.rows {
     every step in 0..exclusions.size {
-      if is_tilted(study, exclusions, step)
-          or tilts_comparison(study, exclusions, row.contrast, step) {
+      if needs_warning(study, exclusions, row.contrast, step) {
         times_warned_of(row.warnings, step) == 1
       }
     }
@@ -83,13 +81,7 @@ pub fn survey(study: Study, exclusions: [Exclusion], control: Size) -> Overview 
   // However many other days there are, they can't hide a range that's uneven on its own.
   claim every row in result.rows {
     every step in 0..exclusions.size {
-      if exclusions[step].filter is :on_day(day, _) and is_lopsided(
-        charged_to(study.cells, exclusions, step),
-        measured_on(spared_by(study.cells, exclusions[..step]), day),
-        study.treatments.size,
-      ) {
-        times_warned_of(row.warnings, step) == 1
-      }
+      if skews_its_day(study, exclusions, step) { times_warned_of(row.warnings, step) == 1 }
     }
   }
 

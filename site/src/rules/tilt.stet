@@ -2,7 +2,8 @@
 import ./balance { Imbalance, count_in, find_imbalance, is_lopsided }
 import ./comparison { Comparison, Contrast, compare, compared_among }
 import ./exclusion {
-  Exclusion, caught_by, charged_to, dishes_and_days_in, excluded_by, size_ranges_in, spared_by,
+  Exclusion, Filter, caught_by, charged_to, dishes_and_days_in, excluded_by, measured_on,
+  size_ranges_in, spared_by,
 }
 import ./ledger { Ledger }
 import ./study { Cell, Study }
@@ -10,20 +11,43 @@ import ./study { Cell, Study }
 // A filter is judged `in_turn`, by what it took of the cells that were left for it, and also
 // `alone`, so that it can't hide behind an earlier exclusion that got to the same cells first. And
 // it's judged among just the cells that were being `compared`, which no others can then even out.
-pub type Tilt = in_turn(Imbalance) | alone(Imbalance) | compared(Imbalance)
+pub type Basis = in_turn | alone | compared
 
-pub fn Tilt.imbalance(self) -> Imbalance {
-  match self {
-    :in_turn(found) | :alone(found) | :compared(found) => found
-  }
+// A range for one day is judged in those ways again on its own `day`, as if the table had no other.
+pub data Tilt { basis: Basis, day: Size?, imbalance: Imbalance }
+
+spec fn own_day(filter: Filter) -> Size? {
+  if filter is :on_day(day, _) { day } else { none }
 }
 
-pub spec fn is_tilted(study: Study, exclusions: [Exclusion], step: Int) -> Bool {
+spec fn is_uneven(filter: Filter, cells: [Cell], day: Size?, treatment_count: Int) -> Bool {
+  opaque
+
+  judged = measured_on(cells, day)
+  is_lopsided(caught_by(judged, filter), judged, treatment_count)
+}
+
+spec fn are_counts_of(
+  found: Imbalance,
+  filter: Filter,
+  cells: [Cell],
+  day: Size?,
+  treatment_count: Int,
+) -> Bool {
+  opaque
+
+  claim if result { is_uneven(filter, cells, day, treatment_count) }
+
+  judged = measured_on(cells, day)
+  found.is_true_of(caught_by(judged, filter), judged, treatment_count)
+}
+
+spec fn is_tilted(study: Study, exclusions: [Exclusion], step: Int, day: Size?) -> Bool {
   require 0 <= step < exclusions.size
 
-  (cells, count) = (study.cells, study.treatments.size)
-  is_lopsided(charged_to(cells, exclusions, step), spared_by(cells, exclusions[..step]), count)
-    or is_lopsided(caught_by(cells, exclusions[step].filter), cells, count)
+  (filter, count) = (exclusions[step].filter, study.treatments.size)
+  is_uneven(filter, spared_by(study.cells, exclusions[..step]), day, count)
+    or is_uneven(filter, study.cells, day, count)
 }
 
 // The cells that the comparison rested on just before this step.
@@ -38,7 +62,21 @@ spec fn compared_before(
   compared_among(spared_by(study.cells, exclusions[..step]), study.days.size, contrast)
 }
 
-pub spec fn tilts_comparison(
+spec fn tilts_comparison(
+  study: Study,
+  exclusions: [Exclusion],
+  contrast: Contrast,
+  step: Int,
+  day: Size?,
+) -> Bool {
+  require 0 <= step < exclusions.size
+
+  compared = compared_before(study, exclusions, contrast, step)
+  is_uneven(exclusions[step].filter, compared, day, study.treatments.size)
+}
+
+// Whether this step's exclusion is lopsided in any of the ways that it's judged.
+pub spec fn needs_warning(
   study: Study,
   exclusions: [Exclusion],
   contrast: Contrast,
@@ -46,8 +84,30 @@ pub spec fn tilts_comparison(
 ) -> Bool {
   require 0 <= step < exclusions.size
 
-  compared = compared_before(study, exclusions, contrast, step)
-  is_lopsided(caught_by(compared, exclusions[step].filter), compared, study.treatments.size)
+  day = own_day(exclusions[step].filter)
+  is_tilted(study, exclusions, step, none)
+    or tilts_comparison(study, exclusions, contrast, step, none)
+    or is_tilted(study, exclusions, step, day)
+    or tilts_comparison(study, exclusions, contrast, step, day)
+}
+
+// Whether this is a range for one day that takes far more of one treatment on that day.
+pub spec fn skews_its_day(study: Study, exclusions: [Exclusion], step: Int) -> Bool {
+  opaque
+
+  require 0 <= step < exclusions.size
+  claim every contrast: Contrast {
+    if result { needs_warning(study, exclusions, contrast, step) }
+  }
+
+  :on_day(day, _) = exclusions[step].filter else return false
+  left = spared_by(study.cells, exclusions[..step])
+  proof exclusion.other_days_lose_nothing(left, exclusions[step].filter, day)
+  is_lopsided(
+    charged_to(study.cells, exclusions, step),
+    measured_on(left, day),
+    study.treatments.size,
+  )
 }
 
 spec fn Tilt.is_true_of(
@@ -57,22 +117,48 @@ spec fn Tilt.is_true_of(
   contrast: Contrast,
   step: Int,
 ) -> Bool {
-  (cells, count) = (study.cells, study.treatments.size)
-  0 <= step < exclusions.size and match self {
-    :in_turn(found) => found.is_true_of(
-      charged_to(cells, exclusions, step),
-      spared_by(cells, exclusions[..step]),
-      count,
-    )
-    :alone(found) => found.is_true_of(caught_by(cells, exclusions[step].filter), cells, count)
-    :compared(found) => {
-      compared = compared_before(study, exclusions, contrast, step)
-      found.is_true_of(caught_by(compared, exclusions[step].filter), compared, count)
-    }
+  require 0 <= step < exclusions.size
+
+  (filter, count) = (exclusions[step].filter, study.treatments.size)
+  cells = match @basis {
+    :in_turn => spared_by(study.cells, exclusions[..step])
+    :alone => study.cells
+    :compared => compared_before(study, exclusions, contrast, step)
   }
+
+  (@day is none or @day == own_day(filter))
+    and are_counts_of(@imbalance, filter, cells, @day, count)
 }
 
-// Each finding is true, neither way of judging goes without its counts, and none is given twice.
+// Neither way of judging goes without its counts, though a finding of another kind may give them.
+spec fn give_counts_on(
+  day: Size?,
+  tilts: [Tilt],
+  study: Study,
+  exclusions: [Exclusion],
+  contrast: Contrast,
+  step: Int,
+) -> Bool {
+  require 0 <= step < exclusions.size
+
+  (filter, count) = (exclusions[step].filter, study.treatments.size)
+  left = spared_by(study.cells, exclusions[..step])
+  compared = compared_before(study, exclusions, contrast, step)
+  has_overall = any tilt in tilts {
+    are_counts_of(tilt.imbalance, filter, left, day, count)
+      or are_counts_of(tilt.imbalance, filter, study.cells, day, count)
+  }
+
+  has_compared = any tilt in tilts { are_counts_of(tilt.imbalance, filter, compared, day, count) }
+
+  has_overall == is_tilted(study, exclusions, step, day)
+    and has_compared == tilts_comparison(study, exclusions, contrast, step, day)
+}
+
+// The findings for all days come first, and in each half the one for the compared pair comes last.
+spec fn Tilt.place(self) -> Int { 2 * Int(@day is not none) + Int(@basis == :compared) }
+
+// Each finding is true and in its place, none is missing, and no counts are given twice.
 pub spec fn are_findings(
   tilts: [Tilt],
   study: Study,
@@ -85,15 +171,20 @@ pub spec fn are_findings(
   require 0 <= step < exclusions.size
 
   are_true = every tilt in tilts { tilt.is_true_of(study, exclusions, contrast, step) }
-  has_overall = any tilt in tilts { tilt is :in_turn(_) | :alone(_) }
-  has_compared = any tilt in tilts {
-    Tilt.compared(tilt.imbalance()).is_true_of(study, exclusions, contrast, step)
+  has_overall = any tilt in tilts { tilt.place() == 0 }
+  are_apart = every later in 0..tilts.size {
+    every earlier in 0..later {
+      (a, b) = (tilts[earlier], tilts[later])
+      a.place() < b.place() and a.imbalance != b.imbalance
+    }
   }
 
   are_true
-    and has_overall == is_tilted(study, exclusions, step)
-    and has_compared == tilts_comparison(study, exclusions, contrast, step)
-    and (tilts.size <= 1 or (tilts.size == 2 and tilts[0].imbalance() != tilts[1].imbalance()))
+    and are_apart
+    and tilts.is_empty() != needs_warning(study, exclusions, contrast, step)
+    and has_overall == is_tilted(study, exclusions, step, none)
+    and give_counts_on(none, tilts, study, exclusions, contrast, step)
+    and give_counts_on(own_day(exclusions[step].filter), tilts, study, exclusions, contrast, step)
 }
 
 // The cells that the comparison would rest on if there were no size ranges.
@@ -103,15 +194,33 @@ pub spec fn compared_uncut(study: Study, exclusions: [Exclusion], contrast: Cont
 
 // What the exclusions do to the whole study. It's the same for every pair of treatments, so it's
 // worked out once. `uncut` has the cells that the dish and day exclusions leave.
-pub data Audit { ledger: Ledger, overall: List<Tilt?>, joint: Imbalance?, uncut: List<Cell> }
+pub data Audit {
+  ledger: Ledger,
+  overall: List<Tilt?>,
+  on_own_day: List<Tilt?>,
+  joint: Imbalance?,
+  uncut: List<Cell>,
+}
 
-spec fn is_overall_tilt(found: Tilt?, study: Study, exclusions: [Exclusion], step: Int) -> Bool {
+spec fn is_overall_tilt(
+  found: Tilt?,
+  study: Study,
+  exclusions: [Exclusion],
+  step: Int,
+  day: Size?,
+) -> Bool {
   require 0 <= step < exclusions.size
 
-  (found is not none) == is_tilted(study, exclusions, step)
+  (filter, count) = (exclusions[step].filter, study.treatments.size)
+  left = spared_by(study.cells, exclusions[..step])
+  (found is not none) == is_tilted(study, exclusions, step, day)
     and if found is some(tilt) {
-      tilt is not :compared(_)
-        and every contrast: Contrast { tilt.is_true_of(study, exclusions, contrast, step) }
+      tilt.day == day
+        and if is_uneven(filter, left, day, count) {
+          tilt.basis == :in_turn and are_counts_of(tilt.imbalance, filter, left, day, count)
+        } else {
+          tilt.basis == :alone and are_counts_of(tilt.imbalance, filter, study.cells, day, count)
+        }
     }
 }
 
@@ -126,7 +235,13 @@ pub spec fn Audit.is_of(self, study: Study, exclusions: [Exclusion]) -> Bool {
     and is_joint_imbalance(@joint, study, exclusions)
     and identical(@uncut, spared_by(study.cells, dishes_and_days_in(exclusions)))
     and @overall.size == exclusions.size
-    and every step, found in @overall { is_overall_tilt(found, study, exclusions, step) }
+    and @on_own_day.size == exclusions.size
+    and every step, it in exclusions {
+      is_overall_tilt(@overall[step], study, exclusions, step, none)
+        and if it.filter is :on_day(day, _) {
+          is_overall_tilt(@on_own_day[step], study, exclusions, step, day)
+        }
+    }
 }
 
 pub fn Audit.new(study: Study, exclusions: [Exclusion]) -> Audit {
@@ -137,13 +252,20 @@ pub fn Audit.new(study: Study, exclusions: [Exclusion]) -> Audit {
   accounts = Ledger(study, exclusions)
   prove excluded_by(study.cells, exclusions).size + spared_by(study.cells, exclusions).size
     == study.cells.size
-  overall =
-    List.filled_by(exclusions.size, step => find_overall_tilt(study, exclusions, accounts, step))
+  overall = List.filled_by(
+    exclusions.size,
+    step => find_overall_tilt(study, exclusions, accounts, step, none),
+  )
+  on_own_day = List.filled_by(exclusions.size, step => match exclusions[step].filter {
+    :on_day(day, _) => find_overall_tilt(study, exclusions, accounts, step, day)
+    else => none
+  })
+
   joint = find_joint_imbalance(study, exclusions, accounts)
   others = exclusions.filter(it => not it.filter.is_size_range())
   uncut = study.cells.filter(cell => not others.any(it => it.filter.catches(cell)))
   prove identical(uncut, spared_by(study.cells, others))
-  Audit { ledger: accounts, overall, joint, uncut }
+  Audit { ledger: accounts, overall, on_own_day, joint, uncut }
 }
 
 pub fn find_tilts(
@@ -162,32 +284,64 @@ pub fn find_tilts(
   )
   claim are_findings(result, study, exclusions, contrast, step)
 
-  var tilts = List<Tilt>()
-  overall = audit.overall[step]
-  if overall is some(tilt) { tilts.push(tilt) }
-
+  (filter, count) = (exclusions[step].filter, study.treatments.size)
   compared = before.cells_used(audit.ledger.left_before(step, study), contrast)
   prove identical(compared, compared_before(study, exclusions, contrast, step))
-  caught = exclusions[step].filter.caught(compared)
-  if find_imbalance(caught, compared, study.treatments.size) is some(found)
-      and overall?.imbalance() != found {
-    tilts.push(:compared(found))
+
+  var tilts = List<Tilt>()
+  add_if_new(edit tilts, audit.overall[step])
+  add_if_new(edit tilts, find_tilt(:compared, filter, compared, none, count))
+  if filter is :on_day(day, _) {
+    add_if_new(edit tilts, audit.on_own_day[step])
+    add_if_new(edit tilts, find_tilt(:compared, filter, compared, day, count))
   }
 
+  prove every tilt in tilts { tilt.is_true_of(study, exclusions, contrast, step) }
+  prove give_counts_on(none, tilts, study, exclusions, contrast, step)
+  prove give_counts_on(own_day(filter), tilts, study, exclusions, contrast, step)
+  prove tilts.is_empty() != needs_warning(study, exclusions, contrast, step)
   tilts
 }
 
-fn find_overall_tilt(study: Study, exclusions: [Exclusion], accounts: Ledger, step: Size) -> Tilt? {
-  proved require accounts.follows(study.cells, exclusions) and step < exclusions.size
-  claim is_overall_tilt(result, study, exclusions, step)
+fn add_if_new(edit tilts: List<Tilt>, found: Tilt?) {
+  if found is some(tilt) and not tilts.any(it => it.imbalance == tilt.imbalance) {
+    tilts.push(tilt)
+  }
+}
 
-  entry = accounts.entries[step]
-  count = study.treatments.size
-  if find_imbalance(entry.removed, accounts.left_before(step, study), count) is some(imbalance) {
-    return :in_turn(imbalance)
+fn find_overall_tilt(
+  study: Study,
+  exclusions: [Exclusion],
+  accounts: Ledger,
+  step: Size,
+  day: Size?,
+) -> Tilt? {
+  proved require accounts.follows(study.cells, exclusions) and step < exclusions.size
+  claim is_overall_tilt(result, study, exclusions, step, day)
+
+  (filter, count) = (exclusions[step].filter, study.treatments.size)
+  left = accounts.left_before(step, study)
+  prove identical(left, spared_by(study.cells, exclusions[..step]))
+  if find_tilt(:in_turn, filter, left, day, count) is some(tilt) { return tilt }
+  find_tilt(:alone, filter, study.cells, day, count)
+}
+
+fn find_tilt(basis: Basis, filter: Filter, cells: [Cell], day: Size?, count: Size) -> Tilt? {
+  claim (result is not none) == is_uneven(filter, cells, day, count)
+  claim if result is some(tilt) {
+    tilt.basis == basis
+      and tilt.day == day
+      and are_counts_of(tilt.imbalance, filter, cells, day, count)
   }
 
-  :alone(try find_imbalance(exclusions[step].filter.caught(study.cells), study.cells, count))
+  found = if day is some(only) {
+    own = cells.filter(cell => cell.day == only)
+    find_imbalance(filter.caught(own), own, count)
+  } else {
+    find_imbalance(filter.caught(cells), cells, count)
+  }
+
+  Tilt { basis, day, imbalance: try found }
 }
 
 fn find_joint_imbalance(study: Study, exclusions: [Exclusion], accounts: Ledger) -> Imbalance? {

@@ -84,18 +84,20 @@ fn clear_until_adjusted(study: Study, found: Analysis) -> Caution {
 }
 
 fn lopsided(study: Study, step: Size, tilts: [Tilt]) -> Caution {
-  findings = tilts.map(tilt => "{opening(tilt)} {both_losses(study, tilt.imbalance())}.")
+  findings = tilts.map(tilt => "{opening(study, tilt)} {both_losses(study, tilt.imbalance)}.")
   Caution {
-    title: "Exclusion {step + 1} falls harder on {heavier(study, tilts[0].imbalance())}",
+    title: "Exclusion {step + 1} falls harder on {heavier(study, tilts[0].imbalance)}",
     detail: findings.join(" "),
   }
 }
 
-fn opening(tilt: Tilt) -> Str {
-  match tilt {
-    :in_turn(_) => "It removes"
-    :alone(_) => "By itself it would remove"
-    :compared(_) => "On the days compared, it removes"
+fn opening(study: Study, tilt: Tilt) -> Text {
+  match (tilt.day, tilt.basis) {
+    (none, :in_turn) => "It removes"
+    (none, :alone) => "By itself it would remove"
+    (none, :compared) => "On the days compared, it removes"
+    (some(day), :in_turn | :compared) => "On {study.days[day]}, it removes"
+    (some(day), :alone) => "On {study.days[day]}, by itself it would remove"
   }
 }
 

@@ -122,7 +122,11 @@ test "ranges for one day are judged together with the other size ranges" {
   filters: List<Filter> = [
     :below(40.0), :on_day(1, :below(100.0)), :on_day(2, :below(100.0)), :day(0),
   ]
+  alone =
+    "by itself it would remove 23 of 50 Drug cells (46.0%), but 15 of 50 Control cells (30.0%)."
   expect said_of_cuts(sliced(), filters) == [
+    "Exclusion 2 falls harder on Drug. On Tue, {alone}",
+    "Exclusion 3 falls harder on Drug. On Wed, {alone}",
     "Together, the size ranges fall harder on Drug. In the dishes left on the days compared, they remove {sliced_counts}",
   ]
 }

@@ -1,0 +1,56 @@
+import test_tabs { BrowserTab, css, open_tab, role }
+import ../pilot { differences }
+
+with test_tabs
+
+const notice = css("[role=alert]")
+const save_button = css("[role=alert] button")
+
+fn expect_just_the_notice(tab: BrowserTab) {
+  expect tab.texts(role(:alert)) == [
+    "Your latest changes couldn't be saved. Reloading or closing this page will lose that work. Save the record now",
+  ]
+}
+
+test "a notice stays for as long as the work is unsaved, and offers the record" {
+  set_time_limit(120s)
+  (width, height) = each((1366, 768), (360, 740))
+  tab = open_tab("/")
+  tab.resize(width, height)
+  tab.set_storage_full(true)
+  tab.click("Exclude Day 1")
+  expect_just_the_notice(tab)
+
+  tab.click("Exclude Day 2")
+  tab.hover("Save every cell")
+  tab.scroll_by(css("h2", text: "For your notebook"), 0.0, 9000.0)
+  box = tab.bounding_box(notice)
+  expect box.y >= 0.0 and box.y + box.height <= F64(height)
+  tab.click(save_button)
+  record = tab.downloads()[0].text()
+  for line in ["Excluded: 1,500 cells.", "1. All of Day 1", "2. All of Day 2"] {
+    expect record.contains(line)
+  }
+
+  expect_just_the_notice(tab)
+
+  tab.set_storage_full(false)
+  tab.click("Exclude Day 3")
+  expect tab.count(role(:alert)) == 0
+  tab.reload()
+  expect tab.texts(css("#trail .what strong"))[1..]
+    == ["All of Day 1", "All of Day 2", "All of Day 3"]
+}
+
+test "a table that's too big to save draws the notice as soon as it's used" {
+  set_time_limit(120s)
+  note = "x".repeat(30_000)
+  rows = List.filled_by(200, i => "{i % 5},{i % 2},{10 + i % 2},{note}").join("\n")
+  tab = open_tab("/")
+  tab.add_file("cells.csv", "text/csv", "day,treatment,size,notes\n{rows}".bytes)
+  tab.click("Paste data")
+  tab.drop_files(css(".drop-zone"), ["cells.csv"])
+  tab.click("Use this table")
+  expect differences(tab) == ["+1.00", "+1.00"]
+  expect_just_the_notice(tab)
+}

@@ -1,5 +1,5 @@
-import test_tabs { BrowserTab, css, open_tab, role }
-import ../pilot { differences }
+import test_tabs { BrowserTab, css, open_tab, role, wait }
+import ../pilot { differences, exclude_under, open_pilot, paste_table, pilot_table }
 
 with test_tabs
 
@@ -53,4 +53,55 @@ test "a table that's too big to save draws the notice as soon as it's used" {
   tab.click("Use this table")
   expect differences(tab) == ["+1.00", "+1.00"]
   expect_just_the_notice(tab)
+}
+
+type Change = dish | day | range | brush | reason | put_back | undo | contrast | study | table
+
+fn make(tab: BrowserTab, change: Change) {
+  match change {
+    :dish => tab.click("Exclude Drug dish B of Wed")
+    :day => tab.click("Exclude Tue")
+    :range => exclude_under(tab, "150")
+    :brush => tab.drag(css(".overview .lane"), css(".overview .captions"))
+    :reason => {
+      tab.type("Reason for exclusion 1", "Mold")
+      tab.press("enter")
+    }
+    :put_back => tab.click("Put back exclusion 1")
+    :undo => tab.click("Undo")
+    :contrast => tab.type("Control group", "Drug")
+    :study => tab.click("One lucky day")
+    :table => paste_table(tab, pilot_table.replace("Tue", "Fri"))
+  }
+}
+
+// Whether there's still an alert, after all that might get rid of one.
+fn goes_on_warning(tab: BrowserTab) -> Bool {
+  while tab.is_visible("Dismiss") { tab.click("Dismiss") }
+  tab.press("escape")
+  tab.hide()
+  tab.show()
+  wait(1m)
+  tab.count(role(:alert)) == 1
+}
+
+test "whatever the change, the page says that it's unsaved until it has been stored" {
+  set_time_limit(240s)
+  change = each(Change.all)
+  tab = open_pilot()
+  exclude_under(tab, "10")
+  saved = tab.stored(:local, "notebook")
+  expect tab.count(role(:alert)) == 0
+
+  tab.set_storage_full(true)
+  make(tab, change)
+  expect tab.stored(:local, "notebook") == saved and goes_on_warning(tab)
+
+  // Neither more room nor another tab's save stores what this one holds.
+  tab.set_storage_full(false)
+  tab.store(:local, "notebook", "\{}")
+  expect goes_on_warning(tab)
+
+  tab.click("A tempting cut")
+  expect tab.stored(:local, "notebook") != "\{}" and tab.count(role(:alert)) == 0
 }

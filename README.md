@@ -52,9 +52,13 @@ no server, and your data and exclusions stay in your browser.
     itself, and for the compared pair. These findings come last in its one warning, begin "On Tue,"
     and never repeat the same treatments and counts. The shares in the record's list are still of
     all days, and exclusions that are taken together aren't judged day by day.
+14. **Unsaved work has a notice that can't be dismissed,** at the foot of the window, until a save
+    succeeds. It says that reloading or closing the page will lose the work, and offers the record.
 
 These limits stay:
 
+- **The browser saves about 5 MB.** A larger table can be used, but it and every change stay unsaved
+  until a smaller one replaces it.
 - **Nothing allows for trying several controls.** The adjustment covers the comparisons with the one
   that's chosen.
 - **"Far more" has thresholds.** There's no lopsided warning for 29% against 15%, for 99% against
@@ -151,6 +155,10 @@ number of comparisons that it allows for.
 - Proved: each treatment but the control has a row, in the table's order. The rules above hold for
   every row, and its figures and warnings don't depend on which row is chosen.
 
+**The page never holds a change that it failed to save without saying so.**
+
+- Only tested: each kind of change, with the storage full, and a table that's too big.
+
 Three more things are proved. There's a warning whenever the exclusions change the verdict. Warnings
 come in the order that the owner decided. And when the effect is zero, treatments get none of the
 variation.
@@ -195,6 +203,8 @@ hand.
   table may have 100 days, 100 treatments and 2,000 dishes. It works with 50,000 cells, though the
   brush then lags, and with 2,000 dishes too a change takes seconds. With 100 treatments that can be
   twice as long, since every row is worked out.
+- **A save that failed is tried again at the next change,** and not before. Until then the page
+  doesn't take in another tab's work, and the save that succeeds replaces that.
 - **A saved table that's no longer accepted** stays saved until another replaces it. The page says
   why, and offers the table and a backup of its exclusions.
 
@@ -213,6 +223,7 @@ data_table, code_view and undo. It leaves out these parts, which might have fitt
 
 - data_table, for the overview. That's a forest plot, whose bars share an axis that cards on a phone
   would lose. Its rows mustn't be sorted or paged, or change their height under the brush.
+- toasts, for the notice of unsaved work, since a toast can always be dismissed.
 - range_slider, which picks one range of whole numbers. Sizes have fractions, and several ranges can go.
 - tree_view, which draws a list of rows. Here the dishes are pictures, beside cells on a shared axis.
 - zoomable, whose drag would compete with the brush. The log scale spreads out the small sizes.

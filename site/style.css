@@ -18,6 +18,13 @@
   --rule: light-dark(#e4e2dc, #2a3042);
 }
 
+/* What else keeps to the foot of the window stays above the notice of unsaved work. */
+:root:has(.unsaved) { --unsaved-room: 3.75rem; scroll-padding-bottom: var(--unsaved-room); }
+
+@media (max-width: 620px) {
+  :root:has(.unsaved) { --unsaved-room: 5.75rem; }
+}
+
 body { background: var(--paper); }
 
 .control { --tint: var(--control); }

@@ -1,4 +1,4 @@
-main { max-width: 1440px; margin: 0 auto; padding: 0.75rem 1.25rem 3rem; }
+main { --conclusion-width: 25.5rem; max-width: 1440px; margin: 0 auto; padding: 0.75rem 1.25rem 3rem; }
 
 .masthead { display: flex; flex-wrap: wrap; align-items: center; gap: 0.4rem 1.5rem; }
 h1 { margin: 0 auto 0 0; font-size: 1.8rem; }
@@ -6,7 +6,6 @@ h1 em { color: var(--muted-foreground); font-weight: 400; }
 .studies { max-width: 100%; margin: 0; }
 
 .dashboard {
-  --conclusion-width: 25.5rem;
   display: grid;
   grid-template: "bench conclusion" auto "details conclusion" 1fr / minmax(0, 1fr) var(--conclusion-width);
   align-items: start;
@@ -30,6 +29,7 @@ h1 em { color: var(--muted-foreground); font-weight: 400; }
 }
 
 .story { margin: 0; font-size: 0.9rem; line-height: 1.45; }
+.toasts { margin-bottom: var(--unsaved-room, 0rem); }
 
 @media (max-width: 1060px) {
   .dashboard { grid-template: "bench" "conclusion" "details" / minmax(0, 1fr); }

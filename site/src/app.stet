@@ -15,6 +15,7 @@ import ./views/paste { PasteDialog }
 import ./views/trail { Trail }
 import ./views/treatments { Treatments }
 import ./views/unopened { Unopened }
+import ./views/unsaved { Unsaved }
 import ./views/warnings { Warnings }
 import ./views/write_up { WriteUp }
 import ./words/phrases
@@ -76,8 +77,9 @@ view Page() {
         <WriteUp/>
       </div>
     </tabs.Panel>
+    <Unsaved/>
     if @is_pasting { <PasteDialog on.close={@is_pasting = false}/> }
-    <toasts.ToastList/>
+    <toasts.ToastList class="toasts"/>
     <tooltips.Tooltips/>
   </main>
 }

@@ -19,7 +19,9 @@ pub type SavedTable = missing | readable(Study) | refused(text: Text, problem: P
 // Saving at each key would redo the whole analysis, and leave a step to undo for each letter.
 data TypedReason { source: Source, filter: Filter, text: Text }
 
-live book = storage.slot(storage_key, Notebook {}, on.outside_change: catch_up())
+live book =
+  storage.slot(storage_key, Notebook {}, shows_notice: false, on.outside_change: catch_up())
+
 var history = undo.History<Notebook>.new(max_steps: 200)
 var brush: Brush? = none
 var typed_reason: TypedReason? = none
@@ -31,6 +33,7 @@ pub live can_undo = @history.can_undo()
 pub live can_redo = @history.can_redo()
 
 pub live is_damaged = @book.is_unreadable
+pub live is_unsaved = @book.has_failed
 
 live table = @book.value.table
 pub live saved_table = reread(@table)

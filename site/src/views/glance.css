@@ -1,7 +1,7 @@
 .glance {
   position: sticky;
   z-index: 2;
-  bottom: 0.5rem;
+  bottom: calc(0.5rem + var(--unsaved-room, 0rem));
   display: none;
   justify-content: center;
   justify-items: center;

@@ -8,7 +8,7 @@ const save_button = css("[role=alert] button")
 
 fn expect_just_the_notice(tab: BrowserTab) {
   expect tab.texts(role(:alert)) == [
-    "Your latest changes couldn't be saved. Reloading or closing this page will lose that work. Save the record now",
+    "Your latest changes couldn't be saved. Reloading or closing this page will lose that work. Save the record",
   ]
 }
 
@@ -104,4 +104,24 @@ test "whatever the change, the page says that it's unsaved until it has been sto
 
   tab.click("A tempting cut")
   expect tab.stored(:local, "notebook") != "\{}" and tab.count(role(:alert)) == 0
+}
+
+test "at any width and however it's scrolled, the notice is in sight, and clear of what's pinned" {
+  set_time_limit(240s)
+  tab = open_pilot()
+  tab.set_storage_full(true)
+  tab.click("Exclude Drug dish B of Wed")
+  for width in [320, 620, 621, 1060, 1061, 1920] {
+    tab.resize(width, 480)
+    exclude_under(tab, "1")
+    expect tab.is_visible("There are no cells left in that range.")
+    for place in ["h1", ".legend", "#levels h2"] {
+      tab.hover(css(place))
+      box = tab.bounding_box(notice)
+      expect box.x >= 0.0 and box.x + box.width <= F64(width)
+      expect box.y >= 0.0 and box.y + box.height <= 480.0
+      pinned = tab.bounding_boxes(css(if width > 1060 { ".conclusion, .more" } else { ".glance" }))
+      expect not (pinned + tab.bounding_boxes(css(".toasts"))).any(other => other.overlaps(box))
+    }
+  }
 }

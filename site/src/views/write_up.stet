@@ -20,7 +20,7 @@ live title: Text = if lab.source is :sample(sample) {
 
 live text = record.write(@title, lab.study, lab.overview, lab.contrast.treated)
 
-fn download_record() { Files.download(File([@text], "exclusions.txt")) }
+pub fn download_record() { Files.download(File([@text], "exclusions.txt")) }
 
 fn download_cells() {
   Files.download(File([record.cell_table(lab.study, lab.overview.ledger)], "cells.csv"))

@@ -1,0 +1,15 @@
+// Work that the page failed to save is never held in silence, so this can't be dismissed.
+import ../lab
+import ./write_up
+
+pub view Unsaved() {
+  if lab.is_unsaved {
+    <div class="alert unsaved" role="alert">
+      <p>
+        <strong>"Your latest changes couldn't be saved. "</strong>
+        "Reloading or closing this page will lose that work."
+      </p>
+      <button class="primary small" on.click={write_up.download_record()}>"Save the record"</button>
+    </div>
+  }
+}

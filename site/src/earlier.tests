@@ -66,11 +66,12 @@ const record = """
   By exclusion 5: 13
   """
 
-test "work that was saved earlier has the same exclusions, figures and record" with test_tabs {
+test "work that was saved earlier has the same record, which now names its columns" with test_tabs {
   tab = open_tab("/")
   tab.store(:local, "notebook", saved)
   tab.reload()
   expect differences(tab) == ["+135", "+40.0"]
   tab.click("Save the record")
-  expect tab.downloads()[0].text() == record
+  columns = "Columns: day “day”, treatment “treatment”, dish none, size “size”."
+  expect tab.downloads()[0].text() == record.replace("\nExcluded: ", "\n{columns}\nExcluded: ")
 }

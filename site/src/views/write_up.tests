@@ -1,4 +1,4 @@
-import test_tabs { css }
+import test_tabs { BrowserTab, css, open_tab }
 import ../pilot { differences, exclude_under, open_pilot, open_study, paste_table }
 import ../rules/fixtures { base_study }
 
@@ -59,4 +59,44 @@ test "the record's account is of the row that's picked" {
   tab.click("Compare Z")
   tab.click("Save the record")
   expect tab.downloads()[0].text().contains("RESULT\nMean cell size, Z minus Control.")
+}
+
+const profiled = """
+  Metadata_Day,Metadata_Treatment,AreaShape_BoundingBoxArea,AreaShape_Area
+  Mon,Control,500,400
+  Mon,Drug,599,391
+  Tue,Control,500,400
+  Tue,Drug,601,389
+  """
+
+fn third_line(tab: BrowserTab) -> Text {
+  tab.click("Save the record")
+  (tab.downloads().last() else panic("nothing was saved")).text().lines()[2]
+}
+
+test "the record and the page say which column was measured" {
+  set_time_limit(120s)
+  (size, difference) = each(("AreaShape_BoundingBoxArea", "+100"), ("AreaShape_Area", "−10.0"))
+  tab = open_tab("/")
+  tab.click("Paste data")
+  tab.paste("Your table", profiled)
+  if size == "AreaShape_Area" { tab.type("Size", size) }
+  tab.click("Use this table")
+  for is_reloaded in [false, true] {
+    if is_reloaded { tab.reload() }
+    expect differences(tab)[0] == difference
+    expect third_line(tab)
+      == "Columns: day “Metadata_Day”, treatment “Metadata_Treatment”, dish none, size “{size}”."
+    expect tab.texts(css(".story"))
+      == ["4 cells in 4 dishes, from 2 independent experiments. Sizes are from “{size}”."]
+  }
+}
+
+test "a dish's column is named too, and a made-up study names none" {
+  tab = open_tab("/")
+  paste_table(tab, "Day,Group,Well,Area (µm²)\nMon,Control,A1,5\nMon,Drug,A2,6")
+  expect third_line(tab) == "Columns: day “Day”, treatment “Group”, dish “Well”, size “Area (µm²)”."
+  tab.click("Dirty dishes")
+  expect third_line(tab) == "Excluded: 0 cells. Kept: 3,000 cells."
+  expect not tab.has_text(css(".story"), "Sizes are from")
 }

@@ -1,4 +1,8 @@
+import json
 import test_tabs { BrowserTab, css, open_tab }
+import ../data/columns { Columns }
+import ../data/notebook { Notebook }
+import ../data/pasted { Table }
 import ../pilot { differences, exclude_under, open_pilot, open_study, paste_table }
 import ../rules/fixtures { base_study }
 
@@ -99,4 +103,37 @@ test "a dish's column is named too, and a made-up study names none" {
   tab.click("Dirty dishes")
   expect third_line(tab) == "Excluded: 0 cells. Kept: 3,000 cells."
   expect not tab.has_text(css(".story"), "Sizes are from")
+}
+
+// Any column will do for any role. Every mix of two values has a row, and each column's are its
+// own.
+fn versatile() -> Text {
+  rows = List.filled_by(16, row => [0, 1, 2, 3].map(at => "{10 * at + (row >> at) % 2}").join(","))
+  "\u{feff}first,,\"two\r\nlines (µm)\", spaced\u{a0} out \n{rows.join("\n")}"
+}
+
+const shown_headings = ["first", "", "two lines (µm)", "spaced out"]
+
+test "whichever columns a saved table has chosen, the ones that are named are the ones in use" {
+  set_time_limit(120s)
+  tab = open_tab("/")
+  for size in [0, 2, 3] {
+    others = [0, 1, 2, 3].filter(column => column != size)
+    for turn in 0..3 {
+      (day, treatment, dish) = (others[turn], others[(turn + 1) % 3], others[(turn + 2) % 3])
+      chosen = Columns { day, treatment, dish: if turn == 1 { none } else { dish }, size }
+      table = Table { text: versatile(), columns: chosen }
+      tab.store(:local, "notebook", json.encode(Notebook { open: :pasted, table }))
+
+      named = shown_headings.map(heading => "“{heading}”")
+      expect third_line(tab)
+        == "Columns: day {named[day]}, treatment {named[treatment]}, "
+          + "dish {if turn == 1 { "none" } else { named[dish] }}, size {named[size]}."
+      expect tab.has_text(css(".story"), "Sizes are from {named[size]}.")
+      tab.click("Save every cell")
+      first_cell = (tab.downloads().last() else panic("nothing was saved")).text().lines()[1]
+      expect first_cell
+        == "1,{10 * day},{10 * treatment},{if turn == 1 { 1 } else { 10 * dish }},{10 * size},"
+    }
+  }
 }

@@ -54,6 +54,8 @@ no server, and your data and exclusions stay in your browser.
     all days, and exclusions that are taken together aren't judged day by day.
 14. **Unsaved work has a notice that can't be dismissed,** at the foot of the window, until a save
     succeeds. It says that reloading or closing the page will lose the work, and offers the record.
+15. **A pasted table's chosen headings are named** on the record's third line, and the size's above
+    the dishes too. That goes for tables that were saved earlier, and not for the made-up studies.
 
 These limits stay:
 
@@ -111,7 +113,8 @@ don't rule out that a calculation stops with an error.
 **A range for one day never takes a cell from another day.**
 
 - Proved: it catches only that day's cells, and just those that the same range for all days would.
-- Only tested: that work saved before there were such ranges opens with the same record.
+- Only tested: that work saved before there were such ranges opens with the same exclusions,
+  reasons and figures.
 
 **A filter that removes far more from one treatment always draws a warning.**
 
@@ -203,6 +206,7 @@ hand.
   table may have 100 days, 100 treatments and 2,000 dishes. It works with 50,000 cells, though the
   brush then lags, and with 2,000 dishes too a change takes seconds. With 100 treatments that can be
   twice as long, since every row is worked out.
+- **A heading is named on one line,** with its spaces tidied as a name's are. A blank one is “”.
 - **A save that failed is tried again at the next change,** and not before. Until then the page
   doesn't take in another tab's work, and the save that succeeds replaces that.
 - **A saved table that's no longer accepted** stays saved until another replaces it. The page says

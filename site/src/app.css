@@ -28,7 +28,7 @@ h1 em { color: var(--muted-foreground); font-weight: 400; }
   scrollbar-width: thin;
 }
 
-.story { margin: 0; font-size: 0.9rem; line-height: 1.45; }
+.story { margin: 0; font-size: 0.9rem; line-height: 1.45; overflow-wrap: anywhere; }
 .toasts { margin-bottom: var(--unsaved-room, 0rem); }
 
 @media (max-width: 1060px) {

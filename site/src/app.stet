@@ -88,5 +88,6 @@ view Story() {
   <p class="story">
     <strong>"{phrases.design(lab.study)}. "</strong>
     if lab.source is :sample(sample) { "They're made up. {sample.story()}" }
+    if lab.headings is some(chosen) { "Sizes are from “{chosen.size}”." }
   </p>
 }

@@ -2,7 +2,7 @@
 import storage
 import extra/undo
 import ./data/notebook { Notebook, Source, Work, default_contrast, first_source }
-import ./data/pasted { Problem, Table }
+import ./data/pasted { Headings, Problem, Table }
 import ./drawing/brush { Brush }
 import ./drawing/scale { Scale }
 import ./rules/comparison { Contrast }
@@ -14,7 +14,7 @@ import ./rules/tally
 const storage_key = "notebook"
 
 // A table that an earlier version of the page accepted may be refused by this one.
-pub type SavedTable = missing | readable(Study) | refused(text: Text, problem: Problem)
+pub type SavedTable = missing | readable(Study, Headings) | refused(text: Text, problem: Problem)
 
 // Saving at each key would redo the whole analysis, and leave a step to undo for each letter.
 data TypedReason { source: Source, filter: Filter, text: Text }
@@ -37,7 +37,7 @@ pub live is_unsaved = @book.has_failed
 
 live table = @book.value.table
 pub live saved_table = reread(@table)
-pub live has_table = @saved_table is :readable(_)
+pub live has_table = @saved_table is :readable(_, _)
 
 pub live source = if @book.value.open == :pasted and not @has_table {
   first_source
@@ -47,8 +47,15 @@ pub live source = if @book.value.open == :pasted and not @has_table {
 
 pub live study = match (@source, @saved_table) {
   (:sample(sample), _) => sample.grow()
-  (:pasted, :readable(own)) => own
+  (:pasted, :readable(own, _)) => own
   (:pasted, _) => panic("only a readable table is opened")
+}
+
+// A made-up study has no headings.
+pub live headings: Headings? = if (@source, @saved_table) is (:pasted, :readable(_, own)) {
+  own
+} else {
+  none
 }
 
 live work = (@book.value.work.get(@source) else Work {}).fitted_to(@study)
@@ -71,7 +78,8 @@ pub live tallies = tally.by_dish(@study, @overview.ledger.kept)
 
 fn reread(saved: Table?) -> SavedTable {
   own = saved else return :missing
-  :readable(own.read() catch problem { return :refused(own.text, problem) })
+  (found, named) = own.read() catch problem { return :refused(own.text, problem) }
+  :readable(found, named)
 }
 
 pub fn saved_text() -> Text { Storage.get(:local, storage_key) else "" }

@@ -18,8 +18,11 @@ pub data Table { text: Text, columns: Columns }
 
 pub data Problem { message: Text }
 
+// What the chosen columns are called.
+pub data Headings { day: Text, treatment: Text, dish: Text?, size: Text }
+
 // A table whose rows have all been read, with each name as it was spelled.
-pub data Sheet { measurements: List<Measurement>, unit: Text }
+pub data Sheet { measurements: List<Measurement>, unit: Text, headings: Headings }
 
 data Row { line: Size, values: List<Text> }
 
@@ -28,7 +31,10 @@ pub fn headings(text: Str) -> List<Text> {
   first.first()?.values else []
 }
 
-pub fn Table.read(self) -> Study fails Problem { @sheet().study() }
+pub fn Table.read(self) -> (Study, Headings) fails Problem {
+  sheet = @sheet()
+  (sheet.study(), sheet.headings)
+}
 
 pub fn Table.sheet(self) -> Sheet fails Problem {
   all = split(@text, size_column: @columns.size)
@@ -55,7 +61,14 @@ pub fn Table.sheet(self) -> Sheet fails Problem {
   check_look_alikes(rows, treatment, "treatment")
   if @columns.dish is some(dish) { check_look_alikes(rows, dish, "dish") }
 
-  Sheet { measurements, unit: unit_of(header.value(size, "heading for the sizes")) }
+  chosen = Headings {
+    day: header.text(day),
+    treatment: header.text(treatment),
+    dish: @columns.dish.map(dish => header.text(dish)),
+    size: header.value(size, "heading for the sizes"),
+  }
+
+  Sheet { measurements, unit: unit_of(chosen.size), headings: chosen }
 }
 
 pub fn Sheet.study(self) -> Study fails Problem {
@@ -208,12 +221,13 @@ fn has_decimal_comma(sizes: [Text]) -> Bool {
 
 fn Row.problem(self, complaint: Str) -> Problem { Problem { message: "Line {@line} {complaint}." } }
 
-fn Row.value(self, column: Size, what: Str) -> Text fails Problem {
-  text = @values.get(column) else ""
-  if text.is_empty() { fail @problem("has no {what}") }
+// A no-break space looks like any other, so it mustn't turn one experiment into two.
+fn Row.text(self, column: Size) -> Text { unicode.words(@values.get(column) else "").join(" ") }
 
-  // A no-break space looks like any other, so it mustn't turn one experiment into two.
-  unicode.words(text).join(" ")
+fn Row.value(self, column: Size, what: Str) -> Text fails Problem {
+  text = @text(column)
+  if text.is_empty() { fail @problem("has no {what}") }
+  text
 }
 
 fn Row.cell_size(self, column: Size, has_comma: Bool) -> CellSize fails Problem {

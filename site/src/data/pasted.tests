@@ -1,5 +1,5 @@
 fn read(text: Str) -> Study {
-  Table { text, columns: columns.guess(headings(text)) }.read()
+  Table { text, columns: columns.guess(headings(text)) }.read().0
 }
 
 fn complaint(text: Str) -> Text {

@@ -18,7 +18,8 @@ live title: Text = if lab.source is :sample(sample) {
   "Pasted data"
 }
 
-live text = record.write(@title, lab.study, lab.overview, lab.contrast.treated)
+live text =
+  record.write(@title, lab.study, lab.overview, lab.contrast.treated, headings: lab.headings)
 
 pub fn download_record() { Files.download(File([@text], "exclusions.txt")) }
 

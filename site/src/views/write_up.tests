@@ -126,14 +126,24 @@ test "whichever columns a saved table has chosen, the ones that are named are th
       tab.store(:local, "notebook", json.encode(Notebook { open: :pasted, table }))
 
       named = shown_headings.map(heading => "“{heading}”")
-      expect third_line(tab)
-        == "Columns: day {named[day]}, treatment {named[treatment]}, "
-          + "dish {if turn == 1 { "none" } else { named[dish] }}, size {named[size]}."
+      (dish_heading, dish_name) = if turn == 1 { ("none", 1) } else { (named[dish][..], 10 * dish) }
+      expect tab.has_text(
+        css(".part"),
+        "Columns: day {named[day]}, treatment {named[treatment]}, dish {dish_heading}, size {named[size]}.",
+      )
       expect tab.has_text(css(".story"), "Sizes are from {named[size]}.")
+
       tab.click("Save every cell")
-      first_cell = (tab.downloads().last() else panic("nothing was saved")).text().lines()[1]
-      expect first_cell
-        == "1,{10 * day},{10 * treatment},{if turn == 1 { 1 } else { 10 * dish }},{10 * size},"
+      expect (tab.downloads().last() else panic("nothing was saved")).text().lines()[1]
+        == "1,{10 * day},{10 * treatment},{dish_name},{10 * size},"
     }
   }
+}
+
+test "a long heading doesn't widen a phone's page" {
+  tab = open_tab("/")
+  paste_table(tab, "day,treatment,{"AreaShape_".repeat(8)}Area\nMon,Control,5\nMon,Drug,6")
+  tab.resize(320, 640)
+  expect tab.has_text(css(".story"), "AreaShape_Area”.")
+  expect not tab.overflows_horizontally(css("html"))
 }

@@ -1,5 +1,6 @@
 // The written record of the exclusions, for a notebook or a methods section.
 import csv
+import ../data/pasted { Headings }
 import ../rules/analysis { Analysis }
 import ../rules/balance
 import ../rules/comparison { Comparison }
@@ -25,11 +26,17 @@ const adjustment_method =
     + "stays clear only if its adjusted p is under 0.05. The intervals aren't adjusted, and nothing "
     + "allows for trying several controls."
 
-pub fn write(title: Str, study: Study, all: Overview, treated: Size) -> Text {
+pub fn write(
+  title: Str,
+  study: Study,
+  all: Overview,
+  treated: Size,
+  headings: Headings? = none,
+) -> Text {
   found = all.row_of(treated)
   steps = List.filled_by(found.steps.size, step => exclusion_lines(study, all.ledger, found, step))
   var sections: List<Text> = [
-    section("RECORD OF EXCLUSIONS", summary(title, study, all.ledger)),
+    section("RECORD OF EXCLUSIONS", summary(title, study, headings, all.ledger)),
     section("RESULT", result_lines(study, found)),
     section("EXCLUSIONS, IN ORDER", steps.flatten()),
     section("WARNINGS", warning_lines(study, found)),
@@ -51,12 +58,17 @@ fn section(heading: Str, lines: [Text]) -> Text {
   if lines.is_empty() { "{heading}\nNone." } else { "{heading}\n{lines.join("\n")}" }
 }
 
-fn summary(title: Str, study: Study, ledger: Ledger) -> List<Text> {
+fn summary(title: Str, study: Study, headings: Headings?, ledger: Ledger) -> List<Text> {
   (removed, kept) = (ledger.removed_count(), ledger.kept.size)
-  [
-    "{title}: {phrases.design(study)}.",
-    "Excluded: {cell_count(removed)}. Kept: {cell_count(kept)}.",
-  ]
+  var lines: List<Text> = ["{title}: {phrases.design(study)}."]
+  if headings is some(chosen) { lines.push(column_line(chosen)) }
+  lines.push("Excluded: {cell_count(removed)}. Kept: {cell_count(kept)}.")
+  lines
+}
+
+fn column_line(chosen: Headings) -> Text {
+  dish = chosen.dish.map(heading => "“{heading}”") else "none"
+  "Columns: day “{chosen.day}”, treatment “{chosen.treatment}”, dish {dish}, size “{chosen.size}”."
 }
 
 fn result_lines(study: Study, found: Analysis) -> List<Text> {

@@ -1,7 +1,7 @@
-import test_tabs { BrowserTab, css }
+import test_tabs { BrowserTab, css, open_tab }
 import ../pilot {
-  differences, exclude_under, exclude_under_on, open_pilot, open_study, paste_table, pilot_table,
-  warnings,
+  differences, exclude_under, exclude_under_on, number_in, open_pilot, open_study, paste_table,
+  pilot_table, warnings,
 }
 import ../rules/fixtures { dirty_tuesday }
 
@@ -90,6 +90,29 @@ test "a finger can brush, and a touch that's interrupted leaves nothing" {
     if is_interrupted { tab.cancel_touch() } else { tab.finger_up() }
     expect differences(tab)[1] == if is_interrupted { "+38.0 µm" } else { "+30.0 µm" }
   }
+}
+
+test "the first drag after typing a reason brushes, and the reason is kept" {
+  set_time_limit(120s)
+  tab = open_tab("/")
+  exclude_under(tab, "150")
+  tab.type("Reason for exclusion 1", "debris")
+
+  tick = (
+    number_in(tab, css(".headings .ticks text", text: "600"), "x"),
+    number_in(tab, css(".headings .ticks text", text: "800"), "x"),
+  )
+  width = tab.bounding_box(overview).width
+  tab.point_at(overview, width - 1.0, 20.0)
+  tab.pointer_down()
+  tab.point_at(overview, width * (0.7 * tick.0 + 0.3 * tick.1) / 100.0, 20.0)
+  expect tab.count(css(".overview .band")) == 2
+  tab.pointer_up()
+  expect tab.texts(css("#trail .what p"))[2].starts_with("Sizes over 660 µm² 249 cells")
+  expect differences(tab)[1] == "+27.1 µm²" and tab.value("Reason for exclusion 1") == "debris"
+
+  tab.click("Undo")
+  expect tab.count(css(".controls")) == 1 and tab.value("Reason for exclusion 1") == "debris"
 }
 
 // How many bands are across the histograms, and then across each day's two lanes.

@@ -86,3 +86,30 @@ pub fn exclude_under_on(tab: BrowserTab, limit: Str, day: Str) {
   tab.type(day_choice, day)
   exclude_under(tab, limit)
 }
+
+// Every way to change the pilot, once it has one exclusion.
+pub type Change = dish | day | range | brush | day_brush | finger | reason | put_back | undo | contrast | study | table
+
+pub fn make(tab: BrowserTab, change: Change) {
+  match change {
+    :dish => tab.click("Exclude Drug dish B of Wed")
+    :day => tab.click("Exclude Tue")
+    :range => exclude_under(tab, "150")
+    :brush => tab.drag(css(".overview .lane"), css(".overview .captions"))
+    :day_brush => tab.drag(css(`[aria-label="Tue"] .control .lane`), css(".overview .captions"))
+    :finger => {
+      tab.finger_down(css(".overview .lane"), 300.0, 20.0)
+      tab.finger_move(css(".overview .lane"), 1.0, 20.0)
+      tab.finger_up()
+    }
+    :reason => {
+      tab.type("Reason for exclusion 1", "Mold")
+      tab.press("enter")
+    }
+    :put_back => tab.click("Put back exclusion 1")
+    :undo => tab.click("Undo")
+    :contrast => tab.type("Control group", "Drug")
+    :study => tab.click("One lucky day")
+    :table => paste_table(tab, pilot_table.replace("Tue", "Fri"))
+  }
+}

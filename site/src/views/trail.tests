@@ -1,5 +1,5 @@
-import test_tabs { css, open_tab }
-import ../pilot { exclude_under, open_pilot, read_bar }
+import test_tabs { BrowserTab, css, open_tab }
+import ../pilot { Change, exclude_under, make, open_pilot, read_bar }
 
 with test_tabs
 
@@ -95,6 +95,30 @@ test "whatever interrupts a reason, it's saved with its own exclusion and no oth
 
     if interruption != :closed { tab.close() }
     other.close()
+  }
+}
+
+// What's saved after the change, and then after one Undo.
+fn saved_around(tab: BrowserTab, change: Change, is_entered: Bool) -> List<Text?> {
+  start = tab.stored(:local, "notebook")
+  tab.type("Reason for exclusion 1", "Debris")
+  if is_entered { tab.press("enter") }
+  make(tab, change)
+  changed = tab.stored(:local, "notebook")
+  tab.click("Undo")
+  undone = tab.stored(:local, "notebook")
+  tab.store(:local, "notebook", start)
+  [changed, undone]
+}
+
+test "any change after typing a reason does just what it would after Enter" {
+  set_time_limit(240s)
+  tab = open_pilot()
+  exclude_under(tab, "10")
+
+  // Typing the reason again would only carry on with it, and Undo would leave nothing to undo.
+  for change in Change.all.filter(it => it is not :reason | :undo) {
+    expect (change, saved_around(tab, change, false)) == (change, saved_around(tab, change, true))
   }
 }
 

@@ -1,5 +1,5 @@
 import test_tabs { BrowserTab, css, open_tab, role, wait }
-import ../pilot { differences, exclude_under, open_pilot, paste_table, pilot_table }
+import ../pilot { Change, differences, exclude_under, make, open_pilot }
 
 with test_tabs
 
@@ -53,26 +53,6 @@ test "a table that's too big to save draws the notice as soon as it's used" {
   tab.click("Use this table")
   expect differences(tab) == ["+1.00", "+1.00"]
   expect_just_the_notice(tab)
-}
-
-type Change = dish | day | range | brush | reason | put_back | undo | contrast | study | table
-
-fn make(tab: BrowserTab, change: Change) {
-  match change {
-    :dish => tab.click("Exclude Drug dish B of Wed")
-    :day => tab.click("Exclude Tue")
-    :range => exclude_under(tab, "150")
-    :brush => tab.drag(css(".overview .lane"), css(".overview .captions"))
-    :reason => {
-      tab.type("Reason for exclusion 1", "Mold")
-      tab.press("enter")
-    }
-    :put_back => tab.click("Put back exclusion 1")
-    :undo => tab.click("Undo")
-    :contrast => tab.type("Control group", "Drug")
-    :study => tab.click("One lucky day")
-    :table => paste_table(tab, pilot_table.replace("Tue", "Fri"))
-  }
 }
 
 // Whether there's still an alert, after all that might get rid of one.

@@ -185,7 +185,11 @@ pub fn would_remove_any(filter: Filter) -> Bool {
   @overview.ledger.kept.any(cell => filter.catches(cell))
 }
 
-pub fn start_brush(pointer: Int, position: F64) { @brush = Brush(pointer, position) }
+// The press will take the focus from a reason's field, and saving it then would drop the brush.
+pub fn start_brush(pointer: Int, position: F64) {
+  save_reason()
+  @brush = Brush(pointer, position)
+}
 
 pub fn move_brush(pointer: Int, position: F64, axis: Scale) {
   if @brush?.pointer != pointer { return }

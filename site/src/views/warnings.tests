@@ -128,3 +128,50 @@ test "the notice leads to each warning in turn, and then back to the first" {
     expect is_in_sight(tab, box, 320) and not box.overlaps(tab.bounding_box(css(".more")))
   }
 }
+
+// Control's cells are all 100, and each compound's are 150, 151 and 152.
+fn compound_rows(count: Int) -> Text {
+  var rows: List<Text> = ["day,treatment,size"]
+  for at, day in ["Mon", "Tue", "Wed"] {
+    rows.push("{day},Control,100")
+    for number in 1..=count { rows.push("{day},Compound {number},{150 + at}") }
+  }
+
+  rows.join("\n")
+}
+
+// The positions of the warnings whose first lines can be read.
+fn starts_in_sight(tab: BrowserTab, window_height: Int) -> List<Int> {
+  notice = tab.bounding_box(css(".more"))
+  var found = List<Int>()
+  for position, box in tab.bounding_boxes(css(".caution p")) {
+    line = BoundingBox { ..box, height: 16.0 }
+    if is_in_sight(tab, line, window_height) and not line.overlaps(notice) { found.push(position) }
+  }
+
+  found
+}
+
+test "the notice leads past a warning that's taller than the panel" {
+  set_time_limit(120s)
+  tab = open_tab("/")
+  tab.resize(1366, 650)
+  paste_table(tab, compound_rows(40))
+  tab.click("Exclude Wed")
+  tab.type("Kind of range", "over")
+  exclude_under(tab, "150")
+  expect warnings(tab) == [
+    "The exclusions change the conclusion",
+    "The exclusions change 40 adjusted verdicts",
+    "Mon carries the result",
+    "Exclusion 2 falls harder on Compound 1",
+    "Together, the exclusions fall harder on Compound 1",
+    "Tue can't count toward n",
+  ]
+
+  expect starts_in_sight(tab, 650).has(0)
+  for position in [1, 2, 3, 4, 5, 0, 1, 2] {
+    tab.click("6 warnings in all. Show more")
+    expect starts_in_sight(tab, 650).has(position)
+  }
+}

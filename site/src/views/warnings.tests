@@ -175,3 +175,40 @@ test "the notice leads past a warning that's taller than the panel" {
     expect starts_in_sight(tab, 650).has(position)
   }
 }
+
+// From wherever it is, the notice leads to the first warning, through them all, and back again.
+fn expect_a_round(tab: BrowserTab, window_height: Int) {
+  count = tab.count(css(".caution"))
+  var reached = 0, presses = 0
+  while reached <= count {
+    for position in starts_in_sight(tab, window_height) {
+      if position == reached or (position == 0 and reached == count) { reached += 1 }
+    }
+
+    presses += 1
+    expect presses <= 2 * count + 2
+    if reached <= count { tab.click(css(".more")) }
+  }
+}
+
+test "whichever warnings are tall, and from wherever it starts, the notice leads round them all" {
+  set_time_limit(240s)
+
+  // Once's tall warnings are its first and its last, and a compound's are its second and its last.
+  treated = each("Once", "Compound 1")
+  idle = List.filled_by(24, day => "Day {day} of the second month,Control,100")
+  tab = open_tab("/")
+  paste_table(tab, "{compound_rows(24)}\nMon,Once,120\n{idle.join("\n")}")
+  tab.type("Treated group", treated)
+
+  // The notice of unsaved work changes how the window scrolls.
+  tab.set_storage_full(each(false, true))
+  for day in ["Wed", "Tue"] { tab.click("Exclude {day}") }
+  for height in [200, 420, 650] {
+    tab.resize(1366, height)
+    for place in ["h1", ".part"] {
+      tab.hover(css(place))
+      expect_a_round(tab, height)
+    }
+  }
+}

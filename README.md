@@ -23,7 +23,8 @@ no server, and your data and exclusions stay in your browser.
 4. **Warnings come in this order,** on the page and in the record: a changed conclusion, changed
    adjusted verdicts, a pair that's clear only until it's adjusted, days that carry the result or
    the verdict, lopsided exclusions, and days that can't count. If one is out of sight in the pinned
-   panel, a notice gives their number, and pressing it scrolls to the next.
+   panel, a notice gives their number. Pressing it brings the start of each into sight in turn,
+   however tall they are, and then goes back to the first.
 5. **The dialog warns of doubtful names,** and still lets the table be used. The genotypes Aa and aa
    are read as one treatment, and 1, 01 and 1.0 as three days, until they're renamed in the table.
    A day's number may have a sign, and a decimal point or comma, but no exponent.

@@ -12,9 +12,18 @@ section { display: grid; gap: 0.4rem; }
 }
 
 .caution {
+  position: relative;
   border-color: color-mix(in srgb, var(--caution) 30%, transparent);
   background: var(--caution-wash);
   color: var(--caution);
+}
+
+/* With its scroll margin, this fits in the pinned panel, and within the window's scroll padding. */
+.start {
+  position: absolute;
+  inset: -1px;
+  max-height: calc(100dvh - 4rem - var(--unsaved-room, 0rem));
+  pointer-events: none;
 }
 
 .calm { color: var(--muted-foreground); }
@@ -27,7 +36,7 @@ span { display: block; color: var(--foreground); }
 /* The pinned panel can run past the window's edge, so its notice is fixed to the window. */
 @media screen and (width > 1060px) {
   section { padding-bottom: 2rem; }
-  .caution { scroll-margin-bottom: 2rem; }
+  .start { scroll-margin-bottom: 2rem; }
 
   .more {
     position: fixed;

@@ -9,28 +9,31 @@ import ./dated { Dated }
 const nearly_all = 0.98
 
 pub view Warnings() {
-  var is_cut_off = Map<Int, Bool>()
+  var is_cut_off = Map<Text, Bool>()
   live count = lab.findings.warnings.size
-  live hidden = List.filled_by(@count, i => @is_cut_off.get(i) == true)
 
-  fn watch(element: HTMLElement, position: Int) {
+  fn cut_off(part: Str) -> List<Bool> {
+    List.filled_by(@count, i => @is_cut_off.get("{part}-{i}") == true)
+  }
+
+  fn watch(element: HTMLElement, id: Text) {
     IntersectionObserver(changes => {
-      for change in changes {
-        @is_cut_off[position] = change.intersection_ratio < nearly_all
-      }
+      for change in changes { @is_cut_off[id] = change.intersection_ratio < nearly_all }
     }, threshold: nearly_all).observe(element)
   }
 
-  // Goes on down the list, and then back to its top.
+  // Goes on down the list, and then back to its top. A tall warning is never all in sight, so this
+  // goes by each one's start, which is as much of it as the panel can show.
   fn show_more() {
-    next = @hidden.find_last_where(it => not it).map(last_shown => last_shown + 1) else 0
-    Window.scroll_into_view("warning-{next % @count}")
+    next = cut_off("start").find_last_where(it => not it).map(last_shown => last_shown + 1) else 0
+    Window.scroll_into_view("start-{next % @count}")
   }
 
   <section id="warnings" aria-label="Warnings" aria-live="polite">
     for i, warning in lab.findings.warnings key i {
       caution = cautions.explain(lab.study, lab.findings, warning)
-      <div class="caution" id="warning-{i}" on.mount={watch(element, i)}>
+      <div class="caution" on.mount={watch(element, "whole-{i}")}>
+        <div class="start" id="start-{i}" on.mount={watch(element, "start-{i}")}></div>
         <Icon name={icons.triangle_alert}/>
         <p>
           <strong><Dated text={caution.title}/></strong> <span><Dated text={caution.detail}/></span>
@@ -49,7 +52,7 @@ pub view Warnings() {
       </div>
     }
   </section>
-  if @hidden.has(true) {
+  if cut_off("whole").has(true) {
     <button class="plain more" on.click={show_more()}>
       <Icon name={icons.chevrons_up_down}/>
       "{counted(@count, "warning", "warnings")} in all. Show more"

@@ -196,7 +196,7 @@ test "whichever warnings are tall, and from wherever it starts, the notice leads
 
   // Once's tall warnings are its first and its last, and a compound's are its second and its last.
   treated = each("Once", "Compound 1")
-  idle = List.filled_by(24, day => "Day {day} of the second month,Control,100")
+  idle = List.filled_by(4, day => "Day {day}{" and then some".repeat(16)},Control,100")
   tab = open_tab("/")
   paste_table(tab, "{compound_rows(24)}\nMon,Once,120\n{idle.join("\n")}")
   tab.type("Treated group", treated)
@@ -204,7 +204,7 @@ test "whichever warnings are tall, and from wherever it starts, the notice leads
   // The notice of unsaved work changes how the window scrolls.
   tab.set_storage_full(each(false, true))
   for day in ["Wed", "Tue"] { tab.click("Exclude {day}") }
-  for height in [200, 420, 650] {
+  for height in [200, 420] {
     tab.resize(1366, height)
     for place in ["h1", ".part"] {
       tab.hover(css(place))

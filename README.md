@@ -70,7 +70,12 @@ These limits stay:
   does a comparison that was tried.
 - **The check for ditto marks may refuse a real note,** if two of its lines look like rows, or if it
   starts and ends with a separator or a line break.
-- **A mended table starts with no exclusions.**
+- **"Day 1" beside "Day1" counts as another day,** and so does a placeholder such as NA.
+- **Sizes must have no thousands separators,** since 1.500 is read as 1.5.
+- **A row whose values have slipped a column may be accepted.**
+- **Only the first of several dropped files is read.**
+- **Any table that's pasted again starts with no exclusions.**
+- **A long list of days that can't count may fill much of a phone's screen.**
 - **The saved table of cells writes "-/-" with an apostrophe before it,** so that a spreadsheet
   doesn't take it for a formula.
 

@@ -88,7 +88,19 @@ pub fn exclude_under_on(tab: BrowserTab, limit: Str, day: Str) {
 }
 
 // Every way to change the pilot, once it has one exclusion.
-pub type Change = dish | day | range | brush | day_brush | finger | reason | put_back | undo | contrast | study | table
+pub type Change =
+  | dish
+  | day
+  | range
+  | brush
+  | day_brush
+  | finger
+  | reason
+  | put_back
+  | undo
+  | contrast
+  | study
+  | table
 
 pub fn make(tab: BrowserTab, change: Change) {
   match change {

@@ -32,7 +32,7 @@ pub view Warnings() {
   <section id="warnings" aria-label="Warnings" aria-live="polite">
     for i, warning in lab.findings.warnings key i {
       caution = cautions.explain(lab.study, lab.findings, warning)
-      <div class="caution" on.mount={watch(element, "whole-{i}")}>
+      <div class="caution" id="warning-{i}" on.mount={watch(element, "warning-{i}")}>
         <div class="start" id="start-{i}" on.mount={watch(element, "start-{i}")}></div>
         <Icon name={icons.triangle_alert}/>
         <p>
@@ -52,7 +52,7 @@ pub view Warnings() {
       </div>
     }
   </section>
-  if cut_off("whole").has(true) {
+  if cut_off("warning").has(true) {
     <button class="plain more" on.click={show_more()}>
       <Icon name={icons.chevrons_up_down}/>
       "{counted(@count, "warning", "warnings")} in all. Show more"

@@ -189,8 +189,8 @@ hand.
   or one that's twice as high and comes to 10 cells or 2% of the treatment. A dish has only one
   treatment, so excluding one nearly always draws the warning. If several pairs of treatments are far
   apart, it names the widest, and then the pair that's being compared, if that's far apart too.
-- **A day's finding counts as another warning** under the owner's rule 2. So if every other day is
-  excluded after a range for Tue, the size ranges' warning doesn't repeat that range's counts.
+- **A day's finding counts as another warning** under the owner's rule 2. So if Tue is the only day
+  left after a range for Tue, the size ranges' warning doesn't repeat that range's counts.
 - **The choice of day** also goes back to "All days" after a brush, or a click that excludes a dish or
   a day. It stays if the range had no cells, or if the exclusion was made in another tab.
 - **A day carries the result** if half or more of the difference goes without it. There's another

@@ -62,6 +62,7 @@ These limits stay:
 
 - **The browser saves about 5 MB.** A larger table can be used, but it and every change stay unsaved
   until a smaller one replaces it.
+- **The paste dialog can cover the notice of unsaved work** while it's open.
 - **Nothing allows for trying several controls.** The adjustment covers the comparisons with the one
   that's chosen.
 - **"Far more" has thresholds.** There's no lopsided warning for 29% against 15%, for 99% against
@@ -212,7 +213,8 @@ hand.
   table may have 100 days, 100 treatments and 2,000 dishes. It works with 50,000 cells, though the
   brush then lags, and with 2,000 dishes too a change takes seconds. With 100 treatments that can be
   twice as long, since every row is worked out.
-- **A heading is named on one line,** with its spaces tidied as a name's are. A blank one is “”.
+- **A heading is named on one line,** with its spaces tidied as a name's are. A blank heading for the
+  day, the treatment or the dish is named “”, but a table whose sizes have no heading is refused.
 - **A save that failed is tried again at the next change,** and not before. Until then the page
   doesn't take in another tab's work, and the save that succeeds replaces that.
 - **A saved table that's no longer accepted** stays saved until another replaces it. The page says

@@ -139,3 +139,8 @@ pub fn uneven_tuesday(
   lines.extend(more)
   study_of(lines)
 }
+
+// Thursday's difference is more than twice any other day's.
+pub fn four_days() -> Study {
+  study_of_series(["Control 100 100 100 100", "Drug 110 112 114 130"])
+}

@@ -1,5 +1,7 @@
-import test_tabs { css, role, wait }
-import ../pilot { day_choice, exclude_under, number_in, open_pilot, read_bar, read_off }
+import test_tabs { css, open_tab, role, wait }
+import ../pilot {
+  day_choice, exclude_under, number_in, open_pilot, paste_table, read_bar, read_off,
+}
 
 with test_tabs
 
@@ -16,6 +18,17 @@ test "each day's line runs between its two means, after the exclusions" {
   }))
 
   expect ends == ["100", "110", "200", "220", "150", "210"]
+}
+
+test "ten days' lines are labeled, and eleven's aren't, though each day is still left out in turn" {
+  count = each(10, 11)
+  days = List.filled_by(count, at => "D{at + 1}")
+  rows = List.filled_by(count, at => "{days[at]},Control,100\n{days[at]},Drug,{111 + at}")
+  tab = open_tab("/")
+  paste_table(tab, "day,treatment,size\n{rows.join("\n")}")
+  expect tab.count(css(".slope line")) == count
+  expect tab.texts(css(".slope text")) == if count == 10 { days } else { [] }
+  expect tab.texts(css(".omission:not(.axis) > span")) == days.map(day => "Without {day}")
 }
 
 test "the day that carries the result is marked, with the effect that's left without it" {

@@ -1,6 +1,6 @@
 import test_tabs { BrowserTab, css, open_tab }
 import ../pilot { exclude_under, open_pilot, open_study, paste_table, read_bar, warnings }
-import ../rules/fixtures { base_study }
+import ../rules/fixtures { base_study, study_of_series }
 
 with test_tabs
 
@@ -28,6 +28,24 @@ test "treatments that never share a day aren't compared" {
   expect tab.texts(css("#filtered p, #filtered li"))
     == ["None", "Can't be tested", "No day has both treatments", "n = 0 days"]
   expect warnings(tab) == ["Mon and Tue can't count toward n"]
+}
+
+test "identical differences can't be tested, and draw no warning" {
+  tab = open_study(study_of_series(["Control 100 200", "Drug 110 210"]))
+  expect tab.texts(css("#filtered p, #filtered li")) == [
+    "+10.0",
+    "Can't be tested",
+    "6.7% above Control",
+    "Identical differences give no interval",
+    "n = 2 days",
+  ]
+  expect warnings(tab) == []
+  tab.click("Save the record")
+  expect tab.downloads()[0]
+    .text()
+    .contains(
+      "\nUnfiltered: +10.0 (identical differences give no interval, n = 2). Can't be tested.\n"
+    )
 }
 
 test "n follows the two treatments that are compared" {

@@ -1,5 +1,6 @@
 import test_tabs { BrowserTab, css }
-import ../pilot { differences, exclude_under, open_pilot, paste_table, warnings }
+import ../pilot { differences, exclude_under, open_pilot, open_study, paste_table, warnings }
+import ../rules/fixtures { four_days, study_of }
 
 with test_tabs
 
@@ -40,6 +41,19 @@ test "clicking out a day takes its dishes with it" {
     and tab.is_enabled("Exclude Drug dish A of Tue")
 }
 
+test "putting a day back leaves its dish's own exclusion standing" {
+  tab = open_study(four_days())
+  for target in ["Drug dish 1 of Thu", "Thu", "Thu"] { tab.click("Exclude {target}") }
+  expect tab.texts(css("#trail .what strong"))[1..] == ["Drug dish 1 of Thu"]
+  expect differences(tab) == ["+16.5", "+12.0"]
+  expect tab.texts(css(".n")) == ["n = 4 days", "n = 3 days"]
+  expect warnings(tab) == [
+    "The verdict is one day from being lost",
+    "Exclusion 1 falls harder on Drug",
+    "Thu can't count toward n",
+  ]
+}
+
 test "undo and redo work by their buttons and by the keys" {
   tab = open_pilot()
   tab.click("Exclude Wed")
@@ -51,6 +65,16 @@ test "undo and redo work by their buttons and by the keys" {
   tab.press("ctrl+shift+z")
   tab.click("Redo")
   expect differences(tab)[1] == "+20.0 µm" and tab.is_disabled("Redo")
+}
+
+test "a new change leaves nothing to redo, and a reload leaves nothing to undo" {
+  tab = open_study(four_days())
+  for target in ["Exclude Thu", "Undo", "Exclude Wed"] { tab.click(target) }
+  expect tab.is_disabled("Redo") and tab.is_enabled("Undo")
+  tab.reload()
+  expect tab.is_disabled("Redo") and tab.is_disabled("Undo")
+  expect tab.texts(css("#trail .what strong"))[1..] == ["All of Wed"]
+  expect differences(tab)[1] == "+17.3"
 }
 
 test "each study keeps its own exclusions" {
@@ -87,6 +111,14 @@ test "a dish's picture has a disc for each cell, which is gray once it's exclude
   expect tab.name_of(css(".dish[aria-pressed=true]")) == "Exclude Drug dish B of Wed"
   exclude_under(tab, "10")
   expect discs(tab, "Control dish A of Mon") == [1, 1]
+}
+
+test "a crowded dish's picture has an even selection of its cells, and its tip counts them all" {
+  tab = open_study(study_of(["Mon Control A 100×10 200×100", "Mon Drug A 120"]))
+  exclude_under(tab, "50")
+  expect discs(tab, "Control dish 1 of Mon") == [100, 50]
+  expect tab.attribute("Exclude Control dish 1 of Mon", "data-tip")
+    == "Dish 1: 200 of 300 cells kept, mean 100"
 }
 
 test "a day whose means are equal shows no difference" {

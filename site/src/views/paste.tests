@@ -129,3 +129,44 @@ test "names that leave no doubt draw no warning" {
   ])
   expect alerts(tab) == [] and tab.is_enabled("Use this table")
 }
+
+test "a table of nothing but separators is empty" {
+  tab = open_tab("/")
+  tab.click("Paste data")
+  tab.paste("Your table", ",,\n,,")
+  expect alerts(tab) == ["The table is empty."]
+}
+
+test "the sizes must have a heading" {
+  tab = open_tab("/")
+  tab.click("Paste data")
+  tab.paste("Your table", "day,treatment,\nMon,Control,5\nMon,Drug,6")
+  tab.type("Size", "2")
+  expect alerts(tab) == ["Line 1 has no heading for the sizes."]
+}
+
+test "only the first of several dropped files is read" {
+  two = "day,treatment,size\nMon,Control,100\nTue,Control,200\nMon,Drug,110\nTue,Drug,210"
+  four = "day,treatment,size\nMon,Control,100\nTue,Control,100\nWed,Control,100\nThu,Control,100\n"
+    + "Mon,Drug,110\nTue,Drug,112\nWed,Drug,114\nThu,Drug,130"
+  tab = open_tab("/")
+  tab.add_file("two.csv", "text/csv", two.bytes)
+  tab.add_file("four.csv", "text/csv", four.bytes)
+  tab.click("Paste data")
+  tab.drop_files(css(".drop-zone"), ["two.csv", "four.csv"])
+  expect tab.texts(css("dialog .alert"))
+    == ["4 cells in 4 dishes, from 2 independent experiments. The treatments are Control, Drug."]
+}
+
+test "a point is always a decimal mark, and NA is a day like any other" {
+  tab = open_tab("/")
+  tab.click("Paste data")
+  tab.paste(
+    "Your table",
+    "day;treatment;size\nMon;Control;1.500\nMon;Drug;950\nNA;Control;980\nNA;Drug;1.020",
+  )
+  expect alerts(tab) == []
+  tab.click("Use this table")
+  expect tab.texts(css(".n")) == ["n = 2 days", "n = 2 days"]
+  expect tab.texts(css(".day-label > *")) == ["Mon", "+949", "NA", "−979"]
+}

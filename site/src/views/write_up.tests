@@ -4,7 +4,7 @@ import ../data/columns { Columns }
 import ../data/notebook { Notebook }
 import ../data/pasted { Table }
 import ../pilot { differences, exclude_under, open_pilot, open_study, paste_table }
-import ../rules/fixtures { base_study }
+import ../rules/fixtures { base_study, four_days, study_of_series }
 
 with test_tabs
 
@@ -23,6 +23,25 @@ test "the record has a reason that was typed a moment before it's saved" {
   ] {
     expect saved.contains(line) and tab.has_text(css(".part"), line)
   }
+}
+
+test "a reason is recorded without its outer spaces, and one of only spaces is none" {
+  tab = open_study(four_days())
+  for day in ["Thu", "Wed"] { tab.click("Exclude {day}") }
+  tab.type("Reason for exclusion 1", "   ")
+  tab.type("Reason for exclusion 2", "  mold  ")
+  tab.click("Save the record")
+  expect tab.downloads()[0].text().lines().filter(line => line.contains("Reason:"))
+    == ["   Reason: none given", "   Reason: mold"]
+}
+
+test "a name that looks like a formula has an apostrophe in the saved cells, but not in the record" {
+  tab = open_study(study_of_series(["+/+ 5", "-/- 9"]))
+  tab.click("Save the record")
+  expect tab.downloads()[0].text().contains("\nMean cell size, -/- minus +/+.\n")
+  tab.click("Save every cell")
+  expect tab.downloads()[1].text().replace(`"`, "").lines()[1..]
+    == ["1,Mon,'+/+,1,5,", "2,Mon,'-/-,1,9,"]
 }
 
 test "the saved cells can be pasted in again" {

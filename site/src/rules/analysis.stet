@@ -5,6 +5,7 @@ import ./estimate { Verdict }
 import ./exclusion { Exclusion, excluded_by, size_ranges_in, spared_by }
 import ./holm { Adjusted }
 import ./influence { carries }
+import ./ledger { Ledger }
 import ./study { Cell, Study }
 import ./tilt {
   Audit, Tilt, are_findings, compared_uncut, find_range_imbalance, find_tilts, needs_warning,
@@ -97,10 +98,11 @@ pub fn analyze(
   study: Study,
   exclusions: [Exclusion],
   contrast: Contrast,
+  ledger: Ledger,
   audit: Audit,
   take adjustment: Adjustment?,
 ) -> Analysis {
-  proved require audit.is_of(study, exclusions)
+  proved require ledger.follows(study.cells, exclusions) and audit.is_of(study, exclusions)
   spec excluded = excluded_by(study.cells, exclusions)
   spec uncut = compared_uncut(study, exclusions, contrast)
   spec cut = excluded_by(uncut, size_ranges_in(exclusions))
@@ -116,9 +118,9 @@ pub fn analyze(
 
   // Each effect is worked out from the right cells. The arithmetic in `compare` is only tested.
   claim identical(result.unfiltered, compare(study.cells, study.days.size, contrast))
-  claim identical(result.filtered, compare(audit.ledger.kept, study.days.size, contrast))
+  claim identical(result.filtered, compare(ledger.kept, study.days.size, contrast))
   claim every at, step in result.steps {
-    identical(step.comparison, compare(audit.ledger.entries[at].left, study.days.size, contrast))
+    identical(step.comparison, compare(ledger.entries[at].left, study.days.size, contrast))
   }
 
   // A lopsided filter can't go without its step's mark, or without a warning, of which it has one.
@@ -170,8 +172,8 @@ pub fn analyze(
   }
 
   unfiltered = compare(study.cells, study.days.size, contrast)
-  filtered = compare(audit.ledger.kept, study.days.size, contrast)
-  steps = take_steps(study, exclusions, contrast, audit, unfiltered)
+  filtered = compare(ledger.kept, study.days.size, contrast)
+  steps = take_steps(study, exclusions, contrast, ledger, audit, unfiltered)
 
   var warnings = List<Warning>()
   if filtered.verdict() != unfiltered.verdict() { warnings.push(:verdict_changed) }
@@ -186,14 +188,15 @@ fn take_steps(
   study: Study,
   exclusions: [Exclusion],
   contrast: Contrast,
+  ledger: Ledger,
   audit: Audit,
   unfiltered: Comparison,
 ) -> List<Step> {
-  proved require audit.is_of(study, exclusions)
+  proved require ledger.follows(study.cells, exclusions) and audit.is_of(study, exclusions)
   proved require unfiltered.has_the_days_of(study.cells, study.days.size, contrast)
   claim result.size == exclusions.size
   claim every at, step in result {
-    left = audit.ledger.entries[at].left
+    left = ledger.entries[at].left
     identical(step.comparison, compare(left, study.days.size, contrast))
       and step.comparison.sample_size() == days_with_both(left, study.days.size, contrast)
   }
@@ -202,13 +205,13 @@ fn take_steps(
 
   comparisons = List.filled_by(
     exclusions.size,
-    step => compare(audit.ledger.entries[step].left, study.days.size, contrast),
+    step => compare(ledger.entries[step].left, study.days.size, contrast),
   )
   List.filled_by(exclusions.size, step => {
     before = if step == 0 { unfiltered } else { comparisons[step - 1] }
     Step {
       comparison: comparisons[step],
-      tilts: find_tilts(study, exclusions, contrast, audit, before, step),
+      tilts: find_tilts(study, exclusions, contrast, ledger, audit, before, step),
     }
   })
 }

@@ -56,9 +56,10 @@ pub fn survey(study: Study, exclusions: [Exclusion], control: Size) -> Overview 
   }
 
   claim every row in result.rows {
+    own_audit = Audit(study, exclusions, result.ledger)
     identical(
       row,
-      analyze(study, exclusions, row.contrast, Audit(study, exclusions), row.adjustment),
+      analyze(study, exclusions, row.contrast, result.ledger, own_audit, row.adjustment),
     )
   }
 
@@ -112,16 +113,22 @@ pub fn survey(study: Study, exclusions: [Exclusion], control: Size) -> Overview 
     }
   }
 
-  audit = Audit(study, exclusions)
+  ledger = Ledger(study, exclusions)
+  prove excluded_by(study.cells, exclusions).size + spared_by(study.cells, exclusions).size
+    == study.cells.size
+  audit = Audit(study, exclusions, ledger)
   all = contrasts(study, control)
   if all is [only] {
-    rows: List<Analysis> = [analyze(study, exclusions, only, audit, none)]
-    return Overview { ledger: take audit.ledger, m: none, rows }
+    rows: List<Analysis> = [analyze(study, exclusions, only, ledger, audit, none)]
+    return Overview { ledger, m: none, rows }
   }
 
-  (m, adjustments) = adjust_all(study, audit.ledger.kept, all)
-  rows = List.filled_by(all.size, at => analyze(study, exclusions, all[at], audit, adjustments[at]))
-  Overview { ledger: take audit.ledger, m, rows }
+  (m, adjustments) = adjust_all(study, ledger.kept, all)
+  rows = List.filled_by(
+    all.size,
+    at => analyze(study, exclusions, all[at], ledger, audit, adjustments[at]),
+  )
+  Overview { ledger, m, rows }
 }
 
 // Returns m, and an adjustment for each contrast.

@@ -5,7 +5,7 @@ import ./exclusion {
   Exclusion, Filter, caught_by, charged_to, dishes_and_days_in, excluded_by, measured_on,
   size_ranges_in, spared_by,
 }
-import ./ledger { Ledger }
+import ./ledger { Ledger, entries_have_the_excluded }
 import ./study { Cell, Study }
 
 // A filter is judged `in_turn`, by what it took of the cells that were left for it, and also
@@ -195,7 +195,6 @@ pub spec fn compared_uncut(study: Study, exclusions: [Exclusion], contrast: Cont
 // What the exclusions do to the whole study. It's the same for every pair of treatments, so it's
 // worked out once. `uncut` has the cells that the dish and day exclusions leave.
 pub data Audit {
-  ledger: Ledger,
   overall: List<Tilt?>,
   on_own_day: List<Tilt?>,
   joint: Imbalance?,
@@ -231,8 +230,7 @@ spec fn is_joint_imbalance(found: Imbalance?, study: Study, exclusions: [Exclusi
 }
 
 pub spec fn Audit.is_of(self, study: Study, exclusions: [Exclusion]) -> Bool {
-  @ledger.follows(study.cells, exclusions)
-    and is_joint_imbalance(@joint, study, exclusions)
+  is_joint_imbalance(@joint, study, exclusions)
     and identical(@uncut, spared_by(study.cells, dishes_and_days_in(exclusions)))
     and @overall.size == exclusions.size
     and @on_own_day.size == exclusions.size
@@ -244,38 +242,36 @@ pub spec fn Audit.is_of(self, study: Study, exclusions: [Exclusion]) -> Bool {
     }
 }
 
-pub fn Audit.new(study: Study, exclusions: [Exclusion]) -> Audit {
+pub fn Audit.new(study: Study, exclusions: [Exclusion], ledger: Ledger) -> Audit {
+  proved require ledger.follows(study.cells, exclusions)
   claim result.is_of(study, exclusions)
-  claim result.ledger.has_each_once(study.cells, exclusions)
-  claim result.ledger.removed_count() == excluded_by(study.cells, exclusions).size
 
-  accounts = Ledger(study, exclusions)
-  prove excluded_by(study.cells, exclusions).size + spared_by(study.cells, exclusions).size
-    == study.cells.size
   overall = List.filled_by(
     exclusions.size,
-    step => find_overall_tilt(study, exclusions, accounts, step, none),
+    step => find_overall_tilt(study, exclusions, ledger, step, none),
   )
   on_own_day = List.filled_by(exclusions.size, step => match exclusions[step].filter {
-    :on_day(day, _) => find_overall_tilt(study, exclusions, accounts, step, day)
+    :on_day(day, _) => find_overall_tilt(study, exclusions, ledger, step, day)
     else => none
   })
 
-  joint = find_joint_imbalance(study, exclusions, accounts)
+  joint = find_joint_imbalance(study, exclusions, ledger)
   others = exclusions.filter(it => not it.filter.is_size_range())
   uncut = study.cells.filter(cell => not others.any(it => it.filter.catches(cell)))
   prove identical(uncut, spared_by(study.cells, others))
-  Audit { ledger: accounts, overall, on_own_day, joint, uncut }
+  Audit { overall, on_own_day, joint, uncut }
 }
 
 pub fn find_tilts(
   study: Study,
   exclusions: [Exclusion],
   contrast: Contrast,
+  ledger: Ledger,
   audit: Audit,
   before: Comparison,
   step: Size,
 ) -> List<Tilt> {
+  proved require ledger.follows(study.cells, exclusions)
   proved require audit.is_of(study, exclusions) and step < exclusions.size
   proved require before.has_the_days_of(
     spared_by(study.cells, exclusions[..step]),
@@ -285,7 +281,7 @@ pub fn find_tilts(
   claim are_findings(result, study, exclusions, contrast, step)
 
   (filter, count) = (exclusions[step].filter, study.treatments.size)
-  compared = before.cells_used(audit.ledger.left_before(step, study), contrast)
+  compared = before.cells_used(ledger.left_before(step, study), contrast)
   prove identical(compared, compared_before(study, exclusions, contrast, step))
 
   var tilts = List<Tilt>()
@@ -312,15 +308,15 @@ fn add_if_new(edit tilts: List<Tilt>, found: Tilt?) {
 fn find_overall_tilt(
   study: Study,
   exclusions: [Exclusion],
-  accounts: Ledger,
+  ledger: Ledger,
   step: Size,
   day: Size?,
 ) -> Tilt? {
-  proved require accounts.follows(study.cells, exclusions) and step < exclusions.size
+  proved require ledger.follows(study.cells, exclusions) and step < exclusions.size
   claim is_overall_tilt(result, study, exclusions, step, day)
 
   (filter, count) = (exclusions[step].filter, study.treatments.size)
-  left = accounts.left_before(step, study)
+  left = ledger.left_before(step, study)
   prove identical(left, spared_by(study.cells, exclusions[..step]))
   if find_tilt(:in_turn, filter, left, day, count) is some(tilt) { return tilt }
   find_tilt(:alone, filter, study.cells, day, count)
@@ -344,15 +340,15 @@ fn find_tilt(basis: Basis, filter: Filter, cells: [Cell], day: Size?, count: Siz
   Tilt { basis, day, imbalance: try found }
 }
 
-fn find_joint_imbalance(study: Study, exclusions: [Exclusion], accounts: Ledger) -> Imbalance? {
-  proved require accounts.follows(study.cells, exclusions)
+fn find_joint_imbalance(study: Study, exclusions: [Exclusion], ledger: Ledger) -> Imbalance? {
+  proved require ledger.follows(study.cells, exclusions)
   spec excluded = excluded_by(study.cells, exclusions)
   claim is_joint_imbalance(result, study, exclusions)
 
   // A lone exclusion already has a warning of its own.
   if exclusions.size <= 1 { return none }
-  removed = accounts.removed()
-  proof ledger.entries_have_the_excluded(accounts, study.cells, exclusions, exclusions.size)
+  removed = ledger.removed()
+  proof entries_have_the_excluded(ledger, study.cells, exclusions, exclusions.size)
   prove every treatment in 0..study.treatments.size {
     count_in(removed, treatment) == count_in(excluded, treatment)
   }

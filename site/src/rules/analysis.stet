@@ -1,4 +1,5 @@
 // All that the page concludes about one pair of treatments, with the warnings that go with it.
+import ./audit { Audit, compared_uncut, find_range_imbalance }
 import ./balance { Imbalance, is_lopsided }
 import ./comparison { Comparison, Contrast, compare, days_with_both }
 import ./estimate { Verdict }
@@ -7,9 +8,7 @@ import ./holm { Adjusted }
 import ./influence { carries }
 import ./ledger { Ledger }
 import ./study { Cell, Study }
-import ./tilt {
-  Audit, Tilt, are_findings, compared_uncut, find_range_imbalance, find_tilts, needs_warning,
-}
+import ./tilt { Tilt, are_findings, find_tilts, needs_warning }
 
 // Where things stand after one exclusion.
 pub data Step { comparison: Comparison, tilts: List<Tilt> }
@@ -62,7 +61,12 @@ spec fn Warning.is_true_of(
   }
 }
 
-spec fn Warning.has_counts_of(self, removed: [Cell], from: [Cell], treatment_count: Int) -> Bool {
+spec fn Warning.reports_true_counts(
+  self,
+  removed: [Cell],
+  from: [Cell],
+  treatment_count: Int,
+) -> Bool {
   match self {
     :lopsided(_, tilts) => any tilt in tilts {
       tilt.imbalance.is_true_of(removed, from, treatment_count)
@@ -138,7 +142,9 @@ pub fn analyze(
 
   // However a cut is sliced, and whatever comes between the slices, some warning has its counts.
   claim if is_lopsided(cut, uncut, study.treatments.size) {
-    any warning in result.warnings { warning.has_counts_of(cut, uncut, study.treatments.size) }
+    any warning in result.warnings {
+      warning.reports_true_counts(cut, uncut, study.treatments.size)
+    }
   }
 
   // Nobody is accused falsely, or with another treatment's counts.
@@ -211,11 +217,12 @@ fn take_steps(
     before = if step == 0 { unfiltered } else { comparisons[step - 1] }
     Step {
       comparison: comparisons[step],
-      tilts: find_tilts(study, exclusions, contrast, ledger, audit, before, step),
+      tilts: find_tilts(study, exclusions, contrast, ledger, audit.study_tilts[step], before, step),
     }
   })
 }
 
+// Each lopsided exclusion's own warning, then that of them all together, and then the size ranges'.
 fn lopsided_warnings(
   study: Study,
   exclusions: [Exclusion],
@@ -242,25 +249,29 @@ fn lopsided_warnings(
   }
 
   claim if is_lopsided(cut, uncut, study.treatments.size) {
-    any warning in result { warning.has_counts_of(cut, uncut, study.treatments.size) }
+    any warning in result {
+      warning.reports_true_counts(cut, uncut, study.treatments.size)
+    }
   }
 
   prove every at, step in steps {
     step.tilts.is_empty() != needs_warning(study, exclusions, contrast, at)
   }
 
-  var warnings = tilt_warnings(steps)
-  if audit.joint is some(imbalance) { warnings.push(:lopsided_together(imbalance)) }
+  var warnings = warnings_of_each_exclusion(steps)
+  if audit.together is some(imbalance) { warnings.push(:lopsided_together(imbalance)) }
 
+  // The size ranges often come to just what one of those has found, which needn't be said twice.
   if find_range_imbalance(study, exclusions, contrast, audit) is some(imbalance)
-      and not warnings.any(warning => warning.gives(imbalance)) {
+      and not warnings.any(warning => warning.reports(imbalance)) {
     warnings.push(:lopsided_ranges(imbalance, exclusions.count(it => it.filter.is_size_range())))
   }
 
   warnings
 }
 
-fn Warning.gives(self, imbalance: Imbalance) -> Bool {
+// Whether it names these two treatments, with these counts.
+fn Warning.reports(self, imbalance: Imbalance) -> Bool {
   match self {
     :lopsided(_, tilts) => tilts.any(tilt => tilt.imbalance == imbalance)
     :lopsided_together(found) | :lopsided_ranges(found, _) => found == imbalance
@@ -268,7 +279,7 @@ fn Warning.gives(self, imbalance: Imbalance) -> Bool {
   }
 }
 
-fn tilt_warnings(steps: [Step]) -> List<Warning> {
+fn warnings_of_each_exclusion(steps: [Step]) -> List<Warning> {
   claim every position, step in steps {
     times_warned_of(result, position) == Int(not step.tilts.is_empty())
   }

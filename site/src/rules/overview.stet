@@ -3,13 +3,14 @@
 import ./analysis {
   Adjustment, Analysis, Shift, analyze, names_shift, says_it_carries, times_warned_of,
 }
+import ./audit { Audit }
 import ./comparison { Comparison, Contrast, compare, days_with_both }
 import ./exclusion { Exclusion, excluded_by, spared_by }
 import ./holm
 import ./influence { carries }
 import ./ledger { Ledger }
 import ./study { Cell, Study }
-import ./tilt { Audit, needs_warning, skews_its_day }
+import ./tilt { is_lopsided_on_own_day, needs_warning }
 
 // `m` is the number of comparisons that the rows are adjusted for. With only two treatments there's
 // one row, which isn't adjusted, and `m` is none.
@@ -82,7 +83,9 @@ pub fn survey(study: Study, exclusions: [Exclusion], control: Size) -> Overview 
   // However many other days there are, they can't hide a range that's uneven on its own.
   claim every row in result.rows {
     every step in 0..exclusions.size {
-      if skews_its_day(study, exclusions, step) { times_warned_of(row.warnings, step) == 1 }
+      if is_lopsided_on_own_day(study, exclusions, step) {
+        times_warned_of(row.warnings, step) == 1
+      }
     }
   }
 

@@ -3,9 +3,8 @@ import widgets/shortcuts
 import widgets/tabs
 import widgets/toasts
 import widgets/tooltips
-import ./data/notebook { Source }
-import ./data/samples { Sample }
 import ./lab
+import ./state/studies
 import ./views/days { Days }
 import ./views/effect { Effect }
 import ./views/glance { Glance }
@@ -30,8 +29,6 @@ const commands: List<shortcuts.Command<Command>> = [
 view Page() {
   var keys = shortcuts.Listener()
   var is_pasting = false
-  live samples = Sample.all.map(sample => Source.sample(sample))
-  live sources = if lab.has_table { @samples + [Source.pasted] } else { @samples }
 
   fn press(event: KeyEvent) {
     if event.key == "Escape" { lab.cancel_brush() }
@@ -48,7 +45,7 @@ view Page() {
         id="studies"
         class="studies"
         aria-label="Studies"
-        items={@sources}
+        items={studies.sources}
         selected={lab.source}
         on.select={lab.open(value)}
       >

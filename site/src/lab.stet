@@ -1,26 +1,18 @@
 // The page's state, and every way to change it.
-import storage
 import extra/undo
-import ./data/notebook { Notebook, Source, Work, default_contrast, first_source }
-import ./data/pasted { Headings, Problem, Table }
+import ./data/notebook { Notebook, Source, Work, default_contrast }
+import ./data/pasted { Table }
 import ./drawing/brush { Brush }
 import ./drawing/scale { Scale }
 import ./rules/comparison { Contrast }
 import ./rules/exclusion { Exclusion, Filter }
 import ./rules/overview { survey }
-import ./rules/study { Study }
 import ./rules/tally
-
-const storage_key = "notebook"
-
-// A table that an earlier version of the page accepted may be refused by this one.
-pub type SavedTable = missing | readable(Study, Headings) | refused(text: Text, problem: Problem)
+import ./state/saving
+import ./state/studies
 
 // Saving at each key would redo the whole analysis, and leave a step to undo for each letter.
 data TypedReason { source: Source, filter: Filter, text: Text }
-
-live book =
-  storage.slot(storage_key, Notebook {}, shows_notice: false, on.outside_change: catch_up())
 
 var history = undo.History<Notebook>.new(max_steps: 200)
 var brush: Brush? = none
@@ -32,33 +24,11 @@ pub var range_day: Size? = none
 pub live can_undo = @history.can_undo()
 pub live can_redo = @history.can_redo()
 
-pub live is_damaged = @book.is_unreadable
-pub live is_unsaved = @book.has_failed
+pub live source = studies.opened.source
+pub live study = studies.opened.study
+pub live headings = studies.opened.headings
 
-live table = @book.value.table
-pub live saved_table = reread(@table)
-pub live has_table = @saved_table is :readable(_, _)
-
-pub live source = if @book.value.open == :pasted and not @has_table {
-  first_source
-} else {
-  @book.value.open
-}
-
-pub live study = match (@source, @saved_table) {
-  (:sample(sample), _) => sample.grow()
-  (:pasted, :readable(own, _)) => own
-  (:pasted, _) => panic("only a readable table is opened")
-}
-
-// A made-up study has no headings.
-pub live headings: Headings? = if (@source, @saved_table) is (:pasted, :readable(_, own)) {
-  own
-} else {
-  none
-}
-
-live work = (@book.value.work.get(@source) else Work {}).fitted_to(@study)
+live work = (saving.work.get(@source) else Work {}).fitted_to(@study)
 pub live sizes = comparison.sizes(@study.cells)
 
 // What's under the brush counts at once, so that the whole page shows what letting go would do.
@@ -76,51 +46,35 @@ pub live overview = survey(@study, @exclusions, @control)
 pub live findings = @overview.row_of(@contrast.treated)
 pub live tallies = tally.by_dish(@study, @overview.ledger.kept)
 
-fn reread(saved: Table?) -> SavedTable {
-  own = saved else return :missing
-  (found, named) = own.read() catch problem { return :refused(own.text, problem) }
-  :readable(found, named)
-}
-
-pub fn saved_text() -> Text { Storage.get(:local, storage_key) else "" }
-
 // A brush that's still held was drawn over the notebook as it used to be, so it's dropped.
 fn save(revised: Notebook) {
   cancel_brush()
-  @book.set(revised)
+  saving.save(revised)
 }
 
 // After another tab has saved, Undo would erase its work.
-fn catch_up() {
+pub fn catch_up() {
   cancel_brush()
   @history.clear()
   save_reason()
 }
 
-// A tab that's frozen, or in the back/forward cache, doesn't hear another's saves.
-task read_again_on_waking {
-  loop {
-    await Window.wait_for(["pageshow", "visibilitychange"])
-    @book.read_again()
-  }
-}
-
 // Opening another study is a step too, so that Undo never changes one that's out of sight.
 fn change(make_change: fn(edit Notebook)) {
-  var revised = Notebook { ..@book.value, open: @source }
+  var revised = Notebook { ..saving.current(), open: @source }
   @history.change(edit revised, make_change)
   save(revised)
 }
 
 pub fn undo_change() {
   save_reason()
-  var revised = copy @book.value
+  var revised = saving.current()
   if @history.undo(edit revised) { save(revised) }
 }
 
 pub fn redo_change() {
   save_reason()
-  var revised = copy @book.value
+  var revised = saving.current()
   if @history.redo(edit revised) { save(revised) }
 }
 
@@ -176,7 +130,7 @@ pub fn choose_range_day(day: Size?) { @range_day = day }
 
 // A day goes by its position, so it can't outlast its study, which Undo or another tab may change.
 task forget_range_day {
-  restart on @source, @table
+  restart on @source, saving.table
 
   @range_day = none
 }

@@ -11,14 +11,14 @@ const control_names = ["control", "ctrl", "vehicle", "dmso", "untreated", "mock"
 
 pub type Source = sample(Sample) | pasted
 
-pub const first_source = Source.sample(:dirty_dishes)
+pub const first_sample = Sample.dirty_dishes
 
 // A new table's contrast is saved with it. A sample's is none until the person has chosen one, and
 // so is that of a table that an earlier version of the page saved.
 pub data Work { exclusions: List<Exclusion> = [], contrast: Contrast? = none }
 
 pub data Notebook {
-  open: Source = first_source,
+  open: Source = :sample(first_sample),
   table: Table? = none,
   work: Map<Source, Work> = Map(),
 }

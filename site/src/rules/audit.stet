@@ -1,4 +1,5 @@
-// Exclusions that each look fair can be lopsided between them, so they're also judged in two groups:
+// Exclusions that each look fair can be lopsided between them, so they're also judged in two
+// groups:
 // - All of them together, among all the cells.
 // - The size ranges as one filter, among the compared cells that the dish and day exclusions leave.
 import ./balance { Imbalance, count_in, find_imbalance, is_lopsided }

@@ -160,13 +160,20 @@ pub spec fn are_findings(
   are_true
     and are_in_order_without_repeats(tilts)
     and tilts.is_empty() != needs_warning(study, exclusions, contrast, step)
-    and speaks_of_whole_study == (turn.is_lopsided(:in_turn, none) or turn.is_lopsided(:alone, none))
+    and speaks_of_whole_study
+      == (turn.is_lopsided(:in_turn, none) or turn.is_lopsided(:alone, none))
     and have_the_counts(tilts, turn, none)
     and have_the_counts(tilts, turn, own_day(turn.filter))
 }
 
 // It's the finding in turn if there is one, and otherwise the one alone.
-spec fn is_study_tilt(found: Tilt?, filter: Filter, left: [Cell], study: Study, day: Size?) -> Bool {
+spec fn is_study_tilt(
+  found: Tilt?,
+  filter: Filter,
+  left: [Cell],
+  study: Study,
+  day: Size?,
+) -> Bool {
   count = study.treatments.size
   (basis, cells) = if is_lopsided_among(left, day, filter, count) {
     (Basis.in_turn, left)
@@ -201,7 +208,11 @@ pub fn StudyTilts.new(
   prove identical(left, spared_by(study.cells, exclusions[..step]))
   StudyTilts {
     on_all_days: find_study_tilt(filter, left, study, none),
-    on_own_day: if filter is :on_day(day, _) { find_study_tilt(filter, left, study, day) } else { none },
+    on_own_day: if filter is :on_day(day, _) {
+      find_study_tilt(filter, left, study, day)
+    } else {
+      none
+    },
   }
 }
 

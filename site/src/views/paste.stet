@@ -7,6 +7,7 @@ import ../data/columns { Columns }
 import ../data/pasted { Table }
 import ../lab
 import ../rules/comparison { Contrast }
+import ../state/studies
 import ../words/preview
 
 const example =
@@ -107,7 +108,7 @@ view Mapping(headings: List<Text>, on.accept: (Table, Contrast), on.cancel) {
     for doubt in @found.doubts { <p class="alert warning" role="status">{doubt}</p> }
   }
   <div class="row">
-    if lab.saved_table is not :missing {
+    if studies.saved_table is not :missing {
       <p class="note">"This replaces your earlier table and its exclusions."</p>
     }
     <button type="button" class="end" on.click={on.cancel()}>"Cancel"</button>

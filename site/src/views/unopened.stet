@@ -1,14 +1,15 @@
 // Saved work that the page can't open is never passed over in silence.
 import browser
-import ../lab
+import ../state/saving
+import ../state/studies
 
 pub view Unopened() {
-  if lab.is_damaged {
+  if saving.is_damaged {
     <div class="alert warning row" role="alert">
       <p>"Your saved work can't be read. Save a backup before you change anything."</p>
       <BackupButton/>
     </div>
-  } else if lab.saved_table is :refused(text, problem) {
+  } else if studies.saved_table is :refused(text, problem) {
     <div class="alert warning row" role="alert">
       <p>"Your saved table can't be opened. {problem.message}"</p>
       <button class="small" on.click={Files.download(File([text], "table.txt"))}>
@@ -23,7 +24,7 @@ view BackupButton() {
   <button
     class="small"
     data-tip="All that's saved, with your exclusions and their reasons"
-    on.click={Files.download(File([lab.saved_text()], "notebook.json"))}
+    on.click={Files.download(File([saving.saved_text()], "notebook.json"))}
   >
     "Save a backup"
   </button>

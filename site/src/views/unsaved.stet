@@ -1,9 +1,9 @@
 // Work that the page failed to save is never held in silence, so this can't be dismissed.
-import ../lab
+import ../state/saving
 import ./write_up
 
 pub view Unsaved() {
-  if lab.is_unsaved {
+  if saving.is_unsaved {
     <div class="alert unsaved" role="alert">
       <p>
         <strong>"Your latest changes couldn't be saved. "</strong>

@@ -4,6 +4,8 @@ import widgets/tabs
 import widgets/toasts
 import widgets/tooltips
 import ./lab
+import ./state/brushing
+import ./state/changes
 import ./state/studies
 import ./views/days { Days }
 import ./views/effect { Effect }
@@ -31,10 +33,10 @@ view Page() {
   var is_pasting = false
 
   fn press(event: KeyEvent) {
-    if event.key == "Escape" { lab.cancel_brush() }
+    if event.key == "Escape" { brushing.cancel() }
     match @keys.press(event, commands) else return {
-      :undo => lab.undo_change()
-      :redo => lab.redo_change()
+      :undo => changes.go_back()
+      :redo => changes.go_forward()
     }
   }
 

@@ -1,12 +1,12 @@
 // Keeps the notebook in the browser's storage, which other tabs write to as well.
 import storage
 import ../data/notebook { Notebook }
-import ../lab
+import ./changes
 
 const storage_key = "notebook"
 
 live slot =
-  storage.slot(storage_key, Notebook {}, shows_notice: false, on.outside_change: lab.catch_up())
+  storage.slot(storage_key, Notebook {}, shows_notice: false, on.outside_change: changes.catch_up())
 
 pub live is_damaged = @slot.is_unreadable
 pub live is_unsaved = @slot.has_failed

@@ -4,6 +4,7 @@ import ../drawing/brush
 import ../drawing/scale
 import ../lab
 import ../rules/exclusion { Filter }
+import ../state/brushing
 
 pub var is_log = false
 pub live axis = if @is_log { scale.logarithmic(lab.sizes) } else { scale.linear(lab.sizes) }
@@ -30,11 +31,11 @@ pub view Lane(children: view(), day: Size? = none) {
   <div
     class="lane"
     on.pointerdown={
-      if event.button == 0 and not event.ctrl { lab.start_brush(event.id, position(event)) }
+      if event.button == 0 and not event.ctrl { brushing.start(event.id, position(event)) }
     }
-    on.pointermove={lab.move_brush(event.id, position(event), @axis)}
-    on.pointerup={if lab.end_brush(event.id) is some(filter) { _ = exclude_sizes(filter) }}
-    on.pointercancel={lab.cancel_brush()}
+    on.pointermove={brushing.move_to(event.id, position(event), @axis, lab.sizes)}
+    on.pointerup={if brushing.finish(event.id) is some(filter) { _ = exclude_sizes(filter) }}
+    on.pointercancel={brushing.cancel()}
   >
     for i, band in @bands key i {
       <i class="band" style.left="{band.0}%" style.width="{band.1 - band.0}%"></i>

@@ -2,6 +2,8 @@
 import icons { Icon }
 import ../lab
 import ../rules/tally { Tally }
+import ../state/brushing
+import ../state/changes
 import ../words/numbers { cell_count, signed }
 import ../words/phrases
 import ./cells { Histograms, Strips }
@@ -25,10 +27,10 @@ pub view Nest() {
         <button class="ghost small" aria-pressed={lane.is_log} on.click={lane.toggle_log()}>
           "Log scale"
         </button>
-        <button class="ghost small" disabled={not lab.can_undo} on.click={lab.undo_change()}>
+        <button class="ghost small" disabled={not changes.can_undo} on.click={changes.go_back()}>
           <Icon name={icons.undo_2}/>"Undo"
         </button>
-        <button class="ghost small" disabled={not lab.can_redo} on.click={lab.redo_change()}>
+        <button class="ghost small" disabled={not changes.can_redo} on.click={changes.go_forward()}>
           <Icon name={icons.redo_2}/>"Redo"
         </button>
       </div>
@@ -54,8 +56,8 @@ pub view Nest() {
 }
 
 view Hint() {
-  <p class="note hint" class.brushing={lab.draft is not none}>
-    if lab.draft is some(filter) and lab.overview.ledger.entries.last() is some(entry) {
+  <p class="note hint" class.brushing={brushing.draft is not none}>
+    if brushing.draft is some(filter) and lab.overview.ledger.entries.last() is some(entry) {
       "{phrases.filter(lab.study, filter)}: {cell_count(entry.removed.size)}. Escape cancels."
     } else {
       "Click out a day or a dish, or drag across the cells to brush some away."

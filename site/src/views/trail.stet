@@ -4,6 +4,7 @@ import ../drawing/scale { Scale }
 import ../lab
 import ../rules/comparison { Comparison }
 import ../rules/exclusion { Exclusion }
+import ../state/reasons
 import ../words/numbers { cell_count, signed }
 import ../words/phrases
 import ./dated { Dated }
@@ -69,10 +70,10 @@ view Description(order: Int, exclusion: Exclusion, removed: Int, is_lopsided: Bo
       <input
         aria-label="Reason for exclusion {order}"
         placeholder="Why? This goes in the record."
-        value={lab.reason_for(exclusion)}
-        on.input={lab.type_reason(exclusion.filter, value)}
-        on.change={lab.save_reason()}
-        on.blur={lab.save_reason()}
+        value={reasons.shown_for(exclusion)}
+        on.input={reasons.hold(exclusion.filter, value)}
+        on.change={reasons.save()}
+        on.blur={reasons.save()}
       />
       // The next row moves up under the pointer, so a double click mustn't take that one too.
       <button

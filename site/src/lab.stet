@@ -10,8 +10,9 @@ import ./state/changes
 import ./state/saving
 import ./state/studies
 
-// The day that the next typed range is for, or none for all days.
-pub var range_day: Size? = none
+// These count what was done in this tab, whether or not it still stands.
+pub var tables_pasted = 0
+pub var exclusions_made = 0
 
 pub live source = studies.opened.source
 pub live study = studies.opened.study
@@ -43,14 +44,14 @@ pub fn would_remove_any(filter: Filter) -> Bool {
 pub fn open(chosen: Source) { changes.make(it => it.open = chosen) }
 
 pub fn open_table(own: Table, first: Contrast) {
-  @range_day = none
+  @tables_pasted += 1
   changes.make(it => it.replace_table(own, first))
 }
 
 pub fn compare(chosen: Contrast) { change_work(it => it.contrast = chosen) }
 
 pub fn exclude(filter: Filter) {
-  @range_day = none
+  @exclusions_made += 1
   change_work(it => it.add(filter))
 }
 
@@ -61,12 +62,3 @@ pub fn toggle(filter: Filter) {
 }
 
 fn change_work(change: fn(edit Work)) { changes.make(it => it.change_work(change)) }
-
-pub fn choose_range_day(day: Size?) { @range_day = day }
-
-// A day goes by its position, so it can't outlast its study, which Undo or another tab may change.
-task forget_range_day {
-  restart on @source, saving.table
-
-  @range_day = none
-}

@@ -2,6 +2,7 @@
 import ../lab
 import ../rules/exclusion { SizeRange }
 import ../rules/study { CellSize }
+import ../state/saving
 import ./lane
 
 type Reach = under | over | between
@@ -22,7 +23,16 @@ pub view RangeForm() {
   var reach = Reach.under
   var limit: CellSize? = none
   var other_limit: CellSize? = none
-  live filter = range_of(@reach, @limit, @other_limit)?.on(lab.range_day)
+  var day: Size? = none
+  live filter = range_of(@reach, @limit, @other_limit)?.on(@day)
+
+  // A day is chosen for one exclusion. It also goes by its position, so it can't outlast its study,
+  // which Undo or another tab may change.
+  task go_back_to_all_days {
+    restart on lab.exclusions_made, lab.tables_pasted, lab.source, saving.table
+
+    @day = none
+  }
 
   fn submit() {
     if lane.exclude_sizes(@filter else return) { (@limit, @other_limit) = (none, none) }
@@ -41,11 +51,7 @@ pub view RangeForm() {
     <span>{lab.study.unit}</span>
     <div class="when">
       <span>"on"</span>
-      <select
-        aria-label="Day of the range"
-        value={lab.range_day}
-        on.change={lab.choose_range_day(value)}
-      >
+      <select aria-label="Day of the range" value={edit @day}>
         <option value="">"All days"</option>
         for i, name in lab.study.days key i { <option value="{i}">{name}</option> }
       </select>

@@ -1,5 +1,6 @@
 import test_tabs { css, open_tab }
-import ./pilot { differences, exclude_under, open_pilot, paste_table, pilot_table }
+import ./pilot { differences, exclude_under, open_pilot, paste_table }
+import ./testing/fixtures { pilot_table }
 
 with test_tabs
 

@@ -1,31 +1,7 @@
-// A study for page tests, which is small enough to work by hand.
-//
-//          Control dishes   Drug dishes   Control   Drug   Difference
-//   Mon    52, 100          110           76        110    34
-//   Tue    200              220           200       220    20
-//   Wed    150              180, 240      150       210    60
-//
-// Monday's first dish has a speck of size 4. Without that, Monday's difference is 10.
+// Steps for page tests.
 import test_tabs { BrowserTab, css, open_tab }
 import ./rules/study { Study }
-
-pub const pilot_table = """
-  day,treatment,dish,size (µm)
-  Mon,Control,A,4
-  Mon,Control,A,100
-  Mon,Control,B,100
-  Mon,Drug,A,105
-  Mon,Drug,A,115
-  Tue,Control,A,190
-  Tue,Control,A,210
-  Tue,Drug,A,210
-  Tue,Drug,A,230
-  Wed,Control,A,140
-  Wed,Control,A,160
-  Wed,Drug,A,180
-  Wed,Drug,B,230
-  Wed,Drug,B,250
-  """
+import ./testing/fixtures { pilot_table }
 
 pub fn paste_table(tab: BrowserTab, table: Str) {
   tab.click("Paste data")

@@ -1,5 +1,5 @@
-import ../rules/fixtures { excluding }
 import ../rules/study { Measurement }
+import ../testing/results { excluding }
 
 fn study_with(treatments: [Str]) -> Study {
   Study(treatments.map(treatment => Measurement { day: "Mon", treatment, dish: "A", size: 1.0 }))

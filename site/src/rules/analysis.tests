@@ -1,10 +1,5 @@
-import ./exclusion { Filter }
-import ./fixtures { excluding, study_of }
-import ./overview { survey }
-
-fn analyzed(lines: [Str], filters: [Filter]) -> Analysis {
-  survey(study_of(lines), excluding(filters), 0).row_of(1)
-}
+import ../testing/fixtures { study_of }
+import ../testing/results { analyzed }
 
 fn tilts(found: Analysis) -> List<Text> {
   found.warnings.filter_map(warning => match warning {
@@ -20,31 +15,33 @@ fn tilts(found: Analysis) -> List<Text> {
 }
 
 test "a fair filter draws no warning, and a lopsided one does" {
-  lines = ["Mon Control A 1 5 5 9", "Mon Drug A 1 9 9 9"]
-  expect tilts(analyzed(lines, [:below(2.0)])) == []
-  expect tilts(analyzed(lines, [:below(6.0)])) == ["0 takes 3 of 4"]
+  study = study_of(["Mon Control A 1 5 5 9", "Mon Drug A 1 9 9 9"])
+  expect tilts(analyzed(study, [:below(2.0)])) == []
+  expect tilts(analyzed(study, [:below(6.0)])) == ["0 takes 3 of 4"]
 }
 
 test "a filter can't hide behind an earlier one" {
-  found =
-    analyzed(["Mon Control A 1 1", "Mon Control B 9 9", "Mon Drug A 9 9"], [:dish(0), :below(2.0)])
+  found = analyzed(study_of(["Mon Control A 1 1", "Mon Control B 9 9", "Mon Drug A 9 9"]), [
+    :dish(0), :below(2.0),
+  ])
   expect tilts(found) == ["0 takes 2 of 4", "1 alone takes 2 of 4", "all take 2 of 4"]
 }
 
 test "slices that each look fair are judged together too" {
   control = "Mon Control A" + " 1".repeat(5) + " 2".repeat(4) + " 9".repeat(11)
   drug = "Mon Drug A" + " 1".repeat(3) + " 2".repeat(3) + " 9".repeat(14)
-  expect tilts(analyzed([control, drug], [:below(1.5), :between(1.5, 2.5)])) == ["all take 9 of 20"]
+  expect tilts(analyzed(study_of([control, drug]), [:below(1.5), :between(1.5, 2.5)]))
+    == ["all take 9 of 20"]
 }
 
 test "a treatment that isn't being compared is watched as well" {
-  found = analyzed(["Mon Control A 9", "Mon Drug A 9", "Mon Other A 1 9"], [:below(2.0)])
+  found = analyzed(study_of(["Mon Control A 9", "Mon Drug A 9", "Mon Other A 1 9"]), [:below(2.0)])
   expect tilts(found) == ["0 takes 1 of 2"]
 }
 
 test "a day that loses its last control stops counting" {
-  lines = ["Mon Control A 10", "Mon Drug A 30", "Tue Control A 1", "Tue Drug A 22"]
-  found = analyzed(lines, [:above(50.0), :below(2.0)])
+  study = study_of(["Mon Control A 10", "Mon Drug A 30", "Tue Control A 1", "Tue Drug A 22"])
+  found = analyzed(study, [:above(50.0), :below(2.0)])
   expect found.steps.map(step => step.comparison.sample_size()) == [2, 1]
   expect found.unfiltered.sample_size() == 2 and found.filtered.sample_size() == 1
   expect found.warnings

@@ -1,4 +1,4 @@
-import ./fixtures { study_of }
+import ../testing/fixtures { study_of }
 
 fn is_far(removed: Int, total: Int, other_removed: Int, other_total: Int) -> Bool {
   other = Loss { treatment: 1, removed: other_removed, total: other_total }

@@ -1,4 +1,6 @@
-import ./fixtures { DrawnCell, DrawnFilter, dirty_tuesday, drawn_study, excluding, study_of }
+import ../testing/drawn { DrawnCell, DrawnFilter, drawn_study }
+import ../testing/fixtures { dirty_tuesday, study_of }
+import ../testing/results { excluding }
 
 fn numbers(cells: [Cell]) -> List<Int> { cells.map(cell => cell.number) }
 

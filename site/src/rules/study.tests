@@ -1,4 +1,4 @@
-import ./fixtures { study_of }
+import ../testing/fixtures { study_of }
 
 test "a label that's reused on another day or treatment is another dish" {
   study = study_of(["Mon Control A 1 2", "Mon Drug A 3", "Tue Control A 4", "Mon Control A 5"])

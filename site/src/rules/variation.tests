@@ -1,12 +1,10 @@
-import ./comparison { compare }
-import ./fixtures { DrawnCell, drawn_study, study_of }
+import ../testing/drawn { DrawnCell, drawn_study }
+import ../testing/fixtures { study_of }
+import ../testing/results { compared, first_two }
 import ./study { Study }
 
-const first_two = Contrast { control: 0, treated: 1 }
-
 fn fractions(study: Study) -> List<F64> {
-  found = compare(study.cells, study.days.size, first_two)
-  divide(found, study.cells, first_two).map(share => share.fraction)
+  divide(compared(study), study.cells, first_two).map(share => share.fraction)
 }
 
 test "each level gets the variation that was put in at that level" {

@@ -1,5 +1,6 @@
 import test_tabs { css, open_tab }
-import ../pilot { paste_table, pilot_table }
+import ../pilot { paste_table }
+import ../testing/fixtures { pilot_table }
 
 test "the longest day's name that fits is kept whole, with its comma" {
   found = pieces("Without 10 Nov 2026, or 10 Nov.", ["10 Nov", "10 Nov 2026"])

@@ -1,6 +1,6 @@
 import test_tabs { BrowserTab, css, open_tab }
 import ../pilot { exclude_under, open_pilot, open_study, paste_table, read_bar, warnings }
-import ../rules/fixtures { base_study, study_of_series }
+import ../testing/fixtures { study_of_series, three_drugs }
 
 with test_tabs
 
@@ -102,7 +102,7 @@ test "only a bar that misses zero has a filled dot" {
 }
 
 test "the panel keeps the pair's own verdict, and adds its adjusted p and m" {
-  tab = open_study(base_study(y: "103 128 120 145"))
+  tab = open_study(three_drugs(y: "103 128 120 145"))
   tab.type("Treated group", "Y")
   expect tab.texts(css("#filtered p, #filtered li")) == [
     "+9.00",

@@ -1,9 +1,9 @@
 import test_tabs { BrowserTab, css, open_tab }
 import ../pilot {
   differences, exclude_under, exclude_under_on, number_in, open_pilot, open_study, paste_table,
-  pilot_table, warnings,
+  warnings,
 }
-import ../rules/fixtures { dirty_tuesday }
+import ../testing/fixtures { dirty_tuesday, pilot_table }
 
 with test_tabs
 

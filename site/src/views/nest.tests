@@ -1,6 +1,6 @@
 import test_tabs { BrowserTab, css }
 import ../pilot { differences, exclude_under, open_pilot, open_study, paste_table, warnings }
-import ../rules/fixtures { four_days, study_of }
+import ../testing/fixtures { four_days, study_of }
 
 with test_tabs
 

@@ -1,5 +1,6 @@
 import test_tabs { BrowserTab, css, open_tab }
-import ../pilot { differences, paste_table, pilot_table }
+import ../pilot { differences, paste_table }
+import ../testing/fixtures { pilot_table }
 
 with test_tabs
 

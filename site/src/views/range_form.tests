@@ -1,9 +1,9 @@
 import test_tabs { BrowserTab, css, open_tab }
 import ../pilot {
   day_choice, differences, exclude_under, exclude_under_on, open_pilot, open_study, paste_table,
-  pilot_table, warnings,
+  warnings,
 }
-import ../rules/fixtures { dirty_tuesday, uneven_tuesday }
+import ../testing/fixtures { dirty_tuesday, pilot_table, uneven_tuesday }
 
 with test_tabs
 

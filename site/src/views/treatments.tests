@@ -1,6 +1,6 @@
 import test_tabs { BrowserTab, css, open_tab }
 import ../pilot { differences, exclude_under, open_study, paste_table, read_bar, warnings }
-import ../rules/fixtures { base_study, study_of }
+import ../testing/fixtures { three_drugs, two_doses }
 
 with test_tabs
 
@@ -11,16 +11,16 @@ fn lines(tab: BrowserTab) -> List<Text> {
   tab.texts(css(".figures > :not(.stage, .bar)")).chunks(5).map(parts => parts.join(" | "))
 }
 
-const base_lines: List<Text> = [
+const drug_lines: List<Text> = [
   "+13.0 (+8.89 to +17.1) | n = 4 | p = 0.002 | adjusted p = 0.006 | Clearly larger",
   "+9.00 (+2.38 to +15.6) | n = 4 | p = 0.023 | adjusted p = 0.046 | Clearly larger",
   "+10.0 (−22.0 to +42.0) | n = 4 | p = 0.393 | adjusted p = 0.393 | No clear difference",
 ]
 
 test "each treatment has a row, with its interval on the one axis" {
-  tab = open_study(base_study())
+  tab = open_study(three_drugs())
   expect names(tab) == ["X", "Y", "Z"]
-  expect lines(tab) == base_lines.flat_map(line => [line, line])
+  expect lines(tab) == drug_lines.flat_map(line => [line, line])
   expect tab.has_text(
     css("#treatments"),
     "m = 3 comparisons with Control. The 95% intervals aren't adjusted.",
@@ -35,7 +35,7 @@ test "each treatment has a row, with its interval on the one axis" {
 }
 
 test "picking a row, by pointer or by keyboard, chooses its pair and changes no row" {
-  tab = open_study(base_study())
+  tab = open_study(three_drugs())
   before = lines(tab)
   tab.point_at(css("#treatments li:nth-child(3)"), 300.0, 45.0)
   tab.pointer_down()
@@ -49,7 +49,7 @@ test "picking a row, by pointer or by keyboard, chooses its pair and changes no 
 }
 
 test "the rows follow the chosen control" {
-  tab = open_study(base_study())
+  tab = open_study(three_drugs())
   tab.type("Control group", "X")
   expect names(tab) == ["Control", "Y", "Z"]
   expect tab.texts(css(".before .holm"))
@@ -57,18 +57,18 @@ test "the rows follow the chosen control" {
 }
 
 test "a row shows its adjusted verdict, and stays when it can't be tested" {
-  tab = open_study(base_study(more: ["Once 150", "Alone - - - - 90"]))
+  tab = open_study(three_drugs(more: ["Once 150", "Alone - - - - 90"]))
   for day in ["Tue", "Wed", "Thu"] { tab.click("Exclude X dish 1 of {day}") }
   (once, alone) = (
     "+50.0 (no interval) | n = 1 | no p | no adjusted p | Can't be tested",
     "None (no interval) | n = 0 | no p | no adjusted p | Can't be tested",
   )
   expect lines(tab) == [
-    base_lines[0],
+    drug_lines[0],
     "+10.0 (no interval) | n = 1 | no p | no adjusted p | Can't be tested",
-    base_lines[1],
+    drug_lines[1],
     "+9.00 (+2.38 to +15.6) | n = 4 | p = 0.023 | adjusted p = 0.068 | No clear difference",
-    base_lines[2],
+    drug_lines[2],
     "+10.0 (−22.0 to +42.0) | n = 4 | p = 0.393 | adjusted p = 0.787 | No clear difference",
     once,
     once,
@@ -95,7 +95,7 @@ fn read_flag(tab: BrowserTab, row: Int) -> List<Text> {
 }
 
 test "a row's carrying day can be read while another row is chosen" {
-  tab = open_study(base_study())
+  tab = open_study(three_drugs())
   expect warnings(tab) == [] and tab.has_text(css(".calm"), "The overview has warnings for others.")
   expect tab.texts(css(".flag"))
     == ["1 warning: The verdict is one day from being lost", "1 warning: Thu carries the result"]
@@ -107,7 +107,7 @@ test "a row's carrying day can be read while another row is chosen" {
 test "a flag gives its row's own titles first, and its list and the record keep their order" {
   (own, shared) =
     ("The verdict is one day from being lost", "The exclusions change Y's adjusted verdict")
-  tab = open_study(base_study())
+  tab = open_study(three_drugs())
   tab.click("Exclude Thu")
   flags = tab.texts(css(".flag"))
   expect flags[0] == "2 warnings: {own} · {shared}" and flags[2] == "1 warning: {shared}"
@@ -118,10 +118,7 @@ test "a flag gives its row's own titles first, and its list and the record keep 
 }
 
 test "a row's lopsided cut can be read while another row is chosen" {
-  tab = open_study(study_of([
-    "Mon Control A 10×400", "Mon Low A 3×50 7×400", "Mon High A 9×50 400",
-    "Tue Control A 10×400", "Tue Low A 3×50 7×400", "Tue High A 9×50 400",
-  ]))
+  tab = open_study(two_doses())
   tab.click("Compare High")
   exclude_under(tab, "100")
   expect read_flag(tab, 1).any(
@@ -140,7 +137,7 @@ test "each row names its own days that can't count" {
 
 test "a row has just the warnings that choosing it brings" {
   set_time_limit(120s)
-  tab = open_study(base_study())
+  tab = open_study(three_drugs())
   for day in ["Tue", "Wed", "Thu"] { tab.click("Exclude X dish 1 of {day}") }
   flagged = [1, 2, 3].map(row => read_flag(tab, row))
   for at, name in names(tab) {
@@ -156,7 +153,7 @@ fn depth_of_dishes(tab: BrowserTab) -> F64 {
 
 test "the rows follow the brush without moving the dishes, at any width" {
   set_time_limit(120s)
-  tab = open_study(base_study(more: ["Hydroxychloroquine-sulfate-at-100-µM 101 125 112 133"]))
+  tab = open_study(three_drugs(more: ["Hydroxychloroquine-sulfate-at-100-µM 101 125 112 133"]))
   lane = css(".overview .lane")
   for width in [1366, 1100, 700, 360] {
     tab.resize(width, 900)
@@ -196,7 +193,7 @@ test "eight other treatments have colors of their own, which match in the overvi
 
 test "a long list of warnings opens within a phone's screen, and scrolls" {
   set_time_limit(120s)
-  tab = open_study(base_study())
+  tab = open_study(three_drugs())
   for day in ["Mon", "Tue", "Wed", "Thu"] { tab.click("Exclude X dish 1 of {day}") }
   tab.resize(360, 500)
   tab.click(css("#treatments li:nth-child(1) .flag"))
@@ -223,5 +220,5 @@ test "a hundred treatments all get a row, on the page and in the record" {
 
 test "random use of the overview doesn't break the page" {
   set_time_limit(120s)
-  open_study(base_study(more: ["Once 150"])).run_random_steps(50)
+  open_study(three_drugs(more: ["Once 150"])).run_random_steps(50)
 }

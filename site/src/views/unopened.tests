@@ -1,5 +1,6 @@
 import test_tabs { css, role }
-import ../pilot { exclude_under, open_pilot, pilot_table }
+import ../pilot { exclude_under, open_pilot }
+import ../testing/fixtures { pilot_table }
 
 with test_tabs
 

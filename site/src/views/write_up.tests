@@ -4,7 +4,7 @@ import ../data/columns { Columns }
 import ../data/notebook { Notebook }
 import ../data/pasted { Table }
 import ../pilot { differences, exclude_under, open_pilot, open_study, paste_table }
-import ../rules/fixtures { base_study, four_days, study_of_series }
+import ../testing/fixtures { four_days, study_of_series, three_drugs }
 
 with test_tabs
 
@@ -69,7 +69,7 @@ test "the table has each dish's counts, and the mean of what's kept" {
 }
 
 test "the overview can be saved, where there is one" {
-  tab = open_study(base_study())
+  tab = open_study(three_drugs())
   tab.click("Save the overview")
   saved = tab.downloads()[0].text().replace(`"`, "").lines()
   expect saved.size == 7 and saved[6].starts_with("Z,Control,After exclusions,10,")
@@ -78,7 +78,7 @@ test "the overview can be saved, where there is one" {
 }
 
 test "the record's account is of the row that's picked" {
-  tab = open_study(base_study())
+  tab = open_study(three_drugs())
   tab.click("Compare Z")
   tab.click("Save the record")
   expect tab.downloads()[0].text().contains("RESULT\nMean cell size, Z minus Control.")

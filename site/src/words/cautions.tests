@@ -1,9 +1,9 @@
 import ../rules/exclusion { Filter }
-import ../rules/fixtures { base_study, excluding, study_of, three_days, uneven_tuesday }
-import ../rules/overview { survey }
+import ../testing/fixtures { pilot, study_of, three_drugs, two_doses, uneven_tuesday, with_gains }
+import ../testing/results { analyzed }
 
 fn said(study: Study, filters: [Filter], treated: Size = 1) -> List<Text> {
-  found = survey(study, excluding(filters), 0).row_of(treated)
+  found = analyzed(study, filters, treated: treated)
   found.warnings.map(warning => explain(study, found, warning)).map(it => "{it.title}. {it.detail}")
 }
 
@@ -14,7 +14,7 @@ test "one large day is named, with what's left without it" {
 }
 
 test "the last day standing carries the result" {
-  expect said(three_days(), [:day(0), :day(2)]).filter(it => not it.contains("harder on")) == [
+  expect said(pilot(), [:day(0), :day(2)]).filter(it => not it.contains("harder on")) == [
     "The exclusions change the conclusion. “No clear difference” has become “Can't be tested”, so report both.",
     "Tue carries the result. No other day has both treatments.",
   ]
@@ -26,19 +26,19 @@ fn said_of_n(study: Study, filters: [Filter]) -> List<Text> {
 
 test "a day that's emptied in any way but by excluding it is said not to count" {
   rule = "can't count toward n. A day counts only if it has both Control and Drug cells."
-  expect said_of_n(three_days(), [:dish(0), :dish(1), :dish(2), :dish(5)]) == ["Mon and Wed {rule}"]
-  expect said_of_n(three_days(), [:below(120.0), :day(2)]) == ["Mon {rule}"]
+  expect said_of_n(pilot(), [:dish(0), :dish(1), :dish(2), :dish(5)]) == ["Mon and Wed {rule}"]
+  expect said_of_n(pilot(), [:below(120.0), :day(2)]) == ["Mon {rule}"]
 }
 
 test "excluding a day ends the warning that it can't count, whichever came first" {
   var filters: List<Filter> = [:dish(3)]
-  expect said_of_n(three_days(), filters).size == 1
+  expect said_of_n(pilot(), filters).size == 1
   filters.insert(each(0, 1), :day(1))
-  expect said_of_n(three_days(), filters) == []
+  expect said_of_n(pilot(), filters) == []
 }
 
 test "a lopsided filter is given with both of its shares" {
-  expect said(three_days(), [:dish(7)]) == [
+  expect said(pilot(), [:dish(7)]) == [
     "The exclusions change the conclusion. “No clear difference” has become “Clearly larger”, so report both.",
     "The verdict is one day from being lost. Without Mon or Wed, the difference is no longer clear.",
     "Exclusion 1 falls harder on Drug. It removes 2 of 7 Drug cells (28.6%), but 0 of 7 Control cells (0.0%).",
@@ -58,7 +58,7 @@ test "a slight imbalance doesn't stand in for a gross one" {
 }
 
 test "a filter whose cells had already gone isn't said to remove them" {
-  expect said(three_days(), [:day(2), :dish(7)]).has(
+  expect said(pilot(), [:day(2), :dish(7)]).has(
     "Exclusion 2 falls harder on Drug. By itself it would remove 2 of 7 Drug cells (28.6%), but 0 of 7 Control cells (0.0%)."
   )
 }
@@ -81,10 +81,7 @@ test "a day that isn't compared can't even out a lopsided cut" {
 }
 
 test "the pair that's compared is given beside a wider one, and no pair is given twice" {
-  study = study_of([
-    "Mon Control A 10×400", "Mon Low A 3×50 7×400", "Mon High A 9×50 400",
-    "Tue Control A 10×400", "Tue Low A 3×50 7×400", "Tue High A 9×50 400",
-  ])
+  study = two_doses()
   widest = "Exclusion 1 falls harder on High. It removes 18 of 20 High cells (90.0%), but 0 of 20 Control cells (0.0%)."
   expect said_of_cuts(study, [:below(100.0)]) == [
     "{widest} On the days compared, it removes 6 of 20 Low cells (30.0%), but 0 of 20 Control cells (0.0%).",
@@ -132,7 +129,7 @@ test "ranges for one day are judged together with the other size ranges" {
 }
 
 test "a day that its own range empties is said not to count" {
-  expect said_of_n(three_days(), [:on_day(1, :below(1000.0))])
+  expect said_of_n(pilot(), [:on_day(1, :below(1000.0))])
     == ["Tue can't count toward n. A day counts only if it has both Control and Drug cells."]
 }
 
@@ -195,16 +192,6 @@ test "the size ranges' warning doesn't repeat a day's finding" {
     == ["Exclusion 1 falls harder on Drug. On Tue, it removes {tuesdays_counts}"]
 }
 
-// The days are D0, D1 and so on, and each has a Control of 100.
-fn with_gains(gains: [Int]) -> Study {
-  var lines = List<Text>()
-  for day, gain in gains {
-    lines += ["D{day} Control A 100", "D{day} Drug A {100 + gain}"]
-  }
-
-  study_of(lines.map(line => line[..]))
-}
-
 test "when several days each carry the result, all of them are named" {
   expect said(with_gains([-10, 9, 8]), [])
     == ["The days disagree. Leave out D1 or D2, and at least half of the difference goes."]
@@ -218,17 +205,17 @@ test "the one day that a verdict rests on is named, whichever way the verdict go
 }
 
 test "every changed adjusted verdict is named, and then the pair that's only clear by itself" {
-  expect said(base_study(), [:dish(5), :dish(6), :dish(7)], treated: 2)[..2] == [
+  expect said(three_drugs(), [:dish(5), :dish(6), :dish(7)], treated: 2)[..2] == [
     "The exclusions change two adjusted verdicts. X goes from “Clearly larger” to “Can't be tested”. "
       + "Y goes from “Clearly larger” to “No clear difference”.",
     "Y is clear by itself, but not once adjusted. Allowing for the other treatments that were tried, p = 0.023 becomes p = 0.068.",
   ]
-  expect said(base_study(), [:day(3)])[0]
+  expect said(three_drugs(), [:day(3)])[0]
     == "The exclusions change Y's adjusted verdict. Y goes from “Clearly larger” to “No clear difference”."
 }
 
 test "a warning about days goes by the pair's own verdict" {
-  expect said(base_study(y: "103 128 120 145"), [], treated: 2)[1]
+  expect said(three_drugs(y: "103 128 120 145"), [], treated: 2)[1]
     .starts_with("The verdict is one day from being lost.")
 }
 

@@ -1,6 +1,6 @@
 // Checks the written record against a plain model, which calls none of the page's own rules.
-import ../rules/fixtures { DrawnCell, DrawnFilter, drawn_study, excluding }
-import ../rules/overview { survey }
+import ../testing/drawn { DrawnCell, DrawnFilter, drawn_study }
+import ../testing/results { surveyed }
 import ./record
 
 // With these first, each day's and each treatment's name is also its position.
@@ -141,7 +141,7 @@ fn range_shares(fates: [Fate], filters: [DrawnFilter], treated: Int) -> List<Sha
 // The record, and then the table of cells.
 fn written(cells: [DrawnCell], filters: [DrawnFilter]) -> (Text, Text) {
   study = drawn_study(cells)
-  found = survey(study, excluding(filters.map(it => it.filter())), 2)
+  found = surveyed(study, filters.map(it => it.filter()), control: 2)
   (record.write("Drawn", study, found, 0), record.cell_table(study, found.ledger))
 }
 

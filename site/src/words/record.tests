@@ -1,12 +1,12 @@
 import csv
 import ../rules/exclusion { Exclusion }
-import ../rules/fixtures {
-  DrawnCell, DrawnFilter, base_study, drawn_study, excluding, study_of, three_days,
-}
 import ../rules/overview { survey }
+import ../testing/drawn { DrawnCell, DrawnFilter, drawn_study }
+import ../testing/fixtures { pilot, study_of, three_drugs, two_doses }
+import ../testing/results { surveyed }
 
 test "the record tells the whole story" {
-  study = three_days()
+  study = pilot()
   exclusions = [
     Exclusion { filter: :below(10.0), reason: "Debris" },
     Exclusion { filter: :dish(0) },
@@ -49,8 +49,8 @@ test "the record tells the whole story" {
 }
 
 test "the record gives each step its own effect, and each result its own verdict" {
-  study = three_days()
-  found = survey(study, excluding([:below(10.0), :day(1), :day(0), :day(2)]), 0)
+  study = pilot()
+  found = surveyed(study, [:below(10.0), :day(1), :day(0), :day(2)])
   afterward =
     write("Pilot", study, found, 1).lines().filter(line => line.contains("afterward")).join("\n")
   expect afterward.replace("   Difference afterward: ", "").lines() == [
@@ -88,7 +88,7 @@ test "the text itself counts and lists each excluded cell exactly once" (
   study = drawn_study(cells)
   if study.treatments.size < 2 { return }
   filters = drawn.map(it => it.filter()).filter(filter => filter.fits(study))
-  text = write("Drawn", study, survey(study, excluding(filters), 0), 1)
+  text = write("Drawn", study, surveyed(study, filters), 1)
 
   var listed = List<Int>(), counted = 0
   for line in text.lines() {
@@ -104,7 +104,7 @@ test "the text itself counts and lists each excluded cell exactly once" (
 
 test "the table has every cell, and what took it" {
   study = study_of(["Mon Control A 4 100.5", "Mon Drug B 5 90"])
-  found = survey(study, excluding([:below(10.0), :dish(1)]), 0)
+  found = surveyed(study, [:below(10.0), :dish(1)])
   expect cell_table(study, found.ledger).lines() == [
     "cell,day,treatment,dish,size,excluded by",
     "1,Mon,Control,A,4,1",
@@ -120,8 +120,8 @@ fn overview_in(text: Str) -> Text {
 }
 
 test "the record has every row's figures, verdicts and warnings, whichever is chosen" {
-  study = base_study()
-  text = write("Base", study, survey(study, excluding([:day(3)]), 0), each(1..=3))
+  study = three_drugs()
+  text = write("Drugs", study, surveyed(study, [:day(3)]), each(1..=3))
   expect text.contains("METHOD\n{method}\n{adjustment_method}\n")
   expect overview_in(text) == """
     Adjusted by Holm's method, for m = 3 comparisons with Control.
@@ -152,26 +152,23 @@ test "the record has every row's figures, verdicts and warnings, whichever is ch
 }
 
 test "the record says that a day carries one treatment's result while another is chosen" {
-  study = base_study()
-  expect overview_in(write("Base", study, survey(study, [], 0), 1)).cut_text("Z minus Control.").1
+  study = three_drugs()
+  expect overview_in(write("Drugs", study, surveyed(study), 1)).cut_text("Z minus Control.").1
       is some(rest)
     and rest.contains("- Thu carries the result.")
 }
 
 test "the record lists another treatment's excluded cells once" {
-  study = base_study()
-  text = write("Base", study, survey(study, excluding([:dish(5), :dish(6), :dish(7)]), 0), 2)
+  study = three_drugs()
+  text = write("Drugs", study, surveyed(study, [:dish(5), :dish(6), :dish(7)]), 2)
   expect text.contains("Excluded: 3 cells.") and text.contains("  Adjusted: no p. Can't be tested.")
   expect text.lines().filter(line => line.starts_with("By exclusion"))
     == ["By exclusion 1: 6", "By exclusion 2: 7", "By exclusion 3: 8"]
 }
 
 test "the record has a cut that's lopsided for a pair that isn't chosen" {
-  study = study_of([
-    "Mon Control A 10×400", "Mon Low A 3×50 7×400", "Mon High A 9×50 400",
-    "Tue Control A 10×400", "Tue Low A 3×50 7×400", "Tue High A 9×50 400",
-  ])
-  text = write("Doses", study, survey(study, excluding([:below(100.0)]), 0), 2)
+  study = two_doses()
+  text = write("Doses", study, surveyed(study, [:below(100.0)]), 2)
   expect overview_in(text).contains(
     "On the days compared, it removes 6 of 20 Low cells (30.0%), but 0 of 20 Control cells (0.0%)."
   )
@@ -195,8 +192,8 @@ fn read_back(table: Str) -> List<Text> {
 }
 
 test "the saved overview has two lines for each row, in numbers that a spreadsheet can read" {
-  study = base_study(more: ["=Alone - - - - 90"])
-  all = survey(study, excluding([:dish(5), :dish(6), :dish(7)]), 0)
+  study = three_drugs(more: ["=Alone - - - - 90"])
+  all = surveyed(study, [:dish(5), :dish(6), :dish(7)])
   expect read_back(overview_table(study, all.rows, 3)) == [
     "treatment|control|cells|difference|95% CI low (not adjusted)|95% CI high (not adjusted)|n|p|verdict|m|adjusted p (Holm)|adjusted verdict",
     "X|Control|Unfiltered|13|8.891|17.109|4|0.002|Clearly larger|3|0.006|Clearly larger",

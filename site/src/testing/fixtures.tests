@@ -1,5 +1,5 @@
-import ./exclusion { Exclusion, Filter }
-import ./study { CellSize, Measurement, Study }
+// Studies that are small enough to work by hand, and short ways to write more.
+import ../rules/study { CellSize, Measurement, Study }
 
 // Each line is a dish: its day, its treatment, its name, and then its cells' sizes. "5×50" is five
 // cells of size 50.
@@ -23,62 +23,6 @@ pub fn study_of(lines: [Str]) -> Study {
   Study(measurements)
 }
 
-// The ranges are small, so that generated cells often share a dish, a day or a size.
-pub type Few = Int where 0 <= it <= 2
-pub type Digit = Int where 0 <= it <= 9
-pub data DrawnCell { day: Few, treatment: Few, dish: Few, size: Digit }
-
-pub fn drawn_study(cells: [DrawnCell]) -> Study {
-  Study(cells.map(cell => Measurement {
-    day: "{cell.day}",
-    treatment: "{cell.treatment}",
-    dish: "{cell.dish}",
-    size: F64(cell.size),
-  }))
-}
-
-pub fn excluding(filters: [Filter]) -> List<Exclusion> {
-  filters.map(filter => Exclusion { filter })
-}
-
-pub type DrawnFilter =
-  | below(Digit)
-  | above(Digit)
-  | between(Digit, Digit)
-  | below_on(Few, Digit)
-  | above_on(Few, Digit)
-  | between_on(Few, Digit, Digit)
-  | dish(Digit)
-  | day(Few)
-
-pub fn DrawnFilter.filter(self) -> Filter {
-  match self {
-    :below(limit) => :below(F64(limit))
-    :above(limit) => :above(F64(limit))
-    :between(low, high) => :between(F64(low), F64(high))
-    :below_on(day, limit) => :on_day(day, :below(F64(limit)))
-    :above_on(day, limit) => :on_day(day, :above(F64(limit)))
-    :between_on(day, low, high) => :on_day(day, :between(F64(low), F64(high)))
-    :dish(dish) => :dish(dish)
-    :day(day) => :day(day)
-  }
-}
-
-// This is small enough to work by hand. The days' differences are 34, 20 and 60. Without the speck
-// of size 4 the first is 10, and without Wednesday's Drug dish B the last is 30.
-pub fn three_days() -> Study {
-  study_of([
-    "Mon Control A 4 100",
-    "Mon Control B 100",
-    "Mon Drug A 105 115",
-    "Tue Control A 190 210",
-    "Tue Drug A 210 230",
-    "Wed Control A 140 160",
-    "Wed Drug A 180",
-    "Wed Drug B 230 250",
-  ])
-}
-
 // Each series is a treatment, and then its one cell's size on each day from Monday on. A dash is a
 // day without it. The dishes are numbered in the order that they're written.
 pub fn study_of_series(series: [Str]) -> Study {
@@ -95,7 +39,61 @@ pub fn study_of_series(series: [Str]) -> Study {
   study_of(lines.map(line => line[..]))
 }
 
-pub fn base_study(y: Str = "104 128 120 144", more: [Str] = []) -> Study {
+// The pilot is the study that most tests use.
+//
+//          Control dishes   Drug dishes   Control   Drug   Difference
+//   Mon    52, 100          110           76        110    34
+//   Tue    200              220           200       220    20
+//   Wed    150              180, 240      150       210    60
+//
+// Monday's first dish has a speck of size 4. Without that, Monday's difference is 10. And without
+// Wednesday's Drug dish B, that day's is 30.
+pub const pilot_table = """
+  day,treatment,dish,size (µm)
+  Mon,Control,A,4
+  Mon,Control,A,100
+  Mon,Control,B,100
+  Mon,Drug,A,105
+  Mon,Drug,A,115
+  Tue,Control,A,190
+  Tue,Control,A,210
+  Tue,Drug,A,210
+  Tue,Drug,A,230
+  Wed,Control,A,140
+  Wed,Control,A,160
+  Wed,Drug,A,180
+  Wed,Drug,B,230
+  Wed,Drug,B,250
+  """
+
+// The same cells, with no unit.
+pub fn pilot() -> Study {
+  lines = pilot_table.replace(",", " ")
+  study_of(lines.lines()[1..])
+}
+
+// The days are D0, D1 and so on. Each has one Control cell, and one Drug cell that's larger by that
+// day's gain. The sizes are then multiplied by a power of ten.
+pub fn with_gains(gains: [Int], control: Int = 100, exponent: Int = 0) -> Study {
+  var lines = List<Text>()
+  for day, gain in gains {
+    lines += ["D{day} Control A {control}e{exponent}", "D{day} Drug A {control + gain}e{exponent}"]
+  }
+
+  study_of(lines.map(line => line[..]))
+}
+
+// A cut under 100 takes none of Control's cells, 30% of Low's and 90% of High's.
+pub fn two_doses() -> Study {
+  study_of([
+    "Mon Control A 10×400", "Mon Low A 3×50 7×400", "Mon High A 9×50 400",
+    "Tue Control A 10×400", "Tue Low A 3×50 7×400", "Tue High A 9×50 400",
+  ])
+}
+
+// X is clearly larger than Control, Y only just once it's adjusted, and Thursday carries Z's
+// result.
+pub fn three_drugs(y: Str = "104 128 120 144", more: [Str] = []) -> Study {
   y_series = "Y {y}"
   var series: List<Str> = [
     "Control 100 120 110 130",

@@ -1,6 +1,9 @@
 import test_tabs { css, open_tab }
-import ./pilot { differences, exclude_under, open_pilot, paste_table }
 import ./testing/fixtures { pilot_table }
+import ./testing/page {
+  differences, enter_reason, exclude_under, listed_exclusions, open_dropped, open_pasted,
+  open_pilot, open_saved, paste_table, plant_notebook, stored_notebook,
+}
 
 with test_tabs
 
@@ -20,8 +23,7 @@ test "the page warns when one day carries the result" {
 test "a table, its exclusions and their reasons outlast a reload" {
   tab = open_pilot()
   tab.click("Exclude Wed")
-  tab.type("Reason for exclusion 1", "Mold")
-  tab.press("enter")
+  enter_reason(tab, 1, "Mold")
   tab.reload()
   expect differences(tab) == ["+38.0 µm", "+27.0 µm"]
   expect tab.value("Reason for exclusion 1") == "Mold"
@@ -40,11 +42,11 @@ test "two tabs add to one record, and neither can undo the other's work" {
 test "a tab that was frozen doesn't erase what another did meanwhile" {
   tab = open_pilot()
   tab.click("Exclude Wed")
-  without_wednesday = tab.stored(:local, "notebook")
+  without_wednesday = stored_notebook(tab)
   tab.click("Undo")
 
   tab.hide()
-  tab.store(:local, "notebook", without_wednesday, is_heard: false)
+  plant_notebook(tab, without_wednesday, is_heard: false)
   tab.show()
   expect tab.texts(css("#totals")) == ["5 cells excluded, 9 kept"] and tab.is_disabled("Undo")
   tab.click("Exclude Mon")
@@ -71,10 +73,10 @@ test "the page goes on working when there's no room to save" {
 test "a saved table that has been tampered with doesn't break the page" {
   tab = open_pilot()
   tab.click("Exclude Wed")
-  saved = tab.stored(:local, "notebook") else panic("nothing was saved")
-  tab.store(:local, "notebook", saved.replace("Wed", "Tue"))
+  saved = stored_notebook(tab)
+  plant_notebook(tab, saved.replace("Wed", "Tue"))
   expect tab.texts(css("#totals")) == ["0 cells excluded, 14 kept"]
-  tab.store(:local, "notebook", saved.replace("250", "big"))
+  plant_notebook(tab, saved.replace("250", "big"))
   expect tab.texts(css("#totals")) == ["0 cells excluded, 3,000 kept"]
   tab.click("Exclude Day 1")
   expect tab.texts(css("#totals")) == ["750 cells excluded, 2,250 kept"]
@@ -89,24 +91,21 @@ test "a notebook that was saved earlier still excludes the same dish and day" {
     + rows
     + `","columns":{"day":0,"treatment":1,"size":2}},"work":[["pasted",{"exclusions":[`
     + `{"filter":{"dish":15},"reason":"Mold"},{"filter":{"day":8},"reason":""}]}]]}`
-  tab = open_tab("/")
-  tab.store(:local, "notebook", saved)
-  expect tab.texts(css("#trail .what strong"))[1..] == ["b dish 1 of Tue", "All of Wed"]
+  tab = open_saved(saved)
+  expect listed_exclusions(tab) == ["b dish 1 of Tue", "All of Wed"]
 }
 
 test "a saved table keeps its columns, though they'd now be guessed otherwise" {
   saved = `{"open":"pasted","table":{"text":"day,treatment,pixel size,area\n1,a,1,5\n1,b,2,9",`
     + `"columns":{"day":0,"treatment":1,"size":2}},"work":[]}`
-  tab = open_tab("/")
-  tab.store(:local, "notebook", saved)
+  tab = open_saved(saved)
   expect differences(tab) == ["+1.00", "+1.00"]
 }
 
 const taxol_rows = ["day,treatment,size", "1,Taxol,9", "1,DMSO 0.1%,5", "1,Torin,3"]
 
 test "a new table opens on the control that's named by a whole word, and stays on it" {
-  tab = open_tab("/")
-  paste_table(tab, taxol_rows.join("\n"))
+  tab = open_pasted(taxol_rows.join("\n"))
   expect (tab.value("Treated group"), tab.value("Control group")) == ("0", "1")
   tab.reload()
   expect differences(tab) == ["+4.00", "+4.00"]
@@ -119,8 +118,7 @@ test "a table that was saved earlier keeps its comparison, though nobody chose i
     + `","columns":{"day":0,"treatment":1,"size":2}},"work":[`
     + work
     + "]}"
-  tab = open_tab("/")
-  tab.store(:local, "notebook", saved)
+  tab = open_saved(saved)
   expect (tab.value("Treated group"), tab.value("Control group")) == ("1", "0")
   tab.click("Exclude Torin dish 1 of 1")
   tab.reload()
@@ -139,11 +137,7 @@ test "with every cell excluded, each chart says that it has nothing to show" {
 test "thirty thousand cells from five days make a sample of five" {
   set_time_limit(120s)
   rows = List.filled_by(30_000, i => "{i % 5},{i % 2},{i % 3},{i / 30 + 7 * (i % 2)}").join("\n")
-  tab = open_tab("/")
-  tab.add_file("cells.csv", "text/csv", "day,treatment,dish,size\n{rows}".bytes)
-  tab.click("Paste data")
-  tab.drop_files(css(".drop-zone"), ["cells.csv"])
-  tab.click("Use this table")
+  tab = open_dropped("day,treatment,dish,size\n{rows}")
   exclude_under(tab, "7")
   expect tab.texts(css(".n")) == ["n = 5 days", "n = 5 days"]
   expect differences(tab) == ["+7.00", "+3.50"]

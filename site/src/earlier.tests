@@ -1,7 +1,7 @@
 // Work that was saved before a range could have a day. The page of that time wrote both of these
 // texts, so don't make them again with this one.
-import test_tabs { open_tab }
-import ./pilot { differences }
+import test_tabs
+import ./testing/page { differences, open_saved, saved_record }
 
 const saved = `{"open":"pasted","table":{"text":"day,treatment,size\n`
   + `Mon,Control,80\nMon,Control,100\nMon,Control,120\nMon,Drug,90\nMon,Drug,130\nMon,Drug,160\n`
@@ -67,11 +67,9 @@ const record = """
   """
 
 test "work that was saved earlier has the same record, which now names its columns" with test_tabs {
-  tab = open_tab("/")
-  tab.store(:local, "notebook", saved)
+  tab = open_saved(saved)
   tab.reload()
   expect differences(tab) == ["+135", "+40.0"]
-  tab.click("Save the record")
   columns = "Columns: day “day”, treatment “treatment”, dish none, size “size”."
-  expect tab.downloads()[0].text() == record.replace("\nExcluded: ", "\n{columns}\nExcluded: ")
+  expect saved_record(tab) == record.replace("\nExcluded: ", "\n{columns}\nExcluded: ")
 }

@@ -1,5 +1,6 @@
 import test_tabs { BrowserTab, css }
-import ../pilot { exclude_under_on, number_in, open_pilot, read_off }
+import ../testing/charts { histograms, number_in, read_off }
+import ../testing/page { exclude_under_on, open_pilot }
 
 with test_tabs
 
@@ -24,7 +25,7 @@ test "a strip has its own dish's cells and mean, and grays them when it's exclud
 }
 
 fn day_means(tab: BrowserTab) -> List<Text> {
-  box = tab.bounding_box(css(".overview .lane"))
+  box = tab.bounding_box(histograms)
   centers = tab.bounding_boxes(css(".day-mean")).map(line => line.x + line.width / 2.0)
   centers.map(x => read_off(tab, ticks, 100.0 * (x - box.x) / box.width))
 }

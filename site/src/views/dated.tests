@@ -1,6 +1,6 @@
-import test_tabs { css, open_tab }
-import ../pilot { paste_table }
+import test_tabs { css }
 import ../testing/fixtures { pilot_table }
+import ../testing/page { open_pasted }
 
 test "the longest day's name that fits is kept whole, with its comma" {
   found = pieces("Without 10 Nov 2026, or 10 Nov.", ["10 Nov", "10 Nov 2026"])
@@ -16,10 +16,8 @@ test "no text is lost or moved" (words: List<Text>, day_count: u8) {
 test "a date stays on one line in every label, on a laptop and on a phone" with test_tabs {
   set_time_limit(120s)
   month = each("2026-11-", "26-Nov-")
-  tab = open_tab("/")
-  paste_table(
-    tab,
-    pilot_table.replace("Mon", "{month}10").replace("Tue", "{month}11").replace("Wed", "{month}12"),
+  tab = open_pasted(
+    pilot_table.replace("Mon", "{month}10").replace("Tue", "{month}11").replace("Wed", "{month}12")
   )
   tab.click("Exclude Drug dish B of {month}12")
   expect tab.texts(css(".omission bdi")) == ["{month}10", "{month}11", "{month}12"]

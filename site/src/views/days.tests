@@ -1,7 +1,6 @@
-import test_tabs { css, open_tab, role, wait }
-import ../pilot {
-  day_choice, exclude_under, number_in, open_pilot, paste_table, read_bar, read_off,
-}
+import test_tabs { css, role, wait }
+import ../testing/charts { number_in, read_bar, read_off }
+import ../testing/page { day_choice, exclude_under, open_pasted, open_pilot }
 
 with test_tabs
 
@@ -24,8 +23,7 @@ test "ten days' lines are labeled, and eleven's aren't, though each day is still
   count = each(10, 11)
   days = List.filled_by(count, at => "D{at + 1}")
   rows = List.filled_by(count, at => "{days[at]},Control,100\n{days[at]},Drug,{111 + at}")
-  tab = open_tab("/")
-  paste_table(tab, "day,treatment,size\n{rows.join("\n")}")
+  tab = open_pasted("day,treatment,size\n{rows.join("\n")}")
   expect tab.count(css(".slope line")) == count
   expect tab.texts(css(".slope text")) == if count == 10 { days } else { [] }
   expect tab.texts(css(".omission:not(.axis) > span")) == days.map(day => "Without {day}")

@@ -1,6 +1,7 @@
 import test_tabs { BrowserTab, css, open_tab }
-import ../pilot { exclude_under, open_pilot, open_study, paste_table, read_bar, warnings }
+import ../testing/charts { read_bar }
 import ../testing/fixtures { study_of_series, three_drugs }
+import ../testing/page { exclude_under, open_pasted, open_pilot, open_study, recorded, warnings }
 
 with test_tabs
 
@@ -23,8 +24,7 @@ test "the pooled test is shown for what it is" {
 }
 
 test "treatments that never share a day aren't compared" {
-  tab = open_tab("/")
-  paste_table(tab, "day,treatment,size\nMon,Control,5\nMon,Control,6\nTue,Drug,50\nTue,Drug,51")
+  tab = open_pasted("day,treatment,size\nMon,Control,5\nMon,Control,6\nTue,Drug,50\nTue,Drug,51")
   expect tab.texts(css("#filtered p, #filtered li"))
     == ["None", "Can't be tested", "No day has both treatments", "n = 0 days"]
   expect warnings(tab) == ["Mon and Tue can't count toward n"]
@@ -40,12 +40,8 @@ test "identical differences can't be tested, and draw no warning" {
     "n = 2 days",
   ]
   expect warnings(tab) == []
-  tab.click("Save the record")
-  expect tab.downloads()[0]
-    .text()
-    .contains(
-      "\nUnfiltered: +10.0 (identical differences give no interval, n = 2). Can't be tested.\n"
-    )
+  expect recorded(tab, "Unfiltered: ")
+    == ["+10.0 (identical differences give no interval, n = 2). Can't be tested."]
 }
 
 test "n follows the two treatments that are compared" {

@@ -1,5 +1,5 @@
 import test_tabs { css }
-import ../pilot { open_pilot }
+import ../testing/page { open_pilot }
 
 with test_tabs
 

@@ -1,5 +1,5 @@
 import test_tabs { css, open_tab }
-import ../pilot { exclude_under, open_pilot, paste_table }
+import ../testing/page { exclude_under, open_pilot, paste_table }
 
 with test_tabs
 

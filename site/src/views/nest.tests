@@ -1,6 +1,8 @@
 import test_tabs { BrowserTab, css }
-import ../pilot { differences, exclude_under, open_pilot, open_study, paste_table, warnings }
 import ../testing/fixtures { four_days, study_of }
+import ../testing/page {
+  differences, exclude_under, listed_exclusions, open_pilot, open_study, paste_table, warnings,
+}
 
 with test_tabs
 
@@ -44,7 +46,7 @@ test "clicking out a day takes its dishes with it" {
 test "putting a day back leaves its dish's own exclusion standing" {
   tab = open_study(four_days())
   for target in ["Drug dish 1 of Thu", "Thu", "Thu"] { tab.click("Exclude {target}") }
-  expect tab.texts(css("#trail .what strong"))[1..] == ["Drug dish 1 of Thu"]
+  expect listed_exclusions(tab) == ["Drug dish 1 of Thu"]
   expect differences(tab) == ["+16.5", "+12.0"]
   expect tab.texts(css(".n")) == ["n = 4 days", "n = 3 days"]
   expect warnings(tab) == [
@@ -73,7 +75,7 @@ test "a new change leaves nothing to redo, and a reload leaves nothing to undo" 
   expect tab.is_disabled("Redo") and tab.is_enabled("Undo")
   tab.reload()
   expect tab.is_disabled("Redo") and tab.is_disabled("Undo")
-  expect tab.texts(css("#trail .what strong"))[1..] == ["All of Wed"]
+  expect listed_exclusions(tab) == ["All of Wed"]
   expect differences(tab)[1] == "+17.3"
 }
 

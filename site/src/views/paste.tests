@@ -1,6 +1,6 @@
 import test_tabs { BrowserTab, css, open_tab }
-import ../pilot { differences, paste_table }
-import ../testing/fixtures { pilot_table }
+import ../testing/fixtures { four_days, pilot_table, study_of_series }
+import ../testing/page { differences, open_pasted, preview_table, table_of }
 
 with test_tabs
 
@@ -20,8 +20,7 @@ test "a table can't be used until its bad row is mended" {
 
 test "columns that aren't recognized can be chosen" {
   tab = open_tab("/")
-  tab.click("Paste data")
-  tab.paste("Your table", "Fläche;Gruppe;Tag\n1,5;a;Mo\n4;b;Mo")
+  preview_table(tab, "Fläche;Gruppe;Tag\n1,5;a;Mo\n4;b;Mo")
   expect tab.is_visible("Choose the column that names the day.")
   tab.type("Day", "Tag")
   tab.type("Treatment", "Tag")
@@ -33,15 +32,13 @@ test "columns that aren't recognized can be chosen" {
 }
 
 test "the control is found by its name, even if it comes second" {
-  tab = open_tab("/")
-  paste_table(tab, "day,treatment,size\n1,Taxol,5\n1,DMSO,9")
+  tab = open_pasted("day,treatment,size\n1,Taxol,5\n1,DMSO,9")
   expect differences(tab) == ["−4.00", "−4.00"]
 }
 
 test "Escape closes the dialog and keeps what was pasted" {
   tab = open_tab("/")
-  tab.click("Paste data")
-  tab.paste("Your table", pilot_table)
+  preview_table(tab, pilot_table)
   tab.press_in("Cancel", "escape")
   expect tab.count(css("dialog")) == 0 and tab.texts(css(".n")) == ["n = 4 days", "n = 4 days"]
   tab.click("Paste data")
@@ -63,8 +60,7 @@ test "a dropped file is read, unless it isn't text" {
 test "a file that isn't text doesn't wipe what was pasted" {
   tab = open_tab("/")
   tab.add_file("cells.xlsx", "application/zip", [0x50, 0x4b, 0xff, 0xfe])
-  tab.click("Paste data")
-  tab.paste("Your table", pilot_table)
+  preview_table(tab, pilot_table)
   tab.drop_files(css(".drop-zone"), ["cells.xlsx"])
   expect tab.value("Your table") == pilot_table and tab.count(css("dialog [role=alert]")) == 1
   tab.paste("Your table", "0")
@@ -76,8 +72,7 @@ type Mishap = escape | cancel | bad_file
 test "after any mishap, the dialog still has the table and the columns that were chosen" {
   tab = open_tab("/")
   tab.add_file("cells.xlsx", "application/zip", [0x50, 0x4b, 0xff, 0xfe])
-  tab.click("Paste data")
-  tab.paste("Your table", "day,treatment,area,perimeter\n1,a,1,5\n1,b,1,9")
+  preview_table(tab, "day,treatment,area,perimeter\n1,a,1,5\n1,b,1,9")
   tab.type("Size", "perimeter")
   mishap = each(Mishap.escape, Mishap.cancel, Mishap.bad_file)
   match mishap {
@@ -93,8 +88,7 @@ test "after any mishap, the dialog still has the table and the columns that were
 
 fn preview_of(rows: [Str]) -> BrowserTab {
   tab = open_tab("/")
-  tab.click("Paste data")
-  tab.paste("Your table", "day,genotype,size\n{rows.join("\n")}")
+  preview_table(tab, "day,genotype,size\n{rows.join("\n")}")
   tab
 }
 
@@ -133,23 +127,20 @@ test "names that leave no doubt draw no warning" {
 
 test "a table of nothing but separators is empty" {
   tab = open_tab("/")
-  tab.click("Paste data")
-  tab.paste("Your table", ",,\n,,")
+  preview_table(tab, ",,\n,,")
   expect alerts(tab) == ["The table is empty."]
 }
 
 test "the sizes must have a heading" {
   tab = open_tab("/")
-  tab.click("Paste data")
-  tab.paste("Your table", "day,treatment,\nMon,Control,5\nMon,Drug,6")
+  preview_table(tab, "day,treatment,\nMon,Control,5\nMon,Drug,6")
   tab.type("Size", "2")
   expect alerts(tab) == ["Line 1 has no heading for the sizes."]
 }
 
 test "only the first of several dropped files is read" {
-  two = "day,treatment,size\nMon,Control,100\nTue,Control,200\nMon,Drug,110\nTue,Drug,210"
-  four = "day,treatment,size\nMon,Control,100\nTue,Control,100\nWed,Control,100\nThu,Control,100\n"
-    + "Mon,Drug,110\nTue,Drug,112\nWed,Drug,114\nThu,Drug,130"
+  two = table_of(study_of_series(["Control 100 200", "Drug 110 210"]))
+  four = table_of(four_days())
   tab = open_tab("/")
   tab.add_file("two.csv", "text/csv", two.bytes)
   tab.add_file("four.csv", "text/csv", four.bytes)
@@ -161,9 +152,8 @@ test "only the first of several dropped files is read" {
 
 test "a point is always a decimal mark, and NA is a day like any other" {
   tab = open_tab("/")
-  tab.click("Paste data")
-  tab.paste(
-    "Your table",
+  preview_table(
+    tab,
     "day;treatment;size\nMon;Control;1.500\nMon;Drug;950\nNA;Control;980\nNA;Drug;1.020",
   )
   expect alerts(tab) == []

@@ -1,9 +1,10 @@
 import test_tabs { BrowserTab, css, open_tab }
-import ../pilot {
-  day_choice, differences, exclude_under, exclude_under_on, open_pilot, open_study, paste_table,
-  warnings,
-}
+import ../testing/charts { drag_and_hold, x_in }
 import ../testing/fixtures { dirty_tuesday, pilot_table, uneven_tuesday }
+import ../testing/page {
+  day_choice, differences, download, exclude_over, exclude_under, exclude_under_on,
+  listed_exclusions, open_pasted, open_pilot, open_study, paste_table, recorded, warnings,
+}
 
 with test_tabs
 
@@ -13,26 +14,13 @@ fn chosen(tab: BrowserTab) -> Text {
   choices(tab)[tab.value(day_choice).to_int().map(day => day + 1) else 0]
 }
 
-fn listed(tab: BrowserTab) -> List<Text> { tab.texts(css("#trail .what strong"))[1..] }
-
-fn download(tab: BrowserTab, button: Str) -> Text {
-  tab.click(button)
-  (tab.downloads().last() else panic("nothing was saved")).text()
-}
-
-// What follows `label` on each line of the record that starts with it.
-fn recorded(tab: BrowserTab, label: Str) -> List<Text> {
-  text = download(tab, "Save the record")
-  text.lines().filter_map(line => Text(try line.trim().strip_prefix(label)))
-}
-
 fn taken(tab: BrowserTab) -> List<Text> { recorded(tab, "By exclusion ") }
 
 test "a range for Tuesday takes its debris, and leaves Monday's cells" {
   tab = open_study(dirty_tuesday())
   expect choices(tab) == ["All days", "Mon", "Tue", "Wed"] and chosen(tab) == "All days"
   exclude_under_on(tab, "150", "Tue")
-  expect listed(tab) == ["Sizes under 150 on Tue"] and chosen(tab) == "All days"
+  expect listed_exclusions(tab) == ["Sizes under 150 on Tue"] and chosen(tab) == "All days"
   expect differences(tab) == ["+12.7", "+17.7"]
   expect warnings(tab)
     == ["The exclusions change the conclusion", "The verdict is one day from being lost"]
@@ -68,11 +56,9 @@ test "a range for all days is as it was, and the brush takes all days whichever 
   tab.click("Undo")
   tab.type(day_choice, "Tue")
 
-  // This is Tuesday's own lane. Its sizes run from 30 to 360, with a margin of 4% at each end.
+  // This is Tuesday's own lane.
   lane = css(`.day[aria-label="Tue"] .control .lane`)
-  tab.point_at(lane, tab.bounding_box(lane).width * (65.0 / 330.0 + 0.04) / 1.08, 10.0)
-  tab.pointer_down()
-  tab.point_at(lane, 1.0, 10.0)
+  drag_and_hold(tab, lane, x_in(tab, lane, 95.0, 30.0, 360.0), 1.0)
   tab.pointer_up()
   expect taken(tab) == ["1: 1, 5, 9, 13"] and chosen(tab) == "All days"
 }
@@ -84,13 +70,14 @@ test "the same limit on two days is two exclusions, each with its own reason and
   tab.type("Reason for exclusion 2", "dust")
   for is_reloaded in [false, true] {
     if is_reloaded { tab.reload() }
-    expect listed(tab) == ["Sizes under 95 on Tue", "Sizes under 95 on Mon"]
+    expect listed_exclusions(tab) == ["Sizes under 95 on Tue", "Sizes under 95 on Mon"]
     expect taken(tab) == ["1: 9, 13", "2: 1, 5"] and differences(tab)[1] == "+18.2"
     expect recorded(tab, "Reason: ") == ["none given", "dust"]
   }
 
   tab.click("Put back exclusion 1")
-  expect listed(tab) == ["Sizes under 95 on Mon"] and tab.value("Reason for exclusion 1") == "dust"
+  expect listed_exclusions(tab) == ["Sizes under 95 on Mon"]
+    and tab.value("Reason for exclusion 1") == "dust"
   expect differences(tab)[1] == "+13.2" and tab.has_text(css("#filtered"), "p = 0.085")
   tab.click("Undo")
   expect differences(tab)[1] == "+18.2"
@@ -104,7 +91,7 @@ test "each kind of range can have a day, and keeps its edges" {
   tab.type("Limit", "212")
   tab.type("Other limit", "220")
   tab.click("Exclude")
-  expect listed(tab) == ["Sizes from 212 to 220 on Wed"] and taken(tab) == ["1: 18, 21"]
+  expect listed_exclusions(tab) == ["Sizes from 212 to 220 on Wed"] and taken(tab) == ["1: 18, 21"]
   expect differences(tab)[1] == "+15.6"
 
   tab.click("Undo")
@@ -113,30 +100,28 @@ test "each kind of range can have a day, and keeps its edges" {
   expect taken(tab) == ["1: 1, 5"]
 
   tab.click("Undo")
-  tab.type("Kind of range", "over")
   tab.type(day_choice, "Mon")
-  tab.type("Limit", "130")
-  tab.click("Exclude")
-  expect listed(tab) == ["Sizes over 130 on Mon"] and taken(tab) == ["1: 4, 8"]
+  exclude_over(tab, "130")
+  expect listed_exclusions(tab) == ["Sizes over 130 on Mon"] and taken(tab) == ["1: 4, 8"]
   expect differences(tab)[1] == "+12.1"
 }
 
 test "the day comes after the unit" {
   tab = open_pilot()
   exclude_under_on(tab, "150", "Wed")
-  expect listed(tab) == ["Sizes under 150 µm on Wed"]
+  expect listed_exclusions(tab) == ["Sizes under 150 µm on Wed"]
 }
 
 test "a day with no cells in the range adds nothing, and stays chosen until another table opens" {
   tab = open_study(dirty_tuesday())
   exclude_under_on(tab, "150", "Wed")
   expect tab.is_visible("There are no cells left in that range.")
-  expect listed(tab) == [] and chosen(tab) == "Wed"
+  expect listed_exclusions(tab) == [] and chosen(tab) == "Wed"
 
   paste_table(tab, "day,treatment,size\nThu,Control,5\nThu,Drug,6\nFri,Control,7\nFri,Drug,9")
   expect choices(tab) == ["All days", "Thu", "Fri"] and chosen(tab) == "All days"
   exclude_under(tab, "8")
-  expect listed(tab) == ["Sizes under 8"]
+  expect listed_exclusions(tab) == ["Sizes under 8"]
 }
 
 test "a range for one day takes that day's cells of every treatment" {
@@ -171,7 +156,7 @@ test "the choice goes back to all days with another study or table, or after any
 
   expect chosen(tab) == "All days"
   exclude_under(tab, "200")
-  expect listed(tab).last() == "Sizes under 200 µm"
+  expect listed_exclusions(tab).last() == "Sizes under 200 µm"
 }
 
 test "the choice outlasts a reason, another comparison and another tab's exclusion" {
@@ -183,13 +168,12 @@ test "the choice outlasts a reason, another comparison and another tab's exclusi
   tab.type("Control group", "Drug")
   other.click("Exclude Mon")
   exclude_under(tab, "200")
-  expect listed(tab) == ["Drug dish B of Wed", "All of Mon", "Sizes under 200 µm on Tue"]
+  expect listed_exclusions(tab) == ["Drug dish B of Wed", "All of Mon", "Sizes under 200 µm on Tue"]
 }
 
 test "the form fits a small phone, however long a day's name is" {
   day = "Tuesday-the-tenth-of-November-2026-after-the-incubator-was-mended"
-  tab = open_tab("/")
-  paste_table(tab, pilot_table.replace("Tue", day))
+  tab = open_pasted(pilot_table.replace("Tue", day))
   tab.resize(320, 640)
   exclude_under_on(tab, "200", day)
   tab.type("Kind of range", "between")

@@ -1,5 +1,9 @@
 import test_tabs { BrowserTab, css, open_tab }
-import ../pilot { Change, exclude_under, make, open_pilot, read_bar }
+import ../testing/charts { read_bar }
+import ../testing/every_change { Change, make }
+import ../testing/page {
+  exclude_under, listed_exclusions, open_pilot, plant_notebook, stored_notebook,
+}
 
 with test_tabs
 
@@ -46,7 +50,7 @@ test "a typed range needs both of its limits, in either order" {
   expect tab.is_disabled("Exclude")
   tab.type("Other limit", "139.5")
   tab.press("enter")
-  expect tab.texts(css("#trail .what strong"))[1] == "Sizes from 139.5 to 160 µm"
+  expect listed_exclusions(tab) == ["Sizes from 139.5 to 160 µm"]
   expect tab.value("Limit") == ""
 }
 
@@ -99,15 +103,15 @@ test "whatever interrupts a reason, it's saved with its own exclusion and no oth
 }
 
 // What's saved after the change, and then after one Undo.
-fn saved_around(tab: BrowserTab, change: Change, is_entered: Bool) -> List<Text?> {
-  start = tab.stored(:local, "notebook")
+fn saved_around(tab: BrowserTab, change: Change, is_entered: Bool) -> List<Text> {
+  start = stored_notebook(tab)
   tab.type("Reason for exclusion 1", "Debris")
   if is_entered { tab.press("enter") }
   make(tab, change)
-  changed = tab.stored(:local, "notebook")
+  changed = stored_notebook(tab)
   tab.click("Undo")
-  undone = tab.stored(:local, "notebook")
-  tab.store(:local, "notebook", start)
+  undone = stored_notebook(tab)
+  plant_notebook(tab, start)
   [changed, undone]
 }
 

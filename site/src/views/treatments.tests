@@ -1,6 +1,9 @@
 import test_tabs { BrowserTab, css, open_tab }
-import ../pilot { differences, exclude_under, open_study, paste_table, read_bar, warnings }
+import ../testing/charts { drag_and_hold, histograms, point_along, read_bar }
 import ../testing/fixtures { three_drugs, two_doses }
+import ../testing/page {
+  differences, exclude_under, open_pasted, open_study, saved_record, warnings,
+}
 
 with test_tabs
 
@@ -113,8 +116,7 @@ test "a flag gives its row's own titles first, and its list and the record keep 
   expect flags[0] == "2 warnings: {own} · {shared}" and flags[2] == "1 warning: {shared}"
   expect read_flag(tab, 1).chunks(2).map(caution => caution[0]) == [shared, own]
 
-  tab.click("Save the record")
-  expect tab.downloads()[0].text().contains("WARNINGS\n- {shared}.")
+  expect saved_record(tab).contains("WARNINGS\n- {shared}.")
 }
 
 test "a row's lopsided cut can be read while another row is chosen" {
@@ -154,15 +156,13 @@ fn depth_of_dishes(tab: BrowserTab) -> F64 {
 test "the rows follow the brush without moving the dishes, at any width" {
   set_time_limit(120s)
   tab = open_study(three_drugs(more: ["Hydroxychloroquine-sulfate-at-100-µM 101 125 112 133"]))
-  lane = css(".overview .lane")
   for width in [1366, 1100, 700, 360] {
     tab.resize(width, 900)
     (depth, before) = (depth_of_dishes(tab), lines(tab))
-    length = tab.bounding_box(lane).width
-    tab.point_at(lane, 1.0, 20.0)
-    tab.pointer_down()
+    length = tab.bounding_box(histograms).width
+    drag_and_hold(tab, histograms, 1.0, 1.0)
     for part in [0.2, 0.45, 0.99] {
-      tab.point_at(lane, part * length, 20.0)
+      point_along(tab, histograms, part * length)
       expect lines(tab) != before and depth_of_dishes(tab) == depth
       expect not tab.overflows_horizontally(css("html"))
     }
@@ -180,8 +180,7 @@ fn tint_of(tab: BrowserTab, selector: Str) -> Text {
 
 test "eight other treatments have colors of their own, which match in the overview and the dishes" {
   set_time_limit(120s)
-  tab = open_tab("/")
-  paste_table(tab, "day,treatment,size\n" + List.filled_by(10, at => "Mon,T{at},{at}").join("\n"))
+  tab = open_pasted("day,treatment,size\n" + List.filled_by(10, at => "Mon,T{at},{at}").join("\n"))
   for control in [0, 4] {
     tab.type("Control group", "T{control}")
     in_dishes = List.filled_by(10, at => tint_of(tab, ".arm:nth-child({at + 1})"))
@@ -210,12 +209,10 @@ test "a long list of warnings opens within a phone's screen, and scrolls" {
 test "a hundred treatments all get a row, on the page and in the record" {
   set_time_limit(120s)
   rows = List.filled_by(300, at => "{at / 100},T{at % 100},{100 + at % 100 + at * at % 7}")
-  tab = open_tab("/")
-  paste_table(tab, "day,treatment,size\n{rows.join("\n")}")
+  tab = open_pasted("day,treatment,size\n{rows.join("\n")}")
   tab.click("Compare T99")
   expect names(tab).size == 99 and tab.has_text(css("#adjustment"), "m = 99 ")
-  tab.click("Save the record")
-  expect tab.downloads()[0].text().lines().count(line => line.starts_with("  Adjusted:")) == 198
+  expect saved_record(tab).lines().count(line => line.starts_with("  Adjusted:")) == 198
 }
 
 test "random use of the overview doesn't break the page" {

@@ -1,5 +1,9 @@
 import test_tabs { BrowserTab, css, open_tab, role, wait }
-import ../pilot { Change, differences, exclude_under, make, open_pilot }
+import ../testing/every_change { Change, make }
+import ../testing/page {
+  differences, download, exclude_under, listed_exclusions, open_dropped, open_pilot, plant_notebook,
+  stored_notebook,
+}
 
 with test_tabs
 
@@ -26,8 +30,7 @@ test "a notice stays for as long as the work is unsaved, and offers the record" 
   tab.scroll_by(css("h2", text: "For your notebook"), 0.0, 9000.0)
   box = tab.bounding_box(notice)
   expect box.y >= 0.0 and box.y + box.height <= F64(height)
-  tab.click(save_button)
-  record = tab.downloads()[0].text()
+  record = download(tab, save_button)
   for line in ["Excluded: 1,500 cells.", "1. All of Day 1", "2. All of Day 2"] {
     expect record.contains(line)
   }
@@ -38,19 +41,14 @@ test "a notice stays for as long as the work is unsaved, and offers the record" 
   tab.click("Exclude Day 3")
   expect tab.count(role(:alert)) == 0
   tab.reload()
-  expect tab.texts(css("#trail .what strong"))[1..]
-    == ["All of Day 1", "All of Day 2", "All of Day 3"]
+  expect listed_exclusions(tab) == ["All of Day 1", "All of Day 2", "All of Day 3"]
 }
 
 test "a table that's too big to save draws the notice as soon as it's used" {
   set_time_limit(120s)
   note = "x".repeat(30_000)
   rows = List.filled_by(200, i => "{i % 5},{i % 2},{10 + i % 2},{note}").join("\n")
-  tab = open_tab("/")
-  tab.add_file("cells.csv", "text/csv", "day,treatment,size,notes\n{rows}".bytes)
-  tab.click("Paste data")
-  tab.drop_files(css(".drop-zone"), ["cells.csv"])
-  tab.click("Use this table")
+  tab = open_dropped("day,treatment,size,notes\n{rows}")
   expect differences(tab) == ["+1.00", "+1.00"]
   expect_just_the_notice(tab)
 }
@@ -70,20 +68,20 @@ test "whatever the change, the page says that it's unsaved until it has been sto
   change = each(Change.all)
   tab = open_pilot()
   exclude_under(tab, "10")
-  saved = tab.stored(:local, "notebook")
+  saved = stored_notebook(tab)
   expect tab.count(role(:alert)) == 0
 
   tab.set_storage_full(true)
   make(tab, change)
-  expect tab.stored(:local, "notebook") == saved and goes_on_warning(tab)
+  expect stored_notebook(tab) == saved and goes_on_warning(tab)
 
   // Neither more room nor another tab's save stores what this one holds.
   tab.set_storage_full(false)
-  tab.store(:local, "notebook", "\{}")
+  plant_notebook(tab, "\{}")
   expect goes_on_warning(tab)
 
   tab.click("A tempting cut")
-  expect tab.stored(:local, "notebook") != "\{}" and tab.count(role(:alert)) == 0
+  expect stored_notebook(tab) != "\{}" and tab.count(role(:alert)) == 0
 }
 
 test "at any width and however it's scrolled, the notice is in sight, and clear of what's pinned" {

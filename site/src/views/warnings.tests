@@ -1,13 +1,13 @@
 import test_tabs { BoundingBox, BrowserTab, becomes_true, css, open_tab }
-import ../pilot { exclude_under, open_pilot, paste_table, warnings }
+import ../testing/page {
+  exclude_over, exclude_under, open_pasted, open_pilot, paste_table, saved_record, warnings,
+}
 
 with test_tabs
 
 test "every warning is shown in full, even for a treatment that isn't being compared" {
-  tab = open_tab("/")
-  paste_table(
-    tab,
-    "day,treatment,size\nMon,Control,10\nMon,Low,12\nMon,High,1\nMon,High,3\nTue,High,20",
+  tab = open_pasted(
+    "day,treatment,size\nMon,Control,10\nMon,Low,12\nMon,High,1\nMon,High,3\nTue,High,20"
   )
   exclude_under(tab, "2")
   exclude_under(tab, "4")
@@ -33,8 +33,7 @@ test "the all-clear goes as soon as there's one warning" {
 }
 
 test "a cut that's lopsided only on the days compared is marked, and goes in the record" {
-  tab = open_tab("/")
-  paste_table(tab, "day,treatment,size\nMon,Control,9\nMon,Drug,1\nMon,Drug,9\nTue,Control,1")
+  tab = open_pasted("day,treatment,size\nMon,Control,9\nMon,Drug,1\nMon,Drug,9\nTue,Control,1")
   exclude_under(tab, "2")
   said =
     "On the days compared, it removes 1 of 2 Drug cells (50.0%), but 0 of 1 Control cells (0.0%)."
@@ -70,8 +69,7 @@ test "warnings about dishes don't bury the day that carries the result" {
   first = tab.bounding_boxes(css(".caution"))[0]
   expect first.y >= 0.0 and first.y + first.height <= 768.0
 
-  tab.click("Save the record")
-  expect tab.downloads()[0].text().contains("WARNINGS\n- Day 3 carries the result.")
+  expect saved_record(tab).contains("WARNINGS\n- Day 3 carries the result.")
 }
 
 test "the panel says so when a warning is out of sight" {
@@ -158,8 +156,7 @@ test "the notice leads past a warning that's taller than the panel" {
   tab.resize(1366, 650)
   paste_table(tab, compound_rows(40))
   tab.click("Exclude Wed")
-  tab.type("Kind of range", "over")
-  exclude_under(tab, "150")
+  exclude_over(tab, "150")
   expect warnings(tab) == [
     "The exclusions change the conclusion",
     "The exclusions change 40 adjusted verdicts",
@@ -197,8 +194,7 @@ test "whichever warnings are tall, and from wherever it starts, the notice leads
   // Once's tall warnings are its first and its last, and a compound's are its second and its last.
   treated = each("Once", "Compound 1")
   idle = List.filled_by(4, day => "Day {day}{" and then some".repeat(16)},Control,100")
-  tab = open_tab("/")
-  paste_table(tab, "{compound_rows(24)}\nMon,Once,120\n{idle.join("\n")}")
+  tab = open_pasted("{compound_rows(24)}\nMon,Once,120\n{idle.join("\n")}")
   tab.type("Treated group", treated)
 
   // The notice of unsaved work changes how the window scrolls.

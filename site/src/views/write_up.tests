@@ -1,10 +1,13 @@
 import json
-import test_tabs { BrowserTab, css, open_tab }
+import test_tabs { css, open_tab }
 import ../data/columns { Columns }
 import ../data/notebook { Notebook }
 import ../data/pasted { Table }
-import ../pilot { differences, exclude_under, open_pilot, open_study, paste_table }
 import ../testing/fixtures { four_days, study_of_series, three_drugs }
+import ../testing/page {
+  differences, download, exclude_under, open_pasted, open_pilot, open_study, paste_table,
+  plant_notebook, preview_table, recorded, saved_record,
+}
 
 with test_tabs
 
@@ -13,8 +16,7 @@ test "the record has a reason that was typed a moment before it's saved" {
   exclude_under(tab, "10")
   tab.click("Exclude Mon")
   tab.type("Reason for exclusion 2", "Power cut")
-  tab.click("Save the record")
-  saved = tab.downloads()[0].text()
+  saved = saved_record(tab)
   for line in [
     "Excluded: 5 cells. Kept: 9 cells.",
     "2. All of Mon: 4 cells",
@@ -30,25 +32,20 @@ test "a reason is recorded without its outer spaces, and one of only spaces is n
   for day in ["Thu", "Wed"] { tab.click("Exclude {day}") }
   tab.type("Reason for exclusion 1", "   ")
   tab.type("Reason for exclusion 2", "  mold  ")
-  tab.click("Save the record")
-  expect tab.downloads()[0].text().lines().filter(line => line.contains("Reason:"))
-    == ["   Reason: none given", "   Reason: mold"]
+  expect recorded(tab, "Reason: ") == ["none given", "mold"]
 }
 
 test "a name that looks like a formula has an apostrophe in the saved cells, but not in the record" {
   tab = open_study(study_of_series(["+/+ 5", "-/- 9"]))
-  tab.click("Save the record")
-  expect tab.downloads()[0].text().contains("\nMean cell size, -/- minus +/+.\n")
-  tab.click("Save every cell")
-  expect tab.downloads()[1].text().replace(`"`, "").lines()[1..]
+  expect saved_record(tab).contains("\nMean cell size, -/- minus +/+.\n")
+  expect download(tab, "Save every cell").replace(`"`, "").lines()[1..]
     == ["1,Mon,'+/+,1,5,", "2,Mon,'-/-,1,9,"]
 }
 
 test "the saved cells can be pasted in again" {
   tab = open_pilot()
   tab.click("Exclude Mon")
-  tab.click("Save every cell")
-  paste_table(tab, tab.downloads()[0].text())
+  paste_table(tab, download(tab, "Save every cell"))
   expect differences(tab) == ["+38.0 µm", "+38.0 µm"]
 }
 
@@ -70,8 +67,7 @@ test "the table has each dish's counts, and the mean of what's kept" {
 
 test "the overview can be saved, where there is one" {
   tab = open_study(three_drugs())
-  tab.click("Save the overview")
-  saved = tab.downloads()[0].text().replace(`"`, "").lines()
+  saved = download(tab, "Save the overview").replace(`"`, "").lines()
   expect saved.size == 7 and saved[6].starts_with("Z,Control,After exclusions,10,")
   tab.click("Dirty dishes")
   expect not tab.is_visible("Save the overview")
@@ -80,8 +76,7 @@ test "the overview can be saved, where there is one" {
 test "the record's account is of the row that's picked" {
   tab = open_study(three_drugs())
   tab.click("Compare Z")
-  tab.click("Save the record")
-  expect tab.downloads()[0].text().contains("RESULT\nMean cell size, Z minus Control.")
+  expect saved_record(tab).contains("RESULT\nMean cell size, Z minus Control.")
 }
 
 const profiled = """
@@ -92,23 +87,17 @@ const profiled = """
   Tue,Drug,601,389
   """
 
-fn third_line(tab: BrowserTab) -> Text {
-  tab.click("Save the record")
-  (tab.downloads().last() else panic("nothing was saved")).text().lines()[2]
-}
-
 test "the record and the page say which column was measured" {
   set_time_limit(120s)
   (size, difference) = each(("AreaShape_BoundingBoxArea", "+100"), ("AreaShape_Area", "−10.0"))
   tab = open_tab("/")
-  tab.click("Paste data")
-  tab.paste("Your table", profiled)
+  preview_table(tab, profiled)
   if size == "AreaShape_Area" { tab.type("Size", size) }
   tab.click("Use this table")
   for is_reloaded in [false, true] {
     if is_reloaded { tab.reload() }
     expect differences(tab)[0] == difference
-    expect third_line(tab)
+    expect saved_record(tab).lines()[2]
       == "Columns: day “Metadata_Day”, treatment “Metadata_Treatment”, dish none, size “{size}”."
     expect tab.texts(css(".story"))
       == ["4 cells in 4 dishes, from 2 independent experiments. Sizes are from “{size}”."]
@@ -116,11 +105,11 @@ test "the record and the page say which column was measured" {
 }
 
 test "a dish's column is named too, and a made-up study names none" {
-  tab = open_tab("/")
-  paste_table(tab, "Day,Group,Well,Area (µm²)\nMon,Control,A1,5\nMon,Drug,A2,6")
-  expect third_line(tab) == "Columns: day “Day”, treatment “Group”, dish “Well”, size “Area (µm²)”."
+  tab = open_pasted("Day,Group,Well,Area (µm²)\nMon,Control,A1,5\nMon,Drug,A2,6")
+  expect saved_record(tab).lines()[2]
+    == "Columns: day “Day”, treatment “Group”, dish “Well”, size “Area (µm²)”."
   tab.click("Dirty dishes")
-  expect third_line(tab) == "Excluded: 0 cells. Kept: 3,000 cells."
+  expect saved_record(tab).lines()[2] == "Excluded: 0 cells. Kept: 3,000 cells."
   expect not tab.has_text(css(".story"), "Sizes are from")
 }
 
@@ -142,7 +131,7 @@ test "whichever columns a saved table has chosen, the ones that are named are th
       (day, treatment, dish) = (others[turn], others[(turn + 1) % 3], others[(turn + 2) % 3])
       chosen = Columns { day, treatment, dish: if turn == 1 { none } else { dish }, size }
       table = Table { text: versatile(), columns: chosen }
-      tab.store(:local, "notebook", json.encode(Notebook { open: :pasted, table }))
+      plant_notebook(tab, json.encode(Notebook { open: :pasted, table }))
 
       named = shown_headings.map(heading => "“{heading}”")
       (dish_heading, dish_name) = if turn == 1 { ("none", 1) } else { (named[dish][..], 10 * dish) }
@@ -152,16 +141,14 @@ test "whichever columns a saved table has chosen, the ones that are named are th
       )
       expect tab.has_text(css(".story"), "Sizes are from {named[size]}.")
 
-      tab.click("Save every cell")
-      expect (tab.downloads().last() else panic("nothing was saved")).text().lines()[1]
+      expect download(tab, "Save every cell").lines()[1]
         == "1,{10 * day},{10 * treatment},{dish_name},{10 * size},"
     }
   }
 }
 
 test "a long heading doesn't widen a phone's page" {
-  tab = open_tab("/")
-  paste_table(tab, "day,treatment,{"AreaShape_".repeat(8)}Area\nMon,Control,5\nMon,Drug,6")
+  tab = open_pasted("day,treatment,{"AreaShape_".repeat(8)}Area\nMon,Control,5\nMon,Drug,6")
   tab.resize(320, 640)
   expect tab.has_text(css(".story"), "AreaShape_Area”.")
   expect not tab.overflows_horizontally(css("html"))

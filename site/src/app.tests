@@ -1,8 +1,8 @@
 import test_tabs { css, open_tab }
 import ./testing/fixtures { pilot_table }
 import ./testing/page {
-  differences, enter_reason, exclude_under, listed_exclusions, open_dropped, open_pasted,
-  open_pilot, open_saved, paste_table, plant_notebook, stored_notebook,
+  differences, enter_reason, exclude_under, open_dropped, open_pilot, paste_table, plant_notebook,
+  stored_notebook,
 }
 
 with test_tabs
@@ -80,49 +80,6 @@ test "a saved table that has been tampered with doesn't break the page" {
   expect tab.texts(css("#totals")) == ["0 cells excluded, 3,000 kept"]
   tab.click("Exclude Day 1")
   expect tab.texts(css("#totals")) == ["750 cells excluded, 2,250 kept"]
-}
-
-// Saved exclusions go by position. A reader that merged any of these names would move them, so it
-// would need a way to carry old notebooks over.
-test "a notebook that was saved earlier still excludes the same dish and day" {
-  days = ["1", "01", "1.0", "Day 1", "DAY\u{a0}1", "Day1", "Day-1", "Däy 1", "Tue", "Wed"]
-  rows = days.map(day => "{day},a,5\\n{day},b,6").join(`\n`)
-  saved = `{"open":"pasted","table":{"text":"day,treatment,size\n`
-    + rows
-    + `","columns":{"day":0,"treatment":1,"size":2}},"work":[["pasted",{"exclusions":[`
-    + `{"filter":{"dish":15},"reason":"Mold"},{"filter":{"day":8},"reason":""}]}]]}`
-  tab = open_saved(saved)
-  expect listed_exclusions(tab) == ["b dish 1 of Tue", "All of Wed"]
-}
-
-test "a saved table keeps its columns, though they'd now be guessed otherwise" {
-  saved = `{"open":"pasted","table":{"text":"day,treatment,pixel size,area\n1,a,1,5\n1,b,2,9",`
-    + `"columns":{"day":0,"treatment":1,"size":2}},"work":[]}`
-  tab = open_saved(saved)
-  expect differences(tab) == ["+1.00", "+1.00"]
-}
-
-const taxol_rows = ["day,treatment,size", "1,Taxol,9", "1,DMSO 0.1%,5", "1,Torin,3"]
-
-test "a new table opens on the control that's named by a whole word, and stays on it" {
-  tab = open_pasted(taxol_rows.join("\n"))
-  expect (tab.value("Treated group"), tab.value("Control group")) == ("0", "1")
-  tab.reload()
-  expect differences(tab) == ["+4.00", "+4.00"]
-}
-
-test "a table that was saved earlier keeps its comparison, though nobody chose it" {
-  work = each("", `["pasted",{"exclusions":[]}]`)
-  saved = `{"open":"pasted","table":{"text":"`
-    + taxol_rows.join(`\n`)
-    + `","columns":{"day":0,"treatment":1,"size":2}},"work":[`
-    + work
-    + "]}"
-  tab = open_saved(saved)
-  expect (tab.value("Treated group"), tab.value("Control group")) == ("1", "0")
-  tab.click("Exclude Torin dish 1 of 1")
-  tab.reload()
-  expect differences(tab) == ["−4.00", "−4.00"]
 }
 
 test "with every cell excluded, each chart says that it has nothing to show" {

@@ -1,9 +1,12 @@
-// Work that was saved before a range could have a day. The page of that time wrote both of these
-// texts, so don't make them again with this one.
+// Work that earlier versions of the page saved. The texts are written out as those versions had
+// them, so don't edit them, or make them again with this one.
 import test_tabs
-import ./testing/page { differences, open_saved, saved_record }
+import ./testing/page { differences, listed_exclusions, open_saved, saved_record }
 
-const saved = `{"open":"pasted","table":{"text":"day,treatment,size\n`
+with test_tabs
+
+// This is from before a range could have a day, and so is the record that goes with it.
+const five_exclusions = `{"open":"pasted","table":{"text":"day,treatment,size\n`
   + `Mon,Control,80\nMon,Control,100\nMon,Control,120\nMon,Drug,90\nMon,Drug,130\nMon,Drug,160\n`
   + `Tue,Control,70\nTue,Control,300\nTue,Drug,320\nTue,Drug,900\n`
   + `Wed,Control,200\nWed,Drug,240\nThu,Control,210\nThu,Drug,260",`
@@ -12,7 +15,7 @@ const saved = `{"open":"pasted","table":{"text":"day,treatment,size\n`
   + `{"filter":{"between":[120,130]},"reason":""},{"filter":{"dish":7},"reason":""},`
   + `{"filter":{"day":3},"reason":""}],"contrast":{"control":0,"treated":1}}]]}`
 
-const record = """
+const its_record = """
   RECORD OF EXCLUSIONS
   Pasted data: 14 cells in 8 dishes, from 4 independent experiments.
   Excluded: 8 cells. Kept: 6 cells.
@@ -66,10 +69,46 @@ const record = """
   By exclusion 5: 13
   """
 
-test "work that was saved earlier has the same record, which now names its columns" with test_tabs {
-  tab = open_saved(saved)
+test "work that was saved earlier has the same record, apart from the line that names its columns" {
+  tab = open_saved(five_exclusions)
   tab.reload()
   expect differences(tab) == ["+135", "+40.0"]
   columns = "Columns: day “day”, treatment “treatment”, dish none, size “size”."
-  expect saved_record(tab) == record.replace("\nExcluded: ", "\n{columns}\nExcluded: ")
+  expect saved_record(tab) == its_record.replace("\nExcluded: ", "\n{columns}\nExcluded: ")
+}
+
+// Saved exclusions go by position. A reader that merged any of these names would move them, so it
+// would need a way to carry old notebooks over.
+test "a notebook that was saved earlier still excludes the same dish and day" {
+  days = ["1", "01", "1.0", "Day 1", "DAY\u{a0}1", "Day1", "Day-1", "Däy 1", "Tue", "Wed"]
+  rows = days.map(day => "{day},a,5\\n{day},b,6").join(`\n`)
+  saved = `{"open":"pasted","table":{"text":"day,treatment,size\n`
+    + rows
+    + `","columns":{"day":0,"treatment":1,"size":2}},"work":[["pasted",{"exclusions":[`
+    + `{"filter":{"dish":15},"reason":"Mold"},{"filter":{"day":8},"reason":""}]}]]}`
+  tab = open_saved(saved)
+  expect listed_exclusions(tab) == ["b dish 1 of Tue", "All of Wed"]
+}
+
+test "a saved table keeps its columns, though they'd now be guessed otherwise" {
+  saved = `{"open":"pasted","table":{"text":"day,treatment,pixel size,area\n1,a,1,5\n1,b,2,9",`
+    + `"columns":{"day":0,"treatment":1,"size":2}},"work":[]}`
+  tab = open_saved(saved)
+  expect differences(tab) == ["+1.00", "+1.00"]
+}
+
+const taxol_rows = ["day,treatment,size", "1,Taxol,9", "1,DMSO 0.1%,5", "1,Torin,3"]
+
+test "a table that was saved earlier keeps its comparison, though nobody chose it" {
+  work = each("", `["pasted",{"exclusions":[]}]`)
+  saved = `{"open":"pasted","table":{"text":"`
+    + taxol_rows.join(`\n`)
+    + `","columns":{"day":0,"treatment":1,"size":2}},"work":[`
+    + work
+    + "]}"
+  tab = open_saved(saved)
+  expect (tab.value("Treated group"), tab.value("Control group")) == ("1", "0")
+  tab.click("Exclude Torin dish 1 of 1")
+  tab.reload()
+  expect differences(tab) == ["−4.00", "−4.00"]
 }

@@ -36,6 +36,13 @@ test "the control is found by its name, even if it comes second" {
   expect differences(tab) == ["−4.00", "−4.00"]
 }
 
+test "a new table opens on the control that's named by a whole word, and stays on it" {
+  tab = open_pasted("day,treatment,size\n1,Taxol,9\n1,DMSO 0.1%,5\n1,Torin,3")
+  expect (tab.value("Treated group"), tab.value("Control group")) == ("0", "1")
+  tab.reload()
+  expect differences(tab) == ["+4.00", "+4.00"]
+}
+
 test "Escape closes the dialog and keeps what was pasted" {
   tab = open_tab("/")
   preview_table(tab, pilot_table)

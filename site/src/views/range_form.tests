@@ -16,6 +16,27 @@ fn chosen(tab: BrowserTab) -> Text {
 
 fn taken(tab: BrowserTab) -> List<Text> { recorded(tab, "By exclusion ") }
 
+test "a typed range needs both of its limits, in either order" {
+  tab = open_pilot()
+  tab.type("Kind of range", "between")
+  tab.type("Limit", "160")
+  expect tab.is_disabled("Exclude")
+  tab.type("Other limit", "many")
+  expect tab.is_disabled("Exclude")
+  tab.type("Other limit", "139.5")
+  tab.press("enter")
+  expect listed_exclusions(tab) == ["Sizes from 139.5 to 160 µm"]
+  expect tab.value("Limit") == ""
+}
+
+test "the same range typed twice is recorded once" {
+  tab = open_pilot()
+  exclude_under(tab, "10")
+  exclude_under(tab, "10")
+  expect tab.count(css("#trail li")) == 2
+    and tab.is_visible("There are no cells left in that range.")
+}
+
 test "a range for Tuesday takes its debris, and leaves Monday's cells" {
   tab = open_study(dirty_tuesday())
   expect choices(tab) == ["All days", "Mon", "Tue", "Wed"] and chosen(tab) == "All days"

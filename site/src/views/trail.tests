@@ -1,9 +1,7 @@
 import test_tabs { BrowserTab, css, open_tab }
 import ../testing/charts { read_bar }
 import ../testing/every_change { Change, make }
-import ../testing/page {
-  exclude_under, listed_exclusions, open_pilot, plant_notebook, stored_notebook,
-}
+import ../testing/page { exclude_under, open_pilot, plant_notebook, stored_notebook }
 
 with test_tabs
 
@@ -39,27 +37,6 @@ test "putting one exclusion back passes its cells to the next that catches them"
   tab.double_click("Put back exclusion 1")
   expect tab.texts(css("#trail .what p")) == ["Everything measured 14 cells", "All of Mon 5 cells"]
   expect tab.value("Reason for exclusion 1") == "Power cut"
-}
-
-test "a typed range needs both of its limits, in either order" {
-  tab = open_pilot()
-  tab.type("Kind of range", "between")
-  tab.type("Limit", "160")
-  expect tab.is_disabled("Exclude")
-  tab.type("Other limit", "many")
-  expect tab.is_disabled("Exclude")
-  tab.type("Other limit", "139.5")
-  tab.press("enter")
-  expect listed_exclusions(tab) == ["Sizes from 139.5 to 160 µm"]
-  expect tab.value("Limit") == ""
-}
-
-test "the same range typed twice is recorded once" {
-  tab = open_pilot()
-  exclude_under(tab, "10")
-  exclude_under(tab, "10")
-  expect tab.count(css("#trail li")) == 2
-    and tab.is_visible("There are no cells left in that range.")
 }
 
 test "a reason that's still being typed outlasts a reload" {

@@ -1,42 +1,54 @@
 import ../testing/fixtures { study_of }
 import ../testing/results { analyzed }
 
-fn tilts(found: Analysis) -> List<Text> {
-  found.warnings.filter_map(warning => match warning {
-    :lopsided(step, [Tilt { basis: :in_turn, day: none, imbalance: it }, ..]) =>
-      some("{step} takes {it.heavier.removed} of {it.heavier.total}")
-    :lopsided(step, [Tilt { basis: :alone, day: none, imbalance: it }, ..]) =>
-      some("{step} alone takes {it.heavier.removed} of {it.heavier.total}")
-    :lopsided(step, [Tilt { basis: :compared, day: none, imbalance: it }, ..]) =>
-      some("{step} takes {it.heavier.removed} of the {it.heavier.total} compared")
-    :lopsided_together(it) => some("all take {it.heavier.removed} of {it.heavier.total}")
-    else => none
-  })
+fn share(found: Imbalance) -> Text { "{found.heavier.removed} of {found.heavier.total}" }
+
+// Every finding of every lopsided warning, with what the heavier treatment loses.
+fn findings(found: Analysis) -> List<Text> {
+  var said = List<Text>()
+  for warning in found.warnings {
+    match warning {
+      :lopsided(step, tilts) => for tilt in tilts {
+        on_day = tilt.day.map(day => " on day {day}") else ""
+        said.push("{step} {tilt.basis.name}{on_day} takes {share(tilt.imbalance)}")
+      }
+      :lopsided_together(it) => said.push("all take {share(it)}")
+      :lopsided_ranges(it, _) => said.push("the ranges take {share(it)}")
+      else => {}
+    }
+  }
+
+  said
 }
 
 test "a fair filter draws no warning, and a lopsided one does" {
   study = study_of(["Mon Control A 1 5 5 9", "Mon Drug A 1 9 9 9"])
-  expect tilts(analyzed(study, [:below(2.0)])) == []
-  expect tilts(analyzed(study, [:below(6.0)])) == ["0 takes 3 of 4"]
+  expect findings(analyzed(study, [:below(2.0)])) == []
+  expect findings(analyzed(study, [:below(6.0)])) == ["0 in_turn takes 3 of 4"]
 }
 
 test "a filter can't hide behind an earlier one" {
   found = analyzed(study_of(["Mon Control A 1 1", "Mon Control B 9 9", "Mon Drug A 9 9"]), [
     :dish(0), :below(2.0),
   ])
-  expect tilts(found) == ["0 takes 2 of 4", "1 alone takes 2 of 4", "all take 2 of 4"]
+  expect findings(found) == ["0 in_turn takes 2 of 4", "1 alone takes 2 of 4", "all take 2 of 4"]
+}
+
+test "a range for one day is judged among that day's cells too" {
+  study = study_of(["Mon Control A 60×9", "Mon Drug A 60×9", "Tue Control A 9 9", "Tue Drug A 1 9"])
+  expect findings(analyzed(study, [:on_day(1, :below(2.0))])) == ["0 in_turn on day 1 takes 1 of 2"]
 }
 
 test "slices that each look fair are judged together too" {
   control = "Mon Control A" + " 1".repeat(5) + " 2".repeat(4) + " 9".repeat(11)
   drug = "Mon Drug A" + " 1".repeat(3) + " 2".repeat(3) + " 9".repeat(14)
-  expect tilts(analyzed(study_of([control, drug]), [:below(1.5), :between(1.5, 2.5)]))
+  expect findings(analyzed(study_of([control, drug]), [:below(1.5), :between(1.5, 2.5)]))
     == ["all take 9 of 20"]
 }
 
 test "a treatment that isn't being compared is watched as well" {
   found = analyzed(study_of(["Mon Control A 9", "Mon Drug A 9", "Mon Other A 1 9"]), [:below(2.0)])
-  expect tilts(found) == ["0 takes 1 of 2"]
+  expect findings(found) == ["0 in_turn takes 1 of 2"]
 }
 
 test "a day that loses its last control stops counting" {

@@ -1,4 +1,5 @@
-// The method in the ticket's own words.
+// A plain model of Holm's method. The p-values are sorted, and multiplied by m, m − 1 and so on.
+// Each product is raised to the largest before it, and capped at 1.
 pub fn by_sorting(all: [Probability], m: Int) -> List<F64> {
   var adjusted = List.filled(all.size, 0.0), largest = 0.0
   for rank, at in all.sorted_indexes((a, b) => a < b) {

@@ -68,7 +68,7 @@ test "a range that's uneven on its own day is warned of, on the page and in the 
     == ["7 of 80 Control cells (8.8%)", "12 of 80 Drug cells (15.0%)", "{title}. {detail}"]
 }
 
-test "a range for all days is as it was, and the brush takes all days whichever is chosen" {
+test "a typed range takes all days if none is chosen, and the brush does whichever is chosen" {
   tab = open_study(dirty_tuesday())
   exclude_under(tab, "95")
   expect recorded(tab, "1. ") == ["Sizes under 95: 4 cells"] and taken(tab) == ["1: 1, 5, 9, 13"]

@@ -61,7 +61,7 @@ view Page() {
     <tabs.Panel id="studies" class="dashboard">
       <div class="bench">
         <Story/>
-        if lab.overview.m is some(m) { <Treatments m={m}/> }
+        if lab.overview is some(all) { <Treatments all={all}/> }
         <Nest/>
         <Glance/>
       </div>

@@ -3,7 +3,7 @@ import ./data/notebook { Source, Work, default_contrast }
 import ./data/pasted { Table }
 import ./rules/comparison { Contrast }
 import ./rules/exclusion { Exclusion, Filter }
-import ./rules/overview { survey }
+import ./rules/survey { Survey }
 import ./rules/tally
 import ./state/brushing
 import ./state/changes
@@ -30,14 +30,15 @@ pub live exclusions = if brushing.draft is some(filter) {
 
 pub live contrast = @work.contrast else default_contrast(@study)
 live control = @contrast.control
-pub live overview = survey(@study, @exclusions, @control)
-pub live findings = @overview.row_of(@contrast.treated)
-pub live tallies = tally.by_dish(@study, @overview.ledger.kept)
+pub live survey = Survey(@study, @exclusions, @control)
+pub live overview = @survey.overview()
+pub live findings = @survey.analysis_of(@contrast.treated)
+pub live tallies = tally.by_dish(@study, @survey.ledger.kept)
 
 pub fn is_excluded(filter: Filter) -> Bool { @work.has(filter) }
 
 pub fn would_remove_any(filter: Filter) -> Bool {
-  @overview.ledger.kept.any(cell => filter.catches(cell))
+  @survey.ledger.kept.any(cell => filter.catches(cell))
 }
 
 // Opening another study is a step too, so that Undo never changes one that's out of sight.

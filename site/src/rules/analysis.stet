@@ -10,6 +10,9 @@ import ./ledger { Ledger }
 import ./study { Cell, Study }
 import ./tilt { Tilt, are_findings, find_tilts, needs_warning }
 
+// A pair's figures are given twice: from all the cells, and from those that the exclusions leave.
+pub type Stage = unfiltered | filtered
+
 // Where things stand after one exclusion.
 pub data Step { comparison: Comparison, tilts: List<Tilt> }
 
@@ -28,15 +31,22 @@ pub type Warning =
   | unpaired(days: List<Size>)
   | verdict_changed
   | adjusted_verdicts_changed(List<Shift>)
-  | clear_until_adjusted
+  | clear_until_adjusted(Adjusted)
 
 pub type Analysis {
   pub readonly contrast: Contrast,
   pub readonly unfiltered: Comparison,
   pub readonly filtered: Comparison,
-  pub readonly adjustment: Adjustment?,
   pub readonly steps: List<Step>,
   pub readonly warnings: List<Warning>,
+}
+
+pub fn Analysis.at(self, stage: Stage) -> read Comparison {
+  if stage == :unfiltered { @unfiltered } else { @filtered }
+}
+
+pub fn Adjustment.at(self, stage: Stage) -> Adjusted {
+  if stage == :unfiltered { @unfiltered } else { @filtered }
 }
 
 pub spec fn times_warned_of(warnings: [Warning], step: Int) -> Int {
@@ -81,7 +91,7 @@ spec fn rank(warning: Warning) -> Int {
   match warning {
     :verdict_changed => 1
     :adjusted_verdicts_changed(_) => 2
-    :clear_until_adjusted => 3
+    :clear_until_adjusted(_) => 3
     :carried_by(_) | :decided_by(_) => 4
     :lopsided(_, _) | :lopsided_together(_) | :lopsided_ranges(_, _) => 5
     :unpaired(_) => 6
@@ -98,13 +108,14 @@ pub spec fn says_it_carries(warnings: [Warning], day: Size) -> Bool {
   any warning in warnings { warning is :carried_by(days) and days.has(day) }
 }
 
+// `adjustment` is none if the pair is the study's only one.
 pub fn analyze(
   study: Study,
   exclusions: [Exclusion],
   contrast: Contrast,
   ledger: Ledger,
   audit: Audit,
-  take adjustment: Adjustment?,
+  adjustment: read Adjustment?,
 ) -> Analysis {
   proved require ledger.follows(study.cells, exclusions) and audit.is_of(study, exclusions)
   spec excluded = excluded_by(study.cells, exclusions)
@@ -160,15 +171,17 @@ pub fn analyze(
     == (result.filtered.verdict() != result.unfiltered.verdict())
 
   // Nor can they change an adjusted verdict, and nor can a pair pass for clear once it's adjusted.
-  claim identical(result.adjustment, adjustment)
   claim every shift: Shift {
     names_shift(result.warnings, shift) == (adjustment is some(it) and it.shifts.has(shift))
   }
 
-  claim result.warnings.has(:clear_until_adjusted)
-    == (result.filtered.verdict().is_clear()
-      and adjustment is some(it)
-      and not it.filtered.verdict.is_clear())
+  claim every adjusted: Adjusted {
+    result.warnings.has(:clear_until_adjusted(adjusted))
+      == (result.filtered.verdict().is_clear()
+        and adjustment is some(it)
+        and adjusted == it.filtered
+        and not adjusted.verdict.is_clear())
+  }
 
   // No warning is buried under one that matters less.
   claim every later in 0..result.warnings.size {
@@ -187,7 +200,7 @@ pub fn analyze(
   warnings += influence_warnings(filtered)
   warnings += lopsided_warnings(study, exclusions, contrast, audit, steps)
   warnings += unpaired_warnings(filtered, study.days.size, exclusions)
-  Analysis { contrast, unfiltered, filtered, adjustment, steps, warnings }
+  Analysis { contrast, unfiltered, filtered, steps, warnings }
 }
 
 fn take_steps(
@@ -300,7 +313,7 @@ fn warnings_of_each_exclusion(steps: [Step]) -> List<Warning> {
 
 fn adjustment_warnings(filtered: Comparison, adjustment: Adjustment) -> List<Warning> {
   claim every warning in result {
-    warning is :adjusted_verdicts_changed(_) | :clear_until_adjusted
+    warning is :adjusted_verdicts_changed(_) | :clear_until_adjusted(_)
   }
 
   claim every later in 0..result.size {
@@ -308,8 +321,12 @@ fn adjustment_warnings(filtered: Comparison, adjustment: Adjustment) -> List<War
   }
 
   claim every shift: Shift { names_shift(result, shift) == adjustment.shifts.has(shift) }
-  claim result.has(:clear_until_adjusted)
-    == (filtered.verdict().is_clear() and not adjustment.filtered.verdict.is_clear())
+  claim every adjusted: Adjusted {
+    result.has(:clear_until_adjusted(adjusted))
+      == (filtered.verdict().is_clear()
+        and adjusted == adjustment.filtered
+        and not adjusted.verdict.is_clear())
+  }
 
   var warnings = List<Warning>()
   if not adjustment.shifts.is_empty() {
@@ -317,7 +334,7 @@ fn adjustment_warnings(filtered: Comparison, adjustment: Adjustment) -> List<War
   }
 
   if filtered.verdict().is_clear() and not adjustment.filtered.verdict.is_clear() {
-    warnings.push(:clear_until_adjusted)
+    warnings.push(:clear_until_adjusted(adjustment.filtered))
   }
 
   warnings

@@ -2,8 +2,8 @@
 import ../rules/analysis { Analysis }
 import ../rules/comparison { Comparison, Contrast, compare }
 import ../rules/exclusion { Exclusion, Filter }
-import ../rules/overview { Overview, survey }
 import ../rules/study { Study }
+import ../rules/survey { Overview, Survey }
 
 pub const first_two = Contrast { control: 0, treated: 1 }
 
@@ -13,10 +13,15 @@ pub fn excluding(filters: [Filter]) -> List<Exclusion> {
 
 pub fn compared(study: Study) -> Comparison { compare(study.cells, study.days.size, first_two) }
 
-pub fn surveyed(study: Study, filters: [Filter] = [], control: Size = 0) -> Overview {
-  survey(study, excluding(filters), control)
+pub fn surveyed(study: Study, filters: [Filter] = [], control: Size = 0) -> Survey {
+  Survey(study, excluding(filters), control)
 }
 
 pub fn analyzed(study: Study, filters: [Filter] = [], treated: Size = 1) -> Analysis {
-  surveyed(study, filters).row_of(treated)
+  surveyed(study, filters).analysis_of(treated)
+}
+
+pub fn overview_of(study: Study, filters: [Filter] = [], control: Size = 0) -> Overview {
+  found = surveyed(study, filters, control: control)
+  found.overview() else panic("two treatments have no overview")
 }

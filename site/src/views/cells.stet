@@ -9,7 +9,7 @@ import ./lane { Lane }
 import ./links { tint }
 
 pub view Strips(day: Size, treatment: Size, dishes: List<Tally>) {
-  live mean = comparison.day_mean(lab.overview.ledger.kept, day, treatment)
+  live mean = comparison.day_mean(lab.survey.ledger.kept, day, treatment)
 
   <Lane day={day}>
     if @mean is some(size) {
@@ -49,8 +49,7 @@ fn sizes_in(cells: [Cell], treatment: Size) -> List<F64> {
 }
 
 fn shape_of(treatment: Size) -> Shape {
-  (all, kept) =
-    (sizes_in(lab.study.cells, treatment), sizes_in(lab.overview.ledger.kept, treatment))
+  (all, kept) = (sizes_in(lab.study.cells, treatment), sizes_in(lab.survey.ledger.kept, treatment))
   Shape {
     treatment,
     all: marks.bin_shares(all, all.size, lane.axis),

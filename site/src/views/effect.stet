@@ -1,14 +1,13 @@
 // The treatment's effect after the exclusions, beside the unfiltered one.
 import ../lab
-import ../rules/comparison { Comparison }
-import ../rules/holm { Adjusted }
+import ../rules/analysis { Stage }
 import ../words/numbers { cell_count, counted, p_value, percent, signed }
 import ../words/phrases
 import ./intervals { IntervalBar, Ticks, effect_axis }
 import ./links { tint }
 
 pub view Effect() {
-  live pooled = lab.findings.filtered.pooled(lab.overview.ledger.kept, lab.contrast)
+  live pooled = lab.findings.filtered.pooled(lab.survey.ledger.kept, lab.contrast)
   live axis =
     effect_axis([lab.findings.unfiltered.estimate, lab.findings.filtered.estimate, @pooled])
 
@@ -30,29 +29,18 @@ pub view Effect() {
       </div>
     </header>
     <div class="sides">
-      <Side
-        id="unfiltered"
-        heading="Unfiltered"
-        found={lab.findings.unfiltered}
-        adjusted={lab.findings.adjustment?.unfiltered}
-      />
-      <Side
-        id="filtered"
-        heading="After exclusions"
-        found={lab.findings.filtered}
-        adjusted={lab.findings.adjustment?.filtered}
-        aria-live="polite"
-      />
+      <Side stage={:unfiltered}/>
+      <Side stage={:filtered} aria-live="polite"/>
     </div>
-    if lab.overview.m is some(m) {
+    if lab.overview is some(all) {
       <p class="note" id="adjustment">
-        "Adjusted by {phrases.holm(lab.study, lab.contrast.control, m)}. The verdicts and intervals here aren't adjusted."
+        "Adjusted by {phrases.holm(lab.study, lab.contrast.control, all.m)}. The verdicts and intervals here aren't adjusted."
       </p>
     }
     <div class="forest">
-      <span>"Unfiltered"</span>
+      <span>{phrases.stage(:unfiltered)}</span>
       <IntervalBar found={lab.findings.unfiltered.estimate} axis={@axis} is_faint={true}/>
-      <strong>"After exclusions"</strong>
+      <strong>{phrases.stage(:filtered)}</strong>
       <IntervalBar found={lab.findings.filtered.estimate} axis={@axis}/>
       <span>"Pooled (wrong)"</span>
       <IntervalBar found={@pooled} axis={@axis} is_faint={true}/>
@@ -60,7 +48,7 @@ pub view Effect() {
       <Ticks axis={@axis}/>
     </div>
     if @pooled?.interval is some(range) {
-      used = lab.findings.filtered.cells_used(lab.overview.ledger.kept, lab.contrast)
+      used = lab.findings.filtered.cells_used(lab.survey.ledger.kept, lab.contrast)
       <p class="note" id="pooled">
         "A difference is clear if its bar misses zero. "
         "Pooling all {cell_count(used.size)} would give {p_value(range.p)}. But cells that share a dish and a day aren't independent, so n counts days."
@@ -75,9 +63,11 @@ view TreatmentPicker(label: Str, chosen: Size, on.pick: Size) {
   </select>
 }
 
-view Side(heading: Str, found: Comparison, adjusted: Adjusted?, ...div) {
-  <div class="side" ...>
-    <h3>{heading}</h3>
+view Side(stage: Stage, ...div) {
+  found = lab.findings.at(stage)
+
+  <div class="side" id={stage.name} ...>
+    <h3>{phrases.stage(stage)}</h3>
     <p class="difference">
       if found.estimate is some(it) {
         "{signed(it.difference)} " <small>{lab.study.unit}</small>
@@ -101,7 +91,10 @@ view Side(heading: Str, found: Comparison, adjusted: Adjusted?, ...div) {
         <strong class="n">"n = {counted(found.sample_size(), "day", "days")}"</strong>
         if found.estimate?.interval is some(range) { ", {p_value(range.p)}" }
       </li>
-      if adjusted is some(it) { <li class="adjusted">{phrases.adjusted_p(it)}</li> }
+      if lab.overview is some(all) {
+        adjusted = all.row_of(lab.contrast.treated).adjustment.at(stage)
+        <li class="adjusted">{phrases.adjusted_p(adjusted)}</li>
+      }
     </ul>
   </div>
 }

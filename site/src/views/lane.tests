@@ -1,7 +1,9 @@
 import test_tabs { BrowserTab, css, open_tab }
 import ../testing/charts { drag_and_hold, histograms, number_in, point_along, swipe_and_hold, x_in }
 import ../testing/fixtures { dirty_tuesday, pilot_table }
-import ../testing/page { differences, exclude_under, exclude_under_on, open_pilot, open_study, paste_table, warnings }
+import ../testing/page {
+  differences, exclude_under, exclude_under_on, open_pilot, open_study, paste_table, warnings,
+}
 
 with test_tabs
 

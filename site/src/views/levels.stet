@@ -1,6 +1,8 @@
 import ../lab
+import ../rules/analysis { Stage }
 import ../rules/variation { Level, Share }
 import ../words/numbers { percent }
+import ../words/phrases
 
 table heading(level: Level) -> Str {
   :treatment => "Treatments"
@@ -18,15 +20,15 @@ table meaning(level: Level) -> Str {
 
 pub view Levels() {
   live before = variation.divide(lab.findings.unfiltered, lab.study.cells, lab.contrast)
-  live after = variation.divide(lab.findings.filtered, lab.overview.ledger.kept, lab.contrast)
+  live after = variation.divide(lab.findings.filtered, lab.survey.ledger.kept, lab.contrast)
 
   <section class="panel" id="levels">
     <header>
       <h2>"Where the variation lives"</h2>
       <p class="note">"Shares of the weighted sum of squares, among the cells that are compared"</p>
     </header>
-    <Bar label="Unfiltered" shares={@before}/>
-    <Bar label="After exclusions" shares={@after}/>
+    <Bar stage={:unfiltered} shares={@before}/>
+    <Bar stage={:filtered} shares={@after}/>
     <dl>
       for i, share in @after key i {
         <div class="level-{share.level.name}">
@@ -49,9 +51,9 @@ pub view Levels() {
   </section>
 }
 
-view Bar(label: Str, shares: List<Share>) {
+view Bar(stage: Stage, shares: List<Share>) {
   <div class="division">
-    <span>{label}</span>
+    <span>{phrases.stage(stage)}</span>
     <div class="bar">
       for share in shares {
         tip = "{heading(share.level)}: {percent(share.fraction)}"

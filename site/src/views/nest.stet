@@ -57,7 +57,7 @@ pub view Nest() {
 
 view Hint() {
   <p class="note hint" class.brushing={brushing.draft is not none}>
-    if brushing.draft is some(filter) and lab.overview.ledger.entries.last() is some(entry) {
+    if brushing.draft is some(filter) and lab.survey.ledger.entries.last() is some(entry) {
       "{phrases.filter(lab.study, filter)}: {cell_count(entry.removed.size)}. Escape cancels."
     } else {
       "Click out a day or a dish, or drag across the cells to brush some away."

@@ -1,6 +1,8 @@
 import test_tabs { BrowserTab, css }
 import ../testing/fixtures { four_days, study_of }
-import ../testing/page { differences, exclude_under, listed_exclusions, open_pilot, open_study, paste_table, warnings }
+import ../testing/page {
+  differences, exclude_under, listed_exclusions, open_pilot, open_study, paste_table, warnings,
+}
 
 with test_tabs
 

@@ -19,7 +19,7 @@ pub view Trail() {
     <header>
       <h2>"What each exclusion did"</h2>
       <p class="note" id="totals">
-        "{cell_count(lab.overview.ledger.removed_count())} excluded, {lab.overview.ledger.kept.size.with_commas()} kept"
+        "{cell_count(lab.survey.ledger.removed_count())} excluded, {lab.survey.ledger.kept.size.with_commas()} kept"
       </p>
     </header>
     <div>
@@ -35,7 +35,7 @@ pub view Trail() {
           <Outcome found={lab.findings.unfiltered} axis={@axis} is_faint={true}/>
         </li>
         for at, step in lab.findings.steps key at {
-          entry = lab.overview.ledger.entries.get(at) else continue
+          entry = lab.survey.ledger.entries.get(at) else continue
           <li class="step">
             <Description
               order={at + 1}

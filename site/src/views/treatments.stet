@@ -3,9 +3,8 @@ import icons { Icon }
 import widgets/menus
 import ../drawing/scale { Scale }
 import ../lab
-import ../rules/analysis { Analysis }
-import ../rules/comparison { Comparison }
-import ../rules/holm { Adjusted }
+import ../rules/analysis { Analysis, Stage }
+import ../rules/survey { Overview, Row }
 import ../words/cautions { Caution }
 import ../words/numbers { counted, p_value, signed }
 import ../words/phrases
@@ -13,10 +12,10 @@ import ./dated { Dated }
 import ./intervals { IntervalBar, Ticks, effect_axis }
 import ./links { tint }
 
-pub view Treatments(m: Int) {
+pub view Treatments(all: Overview) {
   live axis =
-    effect_axis(lab.overview.rows.flat_map(row => [row.unfiltered.estimate, row.filtered.estimate]))
-  live said = lab.overview.rows.map(row => cautions.explain_all(lab.study, row))
+    effect_axis(all.rows.flat_map(row => Stage.all.map(stage => row.analysis.at(stage).estimate)))
+  live said = all.rows.map(row => cautions.explain_all(lab.study, row.analysis))
   live shared = cautions.shared_titles(@said)
 
   <section class="panel dark" id="treatments" aria-label="Overview of every treatment">
@@ -26,14 +25,14 @@ pub view Treatments(m: Int) {
         <span class="control">{lab.study.treatments[lab.contrast.control]}</span>
       </h2>
       <p class="note">
-        "Pick a row to compare it. Verdicts are adjusted by {phrases.holm(lab.study, lab.contrast.control, m)}. "
+        "Pick a row to compare it. Verdicts are adjusted by {phrases.holm(lab.study, lab.contrast.control, all.m)}. "
         "The 95% intervals aren't adjusted."
       </p>
     </header>
     <div class="plot">
       <ul>
-        for at, row in lab.overview.rows key row.contrast.treated {
-          <Row found={row} said={@said[at]} shared={@shared} axis={@axis}/>
+        for at, row in all.rows key row.analysis.contrast.treated {
+          <TreatmentRow row={row} said={@said[at]} shared={@shared} axis={@axis}/>
         }
       </ul>
       <div class="axis">
@@ -44,8 +43,8 @@ pub view Treatments(m: Int) {
   </section>
 }
 
-view Row(found: Analysis, said: List<Caution>, shared: List<Text>, axis: Scale) {
-  adjustment = found.adjustment else return
+view TreatmentRow(row: Row, said: List<Caution>, shared: List<Text>, axis: Scale) {
+  found = row.analysis
   name = lab.study.treatments[found.contrast.treated]
 
   <li class={tint(found.contrast.treated)}>
@@ -62,19 +61,7 @@ view Row(found: Analysis, said: List<Caution>, shared: List<Text>, axis: Scale) 
         <Flag name={name} found={found} said={said} shared={shared}/>
       }
     </div>
-    <Figures
-      label="Unfiltered"
-      found={found.unfiltered}
-      adjusted={adjustment.unfiltered}
-      axis={axis}
-      is_faint={true}
-    />
-    <Figures
-      label="After exclusions"
-      found={found.filtered}
-      adjusted={adjustment.filtered}
-      axis={axis}
-    />
+    for stage in Stage.all { <Figures row={row} stage={stage} axis={axis}/> }
   </li>
 }
 
@@ -100,15 +87,12 @@ view Flag(name: Str, found: Analysis, said: List<Caution>, shared: List<Text>) {
   </menus.Popover>
 }
 
-view Figures(
-  label: Str,
-  found: Comparison,
-  adjusted: Adjusted,
-  axis: Scale,
-  is_faint: Bool = false,
-) {
+view Figures(row: Row, stage: Stage, axis: Scale) {
+  (found, adjusted) = (row.analysis.at(stage), row.adjustment.at(stage))
+  is_faint = stage == :unfiltered
+
   <div class="figures" class.before={is_faint}>
-    <span class="stage">{label}</span>
+    <span class="stage">{phrases.stage(stage)}</span>
     <div class="bar"><IntervalBar found={found.estimate} axis={axis} is_faint={is_faint}/></div>
     <span class="amount">
       <b>{found.estimate.map(it => signed(it.difference)) else "None"}</b>

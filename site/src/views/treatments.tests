@@ -1,7 +1,9 @@
 import test_tabs { BrowserTab, css, open_tab }
 import ../testing/charts { drag_and_hold, histograms, point_along, read_bar }
 import ../testing/fixtures { three_drugs, two_doses }
-import ../testing/page { differences, exclude_under, open_pasted, open_study, saved_record, warnings }
+import ../testing/page {
+  differences, exclude_under, open_pasted, open_study, saved_record, warnings,
+}
 
 with test_tabs
 

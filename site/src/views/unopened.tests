@@ -1,6 +1,8 @@
 import test_tabs { css, role }
 import ../testing/fixtures { pilot_table }
-import ../testing/page { download, enter_reason, exclude_under, open_pilot, plant_notebook, stored_notebook }
+import ../testing/page {
+  download, enter_reason, exclude_under, open_pilot, plant_notebook, stored_notebook,
+}
 
 with test_tabs
 

@@ -1,6 +1,9 @@
 import test_tabs { BrowserTab, css, open_tab, role, wait }
 import ../testing/every_change { Change, make }
-import ../testing/page { differences, download, exclude_under, listed_exclusions, open_dropped, open_pilot, plant_notebook, stored_notebook }
+import ../testing/page {
+  differences, download, exclude_under, listed_exclusions, open_dropped, open_pilot, plant_notebook,
+  stored_notebook,
+}
 
 with test_tabs
 

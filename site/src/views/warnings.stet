@@ -45,7 +45,8 @@ pub view Warnings() {
         <Icon name={icons.circle_check}/>
         <p>
           "No one day carries the result, and no exclusion is lopsided."
-          if lab.overview.rows.any(row => not row.warnings.is_empty()) {
+          if lab.overview is some(all)
+              and all.rows.any(row => not row.analysis.warnings.is_empty()) {
             " That's for this pair. The overview has warnings for others."
           }
         </p>

@@ -1,5 +1,7 @@
 import test_tabs { BoundingBox, BrowserTab, becomes_true, css, open_tab }
-import ../testing/page { exclude_over, exclude_under, open_pasted, open_pilot, paste_table, saved_record, warnings }
+import ../testing/page {
+  exclude_over, exclude_under, open_pasted, open_pilot, paste_table, saved_record, warnings,
+}
 
 with test_tabs
 

@@ -4,6 +4,7 @@ import icons { Icon }
 import extra/code_view
 import widgets/tabs
 import ../lab
+import ../rules/survey { Overview }
 import ../words/record
 import ./dish_table { DishTable }
 
@@ -19,16 +20,16 @@ live title: Text = if lab.source is :sample(sample) {
 }
 
 live text =
-  record.write(@title, lab.study, lab.overview, lab.contrast.treated, headings: lab.headings)
+  record.write(@title, lab.study, lab.survey, lab.contrast.treated, headings: lab.headings)
 
 pub fn download_record() { Files.download(File([@text], "exclusions.txt")) }
 
 fn download_cells() {
-  Files.download(File([record.cell_table(lab.study, lab.overview.ledger)], "cells.csv"))
+  Files.download(File([record.cell_table(lab.study, lab.survey.ledger)], "cells.csv"))
 }
 
-fn download_overview(m: Int) {
-  Files.download(File([record.overview_table(lab.study, lab.overview.rows, m)], "overview.csv"))
+fn download_overview(all: Overview) {
+  Files.download(File([record.overview_table(lab.study, all)], "overview.csv"))
 }
 
 pub view WriteUp() {
@@ -44,8 +45,8 @@ pub view WriteUp() {
         <button class="small" on.click={download_cells()}>
           <Icon name={icons.download}/>"Save every cell"
         </button>
-        if lab.overview.m is some(m) {
-          <button class="small" on.click={download_overview(m)}>
+        if lab.overview is some(all) {
+          <button class="small" on.click={download_overview(all)}>
             <Icon name={icons.download}/>"Save the overview"
           </button>
         }

@@ -4,7 +4,10 @@ import ../data/columns { Columns }
 import ../data/notebook { Notebook }
 import ../data/pasted { Table }
 import ../testing/fixtures { four_days, study_of_series, three_drugs }
-import ../testing/page { differences, download, exclude_under, open_pasted, open_pilot, open_study, paste_table, plant_notebook, preview_table, recorded, saved_record }
+import ../testing/page {
+  differences, download, exclude_under, open_pasted, open_pilot, open_study, paste_table,
+  plant_notebook, preview_table, recorded, saved_record,
+}
 
 with test_tabs
 

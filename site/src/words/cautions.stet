@@ -2,6 +2,7 @@
 import ../rules/analysis { Analysis, Shift, Warning }
 import ../rules/balance { Imbalance }
 import ../rules/comparison { Comparison }
+import ../rules/holm { Adjusted }
 import ../rules/study { Study }
 import ../rules/tilt { Tilt }
 import ./numbers { in_words, p_value, signed, with_unit }
@@ -53,7 +54,7 @@ pub fn explain(study: Study, found: Analysis, warning: Warning) -> Caution {
         + "“{phrases.verdict(found.filtered.verdict())}”, so report both.",
     }
     :adjusted_verdicts_changed(shifts) => shifted(study, shifts)
-    :clear_until_adjusted => clear_until_adjusted(study, found)
+    :clear_until_adjusted(adjusted) => clear_until_adjusted(study, found, adjusted)
   }
 }
 
@@ -73,13 +74,13 @@ fn shifted(study: Study, shifts: [Shift]) -> Caution {
   Caution { title: "The exclusions change {changed}", detail: changes.join(" ") }
 }
 
-fn clear_until_adjusted(study: Study, found: Analysis) -> Caution {
-  (some(own), some(adjusted)) = (found.filtered.p_value(), found.adjustment?.filtered.p)
-    else panic("a clear difference has a p")
+fn clear_until_adjusted(study: Study, found: Analysis, adjusted: Adjusted) -> Caution {
+  (some(own), some(raised)) =
+    (found.filtered.p_value(), adjusted.p) else panic("a clear difference has a p")
 
   Caution {
     title: "{study.treatments[found.contrast.treated]} is clear by itself, but not once adjusted",
-    detail: "Allowing for the other treatments that were tried, {p_value(own)} becomes {p_value(adjusted)}.",
+    detail: "Allowing for the other treatments that were tried, {p_value(own)} becomes {p_value(raised)}.",
   }
 }
 

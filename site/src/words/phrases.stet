@@ -1,4 +1,5 @@
 // The wording that the page and the written record share, so that they can't disagree.
+import ../rules/analysis { Stage }
 import ../rules/balance { Loss }
 import ../rules/comparison { Comparison, Contrast }
 import ../rules/estimate { Interval, Verdict }
@@ -33,6 +34,11 @@ pub fn loss(study: Study, lost: Loss) -> Text {
 
 pub fn contrast(study: Study, compared: Contrast) -> Text {
   "{study.treatments[compared.treated]} minus {study.treatments[compared.control]}"
+}
+
+pub table stage(which: Stage) -> Str {
+  :unfiltered => "Unfiltered"
+  :filtered   => "After exclusions"
 }
 
 pub table verdict(found: Verdict) -> Str {

@@ -1,13 +1,11 @@
 // The written record of the exclusions, for a notebook or a methods section.
 import csv
 import ../data/pasted { Headings }
-import ../rules/analysis { Analysis }
+import ../rules/analysis { Analysis, Stage }
 import ../rules/balance
-import ../rules/comparison { Comparison }
-import ../rules/holm { Adjusted }
 import ../rules/ledger { Ledger }
-import ../rules/overview { Overview }
 import ../rules/study { Study }
+import ../rules/survey { Overview, Survey }
 import ./cautions
 import ./numbers { cell_count, p_value }
 import ./phrases
@@ -29,27 +27,28 @@ const adjustment_method =
 pub fn write(
   title: Str,
   study: Study,
-  all: Overview,
+  survey: Survey,
   treated: Size,
   headings: Headings? = none,
 ) -> Text {
-  found = all.row_of(treated)
-  steps = List.filled_by(found.steps.size, step => exclusion_lines(study, all.ledger, found, step))
+  found = survey.analysis_of(treated)
+  steps =
+    List.filled_by(found.steps.size, step => exclusion_lines(study, survey.ledger, found, step))
   var sections: List<Text> = [
-    section("RECORD OF EXCLUSIONS", summary(title, study, headings, all.ledger)),
+    section("RECORD OF EXCLUSIONS", summary(title, study, headings, survey.ledger)),
     section("RESULT", result_lines(study, found)),
     section("EXCLUSIONS, IN ORDER", steps.flatten()),
     section("WARNINGS", warning_lines(study, found)),
   ]
   var methods: List<Text> = [method]
-  if all.m is some(m) {
-    sections.push(overview_section(study, all.rows, m))
+  if survey.overview() is some(all) {
+    sections.push(overview_section(study, all))
     methods.push(adjustment_method)
   }
 
   sections.push(section("METHOD", methods))
   sections.push(
-    section("EXCLUDED CELLS, NUMBERED IN THE ORDER OF THE DATA", cell_lists(all.ledger))
+    section("EXCLUDED CELLS, NUMBERED IN THE ORDER OF THE DATA", cell_lists(survey.ledger))
   )
   sections.join("\n\n")
 }
@@ -72,37 +71,37 @@ fn column_line(chosen: Headings) -> Text {
 }
 
 fn result_lines(study: Study, found: Analysis) -> List<Text> {
-  [
-    "Mean cell size, {phrases.contrast(study, found.contrast)}.",
-    "Unfiltered: {outcome(study, found.unfiltered)}",
-    "After exclusions: {outcome(study, found.filtered)}",
-  ]
+  ["Mean cell size, {phrases.contrast(study, found.contrast)}."]
+    + Stage.all.map(stage => outcome_line(study, found, stage))
 }
 
-fn outcome(study: Study, found: Comparison) -> Text {
-  "{phrases.effect(study, found)}. {phrases.verdict(found.verdict())}."
+fn outcome_line(study: Study, found: Analysis, stage: Stage) -> Text {
+  own = found.at(stage)
+  "{phrases.stage(stage)}: {phrases.effect(study, own)}. {phrases.verdict(own.verdict())}."
 }
 
 fn warning_lines(study: Study, found: Analysis) -> List<Text> {
   cautions.explain_all(study, found).map(caution => "- {caution.title}. {caution.detail}")
 }
 
-fn overview_section(study: Study, rows: [Analysis], m: Int) -> Text {
-  warnings = rows.map(row => warning_lines(study, row))
+fn overview_section(study: Study, all: Overview) -> Text {
+  warnings = all.rows.map(row => warning_lines(study, row.analysis))
   shared = warnings[0].filter(line => warnings.all(others => others.has(line)))
 
-  var lines: List<Text> = ["Adjusted by {phrases.holm(study, rows[0].contrast.control, m)}."]
+  control = all.rows[0].analysis.contrast.control
+  var lines: List<Text> = ["Adjusted by {phrases.holm(study, control, all.m)}."]
   if not shared.is_empty() {
     lines += ["", "Every comparison has these warnings, as well as its own."]
     lines += shared
   }
 
-  for at, row in rows {
-    lines += ["", "{phrases.contrast(study, row.contrast)}."]
-    for stage in stages(row) {
-      lines.push("{stage.label}: {outcome(study, stage.found)}")
+  for at, row in all.rows {
+    lines += ["", "{phrases.contrast(study, row.analysis.contrast)}."]
+    for stage in Stage.all {
+      adjusted = row.adjustment.at(stage)
+      lines.push(outcome_line(study, row.analysis, stage))
       lines.push(
-        "  Adjusted: {stage.adjusted.p.map(p => p_value(p)) else "no p"}. {phrases.verdict(stage.adjusted.verdict)}."
+        "  Adjusted: {adjusted.p.map(p => p_value(p)) else "no p"}. {phrases.verdict(adjusted.verdict)}."
       )
     }
 
@@ -110,16 +109,6 @@ fn overview_section(study: Study, rows: [Analysis], m: Int) -> Text {
   }
 
   section("EVERY TREATMENT AGAINST THE CONTROL", lines)
-}
-
-data Stage { label: Text, found: Comparison, adjusted: Adjusted }
-
-fn stages(row: Analysis) -> List<Stage> {
-  adjustment = row.adjustment else panic("an overview's rows are adjusted")
-  [
-    Stage { label: "Unfiltered", found: row.unfiltered, adjusted: adjustment.unfiltered },
-    Stage { label: "After exclusions", found: row.filtered, adjusted: adjustment.filtered },
-  ]
 }
 
 fn exclusion_lines(study: Study, ledger: Ledger, found: Analysis, step: Size) -> List<Text> {
@@ -170,29 +159,30 @@ pub fn cell_table(study: Study, ledger: Ledger) -> Text {
 
 // A line for each row's unfiltered figures, and one for those after the exclusions. The numbers
 // aren't rounded, and one that a row doesn't have is left blank.
-pub fn overview_table(study: Study, rows: [Analysis], m: Int) -> Text {
+pub fn overview_table(study: Study, all: Overview) -> Text {
   var out = csv.Writer.for_people(',')
   out.write_row([
     "treatment", "control", "cells", phrases.difference_heading(study),
     "95% CI low (not adjusted)", "95% CI high (not adjusted)", "n", "p", "verdict",
     "m", "adjusted p (Holm)", "adjusted verdict",
   ])
-  for row in rows {
-    for stage in stages(row) {
-      interval = stage.found.estimate?.interval
+  for row in all.rows {
+    for stage in Stage.all {
+      (found, adjusted) = (row.analysis.at(stage), row.adjustment.at(stage))
+      interval = found.estimate?.interval
       out.write_row([
-        study.treatments[row.contrast.treated],
-        study.treatments[row.contrast.control],
-        stage.label,
-        in_full(stage.found.estimate?.difference),
+        study.treatments[row.analysis.contrast.treated],
+        study.treatments[row.analysis.contrast.control],
+        phrases.stage(stage),
+        in_full(found.estimate?.difference),
         in_full(interval?.low),
         in_full(interval?.high),
-        "{stage.found.sample_size()}",
+        "{found.sample_size()}",
         in_full(interval?.p),
-        phrases.verdict(stage.found.verdict()),
-        "{m}",
-        in_full(stage.adjusted.p),
-        phrases.verdict(stage.adjusted.verdict),
+        phrases.verdict(found.verdict()),
+        "{all.m}",
+        in_full(adjusted.p),
+        phrases.verdict(adjusted.verdict),
       ])
     }
   }

@@ -1,9 +1,9 @@
 import csv
 import ../rules/exclusion { Exclusion }
-import ../rules/overview { survey }
+import ../rules/survey { Survey }
 import ../testing/drawn { DrawnCell, DrawnFilter, drawn_study }
 import ../testing/fixtures { pilot, study_of, three_drugs, two_doses }
-import ../testing/results { surveyed }
+import ../testing/results { overview_of, surveyed }
 
 test "the record tells the whole story" {
   study = pilot()
@@ -11,7 +11,7 @@ test "the record tells the whole story" {
     Exclusion { filter: :below(10.0), reason: "Debris" },
     Exclusion { filter: :dish(0) },
   ]
-  expect write("Pilot", study, survey(study, exclusions, 0), 1) == """
+  expect write("Pilot", study, Survey(study, exclusions, 0), 1) == """
     RECORD OF EXCLUSIONS
     Pilot: 14 cells in 8 dishes, from 3 independent experiments.
     Excluded: 2 cells. Kept: 12 cells.
@@ -59,7 +59,7 @@ test "the record gives each step its own effect, and each result its own verdict
     "+60.0 (one day gives no interval, n = 1)",
     "none (no day has both treatments, n = 0)",
   ]
-  expect result_lines(study, found.row_of(1))[1..] == [
+  expect result_lines(study, found.analysis_of(1))[1..] == [
     "Unfiltered: +38.0 (95% CI −12.4 to +88.4, p = 0.083, n = 3). No clear difference.",
     "After exclusions: none (no day has both treatments, n = 0). Can't be tested.",
   ]
@@ -193,8 +193,8 @@ fn read_back(table: Str) -> List<Text> {
 
 test "the saved overview has two lines for each row, in numbers that a spreadsheet can read" {
   study = three_drugs(more: ["=Alone - - - - 90"])
-  all = surveyed(study, [:dish(5), :dish(6), :dish(7)])
-  expect read_back(overview_table(study, all.rows, 3)) == [
+  all = overview_of(study, [:dish(5), :dish(6), :dish(7)])
+  expect read_back(overview_table(study, all)) == [
     "treatment|control|cells|difference|95% CI low (not adjusted)|95% CI high (not adjusted)|n|p|verdict|m|adjusted p (Holm)|adjusted verdict",
     "X|Control|Unfiltered|13|8.891|17.109|4|0.002|Clearly larger|3|0.006|Clearly larger",
     "X|Control|After exclusions|10|||1||Can't be tested|3||Can't be tested",

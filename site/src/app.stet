@@ -12,9 +12,9 @@ import ./views/effect { Effect }
 import ./views/glance { Glance }
 import ./views/levels { Levels }
 import ./views/nest { Nest }
+import ./views/overview { OverviewPanel }
 import ./views/paste { PasteDialog }
 import ./views/trail { Trail }
-import ./views/treatments { Treatments }
 import ./views/unopened { Unopened }
 import ./views/unsaved { Unsaved }
 import ./views/warnings { Warnings }
@@ -61,7 +61,7 @@ view Page() {
     <tabs.Panel id="studies" class="dashboard">
       <div class="bench">
         <Story/>
-        if lab.overview is some(all) { <Treatments all={all}/> }
+        if lab.overview is some(all) { <OverviewPanel all={all}/> }
         <Nest/>
         <Glance/>
       </div>

@@ -23,7 +23,7 @@ pub fn read_bar(tab: BrowserTab, chart: Str, bar: Str) -> List<Text> {
   })
 }
 
-pub const histograms = css(".overview .lane")
+pub const histograms = css(".histograms .lane")
 
 // How far along a lane a size is drawn. The axis runs from the study's least size to its most, with
 // a margin of 4% at each end.

@@ -23,8 +23,8 @@ pub fn make(tab: BrowserTab, change: Change) {
     :dish => tab.click("Exclude Drug dish B of Wed")
     :day => tab.click("Exclude Tue")
     :range => exclude_under(tab, "150")
-    :brush => tab.drag(histograms, css(".overview .captions"))
-    :day_brush => tab.drag(css(`[aria-label="Tue"] .control .lane`), css(".overview .captions"))
+    :brush => tab.drag(histograms, css(".histograms .captions"))
+    :day_brush => tab.drag(css(`[aria-label="Tue"] .control .lane`), css(".histograms .captions"))
     :finger => {
       swipe_and_hold(tab, 300.0)
       tab.finger_up()

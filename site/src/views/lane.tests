@@ -26,7 +26,7 @@ test "the effect and the warnings follow the brush, and stay when it's let go" {
   tab.pointer_up()
   point_along(tab, histograms, x_of(tab, 200.0))
   expect differences(tab) == ["+38.0 µm", "+30.0 µm"]
-  expect tab.bounding_box(css(".overview .band")).width.is_near(x_of(tab, 50.0), 1.0)
+  expect tab.bounding_box(css(".histograms .band")).width.is_near(x_of(tab, 50.0), 1.0)
 }
 
 test "a brush in the middle has two ends, and one past the largest cell has one" {
@@ -97,7 +97,7 @@ test "the first drag after typing a reason brushes, and the reason is kept" {
   )
   width = tab.bounding_box(histograms).width
   drag_and_hold(tab, histograms, width - 1.0, width * (0.7 * tick.0 + 0.3 * tick.1) / 100.0)
-  expect tab.count(css(".overview .band")) == 2
+  expect tab.count(css(".histograms .band")) == 2
   tab.pointer_up()
   expect tab.texts(css("#trail .what p"))[2].starts_with("Sizes over 660 µm² 249 cells")
   expect differences(tab)[1] == "+27.1 µm²" and tab.value("Reason for exclusion 1") == "debris"
@@ -108,7 +108,7 @@ test "the first drag after typing a reason brushes, and the reason is kept" {
 
 // How many bands are across the histograms, and then across each day's two lanes.
 fn band_counts(tab: BrowserTab) -> List<Int> {
-  [".overview", `[aria-label="Mon"]`, `[aria-label="Tue"]`, `[aria-label="Wed"]`].map(
+  [".histograms", `[aria-label="Mon"]`, `[aria-label="Tue"]`, `[aria-label="Wed"]`].map(
     part => tab.count(css("{part} .band"))
   )
 }

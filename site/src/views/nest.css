@@ -17,7 +17,7 @@
 
 .tools { display: flex; flex-wrap: wrap; align-items: center; gap: 0.2rem; }
 
-.overview, .headings, .legend {
+.histograms, .headings, .legend {
   display: grid;
   grid-template-columns: calc(var(--day-width) + var(--name-width) + var(--dishes-width)) minmax(0, 1fr);
 }

@@ -36,7 +36,7 @@ pub view Nest() {
       </div>
     </header>
     <div>
-      <div class="overview"><Histograms/></div>
+      <div class="histograms"><Histograms/></div>
       <div class="headings">
         <p><span>"Days"</span><span>"Dishes"</span></p>
         <Ticks axis={lane.axis}/>

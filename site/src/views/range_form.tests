@@ -152,7 +152,7 @@ test "a range for one day takes that day's cells of every treatment" {
     "Wed Low A 202 222 242 262",
   ]))
   exclude_under_on(tab, "150", "Tue")
-  expect taken(tab) == ["1: 9, 13, 29"] and tab.has_text(css("#treatments"), "m = 2 ")
+  expect taken(tab) == ["1: 9, 13, 29"] and tab.has_text(css("#overview"), "m = 2 ")
   expect tab.texts(css(".figures:last-child :is(.amount b, .count, .holm)"))
     == ["+17.7", "n = 3", "adjusted p = 0.013", "+5.67", "n = 3", "adjusted p = 0.136"]
 }

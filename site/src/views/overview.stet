@@ -12,13 +12,13 @@ import ./dated { Dated }
 import ./intervals { IntervalBar, Ticks, effect_axis }
 import ./links { tint }
 
-pub view Treatments(all: Overview) {
+pub view OverviewPanel(all: Overview) {
   live axis =
     effect_axis(all.rows.flat_map(row => Stage.all.map(stage => row.analysis.at(stage).estimate)))
   live said = all.rows.map(row => cautions.explain_all(lab.study, row.analysis))
   live shared = cautions.shared_titles(@said)
 
-  <section class="panel dark" id="treatments" aria-label="Overview of every treatment">
+  <section class="panel dark" id="overview" aria-label="Overview of every treatment">
     <header>
       <h2>
         "Every treatment minus "

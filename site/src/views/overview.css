@@ -1,6 +1,6 @@
 /* This is as dark as the dishes below it, so that a treatment has the very same color in both. */
-#treatments { --sheet: #10142a; --rule: #262c4a; --popover-width: 24rem; gap: 0.4rem; padding: 0.7rem 0.6rem 0.4rem; container-type: inline-size; }
-#treatments > header { gap: 0.15rem 1rem; padding-inline: 0.4rem; }
+#overview { --sheet: #10142a; --rule: #262c4a; --popover-width: 24rem; gap: 0.4rem; padding: 0.7rem 0.6rem 0.4rem; container-type: inline-size; }
+#overview > header { gap: 0.15rem 1rem; padding-inline: 0.4rem; }
 h2 { font-size: 1.15rem; overflow-wrap: anywhere; }
 h2 span { color: var(--tint); }
 

@@ -25,14 +25,14 @@ test "each treatment has a row, with its interval on the one axis" {
   expect names(tab) == ["X", "Y", "Z"]
   expect lines(tab) == drug_lines.flat_map(line => [line, line])
   expect tab.has_text(
-    css("#treatments"),
+    css("#overview"),
     "m = 3 comparisons with Control. The 95% intervals aren't adjusted.",
   )
 
   tab.click("Exclude Thu")
-  expect read_bar(tab, "#treatments", "li:nth-child(1) .before") == ["9", "13", "17"]
-  expect read_bar(tab, "#treatments", "li:nth-child(3) .before") == ["-22", "10", "42"]
-  expect read_bar(tab, "#treatments", "li:nth-child(2) .figures:last-child") == ["-0", "7", "15"]
+  expect read_bar(tab, "#overview", "li:nth-child(1) .before") == ["9", "13", "17"]
+  expect read_bar(tab, "#overview", "li:nth-child(3) .before") == ["-22", "10", "42"]
+  expect read_bar(tab, "#overview", "li:nth-child(2) .figures:last-child") == ["-0", "7", "15"]
   expect lines(tab)[5]
     == "0 (−6.57 to +6.57) | n = 3 | p = 1.000 | adjusted p = 1.000 | No clear difference"
 }
@@ -40,7 +40,7 @@ test "each treatment has a row, with its interval on the one axis" {
 test "picking a row, by pointer or by keyboard, chooses its pair and changes no row" {
   tab = open_study(three_drugs())
   before = lines(tab)
-  tab.point_at(css("#treatments li:nth-child(3)"), 300.0, 45.0)
+  tab.point_at(css("#overview li:nth-child(3)"), 300.0, 45.0)
   tab.pointer_down()
   tab.pointer_up()
   expect (tab.value("Treated group"), tab.value("Control group")) == ("3", "0")
@@ -82,16 +82,16 @@ test "a row shows its adjusted verdict, and stays when it can't be tested" {
 
 test "only a study of three or more treatments has an overview" {
   tab = open_tab("/")
-  expect tab.count(css("#treatments")) == 0
+  expect tab.count(css("#overview")) == 0
   tab.click("Missing controls")
-  expect tab.has_text(css("#treatments"), "m = 2") and names(tab) == ["Low dose", "High dose"]
+  expect tab.has_text(css("#overview"), "m = 2") and names(tab) == ["Low dose", "High dose"]
   expect tab.texts(css(".before .count")) == ["n = 3", "n = 4"]
   expect tab.texts(css(".before .holm"))[0] == "adjusted p = 0.022"
 }
 
 // Opens a row's flag, reads each title and its detail, and closes it again.
 fn read_flag(tab: BrowserTab, row: Int) -> List<Text> {
-  tab.click(css("#treatments li:nth-child({row}) .flag"))
+  tab.click(css("#overview li:nth-child({row}) .flag"))
   said = tab.texts(css(".readout p > *"))
   tab.press("escape")
   said
@@ -150,7 +150,7 @@ test "a row has just the warnings that choosing it brings" {
 
 // How far below the top of the overview the dishes are, which doesn't depend on scrolling.
 fn depth_of_dishes(tab: BrowserTab) -> F64 {
-  tab.bounding_box(css(".nest")).y - tab.bounding_box(css("#treatments")).y
+  tab.bounding_box(css(".nest")).y - tab.bounding_box(css("#overview")).y
 }
 
 test "the rows follow the brush without moving the dishes, at any width" {
@@ -184,7 +184,7 @@ test "eight other treatments have colors of their own, which match in the overvi
   for control in [0, 4] {
     tab.type("Control group", "T{control}")
     in_dishes = List.filled_by(10, at => tint_of(tab, ".arm:nth-child({at + 1})"))
-    in_overview = List.filled_by(9, at => tint_of(tab, "#treatments li:nth-child({at + 1})"))
+    in_overview = List.filled_by(9, at => tint_of(tab, "#overview li:nth-child({at + 1})"))
     expect Set.of(in_dishes).size == 10
     expect in_overview == in_dishes.filter(it => it != "control")
   }
@@ -195,7 +195,7 @@ test "a long list of warnings opens within a phone's screen, and scrolls" {
   tab = open_study(three_drugs())
   for day in ["Mon", "Tue", "Wed", "Thu"] { tab.click("Exclude X dish 1 of {day}") }
   tab.resize(360, 500)
-  tab.click(css("#treatments li:nth-child(1) .flag"))
+  tab.click(css("#overview li:nth-child(1) .flag"))
   tab.hover(css(".readout p:last-child"))
   for target in [".floating-panel:has(.readout)", ".readout p:last-child"] {
     box = tab.bounding_box(css(target))

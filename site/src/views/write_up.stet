@@ -6,6 +6,7 @@ import widgets/tabs
 import ../lab
 import ../rules/survey { Overview }
 import ../words/record
+import ../words/spreadsheets
 import ./dish_table { DishTable }
 
 table Part | label: Str {
@@ -25,11 +26,11 @@ live text =
 pub fn download_record() { Files.download(File([@text], "exclusions.txt")) }
 
 fn download_cells() {
-  Files.download(File([record.cell_table(lab.study, lab.survey.ledger)], "cells.csv"))
+  Files.download(File([spreadsheets.cell_table(lab.study, lab.survey.ledger)], "cells.csv"))
 }
 
 fn download_overview(all: Overview) {
-  Files.download(File([record.overview_table(lab.study, all)], "overview.csv"))
+  Files.download(File([spreadsheets.overview_table(lab.study, all)], "overview.csv"))
 }
 
 pub view WriteUp() {

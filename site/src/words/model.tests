@@ -2,6 +2,7 @@
 import ../testing/drawn { DrawnCell, DrawnFilter, drawn_study }
 import ../testing/results { surveyed }
 import ./record
+import ./spreadsheets
 
 // With these first, each day's and each treatment's name is also its position.
 const first_cells: List<DrawnCell> = [
@@ -142,7 +143,7 @@ fn range_shares(fates: [Fate], filters: [DrawnFilter], treated: Int) -> List<Sha
 fn written(cells: [DrawnCell], filters: [DrawnFilter]) -> (Text, Text) {
   study = drawn_study(cells)
   found = surveyed(study, filters.map(it => it.filter()), control: 2)
-  (record.write("Drawn", study, found, 0), record.cell_table(study, found.ledger))
+  (record.write("Drawn", study, found, 0), spreadsheets.cell_table(study, found.ledger))
 }
 
 // The page drops an exclusion of a dish that the study doesn't have.

@@ -1,7 +1,9 @@
 // Work that earlier versions of the page saved. The texts are written out as those versions had
 // them, so don't edit them, or make them again with this one.
 import test_tabs
-import ./testing/page { differences, listed_exclusions, open_saved, saved_record }
+import ./testing/page {
+  differences, enter_reason, listed_exclusions, open_saved, saved_record, stored_notebook,
+}
 
 with test_tabs
 
@@ -111,4 +113,28 @@ test "a table that was saved earlier keeps its comparison, though nobody chose i
   tab.click("Exclude Torin dish 1 of 1")
   tab.reload()
   expect differences(tab) == ["−4.00", "−4.00"]
+}
+
+const every_kind = `{"open":{"sample":"lucky_day"},"work":[[{"sample":"lucky_day"},{"exclusions":[`
+  + `{"filter":{"below":200},"reason":"dust"},{"filter":{"above":900.5},"reason":""},`
+  + `{"filter":{"between":[300,310]},"reason":""},`
+  + `{"filter":{"on_day":[0,{"below":250}]},"reason":""},`
+  + `{"filter":{"on_day":[1,{"above":700}]},"reason":""},`
+  + `{"filter":{"on_day":[3,{"between":[400,410]}]},"reason":""},`
+  + `{"filter":{"dish":4},"reason":""},{"filter":{"day":2},"reason":""}]}]]}`
+
+test "every kind of exclusion is read as it was meant, and saved again in the very same words" {
+  tab = open_saved(every_kind)
+  expect listed_exclusions(tab) == [
+    "Sizes under 200 µm²",
+    "Sizes over 900.5 µm²",
+    "Sizes from 300 to 310 µm²",
+    "Sizes under 250 µm² on Day 1",
+    "Sizes over 700 µm² on Day 2",
+    "Sizes from 400 to 410 µm² on Day 4",
+    "Drug dish B of Day 1",
+    "All of Day 3",
+  ]
+  enter_reason(tab, 1, "mold")
+  expect stored_notebook(tab) == every_kind.replace("dust", "mold")
 }

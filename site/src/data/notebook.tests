@@ -1,5 +1,5 @@
 import ../rules/study { Measurement }
-import ../testing/results { excluding }
+import ../testing/results { excluding, under }
 
 fn study_with(treatments: [Str]) -> Study {
   Study(treatments.map(treatment => Measurement { day: "Mon", treatment, dish: "A", size: 1.0 }))
@@ -24,6 +24,6 @@ test "a word ends at anything but a letter or a digit" {
 }
 
 test "a saved range for a day that the study doesn't have is left out" {
-  work = Work { exclusions: excluding([:on_day(1, :below(5.0)), :on_day(0, :below(5.0))]) }
+  work = Work { exclusions: excluding([under(5.0, day: 1), under(5.0, day: 0)]) }
   expect work.fitted_to(study_with(["Control", "Drug"])).exclusions == work.exclusions[1..]
 }

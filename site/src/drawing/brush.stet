@@ -20,20 +20,20 @@ pub fn Brush.move_to(edit self, position: F64, axis: Scale, sizes: [F64]) {
   (least, most) = scale.extent(sizes)
   @filter = match (low <= least, high >= most) {
     _ if (position - @start).abs() < least_travel => none
-    (true, false) => :below(high)
-    (false, true) => :above(low)
-    else => :between(max(low, 0.0), high)
+    (true, false) => :sizes(:below(high), none)
+    (false, true) => :sizes(:above(low), none)
+    else => :sizes(:between(max(low, 0.0), high), none)
   }
 }
 
 // The stretch of the axis that a filter covers in one day's lanes, if it goes by size. With no day,
 // that's in the lane that has all days.
 pub fn stretch(filter: Filter, day: Size?, axis: Scale) -> (F64, F64)? {
-  match filter {
+  :sizes(range, own_day) = filter else return none
+  if own_day is not none and own_day != day { return none }
+  match range {
     :below(limit) => (0.0, axis.position(limit))
     :above(limit) => (axis.position(limit), 100.0)
     :between(low, high) => (axis.position(low), axis.position(high))
-    :on_day(only, range) if day == only => stretch(range.on_all_days(), day, axis)
-    :on_day(_, _) | :dish(_) | :day(_) => none
   }
 }

@@ -6,14 +6,8 @@ import ./study { Cell, Study }
 // limit.
 pub type SizeRange = below(F64) | above(F64) | between(F64, F64)
 
-// The first three are ranges for all days, which saved work has under these names.
-pub type Filter =
-  | below(F64)
-  | above(F64)
-  | between(F64, F64)
-  | on_day(day: Size, range: SizeRange)
-  | dish(Size)
-  | day(Size)
+// A range with no day is for all of them.
+pub type Filter = sizes(range: SizeRange, day: Size?) | dish(Size) | day(Size)
 
 pub data Exclusion { filter: Filter, reason: Text = "" }
 pub Exclusion is Json
@@ -22,14 +16,18 @@ pub Exclusion is Json
 // code can't change what's claimed of it.
 pub spec fn is_caught(cell: Cell, filter: Filter) -> Bool {
   match filter {
-    :below(limit) => cell.size < limit
-    :above(limit) => limit < cell.size
-    :between(low, high) => low <= cell.size and cell.size <= high
-    :on_day(day, :below(limit)) => cell.day == day and cell.size < limit
-    :on_day(day, :above(limit)) => cell.day == day and limit < cell.size
-    :on_day(day, :between(low, high)) => cell.day == day and low <= cell.size and cell.size <= high
+    :sizes(range, none) => is_within(cell.size, range)
+    :sizes(range, some(day)) => cell.day == day and is_within(cell.size, range)
     :dish(dish) => cell.dish == dish
     :day(day) => cell.day == day
+  }
+}
+
+spec fn is_within(size: F64, range: SizeRange) -> Bool {
+  match range {
+    :below(limit) => size < limit
+    :above(limit) => limit < size
+    :between(low, high) => low <= size and size <= high
   }
 }
 
@@ -55,7 +53,7 @@ pub spec fn measured_on(cells: [Cell], day: Size?) -> [Cell] {
 }
 
 pub spec fn size_ranges_in(exclusions: [Exclusion]) -> [Exclusion] {
-  exclusions.filter(it => it.filter is :below(_) | :above(_) | :between(_, _) | :on_day(_, _))
+  exclusions.filter(it => it.filter is :sizes(_, _))
 }
 
 pub spec fn dishes_and_days_in(exclusions: [Exclusion]) -> [Exclusion] {
@@ -70,7 +68,7 @@ pub spec fn charged_to(cells: [Cell], exclusions: [Exclusion], step: Int) -> [Ce
 }
 
 pub proof fn other_days_lose_nothing(cells: [Cell], filter: Filter, day: Size) {
-  require filter is :on_day(own, _) and own == day
+  require filter is :sizes(_, some(own)) and own == day
   claim identical(caught_by(measured_on(cells, day), filter), caught_by(cells, filter))
 
   if cells.size > 0 {
@@ -78,41 +76,25 @@ pub proof fn other_days_lose_nothing(cells: [Cell], filter: Filter, day: Size) {
   }
 }
 
-pub fn SizeRange.on_all_days(self) -> Filter {
-  // A range has the same edges, whether it's for one day or for all.
-  claim every cell: Cell {
-    is_caught(cell, result) == is_caught(cell, :on_day(cell.day, self))
-  }
-
-  match self {
-    :below(limit) => :below(limit)
-    :above(limit) => :above(limit)
-    :between(low, high) => :between(low, high)
-  }
+// A range for one day catches only that day's cells, and just those that it would for all days.
+pub proof fn a_day_only_narrows_a_range(cell: Cell, range: SizeRange, day: Size) {
+  claim is_caught(cell, :sizes(range, day))
+    == (cell.day == day and is_caught(cell, :sizes(range, none)))
 }
 
-// With no day, it's for all of them.
-pub fn SizeRange.on(self, day: Size?) -> Filter {
-  claim every cell: Cell {
-    is_caught(cell, result)
-      == (is_caught(cell, @on_all_days()) and (day is none or day == cell.day))
+fn SizeRange.takes(self, size: F64) -> Bool {
+  match self {
+    :below(limit) => size < limit
+    :above(limit) => size > limit
+    :between(low, high) => low <= size <= high
   }
-
-  if day is some(only) { :on_day(only, self) } else { @on_all_days() }
 }
 
 pub fn Filter.catches(self, cell: Cell) -> Bool {
   claim result == is_caught(cell, self)
 
   match self {
-    :below(limit) => cell.size < limit
-    :above(limit) => cell.size > limit
-    :between(low, high) => low <= cell.size <= high
-    :on_day(day, range) => cell.day == day and match range {
-      :below(limit) => cell.size < limit
-      :above(limit) => cell.size > limit
-      :between(low, high) => low <= cell.size <= high
-    }
+    :sizes(range, day) => (day is none or day == cell.day) and range.takes(cell.size)
     :dish(dish) => cell.dish == dish
     :day(day) => cell.day == day
   }
@@ -124,18 +106,50 @@ pub fn Filter.caught(self, cells: [Cell]) -> List<Cell> {
   cells.filter(cell => @catches(cell))
 }
 
-pub fn Filter.is_size_range(self) -> Bool {
-  match self {
-    :below(_) | :above(_) | :between(_, _) | :on_day(_, _) => true
-    :dish(_) | :day(_) => false
-  }
-}
+pub fn Filter.is_size_range(self) -> Bool { self is :sizes(_, _) }
 
 // Whether the study has the dish or the day that this names.
 pub fn Filter.fits(self, study: Study) -> Bool {
   match self {
-    :below(_) | :above(_) | :between(_, _) => true
+    :sizes(_, none) => true
     :dish(dish) => dish < study.dishes.size
-    :day(day) | :on_day(day, _) => day < study.days.size
+    :day(day) | :sizes(_, some(day)) => day < study.days.size
   }
+}
+
+// How a filter is written in saved work, which mustn't change. Nothing else uses this shape.
+pub type SavedFilter =
+  | below(F64)
+  | above(F64)
+  | between(F64, F64)
+  | on_day(day: Size, range: SizeRange)
+  | dish(Size)
+  | day(Size)
+
+pub Filter is StandIn {
+  fn stand_in(self) -> SavedFilter {
+    match self {
+      :sizes(:below(limit), none) => :below(limit)
+      :sizes(:above(limit), none) => :above(limit)
+      :sizes(:between(low, high), none) => :between(low, high)
+      :sizes(range, some(day)) => :on_day(day, range)
+      :dish(dish) => :dish(dish)
+      :day(day) => :day(day)
+    }
+  }
+
+  fn from_stand_in(take saved: SavedFilter) -> Filter? {
+    match saved {
+      :below(limit) => Filter.sizes(:below(limit), none)
+      :above(limit) => Filter.sizes(:above(limit), none)
+      :between(low, high) => Filter.sizes(:between(low, high), none)
+      :on_day(day, range) => Filter.sizes(range, day)
+      :dish(dish) => Filter.dish(dish)
+      :day(day) => Filter.day(day)
+    }
+  }
+}
+
+pub proof fn saving_changes_no_filter(filter: Filter) {
+  claim Filter.from_stand_in(filter.stand_in()) is some(back) and identical(back, filter)
 }

@@ -66,7 +66,7 @@ pub fn Survey.new(study: Study, exclusions: [Exclusion], control: Size) -> Surve
 
   // A range for one day never takes a cell from another day.
   claim every entry in result.ledger.entries {
-    if entry.exclusion.filter is :on_day(day, _) {
+    if entry.exclusion.filter is :sizes(_, some(day)) {
       every cell in entry.removed { cell.day == day }
     }
   }

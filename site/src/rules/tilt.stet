@@ -40,7 +40,7 @@ spec fn Turn.cells(self, basis: Basis) -> [Cell] {
 }
 
 spec fn own_day(filter: Filter) -> Size? {
-  if filter is :on_day(day, _) { day } else { none }
+  if filter is :sizes(_, day) { day } else { none }
 }
 
 spec fn is_lopsided_among(cells: [Cell], day: Size?, filter: Filter, treatment_count: Int) -> Bool {
@@ -98,7 +98,7 @@ pub spec fn is_lopsided_on_own_day(study: Study, exclusions: [Exclusion], step: 
     if result { needs_warning(study, exclusions, contrast, step) }
   }
 
-  :on_day(day, _) = exclusions[step].filter else return false
+  :sizes(_, some(day)) = exclusions[step].filter else return false
   left = spared_by(study.cells, exclusions[..step])
   proof exclusion.other_days_lose_nothing(left, exclusions[step].filter, day)
   is_lopsided(
@@ -208,7 +208,7 @@ pub fn StudyTilts.new(
   prove identical(left, spared_by(study.cells, exclusions[..step]))
   StudyTilts {
     on_all_days: find_study_tilt(filter, left, study, none),
-    on_own_day: if filter is :on_day(day, _) {
+    on_own_day: if filter is :sizes(_, some(day)) {
       find_study_tilt(filter, left, study, day)
     } else {
       none
@@ -243,7 +243,7 @@ pub fn find_tilts(
   var tilts = List<Tilt>()
   add_if_new(edit tilts, study_tilts.on_all_days)
   add_if_new(edit tilts, find_tilt(:compared, compared, none, filter, count))
-  if filter is :on_day(day, _) {
+  if filter is :sizes(_, some(day)) {
     add_if_new(edit tilts, study_tilts.on_own_day)
     add_if_new(edit tilts, find_tilt(:compared, compared, day, filter, count))
   }

@@ -28,12 +28,12 @@ pub type DrawnFilter =
 
 pub fn DrawnFilter.filter(self) -> Filter {
   match self {
-    :below(limit) => :below(F64(limit))
-    :above(limit) => :above(F64(limit))
-    :between(low, high) => :between(F64(low), F64(high))
-    :below_on(day, limit) => :on_day(day, :below(F64(limit)))
-    :above_on(day, limit) => :on_day(day, :above(F64(limit)))
-    :between_on(day, low, high) => :on_day(day, :between(F64(low), F64(high)))
+    :below(limit) => :sizes(:below(F64(limit)), none)
+    :above(limit) => :sizes(:above(F64(limit)), none)
+    :between(low, high) => :sizes(:between(F64(low), F64(high)), none)
+    :below_on(day, limit) => :sizes(:below(F64(limit)), day)
+    :above_on(day, limit) => :sizes(:above(F64(limit)), day)
+    :between_on(day, low, high) => :sizes(:between(F64(low), F64(high)), day)
     :dish(dish) => :dish(dish)
     :day(day) => :day(day)
   }

@@ -7,6 +7,14 @@ import ../rules/survey { Overview, Survey }
 
 pub const first_two = Contrast { control: 0, treated: 1 }
 
+pub fn under(limit: F64, day: Size? = none) -> Filter { :sizes(:below(limit), day) }
+
+pub fn over(limit: F64, day: Size? = none) -> Filter { :sizes(:above(limit), day) }
+
+pub fn between(low: F64, high: F64, day: Size? = none) -> Filter {
+  :sizes(:between(low, high), day)
+}
+
 pub fn excluding(filters: [Filter]) -> List<Exclusion> {
   filters.map(filter => Exclusion { filter })
 }

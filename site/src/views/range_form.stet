@@ -1,6 +1,6 @@
 // The brush's twin, for the keyboard and for a limit that a protocol has already set.
 import ../lab
-import ../rules/exclusion { SizeRange }
+import ../rules/exclusion { Filter, SizeRange }
 import ../rules/study { CellSize }
 import ../state/saving
 import ./lane
@@ -24,7 +24,7 @@ pub view RangeForm() {
   var limit: CellSize? = none
   var other_limit: CellSize? = none
   var day: Size? = none
-  live filter = range_of(@reach, @limit, @other_limit)?.on(@day)
+  live filter = range_of(@reach, @limit, @other_limit).map(range => Filter.sizes(range, @day))
 
   // A day is chosen for one exclusion. It also goes by its position, so it can't outlast its study,
   // which Undo or another tab may change.

@@ -1,6 +1,6 @@
 import ../rules/exclusion { Filter }
 import ../testing/fixtures { pilot, study_of, three_drugs, two_doses, uneven_tuesday, with_gains }
-import ../testing/results { analyzed }
+import ../testing/results { analyzed, under }
 
 fn said(study: Study, filters: [Filter], treated: Size = 1) -> List<Text> {
   found = analyzed(study, filters, treated: treated)
@@ -27,7 +27,7 @@ fn said_of_n(study: Study, filters: [Filter]) -> List<Text> {
 test "a day that's emptied in any way but by excluding it is said not to count" {
   rule = "can't count toward n. A day counts only if it has both Control and Drug cells."
   expect said_of_n(pilot(), [:dish(0), :dish(1), :dish(2), :dish(5)]) == ["Mon and Wed {rule}"]
-  expect said_of_n(pilot(), [:below(120.0), :day(2)]) == ["Mon {rule}"]
+  expect said_of_n(pilot(), [under(120.0), :day(2)]) == ["Mon {rule}"]
 }
 
 test "excluding a day ends the warning that it can't count, whichever came first" {
@@ -51,7 +51,7 @@ test "a slight imbalance doesn't stand in for a gross one" {
     "Mon Low A 1" + " 9".repeat(49),
     "Mon High A" + " 1".repeat(45) + " 9".repeat(5),
   ])
-  expect said(study, [:below(2.0)]) == [
+  expect said(study, [under(2.0)]) == [
     "Exclusion 1 falls harder on High. It removes 45 of 50 High cells (90.0%), but 0 of 50 Control cells (0.0%). "
       + "On the days compared, it removes 1 of 50 Low cells (2.0%), but 0 of 50 Control cells (0.0%).",
   ]
@@ -75,7 +75,7 @@ test "a day that isn't compared can't even out a lopsided cut" {
     "Tue Drug A 5×50 5×400",
     "Wed Control A 20×50",
   ])
-  expect said_of_cuts(study, [:below(100.0)]) == [
+  expect said_of_cuts(study, [under(100.0)]) == [
     "Exclusion 1 falls harder on Drug. On the days compared, it removes 10 of 20 Drug cells (50.0%), but 0 of 20 Control cells (0.0%).",
   ]
 }
@@ -83,10 +83,10 @@ test "a day that isn't compared can't even out a lopsided cut" {
 test "the pair that's compared is given beside a wider one, and no pair is given twice" {
   study = two_doses()
   widest = "Exclusion 1 falls harder on High. It removes 18 of 20 High cells (90.0%), but 0 of 20 Control cells (0.0%)."
-  expect said_of_cuts(study, [:below(100.0)]) == [
+  expect said_of_cuts(study, [under(100.0)]) == [
     "{widest} On the days compared, it removes 6 of 20 Low cells (30.0%), but 0 of 20 Control cells (0.0%).",
   ]
-  expect said_of_cuts(study, [:below(100.0)], treated: 2) == [widest]
+  expect said_of_cuts(study, [under(100.0)], treated: 2) == [widest]
 }
 
 fn sliced() -> Study {
@@ -100,7 +100,7 @@ fn sliced() -> Study {
 const sliced_counts = "46 of 100 Drug cells (46.0%), but 30 of 100 Control cells (30.0%)."
 
 test "a cut that's made in slices draws a warning, wherever a day's exclusion comes" {
-  var filters: List<Filter> = [:below(40.0), :below(100.0)]
+  var filters: List<Filter> = [under(40.0), under(100.0)]
   filters.insert(each(0..=2), :day(0))
   expect said_of_cuts(sliced(), filters) == [
     "Together, the size ranges fall harder on Drug. In the dishes left on the days compared, they remove {sliced_counts}",
@@ -108,17 +108,15 @@ test "a cut that's made in slices draws a warning, wherever a day's exclusion co
 }
 
 test "a lone size range is warned of once, whether it comes before a day's exclusion or after" {
-  expect said_of_cuts(sliced(), [:day(0), :below(100.0)])
+  expect said_of_cuts(sliced(), [:day(0), under(100.0)])
     == ["Exclusion 2 falls harder on Drug. It removes {sliced_counts}"]
-  expect said_of_cuts(sliced(), [:below(100.0), :day(0)]) == [
+  expect said_of_cuts(sliced(), [under(100.0), :day(0)]) == [
     "The size range falls harder on Drug. In the dishes left on the days compared, it removes {sliced_counts}",
   ]
 }
 
 test "ranges for one day are judged together with the other size ranges" {
-  filters: List<Filter> = [
-    :below(40.0), :on_day(1, :below(100.0)), :on_day(2, :below(100.0)), :day(0),
-  ]
+  filters: List<Filter> = [under(40.0), under(100.0, day: 1), under(100.0, day: 2), :day(0)]
   alone =
     "by itself it would remove 23 of 50 Drug cells (46.0%), but 15 of 50 Control cells (30.0%)."
   expect said_of_cuts(sliced(), filters) == [
@@ -129,11 +127,11 @@ test "ranges for one day are judged together with the other size ranges" {
 }
 
 test "a day that its own range empties is said not to count" {
-  expect said_of_n(pilot(), [:on_day(1, :below(1000.0))])
+  expect said_of_n(pilot(), [under(1000.0, day: 1)])
     == ["Tue can't count toward n. A day counts only if it has both Control and Drug cells."]
 }
 
-const small_on_tuesday = Filter.on_day(1, :below(100.0))
+const small_on_tuesday = under(100.0, day: 1)
 const tuesdays_counts = "12 of 20 Drug cells (60.0%), but 7 of 20 Control cells (35.0%)."
 
 test "a range for one day is judged on that day, with the same thresholds" {
@@ -143,7 +141,7 @@ test "a range for one day is judged on that day, with the same thresholds" {
     "Exclusion 1 falls harder on Drug. On Tue, it removes 10 of 20 Drug cells (50.0%), but 7 of 20 Control cells (35.0%).",
   ]
   expect said_of_cuts(uneven_tuesday(drug: "9×50 11×417"), [small_on_tuesday]) == []
-  expect said_of_cuts(uneven_tuesday(), [:below(100.0)]) == []
+  expect said_of_cuts(uneven_tuesday(), [under(100.0)]) == []
 }
 
 test "a day's finding comes after those for all days, unless it has the same counts" {
@@ -154,13 +152,13 @@ test "a day's finding comes after those for all days, unless it has the same cou
   ]
 
   one_day = study_of(["Tue Control A 2×50 18×410", "Tue Drug A 12×50 8×417"])
-  expect said_of_cuts(one_day, [:on_day(0, :below(100.0))])
+  expect said_of_cuts(one_day, [under(100.0, day: 0)])
     == ["Exclusion 1 falls harder on Drug. It removes {counts}"]
 }
 
 test "a range for one day can't hide behind an earlier exclusion" {
   study = uneven_tuesday(drug: "5×30 7×50 8×417")
-  expect said_of_cuts(study, [:below(40.0), small_on_tuesday]) == [
+  expect said_of_cuts(study, [under(40.0), small_on_tuesday]) == [
     "Exclusion 1 falls harder on Drug. It removes 5 of 80 Drug cells (6.3%), but 0 of 80 Control cells (0.0%).",
     "Exclusion 2 falls harder on Drug. On Tue, by itself it would remove {tuesdays_counts}",
   ]
@@ -168,7 +166,7 @@ test "a range for one day can't hide behind an earlier exclusion" {
 
 test "two days' ranges that even each other out are both warned of" {
   study = uneven_tuesday(monday: ("12×50 8×400", "7×50 13×400"))
-  expect said_of_cuts(study, [small_on_tuesday, :on_day(0, :below(100.0))]) == [
+  expect said_of_cuts(study, [small_on_tuesday, under(100.0, day: 0)]) == [
     "Exclusion 1 falls harder on Drug. On Tue, it removes {tuesdays_counts}",
     "Exclusion 2 falls harder on Control. On Mon, it removes 12 of 20 Control cells (60.0%), but 7 of 20 Drug cells (35.0%).",
   ]

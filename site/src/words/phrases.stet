@@ -3,7 +3,7 @@ import ../rules/analysis { Stage }
 import ../rules/balance { Loss }
 import ../rules/comparison { Comparison, Contrast }
 import ../rules/estimate { Interval, Verdict }
-import ../rules/exclusion { Filter }
+import ../rules/exclusion { Filter, SizeRange }
 import ../rules/holm { Adjusted }
 import ../rules/study { Study }
 import ./numbers { cell_count, counted, exact, p_value, percent, signed, with_unit }
@@ -16,13 +16,21 @@ pub fn design(study: Study) -> Text {
 
 pub fn filter(study: Study, rule: Filter) -> Text {
   match rule {
-    :below(limit) => with_unit("Sizes under {exact(limit)}", study.unit)
-    :above(limit) => with_unit("Sizes over {exact(limit)}", study.unit)
-    :between(low, high) => with_unit("Sizes from {exact(low)} to {exact(high)}", study.unit)
-    :on_day(day, range) => "{filter(study, range.on_all_days())} on {study.days[day]}"
+    :sizes(range, none) => size_range(study, range)
+    :sizes(range, some(day)) => "{size_range(study, range)} on {study.days[day]}"
     :dish(dish) => study.dish_title(dish)
     :day(day) => "All of {study.days[day]}"
   }
+}
+
+fn size_range(study: Study, range: SizeRange) -> Text {
+  limits = match range {
+    :below(limit) => "under {exact(limit)}"
+    :above(limit) => "over {exact(limit)}"
+    :between(low, high) => "from {exact(low)} to {exact(high)}"
+  }
+
+  with_unit("Sizes {limits}", study.unit)
 }
 
 pub fn loss(study: Study, lost: Loss) -> Text {

@@ -2,14 +2,11 @@ import ../rules/exclusion { Exclusion }
 import ../rules/survey { Survey }
 import ../testing/drawn { DrawnCell, DrawnFilter, drawn_study }
 import ../testing/fixtures { pilot, three_drugs, two_doses }
-import ../testing/results { surveyed }
+import ../testing/results { surveyed, under }
 
 test "the record tells the whole story" {
   study = pilot()
-  exclusions = [
-    Exclusion { filter: :below(10.0), reason: "Debris" },
-    Exclusion { filter: :dish(0) },
-  ]
+  exclusions = [Exclusion { filter: under(10.0), reason: "Debris" }, Exclusion { filter: :dish(0) }]
   expect write("Pilot", study, Survey(study, exclusions, 0), 1) == """
     RECORD OF EXCLUSIONS
     Pilot: 14 cells in 8 dishes, from 3 independent experiments.
@@ -49,7 +46,7 @@ test "the record tells the whole story" {
 
 test "the record gives each step its own effect, and each result its own verdict" {
   study = pilot()
-  found = surveyed(study, [:below(10.0), :day(1), :day(0), :day(2)])
+  found = surveyed(study, [under(10.0), :day(1), :day(0), :day(2)])
   afterward =
     write("Pilot", study, found, 1).lines().filter(line => line.contains("afterward")).join("\n")
   expect afterward.replace("   Difference afterward: ", "").lines() == [
@@ -155,7 +152,7 @@ test "the record lists another treatment's excluded cells once" {
 
 test "the record has a cut that's lopsided for a pair that isn't chosen" {
   study = two_doses()
-  text = write("Doses", study, surveyed(study, [:below(100.0)]), 2)
+  text = write("Doses", study, surveyed(study, [under(100.0)]), 2)
   expect overview_in(text).contains(
     "On the days compared, it removes 6 of 20 Low cells (30.0%), but 0 of 20 Control cells (0.0%)."
   )

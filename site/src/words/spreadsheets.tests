@@ -1,9 +1,9 @@
 import ../testing/fixtures { study_of, three_drugs }
-import ../testing/results { overview_of, surveyed }
+import ../testing/results { overview_of, surveyed, under }
 
 test "the table has every cell, and what took it" {
   study = study_of(["Mon Control A 4 100.5", "Mon Drug B 5 90"])
-  found = surveyed(study, [:below(10.0), :dish(1)])
+  found = surveyed(study, [under(10.0), :dish(1)])
   expect cell_table(study, found.ledger).lines() == [
     "cell,day,treatment,dish,size,excluded by",
     "1,Mon,Control,A,4,1",

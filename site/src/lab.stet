@@ -1,5 +1,5 @@
 // The open study, all that's worked out from it, and the changes that a person can make to it.
-import ./data/notebook { Source, Work, default_contrast }
+import ./data/notebook { Source, Work, frozen_fallback_contrast }
 import ./data/pasted { Table }
 import ./rules/comparison { Contrast }
 import ./rules/exclusion { Exclusion, Filter }
@@ -28,7 +28,7 @@ pub live exclusions = if brushing.draft is some(filter) {
   @work.exclusions
 }
 
-pub live contrast = @work.contrast else default_contrast(@study)
+pub live contrast = @work.contrast else frozen_fallback_contrast(@study)
 live control = @contrast.control
 pub live survey = Survey(@study, @exclusions, @control)
 pub live overview = @survey.overview()

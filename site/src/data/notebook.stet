@@ -7,6 +7,7 @@ import ../rules/study { Study }
 import ./pasted { Table }
 import ./samples { Sample }
 
+// `frozen_fallback_contrast` goes by these too, so a new name would need a list of its own.
 const control_names = ["control", "ctrl", "vehicle", "dmso", "untreated", "mock", "wt", "wild type"]
 
 pub type Source = sample(Sample) | pasted
@@ -107,14 +108,15 @@ pub fn Source.title(self) -> Str {
 }
 
 // A new table's control is the treatment that's named like one, or else the first that has such a
-// name as a whole word, or else the first of all.
-pub fn likely_contrast(study: Study) -> Contrast {
+// name as a whole word, or else the first of all. The guess is saved with the table, so a better
+// one can't disturb earlier work.
+pub fn contrast_for_new_table(study: Study) -> Contrast {
   named = study.treatments.find_where(is_control_name)
   first_against(named else (study.treatments.find_where(has_control_word) else 0))
 }
 
 // Work that was saved without a contrast has always opened on this one, so it mustn't change.
-pub fn default_contrast(study: Study) -> Contrast {
+pub fn frozen_fallback_contrast(study: Study) -> Contrast {
   first_against(study.treatments.find_where(is_control_name) else 0)
 }
 

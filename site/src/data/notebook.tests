@@ -6,7 +6,7 @@ fn study_with(treatments: [Str]) -> Study {
 }
 
 fn control_of(treatments: [Str]) -> Text {
-  treatments[likely_contrast(study_with(treatments)).control]
+  treatments[contrast_for_new_table(study_with(treatments)).control]
 }
 
 test "the control is the first with a control's name as a whole word, unless one has just that name" {

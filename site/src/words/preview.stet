@@ -1,5 +1,5 @@
 // What the dialog says of a table before it's used.
-import ../data/notebook { likely_contrast }
+import ../data/notebook { contrast_for_new_table }
 import ../data/pasted { Problem, Sheet, Table }
 import ../data/spellings
 import ../rules/comparison { Contrast }
@@ -19,7 +19,7 @@ pub fn of(table: Table) -> Preview {
 fn outcome_of(sheet: Sheet) -> Outcome {
   study = sheet.study() catch problem { return :refused(problem) }
   summary = "{phrases.design(study)}. The treatments are {study.treatments.join(", ")}."
-  :ready(summary, likely_contrast(study))
+  :ready(summary, contrast_for_new_table(study))
 }
 
 fn doubts_of(sheet: Sheet) -> List<Text> {

@@ -1,4 +1,13 @@
-main { --conclusion-width: 25.5rem; max-width: 1440px; margin: 0 auto; padding: 0.75rem 1.25rem 3rem; }
+main {
+  /* The pinned panel's size, and the gap above and below it. The notices that are beside it and over it go by these too. */
+  --conclusion-width: 25.5rem;
+  --conclusion-gap: 0.75rem;
+  --conclusion-height: calc(100dvh - 2 * var(--conclusion-gap));
+
+  max-width: 1440px;
+  margin: 0 auto;
+  padding: 0.75rem 1.25rem 3rem;
+}
 
 .masthead { display: flex; flex-wrap: wrap; align-items: center; gap: 0.4rem 1.5rem; }
 h1 { margin: 0 auto 0 0; font-size: 1.8rem; }
@@ -22,8 +31,8 @@ h1 em { color: var(--muted-foreground); font-weight: 400; }
 .conclusion {
   grid-area: conclusion;
   position: sticky;
-  top: 0.75rem;
-  max-height: calc(100dvh - 1.5rem);
+  top: var(--conclusion-gap);
+  max-height: var(--conclusion-height);
   overflow-y: auto;
   scrollbar-width: thin;
 }

@@ -1,4 +1,12 @@
-section { display: grid; gap: 0.4rem; }
+section, .more {
+  --gap-between: 0.4rem;
+  --more-height: 1.6rem;
+
+  /* What's kept clear under a warning, so that "Show more" doesn't cover it. */
+  --more-room: calc(var(--more-height) + var(--gap-between));
+}
+
+section { display: grid; gap: var(--gap-between); }
 
 .caution, .calm {
   display: grid;
@@ -18,11 +26,13 @@ section { display: grid; gap: 0.4rem; }
   color: var(--caution);
 }
 
-/* With its scroll margin, this fits in the pinned panel, and within the window's scroll padding. */
+/* "Show more" goes on only once this is all in sight, so it has to fit in the pinned panel above both notices. */
 .start {
+  --to-spare: 0.5rem;
+
   position: absolute;
   inset: -1px;
-  max-height: calc(100dvh - 4rem - var(--unsaved-room, 0rem));
+  max-height: calc(var(--conclusion-height) - var(--more-room) - var(--unsaved-room, 0rem) - var(--to-spare));
   pointer-events: none;
 }
 
@@ -35,8 +45,8 @@ span { display: block; color: var(--foreground); }
 
 /* The pinned panel can run past the window's edge, so its notice is fixed to the window. */
 @media screen and (width > 1060px) {
-  section { padding-bottom: 2rem; }
-  .start { scroll-margin-bottom: 2rem; }
+  section { padding-bottom: var(--more-room); }
+  .start { scroll-margin-bottom: var(--more-room); }
 
   .more {
     position: fixed;
@@ -46,7 +56,7 @@ span { display: block; color: var(--foreground); }
     justify-content: center;
     gap: 0.35rem;
     width: var(--conclusion-width);
-    height: 1.6rem;
+    height: var(--more-height);
     border-radius: 10px 10px 0 0;
     background: var(--caution);
     color: var(--sheet);

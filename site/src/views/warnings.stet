@@ -9,36 +9,31 @@ import ./dated { Dated }
 const nearly_all = 0.98
 
 pub view Warnings() {
-  var is_cut_off = Map<Text, Bool>()
   live count = lab.findings.warnings.size
 
-  fn cut_off(part: Str) -> List<Bool> {
-    List.filled_by(@count, i => @is_cut_off.get("{part}-{i}") == true)
-  }
+  // Both go by a warning's position. A tall warning is never all in sight, but its start can be,
+  // since that's only as much of it as the panel can show.
+  var is_cut_off = Map<Int, Bool>()
+  var is_start_cut_off = Map<Int, Bool>()
+  live positions = List.filled_by(@count, i => i)
 
-  fn watch(element: HTMLElement, id: Text) {
-    IntersectionObserver(changes => {
-      for change in changes { @is_cut_off[id] = change.intersection_ratio < nearly_all }
-    }, threshold: nearly_all).observe(element)
-  }
-
-  // Goes on down the list, and then back to its top. A tall warning is never all in sight, so this
-  // goes by each one's start, which is as much of it as the panel can show.
+  // Goes on down the list, and then back to its top.
   fn show_more() {
-    next = cut_off("start").find_last_where(it => not it).map(last_shown => last_shown + 1) else 0
-    Window.scroll_into_view("start-{next % @count}")
+    last_shown = @positions.last_where(i => @is_start_cut_off.get(i) != true)
+    next = last_shown.map(i => (i + 1) % @count) else 0
+    Window.scroll_into_view("start-{next}")
   }
 
   <section id="warnings" aria-label="Warnings" aria-live="polite">
     for i, warning in lab.findings.warnings key i {
       caution = cautions.explain(lab.study, lab.findings, warning)
-      <div class="caution" id="warning-{i}" on.mount={watch(element, "warning-{i}")}>
-        <div class="start" id="start-{i}" on.mount={watch(element, "start-{i}")}></div>
+      <Watched class="caution" id="warning-{i}" on.cut_off={@is_cut_off[i] = value}>
+        <Watched class="start" id="start-{i}" on.cut_off={@is_start_cut_off[i] = value}></Watched>
         <Icon name={icons.triangle_alert}/>
         <p>
           <strong><Dated text={caution.title}/></strong> <span><Dated text={caution.detail}/></span>
         </p>
-      </div>
+      </Watched>
     }
     if lab.findings.warnings.is_empty() {
       <div class="calm">
@@ -53,10 +48,21 @@ pub view Warnings() {
       </div>
     }
   </section>
-  if cut_off("warning").has(true) {
+  if @positions.any(i => @is_cut_off.get(i) == true) {
     <button class="plain more" on.click={show_more()}>
       <Icon name={icons.chevrons_up_down}/>
       "{counted(@count, "warning", "warnings")} in all. Show more"
     </button>
   }
+}
+
+// A box that tells whether any of it is out of sight, at first and whenever that changes.
+view Watched(children: view(), on.cut_off: Bool, ...div) {
+  fn watch(element: HTMLElement) {
+    IntersectionObserver(changes => {
+      for change in changes { on.cut_off(change.intersection_ratio < nearly_all) }
+    }, threshold: nearly_all).observe(element)
+  }
+
+  <div on.mount={watch(element)} ...>children()</div>
 }

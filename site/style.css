@@ -50,6 +50,9 @@ body { background: var(--paper); }
   background: var(--sheet);
 }
 
+/* The dishes are dark in either theme, like the field of a fluorescence microscope. So is the overview, so that a treatment has the very same color in both. */
+.panel.dark { --sheet: #10142a; --rule: #262c4a; --row-rule: #39416a; --pointed-wash: #ffffff0a; }
+
 h2 { margin: 0; font: 700 1.35rem/1.2 var(--font-heading); }
 .panel p { margin: 0; }
 

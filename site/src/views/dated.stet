@@ -1,5 +1,10 @@
-// Text in which a line never ends inside a day's name, as it otherwise would in "2026-11-10".
+// Makes room for the days' names.
 import ../lab
+
+// A longer name, such as a date, needs a wider column for its label.
+const longest_short_day = 7
+
+pub live has_long_days = lab.study.days.any(name => name.char_count() > longest_short_day)
 
 data Piece { text: Text, is_day: Bool = false }
 
@@ -21,6 +26,7 @@ fn pieces(text: Str, days: [Text]) -> List<Piece> {
   found + [Piece { text: text[start..] }]
 }
 
+// Text in which a line never ends inside a day's name, as it otherwise would in "2026-11-10".
 pub view Dated(text: Str) {
   for i, piece in pieces(text, lab.study.days) key i {
     if piece.is_day { <bdi>{piece.text}</bdi> } else { {piece.text} }

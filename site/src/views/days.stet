@@ -98,7 +98,7 @@ view LeaveOneOut() {
   live rows = @whole.pairs.map(pair => (pair.day, @whole.without(pair.day).estimate))
   live axis = effect_axis(@rows.map(row => row.1) + [@whole.estimate])
 
-  <div class="omissions" class.long-names={lab.study.days.any(day => day.char_count() > 7)}>
+  <div class="omissions" class.long-names={dated.has_long_days}>
     <div class="omission">
       <strong>"All days"</strong><IntervalBar found={@whole.estimate} axis={@axis}/>
     </div>

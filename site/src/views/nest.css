@@ -1,7 +1,4 @@
-/* The figure is dark in either theme, like the field of a fluorescence microscope. */
 .nest {
-  --sheet: #10142a;
-  --rule: #262c4a;
   --excluded: #5d6584;
   --dish: 52px;
   --day-width: 4.6rem;
@@ -33,14 +30,14 @@
   text-align: center;
 }
 
-.legend { align-items: center; border-top: 1px solid #39416a; text-align: center; }
+.legend { align-items: center; border-top: 1px solid var(--row-rule); text-align: center; }
 .legend span { display: inline-flex; align-items: center; gap: 0.35rem; margin-inline: 0.5rem; vertical-align: middle; }
 .legend span::before { content: ""; background: white; }
 .dot::before { width: 7px; height: 7px; border-radius: 50%; }
 .line::before { width: 2px; height: 14px; }
 
-.day { display: grid; grid-template-columns: var(--day-width) minmax(0, 1fr); border-top: 1px solid #39416a; }
-.day.pointed { background: #ffffff0a; }
+.day { display: grid; grid-template-columns: var(--day-width) minmax(0, 1fr); border-top: 1px solid var(--row-rule); }
+.day.pointed { background: var(--pointed-wash); }
 
 .day-label {
   display: grid;

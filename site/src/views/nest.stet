@@ -7,14 +7,18 @@ import ../state/changes
 import ../words/numbers { cell_count, signed }
 import ../words/phrases
 import ./cells { Histograms, Strips }
+import ./dated
 import ./dish { DishButton }
 import ./intervals { Ticks }
 import ./lane
 import ./links { tint }
 
+// A longer name needs a wider column beside its dishes.
+const longest_short_treatment = 9
+
 pub view Nest() {
-  live has_long_names = lab.study.days.any(name => name.char_count() > 7)
-    or lab.study.treatments.any(name => name.char_count() > 9)
+  live has_long_names = dated.has_long_days
+    or lab.study.treatments.any(name => name.char_count() > longest_short_treatment)
 
   <section
     class="panel dark nest"

@@ -1,5 +1,4 @@
-/* This is as dark as the dishes below it, so that a treatment has the very same color in both. */
-#overview { --sheet: #10142a; --rule: #262c4a; --popover-width: 24rem; gap: 0.4rem; padding: 0.7rem 0.6rem 0.4rem; container-type: inline-size; }
+#overview { --popover-width: 24rem; gap: 0.4rem; padding: 0.7rem 0.6rem 0.4rem; container-type: inline-size; }
 #overview > header { gap: 0.15rem 1rem; padding-inline: 0.4rem; }
 h2 { font-size: 1.15rem; overflow-wrap: anywhere; }
 h2 span { color: var(--tint); }
@@ -14,8 +13,8 @@ h2 span { color: var(--tint); }
 
 ul, li, .figures, .axis { display: grid; grid-column: 1 / -1; grid-template-columns: subgrid; margin: 0; }
 ul { padding: 0; list-style: none; }
-li { --accent-ink: var(--tint); position: relative; padding: 0.15rem 0.4rem 0.25rem; border-top: 1px solid #39416a; }
-li:hover { background: #ffffff0a; }
+li { --accent-ink: var(--tint); position: relative; padding: 0.15rem 0.4rem 0.25rem; border-top: 1px solid var(--row-rule); }
+li:hover { background: var(--pointed-wash); }
 li.treated { background: #ffffff12; box-shadow: inset 3px 0 var(--tint); }
 
 .title { grid-column: 1 / -1; display: grid; grid-template-columns: fit-content(50%) minmax(0, 1fr); column-gap: 0.7rem; contain: inline-size; }

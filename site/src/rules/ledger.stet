@@ -74,6 +74,13 @@ pub fn Ledger.new(study: Study, exclusions: [Exclusion]) -> Ledger {
 
     proof sparing_goes_in_turn(study.cells, exclusions, done)
     entry = apply(exclusion, kept)
+    prove every cell in study.cells {
+      times_listed(
+        if is_caught(cell, exclusion.filter) { entry.left } else { entry.removed },
+        cell.number,
+      ) == 0
+    }
+
     kept = entry.left
     entries.push(entry)
   }

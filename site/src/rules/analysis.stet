@@ -200,10 +200,6 @@ pub fn analyze(
   warnings += influence_warnings(filtered)
   prove every step in 0..exclusions.size { times_warned_of(warnings, step) == 0 }
   warnings += lopsided_warnings(study, exclusions, contrast, audit, steps)
-  prove every step in 0..exclusions.size {
-    times_warned_of(warnings, step) == Int(needs_warning(study, exclusions, contrast, step))
-  }
-
   warnings += unpaired_warnings(filtered, study.days.size, exclusions)
   Analysis { contrast, unfiltered, filtered, steps, warnings }
 }

@@ -49,6 +49,8 @@ pub fn Ledger.new(study: Study, exclusions: [Exclusion]) -> Ledger {
   claim result.removed_count() + result.kept.size == study.cells.size
 
   var entries = List<Entry>(), kept = study.cells
+
+  // Counting by number works because no two cells have the same one.
   prove every cell in study.cells { times_listed(study.cells, cell.number) == 1 } by {
     is_listed_once(study, cell.number)
   }

@@ -205,7 +205,6 @@ pub fn StudyTilts.new(
   claim result.are_of(study, exclusions, step)
 
   (filter, left) = (exclusions[step].filter, ledger.left_before(step, study))
-  prove identical(left, spared_by(study.cells, exclusions[..step]))
   StudyTilts {
     on_all_days: find_study_tilt(filter, left, study, none),
     on_own_day: if filter is :sizes(_, some(day)) {

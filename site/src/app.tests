@@ -1,8 +1,8 @@
 import test_tabs { css, open_tab }
 import ./testing/fixtures { pilot_table }
 import ./testing/page {
-  differences, enter_reason, exclude_under, open_dropped, open_pilot, paste_table, plant_notebook,
-  stored_notebook,
+  differences, enter_reason, exclude_under, open_dropped, open_pasted, open_pilot, recorded,
+  paste_table, plant_notebook, stored_notebook,
 }
 
 with test_tabs
@@ -12,6 +12,41 @@ test "three thousand cells make a sample of four" {
   expect tab.texts(css(".story strong"))
     == ["3,000 cells in 24 dishes, from 4 independent experiments."]
   expect tab.texts(css(".n")) == ["n = 4 days", "n = 4 days"]
+}
+
+const readme_table = """
+  day,treatment,dish,area (µm²)
+  Mon,Control,A,400
+  Mon,Control,A,420
+  Mon,Drug,A,450
+  Mon,Drug,A,470
+  Tue,Control,A,480
+  Tue,Control,A,500
+  Tue,Drug,A,534
+  Tue,Drug,A,554
+  Tue,Drug,A,40
+  Wed,Control,A,440
+  Wed,Control,A,460
+  Wed,Drug,A,492
+  Wed,Drug,A,512
+  """
+
+test "README.md's first analysis goes as it says" {
+  tab = open_pasted(readme_table)
+  exclude_under(tab, "100")
+  expect tab.texts(css(".side :is(p, li:not(:first-child))")) == [
+    "−4.00 µm²", "No clear difference", "95% CI −241 to +233", "n = 3 days, p = 0.949",
+    "+52.0 µm²", "Clearly larger", "95% CI +47.0 to +57.0", "n = 3 days, p < 0.001",
+  ]
+  expect tab.texts(css(".caution p > *")) == [
+    "The exclusions change the conclusion",
+    "“No clear difference” has become “Clearly larger”, so report both.",
+    "Exclusion 1 falls harder on Drug",
+    "It removes 1 of 7 Drug cells (14.3%), but 0 of 6 Control cells (0.0%).",
+  ]
+
+  tab.type("Reason for exclusion 1", "debris")
+  expect recorded(tab, "Reason: ") == ["debris"] and recorded(tab, "By exclusion 1: ") == ["9"]
 }
 
 test "the page warns when one day carries the result" {

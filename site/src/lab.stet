@@ -10,7 +10,7 @@ import ./state/changes
 import ./state/saving
 import ./state/studies
 
-// These count what was done in this tab, whether or not it still stands.
+// These count what was done in this tab, even if it was undone, so that a form can start afresh.
 pub var tables_pasted = 0
 pub var exclusions_made = 0
 

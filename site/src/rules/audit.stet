@@ -1,5 +1,4 @@
-// Exclusions that each look fair can be lopsided between them, so they're also judged in two
-// groups:
+// Exclusions that each look fair can add up to a lopsided cut, so two groups are judged as well:
 // - All of them together, among all the cells.
 // - The size ranges as one filter, among the compared cells that the dish and day exclusions leave.
 import ./balance { Imbalance, count_in, find_imbalance, is_lopsided }

@@ -14,8 +14,7 @@ pub live can_redo = @history.can_redo()
 
 pub fn make(change: fn(edit Notebook)) {
   revise(it => {
-    // The first sample may be standing in for a table that can't be read, and the change is to
-    // that.
+    // A sample stands in for a table that can't be read, and it's the sample that's being changed.
     it.open = studies.opened.source
     @history.change(edit it, change)
     true
